@@ -1,0 +1,40 @@
+# Notes
+
+## Open questions
+The brief is silent on these. Each line says what the app does today.
+
+- **What if two chains tie for longest?** Both decided the total, so every step on either is highlighted, and counts as having held everyone up.
+- **May a time be corrected?** Yes, by whoever reported it, until an officer signs the drill off. If the crew had already seen the timeline, it shows what the time was.
+- **May an officer report for someone who is away?** No. They can hand an unreported step to someone else, including themselves, and the drill then shows that person's name.
+- **Who sees the times while a drill is waiting?** Only whoever reported each one, and not even an officer. Otherwise people could add up a total early, or fit their own time to the others'.
+- **Is a server for one station?** Yes. Everyone who has been invited sees every plan and every finished drill.
+
+## Rules that always hold
+1. I can only report the steps that are assigned to me, and nobody else can report or change them.
+2. A drill keeps the steps, the order and the target that it began with, whatever happens to its plan.
+3. A step starts when its last prerequisite ends, or at the alarm if it has none.
+4. No step waits for itself, directly or through other steps.
+5. No total, timeline or trend comes from a drill while any of its steps is unreported.
+6. Until then, nobody else sees the time that I reported.
+7. The total is the length of the longest chain of dependent steps, and that chain is highlighted.
+8. A step that has been reported stays with the person who reported it.
+9. A drill is only signed off once every step is reported, and after that it never changes.
+10. Only an officer can change a plan, or start, hand over, discard or sign off a drill.
+
+| Who | Sees | Does |
+|-|-|-|
+| A visitor | The sign-in form | Nothing. People join by invitation |
+| Crew | Plans, who has reported, their own times, finished drills and trends | Report and correct their own steps |
+| A training officer | The same, and everyone's email address | The same, and all of rule 10. Invite and disable crew |
+| An admin | The same | The same, and give out roles |
+
+## Other rules
+- A time is a whole number of seconds, from 0 to 3,600. A plan has up to 60 steps.
+- Each step belongs to a position, such as Driver. Starting a drill puts one person in each position, and one person may fill several.
+- A drill can be entered days after it was held, but not for a day that hasn't begun anywhere on Earth.
+- Two steps of a plan can't have the same name, and nor can two plans, whatever their capitals.
+- When a step is removed from a plan, those that waited for it wait for its prerequisites instead.
+- A plan can only be deleted while it has no drills. Discarding a drill deletes its times, and its number isn't used again.
+- A step's slack is how much longer it could have taken, by itself, without changing the total. A step with no slack held everyone up.
+- A total that equals the target meets it.
+- Trends follow a step through a renaming, and count it only in the drills that had it. Its average slack is over the drills in which it had some. Averages are rounded to the nearest second.
