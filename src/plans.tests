@@ -1,0 +1,38 @@
+import test_tabs { css }
+import server/scenarios { anonymous }
+import ./main { play }
+import ./people { invited }
+
+with scenarios
+
+test "an officer adds a plan, and the crew see it" with test_tabs {
+  play(() => {
+    tab = invited("olga", :officer).0.open_tab("/plans")
+    expect tab.is_visible("No plans yet")
+    tab.click("New plan")
+    tab.type("Name", "Runway crash")
+    tab.type("Target in seconds", "180")
+    tab.click("Add plan")
+
+    crew = invited("ann").0.open_tab("/plans")
+    expect crew.texts(css(".plan-card h2")) == ["Runway crash"]
+    expect crew.is_visible("Target 180 s") and not crew.is_visible("New plan")
+  })
+}
+
+test "crew can't add a plan, and a visitor can't list them" {
+  play(() => {
+    adding = Server.plans.add(PlanDetails { name: "Mine", target: none })
+    expect invited("ann").0.send(adding) fails e and e.kind is :forbidden
+    expect anonymous().send(Server.plans.list()) fails e and e.kind is :signed_out
+  })
+}
+
+test "two plans can't have the same name" {
+  play(() => {
+    (olga, _) = invited("olga", :officer)
+    _ = olga.send(Server.plans.add(PlanDetails { name: "Fuel spill", target: none }))
+    again = Server.plans.add(PlanDetails { name: " fuel SPILL", target: none })
+    expect olga.send(again) fails e and e.message == "Another plan already has that name."
+  })
+}
