@@ -1,0 +1,43 @@
+// The steps of a drill, and what makes a list of them a sound order. The server and the page both
+// use these, so anyone can read this file.
+
+pub const max_steps = 60
+
+pub type StepName = Text
+  where not it.is_blank() and it.char_count() <= 60, "Name the step, in up to 60 characters."
+
+// A seat on the crew, such as Driver. Each drill puts a person in it.
+pub type Position = Text
+  where not it.is_blank() and it.char_count() <= 30, "Name a position, in up to 30 characters."
+
+pub type Seconds = Int where 0 <= it <= 3_600, "Enter whole seconds, from 0 to 3,600."
+
+// `after` has the ids of the steps that have to finish before this one begins.
+pub data Step { key id: Int, name: StepName, position: Position, after: List<Int> }
+
+pub fn Step.waits_for(self, other: Step) -> Bool { @after.has(other.id) }
+
+// Whether each step comes later in the list than all that it waits for. Steps that wait for each
+// other in a circle can't be listed that way, so a list that passes has no circle.
+pub fn is_in_order(steps: [Step]) -> Bool {
+  claim result == every i in 0..steps.size {
+    every j in i..steps.size { not steps[i].waits_for(steps[j]) }
+  }
+
+  for i, step in steps {
+    for j in i..steps.size {
+      if step.waits_for(steps[j]) { return false }
+    }
+  }
+
+  true
+}
+
+// Whether each id is just one step's, and each prerequisite is one of these steps.
+pub fn has_sound_ids(steps: [Step]) -> Bool {
+  ids = Set.of(steps.map(step => step.id))
+  ids.size == steps.size and steps.all(step => step.after.all(id => ids.has(id)))
+}
+
+// Plans and drills save their steps as this type, so neither can hold a circle.
+pub type Steps = List<Step> where it.size <= max_steps and is_in_order(it) and has_sound_ids(it)
