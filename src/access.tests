@@ -4,6 +4,8 @@ import server/two_worlds
 import ./account { joined, signed_in }
 import ./main { play }
 import ./people { invited }
+import ./plan_steps { set_after }
+import ./station { add_crash_plan }
 
 // This fails if a user can see or change what's another's, or use what's only for staff. It finds
 // each export by itself. What the whole station is meant to see is listed as shared.
@@ -13,6 +15,7 @@ test "each route keeps users apart" with scenarios {
     :shared("/_calls/account/join"),
     :shared("/_calls/reset/*"),
     :shared("/_calls/plans/list"),
+    :shared("/_calls/plans/one"),
   ])
 }
 
@@ -31,6 +34,13 @@ test "only staff can tell what a member's email address is" with scenarios {
   })
 }
 
+const only_for_officers: List<Text> = [
+  "/_calls/people/*",
+  "/_calls/plan_steps/*",
+  "/_calls/plans/add",
+  "/_calls/plans/update",
+]
+
 // List what a lower role may use after `except`, so that a route that's added later is refused too.
 const only_for_admins = """
   /_calls/people/* except /_calls/people/list /_calls/people/invite /_calls/people/withdraw
@@ -44,10 +54,12 @@ fn set_up_users(name: Str) -> Customer {
   expect signed_out.post("/_calls/sign_out", "").status() == 204
   ((clerk, _), (leaver, leaver_id)) =
     (invited("clerk-{name}", :officer), invited("left-{name}", :officer))
+  plan = add_crash_plan(clerk, "Plan of {name}")
+  _ = clerk.send(set_after(clerk, plan, 4, [2]))
   Customer {
     people: [user],
     staff: [copy admin, copy clerk],  // They may see every user's data.
-    staff_only: ["/_calls/people/*", "/_calls/plans/add"],
+    staff_only: only_for_officers,
     refused: [(signed_out, "/_calls/account/me"), (clerk, only_for_admins)],
     leavers: [(leaver, admin.new_call(Server.people.set_disabled(leaver_id, true)))],
   }

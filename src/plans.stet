@@ -1,24 +1,49 @@
 // The station's plans. Everyone can read them, and officers write them.
-import calls
+import calls { Edit }
 import unicode
 import server/backend { Staff, Tx, User }
+import ../share/steps { Step }
 import ./state { Plan, PlanName, State, Target }
 
 pub data PlanDetails { name: PlanName, target: Target? }
-pub data ListedPlan { key id: Text, name: Text, target: Int? }
+pub data PlanView { key id: Text, details: PlanDetails, steps: List<Step> }
 
-export query list(_: User, db: State) -> List<ListedPlan> {
-  db.plans.all().map(row => {
-    plan = row.value()
-    ListedPlan { id: row.key(), name: plan.name, target: plan.target }
-  })
+fn PlanDetails.new(plan: Plan) -> PlanDetails {
+  PlanDetails { name: plan.name, target: plan.target }
 }
+
+fn PlanView.new(id: Str, plan: Plan) -> PlanView {
+  PlanView { id, details: PlanDetails(plan), steps: plan.steps }
+}
+
+pub fn saved_plan(db: State, id: Str) -> Plan {
+  db.plans.get(id) else fail calls.not_found("There's no such plan. It may have been deleted.")
+}
+
+export query list(_: User, db: State) -> List<PlanView> {
+  db.plans.all().map(row => PlanView(row.key(), row.value()))
+}
+
+export query one(_: User, db: State, id: Text) -> PlanView { PlanView(id, saved_plan(db, id)) }
 
 export mutation add(_: Staff, edit db: State, edit tx: Tx, details: PlanDetails) -> Text {
   id = tx.new_id()
   check_name_is_free(db, id, details.name)
   db.plans.insert(id, Plan { name: details.name, target: details.target })
   id
+}
+
+export mutation update(
+  _: Staff,
+  edit db: State,
+  id: Text,
+  change: Edit<PlanDetails>,
+) -> PlanDetails {
+  plan = saved_plan(db, id)
+  details = change.over(PlanDetails(plan))
+  check_name_is_free(db, id, details.name)
+  db.plans.put(id, Plan { ..plan, name: details.name, target: details.target })
+  details
 }
 
 fn check_name_is_free(db: State, id: Str, name: Str) {

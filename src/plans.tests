@@ -36,3 +36,16 @@ test "two plans can't have the same name" {
     expect olga.send(again) fails e and e.message == "Another plan already has that name."
   })
 }
+
+test "a plan's name and target can be changed, but not over a change that wasn't seen" {
+  play(() => {
+    (olga, _) = invited("olga", :officer)
+    first = PlanDetails { name: "Spill", target: none }
+    second = PlanDetails { name: "Spill", target: 120 }
+    id = olga.send(Server.plans.add(first))
+    _ = olga.send(Server.plans.update(id, Edit.of(first, second)))
+    late = Edit.of(first, PlanDetails { name: "Spill", target: 90 })
+    expect olga.send(Server.plans.update(id, late)) fails e and e.code == "changed_elsewhere"
+    expect olga.send(Server.plans.one(id)).details == second
+  })
+}

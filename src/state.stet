@@ -2,6 +2,7 @@
 import server/members
 import server/saved_state
 import server/store
+import ../share/steps { Steps }
 import ./roles { Role }
 
 // A form shows the message that follows each `where`.
@@ -14,7 +15,12 @@ pub type PlanName = Text
 pub type Target = Int where 1 <= it <= 7_200, "Enter a target from 1 to 7,200 seconds."
 
 // A kind of drill, which is run again and again.
-pub data Plan { name: PlanName, target: Target? }
+pub data Plan {
+  name: PlanName,
+  target: Target?,
+  steps: Steps = [],
+  last_step_id: Int = 0,  // An id is never used again, since trends follow a step by it.
+}
 
 pub type State {
   // By user id. Show these to others, and not email addresses.

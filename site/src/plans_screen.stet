@@ -3,7 +3,7 @@ import icons { Icon }
 import router
 import widgets/dialog
 import ../../src/account
-import ../../src/plans { ListedPlan }
+import ../../src/plans { PlanView }
 import ./layout { Field, Shell }
 
 view Home() at "/" in Shell {
@@ -40,10 +40,10 @@ view PlansScreen() at "/plans" in Shell {
   if @is_adding { <NewPlanDialog on.close={@is_adding = false}/> }
 }
 
-view PlanCard(plan: ListedPlan) {
+view PlanCard(plan: PlanView) {
   <article class="card stack plan-card">
-    <h2>{plan.name}</h2>
-    if plan.target is some(target) { <p class="muted">"Target {target} s"</p> }
+    <h2>{plan.details.name}</h2>
+    if plan.details.target is some(target) { <p class="muted">"Target {target} s"</p> }
   </article>
 }
 

@@ -1,0 +1,100 @@
+import tasks
+import server/scenarios { TestClient }
+import ./main { play }
+import ./people { invited }
+import ./station { add_crash_plan }
+
+with scenarios
+
+fn steps_of(client: TestClient, plan_id: Str) -> List<Step> {
+  client.send(Server.plans.one(plan_id)).steps
+}
+
+// The call that makes a step wait for `after`, and nothing else.
+pub fn set_after(
+  client: TestClient,
+  plan_id: Str,
+  step_id: Int,
+  after: List<Int>,
+) -> calls.ExportCall<StepDetails> {
+  was = StepDetails(steps_of(client, plan_id).first_where(step => step.id == step_id) else never)
+  Server.plan_steps.update(plan_id, step_id, Edit.of(was, StepDetails { ..was, after }))
+}
+
+test "a step that waits for a later one is moved after it" {
+  play(() => {
+    (olga, _) = invited("olga", :officer)
+    plan = add_crash_plan(olga)
+    _ = olga.send(set_after(olga, plan, 2, [4, 4]))
+    expect steps_of(olga, plan).map(step => step.id) == [1, 3, 4, 2, 5]
+    expect steps_of(olga, plan)[3].after == [4]
+  })
+}
+
+test "a circle is refused, with the steps that would make it" {
+  play(() => {
+    (olga, _) = invited("olga", :officer)
+    plan = add_crash_plan(olga)
+    before = steps_of(olga, plan)
+    expect olga.send(set_after(olga, plan, 1, [3])) fails e
+      and e.message
+        == "That would go in a circle: “Alarm” waits for “Doors”, which waits for “Alarm”."
+    expect olga.send(set_after(olga, plan, 3, [3])) fails e
+      and e.message == "A step can't wait for itself."
+    expect steps_of(olga, plan) == before
+  })
+}
+
+test "of two officers who each add half of a circle at once, one is refused" {
+  play(() => {
+    simulate(only: [], () => {
+      officers = [invited("olga", :officer).0, invited("omar", :officer).0]
+      plan = add_crash_plan(officers[0])
+      halves = [set_after(officers[0], plan, 2, [3]), set_after(officers[1], plan, 3, [2])]
+      replies = tasks.map_index(2, i => officers[i].post_call(halves[i]))
+      expect replies.count(reply => reply.status() == 200) == 1
+      expect replies.count(reply => reply.contains("go in a circle")) == 1
+    })
+  })
+}
+
+test "a removed step can't be waited for or edited, and its id isn't used again" {
+  play(() => {
+    (olga, _) = invited("olga", :officer)
+    plan = add_crash_plan(olga)
+    stale_edit = set_after(olga, plan, 5, [1])
+    olga.send(Server.plan_steps.remove(plan, Seen.of(steps_of(olga, plan)[4])))
+    expect olga.send(stale_edit) fails e and e.message == "That step has been removed."
+
+    foam = StepDetails { name: "Foam", position: "Driver", after: [5] }
+    expect olga.send(Server.plan_steps.add(plan, foam)) fails e
+      and e.message.contains("has been removed")
+    expect olga.send(Server.plan_steps.add(plan, StepDetails { ..foam, after: [] })) == 6
+  })
+}
+
+test "names differ by more than capitals, and a position keeps one spelling" {
+  play(() => {
+    (olga, _) = invited("olga", :officer)
+    plan = add_crash_plan(olga)
+    doors = StepDetails { name: "DOORS", position: "driver " }
+    expect olga.send(Server.plan_steps.add(plan, doors)) fails e
+      and e.message == "Another step already has that name."
+    _ = olga.send(Server.plan_steps.add(plan, StepDetails { ..doors, name: "Radio" }))
+    expect steps_of(olga, plan)[5].position == "Driver"
+  })
+}
+
+test "a plan takes 60 steps, and no more" {
+  play(() => {
+    (olga, _) = invited("olga", :officer)
+    plan = add_crash_plan(olga)
+    for id in 6..=60 {
+      step = StepDetails { name: "Step {id}", position: "Driver", after: [id - 1] }
+      _ = olga.send(Server.plan_steps.add(plan, step))
+    }
+
+    one_more = Server.plan_steps.add(plan, StepDetails { name: "More", position: "Driver" })
+    expect olga.send(one_more) fails e and e.message == "A plan can have up to 60 steps."
+  })
+}
