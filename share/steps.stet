@@ -41,3 +41,13 @@ pub fn has_sound_ids(steps: [Step]) -> Bool {
 
 // Plans and drills save their steps as this type, so neither can hold a circle.
 pub type Steps = List<Step> where it.size <= max_steps and is_in_order(it) and has_sound_ids(it)
+
+// Each position that has a step, in the order that they first act.
+pub fn positions(steps: [Step]) -> List<Text> {
+  var found = List<Text>()
+  for step in steps {
+    if not found.has(step.position) { found.push(step.position) }
+  }
+
+  found
+}

@@ -13,6 +13,9 @@ h1 { letter-spacing: -0.02em }
 .brand svg { color: var(--primary-text) }
 .cards { display: grid; gap: 1rem; grid-template-columns: repeat(auto-fill, minmax(min(19rem, 100%), 1fr)) }
 .cards:empty { display: none }
+a.card { color: inherit; text-decoration: none; align-content: start; --gap: 0.5rem }
+a.card:hover { border-color: var(--ring) }
+.field { display: grid; gap: 0.375rem }
 
 /* The screens before signing in */
 .gate { display: grid; min-height: 100dvh; grid-template-columns: 1fr 1fr; align-items: center }

@@ -1,4 +1,5 @@
 import tasks
+import test_tabs { BrowserTab, css, role }
 import server/scenarios { TestClient }
 import ./main { play }
 import ./people { invited }
@@ -96,5 +97,57 @@ test "a plan takes 60 steps, and no more" {
 
     one_more = Server.plan_steps.add(plan, StepDetails { name: "More", position: "Driver" })
     expect olga.send(one_more) fails e and e.message == "A plan can have up to 60 steps."
+  })
+}
+
+// ## Through the page
+
+fn wait_for(tab: BrowserTab, name: Str) {
+  tab.type("Waits for", name)
+  tab.click(role(:option, name))
+}
+
+test "an officer adds a step, and removes one that it waits for" with test_tabs {
+  play(() => {
+    (olga, _) = invited("olga", :officer)
+    tab = olga.open_tab("/plans/{add_crash_plan(olga)}")
+    tab.click("New step")
+    tab.type("Step", "Foam")
+    tab.type("Position that does it", "Rescuer")
+    wait_for(tab, "Drive")
+    tab.click("Add step")
+    expect tab.is_visible("6 steps · Target 90 s")
+    expect tab.count(css(".diagram .line")) == 7
+    expect tab.texts(css("tbody td:nth-child(3)"))
+      == ["The alarm", "Alarm", "Alarm", "Alarm", "Dress, Doors, Start the truck", "Drive"]
+
+    tab.click("Remove Drive")
+    tab.click("Remove")
+    expect tab.texts(css(".diagram strong"))
+      == ["Alarm", "Dress", "Doors", "Start the truck", "Foam"]
+    expect tab.texts(css("tbody td:nth-child(3)"))[4] == "Dress, Doors, Start the truck"
+  })
+}
+
+test "the form explains a circle, and keeps what was chosen" with test_tabs {
+  play(() => {
+    (olga, _) = invited("olga", :officer)
+    tab = olga.open_tab("/plans/{add_crash_plan(olga)}")
+    tab.click("Edit Dress")
+    wait_for(tab, "Drive")
+    tab.click("Save")
+    expect tab.has_text(css("dialog"), "“Dress” waits for “Drive”, which waits for “Dress”.")
+    expect tab.count(css(".chip")) == 2
+  })
+}
+
+test "crew can read a plan, but can't change it" with test_tabs {
+  play(() => {
+    ((olga, _), (ann, _)) = (invited("olga", :officer), invited("ann"))
+    plan = add_crash_plan(olga)
+    tab = ann.open_tab("/plans/{plan}")
+    expect tab.count(css("tbody td:nth-child(3)")) == 5
+    expect not (tab.is_visible("New step") or tab.is_visible("Edit Dress"))
+    expect ann.send(set_after(ann, plan, 2, [])) fails e and e.kind is :forbidden
   })
 }

@@ -13,10 +13,11 @@ test "an officer adds a plan, and the crew see it" with test_tabs {
     tab.type("Name", "Runway crash")
     tab.type("Target in seconds", "180")
     tab.click("Add plan")
+    expect tab.is_visible("No steps yet")
 
     crew = invited("ann").0.open_tab("/plans")
     expect crew.texts(css(".plan-card h2")) == ["Runway crash"]
-    expect crew.is_visible("Target 180 s") and not crew.is_visible("New plan")
+    expect crew.is_visible("0 steps · Target 180 s") and not crew.is_visible("New plan")
   })
 }
 

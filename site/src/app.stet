@@ -4,6 +4,7 @@ import site
 import ./layout { Gate }
 import ./account_screen
 import ./people_screen
+import ./plan_screen
 import ./plans_screen
 import ./reset_screens
 import ./sign_in { SignInForm }

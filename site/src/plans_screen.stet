@@ -1,10 +1,12 @@
 // The list of plans.
 import icons { Icon }
 import router
-import widgets/dialog
+import ../../share/steps
 import ../../src/account
 import ../../src/plans { PlanView }
-import ./layout { Field, Shell }
+import ./layout { Shell }
+import ./plan_forms { NewPlanDialog }
+import ./words
 
 view Home() at "/" in Shell {
   task redirect { router.replace("/plans") }
@@ -41,27 +43,11 @@ view PlansScreen() at "/plans" in Shell {
 }
 
 view PlanCard(plan: PlanView) {
-  <article class="card stack plan-card">
+  <a class="card stack plan-card" href="/plans/{plan.id}">
     <h2>{plan.details.name}</h2>
-    if plan.details.target is some(target) { <p class="muted">"Target {target} s"</p> }
-  </article>
-}
-
-view NewPlanDialog(on.close) {
-  <dialog.Dialog aria-label="New plan" on.close={on.close()}>
-    <h2>"New plan"</h2>
-    <form
-      on.submit={
-        _ = await Server.plans.add(form)
-        on.close()
-      }
-    >
-      <Field label="Name" name="name" placeholder="Runway crash response" required autofocus/>
-      <Field label="Target in seconds" name="target" inputmode="numeric" placeholder="Optional"/>
-      <footer>
-        <button type="button" on.click={on.close()}>"Cancel"</button>
-        <button class="primary">"Add plan"</button>
-      </footer>
-    </form>
-  </dialog.Dialog>
+    <p class="muted">{words.plan_summary(plan)}</p>
+    <p class="row">
+      for position in steps.positions(plan.steps) { <span class="badge">{position}</span> }
+    </p>
+  </a>
 }

@@ -1,0 +1,93 @@
+// The dialogs that add a step to a plan, and edit one.
+import editing { Draft }
+import text_search
+import widgets/combobox
+import widgets/dialog
+import ../../share/steps { Step }
+import ../../src/plan_steps { StepDetails }
+import ../../src/plans { PlanView }
+import ./layout { Field }
+
+pub view NewStepDialog(plan: PlanView, on.close) {
+  var draft = Draft<StepDetails>.blank()
+
+  <dialog.Dialog aria-label="New step" on.close={on.close()}>
+    <h2>"New step"</h2>
+    <form
+      edits={edit @draft}
+      key={plan.id}
+      on.submit={
+        _ = await Server.plan_steps.add(plan.id, form)
+        on.close()
+      }
+    >
+      <StepFields draft={edit @draft} others={plan.steps}/>
+      <footer>
+        <button type="button" on.click={on.close()}>"Cancel"</button>
+        <button class="primary">"Add step"</button>
+      </footer>
+    </form>
+  </dialog.Dialog>
+}
+
+pub view EditStepDialog(plan: PlanView, step: Step, on.close) {
+  var draft = Draft.of(StepDetails { name: step.name, position: step.position, after: step.after })
+
+  <dialog.Dialog aria-label="Edit step" on.close={on.close()}>
+    <h2>"Edit step"</h2>
+    <form
+      edits={edit @draft}
+      key={step.id}
+      on.submit={
+        await Server.plan_steps.update(plan.id, step.id, form)
+        on.close()
+      }
+    >
+      <StepFields draft={edit @draft} others={plan.steps.filter(other => other.id != step.id)}/>
+      <footer>
+        <button type="button" on.click={on.close()}>"Cancel"</button>
+        <button class="primary">"Save"</button>
+      </footer>
+    </form>
+  </dialog.Dialog>
+}
+
+view StepFields(edit draft: Draft<StepDetails>, others: [Step]) {
+  var search = ""
+  live chosen = (@draft.after.value() else []).map(id => option_for(others, id))
+  live offered = others
+    .filter(step => text_search.contains(step.name, @search))
+    .map(step => option_for(others, step.id))
+
+  <Field label="Step" value={edit @draft.name} placeholder="Open the bay doors" required autofocus/>
+  <Field
+    label="Position that does it"
+    value={edit @draft.position}
+    placeholder="Driver"
+    list="positions"
+    required
+  />
+  <datalist id="positions">
+    for position in steps.positions(others) { <option value={position}></option> }
+  </datalist>
+  <div class="field" form-part={edit @draft.after}>
+    <label for="waits-for">"Waits for"</label>
+    <combobox.MultiSelect
+      id="waits-for"
+      chosen={@chosen}
+      options={@offered}
+      no_options="No other step matches."
+      on.search={@search = value}
+      on.change={@draft.after.set(value.filter_map(option => option.value.to_int()))}
+    />
+    <small class="muted">
+      "It starts when the last of these ends. With none, it starts at the alarm."
+    </small>
+  </div>
+}
+
+// Another officer may remove a step while it's chosen here.
+fn option_for(others: [Step], id: Int) -> combobox.Option {
+  label = others.first_where(step => step.id == id)?.name else "A removed step"
+  combobox.Option { value: "{id}", label }
+}

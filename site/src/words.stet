@@ -1,0 +1,16 @@
+// Phrases that several screens use.
+import ../../share/steps { Step }
+import ../../src/plans { PlanView }
+
+pub fn seconds(count: Int) -> Text { "{count.with_commas()} s" }
+
+pub fn plan_summary(plan: PlanView) -> Text {
+  size = plan.steps.size.with_noun("step", "steps")
+  target = plan.details.target else return size
+  "{size} · Target {seconds(target)}"
+}
+
+pub fn prerequisites(steps: [Step], step: Step) -> Text {
+  names = steps.filter(other => step.waits_for(other)).map(other => Text(other.name))
+  if names.is_empty() { "The alarm" } else { names.join(", ") }
+}
