@@ -38,6 +38,7 @@ const only_for_officers: List<Text> = [
   "/_calls/people/*",
   "/_calls/plan_steps/*",
   "/_calls/plans/add",
+  "/_calls/plans/add_example",
   "/_calls/plans/update",
 ]
 

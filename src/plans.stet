@@ -3,6 +3,7 @@ import calls { Edit }
 import unicode
 import server/backend { Staff, Tx, User }
 import ../share/steps { Step }
+import ./example_plan
 import ./state { Plan, PlanName, State, Target }
 
 pub data PlanDetails { name: PlanName, target: Target? }
@@ -30,6 +31,16 @@ export mutation add(_: Staff, edit db: State, edit tx: Tx, details: PlanDetails)
   id = tx.new_id()
   check_name_is_free(db, id, details.name)
   db.plans.insert(id, Plan { name: details.name, target: details.target })
+  id
+}
+
+export mutation add_example(_: Staff, edit db: State, edit tx: Tx) -> Text {
+  (id, plan) = (tx.new_id(), example_plan.plan())
+  check_name_is_free(db, id, plan.name) catch _ {
+    fail calls.invalid("The example has already been added.")
+  }
+
+  db.plans.insert(id, plan)
   id
 }
 

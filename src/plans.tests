@@ -50,3 +50,14 @@ test "a plan's name and target can be changed, but not over a change that wasn't
     expect olga.send(Server.plans.one(id)).details == second
   })
 }
+
+test "a new station can start from the example, once" with test_tabs {
+  play(() => {
+    (olga, _) = invited("olga", :officer)
+    tab = olga.open_tab("/plans")
+    tab.click("Start from an example")
+    expect tab.is_visible("11 steps · Target 180 s")
+    expect olga.send(Server.plans.add_example()) fails e
+      and e.message == "The example has already been added."
+  })
+}

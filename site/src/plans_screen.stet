@@ -34,6 +34,16 @@ view PlansScreen() at "/plans" in Shell {
       <Icon name={icons.workflow}/>
       <h2>"No plans yet"</h2>
       <p>"A training officer lists a drill's steps here, before its first run."</p>
+      if @me.is_officer {
+        <button
+          on.click={
+            id = await Server.plans.add_example()
+            router.push("/plans/{id}")
+          }
+        >
+          "Start from an example"
+        </button>
+      }
     </div>
   }
   <div class="cards">
