@@ -10,7 +10,7 @@
 }
 
 h1 { letter-spacing: -0.02em }
-.brand svg { color: var(--primary-text) }
+.brand svg { background: var(--night); color: var(--high-visibility) }
 .cards { display: grid; gap: 1rem; grid-template-columns: repeat(auto-fill, minmax(min(19rem, 100%), 1fr)) }
 .cards:empty { display: none }
 a.card { color: inherit; text-decoration: none; align-content: start; --gap: 0.5rem }

@@ -3,9 +3,9 @@ import ../../share/steps { Step }
 import ./flow_layout { Cell, prerequisites }
 
 // These are in pixels.
-const box_width = 136
+const box_width = 156
 const box_height = 72
-const gap = 32
+const gap = 48
 const row_gap = 12
 
 // `box` draws what's inside a step's box, given its place in `steps`.

@@ -22,7 +22,10 @@ pub view Layout(children: view()) {
 }
 
 // Goes around the screens that a visitor can reach.
-pub view Gate(children: view()) in Layout {
+pub view VisitorLayout(children: view()) in Layout { <Gate>children()</Gate> }
+
+// The error page draws this itself, since it only gets the outermost layout.
+pub view Gate(children: view()) {
   <div class="gate">
     <aside>
       <p class="brand"><Icon name={icons.timer}/>"The Seconds That Mattered"</p>
