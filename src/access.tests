@@ -5,7 +5,7 @@ import ./account { joined, signed_in }
 import ./main { play }
 import ./people { invited }
 import ./plan_steps { set_after }
-import ./station { add_crash_plan }
+import ./station { add_crash_plan, starting }
 
 // This fails if a user can see or change what's another's, or use what's only for staff. It finds
 // each export by itself. What the whole station is meant to see is listed as shared.
@@ -14,6 +14,7 @@ test "each route keeps users apart" with scenarios {
   access_test.run(play, set_up_users, [
     :shared("/_calls/account/join"),
     :shared("/_calls/reset/*"),
+    :shared("/_calls/debrief/one"),
     :shared("/_calls/plans/list"),
     :shared("/_calls/plans/one"),
   ])
@@ -35,6 +36,7 @@ test "only staff can tell what a member's email address is" with scenarios {
 }
 
 const only_for_officers: List<Text> = [
+  "/_calls/drills/*",
   "/_calls/people/*",
   "/_calls/plan_steps/*",
   "/_calls/plans/add",
@@ -51,12 +53,13 @@ const only_for_admins = """
 // This is called for each of two users, on one server. If the test can't make an export work, it
 // prints a line to add here, and a release waits for that.
 fn set_up_users(name: Str) -> Customer {
-  (user, signed_out, admin) = (joined(name), joined("old-{name}"), signed_in("admin"))
+  ((user, user_id), signed_out, admin) = (invited(name), joined("old-{name}"), signed_in("admin"))
   expect signed_out.post("/_calls/sign_out", "").status() == 204
   ((clerk, _), (leaver, leaver_id)) =
     (invited("clerk-{name}", :officer), invited("left-{name}", :officer))
   plan = add_crash_plan(clerk, "Plan of {name}")
   _ = clerk.send(set_after(clerk, plan, 4, [2]))
+  _ = clerk.send(starting(clerk, plan, [user_id, user_id, leaver_id]))
   Customer {
     people: [user],
     staff: [copy admin, copy clerk],  // They may see every user's data.

@@ -8,7 +8,8 @@ import ./state { database, State }
 
 pub type UserName = state.UserName
 
-pub fn name_of(db: State, user_id: Str) -> Text { db.names.get(user_id) else "" }
+// Only someone whose invitation was withdrawn has no name.
+pub fn name_of(db: State, user_id: Str) -> Text { db.names.get(user_id) else "Someone who left" }
 
 // The page uses the last two to offer only what the server would allow.
 pub data Me { name: Text, is_officer: Bool, is_admin: Bool }

@@ -7,14 +7,19 @@ import ./example_plan
 import ./state { Plan, PlanName, State, Target }
 
 pub data PlanDetails { name: PlanName, target: Target? }
-pub data PlanView { key id: Text, details: PlanDetails, steps: List<Step> }
+pub data PlanView { key id: Text, details: PlanDetails, steps: List<Step>, drills_started: Int }
 
 fn PlanDetails.new(plan: Plan) -> PlanDetails {
   PlanDetails { name: plan.name, target: plan.target }
 }
 
-fn PlanView.new(id: Str, plan: Plan) -> PlanView {
-  PlanView { id, details: PlanDetails(plan), steps: plan.steps }
+pub fn PlanView.new(id: Str, plan: Plan) -> PlanView {
+  PlanView {
+    id,
+    details: PlanDetails(plan),
+    steps: plan.steps,
+    drills_started: plan.drills_started,
+  }
 }
 
 pub fn saved_plan(db: State, id: Str) -> Plan {

@@ -1,4 +1,5 @@
 // What the server saves, and the rules that every change has to follow.
+import time
 import server/members
 import server/saved_state
 import server/store
@@ -20,15 +21,46 @@ pub data Plan {
   target: Target?,
   steps: Steps = [],
   last_step_id: Int = 0,  // An id is never used again, since trends follow a step by it.
+  drills_started: Int = 0,
+}
+
+// One run of a plan, with its own copy of the steps and the target. `crew` has the id of whoever
+// is to report each step.
+pub data Drill {
+  plan_id: Text,
+  number: Int,
+  held_on: time.Date,
+  target: Target?,
+  steps: Steps,
+  crew: List<Text>,
+} where crew.size == steps.size and not steps.is_empty()
+
+pub data DrillIndexes { plan_and_day: store.Index<(Text, time.Date)> }
+
+pub DrillIndexes is store.Indexes<Text, Drill> {
+  fn add_keys(edit self, _id: Text, drill: Drill) {
+    @plan_and_day.add((drill.plan_id, drill.held_on))
+  }
 }
 
 pub type State {
   // By user id. Show these to others, and not email addresses.
   pub names: store.Table<Text, UserName> = store.Table(),
-  pub plans: store.Table<Text, Plan> = store.Table(),  // by id
+  pub plans: store.Table<Text, Plan> = store.Table(),                                  // by id
+  pub drills: store.Table<Text, Drill, store.InMemory, DrillIndexes> = store.Table(),  // by id
 }
 
 pub State is store.Tables
+
+// A plan's drills, from the one that was held last.
+pub fn State.drills_of(
+  self,
+  plan_id: Str,
+) -> store.Iter<Text, Drill, store.InMemory, store.ByIndex<(Text, time.Date)>> {
+  from self
+
+  @drills.all_by(it => it.plan_and_day).under(plan_id).reversed()
+}
 
 pub const database = saved_state.Database<State>.new()
 
@@ -49,7 +81,7 @@ pub State is saved_state.Stored {
   // This runs after every change, and nothing is saved if a rule is broken. Each `proved require`
   // has `stet prove` show that no mutation can break that rule.
   fn rules(before: State, after: State, edit tx: saved_state.Tx) {
-    State { names, plans } = after
+    State { names, plans, drills } = after
     is_officer = tx.role >= Role.officer.rank()
 
     only_own_name = names.all_changes(before.names, (member_id, _, _) => member_id == tx.user_id)
@@ -58,5 +90,25 @@ pub State is saved_state.Stored {
     same_plans = plans.all_changes(before.plans, (_, _, _) => false)
     kept_plans = tx.keeps_rule("only an officer can change a plan", same_plans or is_officer)
     proved require kept_plans
+
+    same_drills = drills.all_changes(before.drills, (_, _, _) => false)
+    kept_drills = tx.keeps_rule("only an officer can change a drill", same_drills or is_officer)
+    proved require kept_drills
+
+    keeps_order = drills.all_changes(before.drills, (_, old_drill, new_drill) => {
+      drill = new_drill else return true
+      if old_drill is some(earlier) { return drill.has_basis_of(earlier) }
+      before.plans.get(drill.plan_id) is some(plan)
+        and drill.steps == plan.steps
+        and drill.target == plan.target
+    })
+
+    kept_order =
+      tx.keeps_rule("a drill keeps the steps that its plan had when it began", keeps_order)
+    proved require kept_order
   }
+}
+
+fn Drill.has_basis_of(self, earlier: Drill) -> Bool {
+  @plan_id == earlier.plan_id and @steps == earlier.steps and @target == earlier.target
 }

@@ -1,9 +1,19 @@
 // These tests break each rule in `State.rules` on purpose. The mutations never do, so nothing else
 // would notice if a rule were weakened or removed.
 
+import ./ordering { steps_from }
+
+// Ann has the first of a drill's two steps, and Bo has the second.
+fn sample_drill() -> Drill {
+  held_on = time.date(Moment.epoch())
+  steps = steps_from(["a", "b a"])
+  Drill { plan_id: "crash", number: 1, held_on, target: none, steps, crew: ["ann", "bo"] }
+}
+
 fn sample_state() -> State {
   var sample = State {}
-  sample.plans.insert("crash", Plan { name: "Crash", target: none })
+  sample.plans.insert("crash", Plan { name: "Crash", target: none, steps: sample_drill().steps })
+  sample.drills.insert("open", sample_drill())
   sample
 }
 
@@ -27,4 +37,20 @@ test "only an officer can change a plan" {
   expect is_allowed("olga", db => db.plans.put(id, plan))
   expect not is_allowed("ann", db => db.plans.put(id, plan))
   expect not is_allowed("ann", db => db.plans.remove("crash"))
+}
+
+test "only an officer can change a drill" {
+  (id, drill) = (each("open", "new"), Drill { ..sample_drill(), crew: ["ann", "ann"] })
+  expect is_allowed("olga", db => db.drills.put(id, drill))
+  expect not is_allowed("ann", db => db.drills.put(id, drill))
+  expect not is_allowed("ann", db => db.drills.remove("open"))
+}
+
+test "a drill keeps the steps that its plan had when it began" {
+  changed = each(
+    Drill { ..sample_drill(), steps: steps_from(["a", "b"]) },
+    Drill { ..sample_drill(), target: 90 },
+    Drill { ..sample_drill(), plan_id: "other" },
+  )
+  expect not is_allowed("olga", db => db.drills.put(each("open", "new"), changed))
 }

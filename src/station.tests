@@ -1,5 +1,9 @@
 // The plan and the people that most scenes use.
+import calls { ExportCall, Seen }
+import time
 import server/scenarios { TestClient }
+import ./drills { Seat }
+import ./people { invited }
 import ./plan_steps { StepDetails }
 import ./plans { PlanDetails }
 
@@ -21,4 +25,41 @@ pub fn add_crash_plan(officer: TestClient, name: Str = "Crash") -> Text {
   }
 
   id
+}
+
+// The call that starts a drill of that plan, with these people as Watch, Rescuer and Driver. A
+// scene begins on the first of March.
+pub fn starting(
+  officer: TestClient,
+  plan_id: Str,
+  ids: [Text],
+  day: Str = "2027-03-01",
+) -> ExportCall<Text> {
+  var seats = List<Seat>()
+  for i, person_id in ids {
+    seats.push(Seat { position: ["Watch", "Rescuer", "Driver"][i], person_id })
+  }
+
+  seen = Seen.of(officer.send(Server.plans.one(plan_id)))
+  Server.drills.start(seen, time.Date.parse(day) else never, seats)
+}
+
+// Olga is an officer. Ann has the watch, Bo is the rescuer and Cy drives.
+pub data Station {
+  olga: TestClient,
+  ann: TestClient,
+  bo: TestClient,
+  cy: TestClient,
+  crew_ids: List<Text>,
+  plan: Text,
+}
+
+pub fn Station.new() -> Station {
+  (olga, _) = invited("olga", :officer)
+  ((ann, ann_id), (bo, bo_id), (cy, cy_id)) = (invited("ann"), invited("bo"), invited("cy"))
+  Station { plan: add_crash_plan(olga), olga, ann, bo, cy, crew_ids: [ann_id, bo_id, cy_id] }
+}
+
+pub fn Station.start(self, day: Str = "2027-03-01") -> Text {
+  @olga.send(starting(@olga, @plan, @crew_ids, day))
 }

@@ -1,0 +1,91 @@
+// What officers do to a drill. reports.stet has what the crew do.
+import calls { Seen }
+import time
+import server/backend { Staff, Tx }
+import ./account
+import ./plans { PlanView, saved_plan }
+import ./state { database, Drill, State }
+
+// Someone who can be given a step.
+pub data Colleague { key id: Text, name: Text }
+pub data Seat { position: Text, person_id: Text }
+
+// People who share a name are told apart by their addresses.
+export query roster(_: Staff) -> List<Colleague> {
+  active = database.members().list().items.filter(member => not member.disabled)
+  names = active.map(member => account.name_of(database.state(), member.id))
+  var listed = List<Colleague>()
+  for i, member in active {
+    is_shared = names.count(name => name == names[i]) > 1
+    name = if is_shared { "{names[i]} ({member.name})" } else { copy names[i] }
+    listed.push(Colleague { id: member.id, name })
+  }
+
+  listed.sorted_by(colleague => colleague.name.lower_ascii())
+}
+
+// Who filled each position in the plan's latest drill, as a suggestion for the next.
+export query last_seats(_: Staff, db: State, plan_id: Text) -> List<Seat> {
+  var seats = List<Seat>()
+  for row in db.drills_of(plan_id).limit(1) {
+    drill = row.value()
+    for place, step in drill.steps {
+      if seats.any(seat => seat.position == step.position) { continue }
+      seats.push(Seat { position: step.position, person_id: drill.crew[place] })
+    }
+  }
+
+  seats
+}
+
+// Returns the drill's id. `seen` has the plan's count of drills as well as its steps, so two
+// officers don't both start the same drill.
+export mutation start(
+  _: Staff,
+  edit db: State,
+  edit tx: Tx,
+  seen: Seen<PlanView>,
+  held_on: time.Date,
+  seats: List<Seat>,
+) -> Text {
+  plan_id = seen.value.id
+  var plan = saved_plan(db, plan_id)
+  seen.check_unchanged(PlanView(plan_id, plan), message: plan_has_changed)
+  if plan.steps.is_empty() {
+    fail calls.invalid("Add a step to this plan before running it.")
+  }
+
+  // The server doesn't know the station's time zone, and none is over 14 hours ahead of UTC.
+  if held_on > time.date(tx.now + 14h) { fail calls.invalid("That day hasn't come yet.") }
+
+  crew = plan.steps.map(step => seated_at(tx, seats, step.position))
+  plan.drills_started += 1
+  id = tx.new_id()
+  db.drills.insert(id, Drill {
+    plan_id,
+    number: plan.drills_started,
+    held_on,
+    target: plan.target,
+    steps: plan.steps,
+    crew,
+  })
+
+  db.plans.put(plan_id, plan)
+  id
+}
+
+const plan_has_changed =
+  "Someone has just changed this plan or started a drill of it. Check, and then try again."
+
+fn seated_at(tx: Tx, seats: [Seat], position: Str) -> Text {
+  seat = seats.first_where(it => it.position == position)
+    else fail calls.invalid("Choose someone for {position}.")
+  check_can_report(tx, seat.person_id)
+  copy seat.person_id
+}
+
+fn check_can_report(tx: Tx, person_id: Str) {
+  if tx.members.get(person_id)?.disabled != false {
+    fail calls.invalid("Someone you chose is no longer on the crew. Choose another person.")
+  }
+}
