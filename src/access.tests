@@ -1,3 +1,4 @@
+import calls { Edit }
 import server/access_test { Customer }
 import server/scenarios { anonymous }
 import server/two_worlds
@@ -5,7 +6,8 @@ import ./account { joined, signed_in }
 import ./main { play }
 import ./people { invited }
 import ./plan_steps { set_after }
-import ./station { add_crash_plan, starting }
+import ./station { Station, add_crash_plan, starting }
+import ./reports
 
 // This fails if a user can see or change what's another's, or use what's only for staff. It finds
 // each export by itself. What the whole station is meant to see is listed as shared.
@@ -35,6 +37,20 @@ test "only staff can tell what a member's email address is" with scenarios {
   })
 }
 
+test "while a step is unreported, nobody can tell what anyone else's time is" with scenarios {
+  set_time_limit(5m)
+  two_worlds.run(play, worlds => {
+    station = Station()
+    drill = station.run([5])
+    _ = worlds.secretly_either(
+      owner: station.bo,
+      outsiders: [copy station.olga, copy station.ann, anonymous()],
+      () => station.bo.post_call(Server.reports.report(drill, 1, 30)),
+      () => station.bo.post_call(Server.reports.report(drill, 1, 47)),
+    )
+  })
+}
+
 const only_for_officers: List<Text> = [
   "/_calls/drills/*",
   "/_calls/people/*",
@@ -59,7 +75,9 @@ fn set_up_users(name: Str) -> Customer {
     (invited("clerk-{name}", :officer), invited("left-{name}", :officer))
   plan = add_crash_plan(clerk, "Plan of {name}")
   _ = clerk.send(set_after(clerk, plan, 4, [2]))
-  _ = clerk.send(starting(clerk, plan, [user_id, user_id, leaver_id]))
+  drill = clerk.send(starting(clerk, plan, [user_id, user_id, leaver_id]))
+  user.send(Server.reports.report(drill, 0, 5))
+  _ = user.send(Server.reports.correct(drill, 0, Edit.of(5, 6)))
   Customer {
     people: [user],
     staff: [copy admin, copy clerk],  // They may see every user's data.

@@ -8,6 +8,7 @@ import ./drills
 import ./people
 import ./plan_steps
 import ./plans
+import ./reports
 import ./reset
 import ./state { database }
 
@@ -26,6 +27,7 @@ pub fn add(edit router: backend.Router) {
   people.add_routes(edit router)
   plan_steps.add_routes(edit router)
   plans.add_routes(edit router)
+  reports.add_routes(edit router)
   reset.add_routes(edit router)
   backend.add_sign_out(edit router, database)
   router.background(() => account_mail.send_codes(database))

@@ -1,9 +1,10 @@
 // What the server saves, and the rules that every change has to follow.
 import time
 import server/members
+import server/private_rows { Private }
 import server/saved_state
 import server/store
-import ../share/steps { Steps }
+import ../share/steps { Seconds, Steps }
 import ./roles { Role }
 
 // A form shows the message that follows each `where`.
@@ -43,11 +44,17 @@ pub DrillIndexes is store.Indexes<Text, Drill> {
   }
 }
 
+// `first_shown` is the time that the crew first saw in the timeline, if it's been corrected since.
+pub data Report { seconds: Seconds, first_shown: Seconds? = none }
+
 pub type State {
   // By user id. Show these to others, and not email addresses.
   pub names: store.Table<Text, UserName> = store.Table(),
   pub plans: store.Table<Text, Plan> = store.Table(),                                  // by id
   pub drills: store.Table<Text, Drill, store.InMemory, DrillIndexes> = store.Table(),  // by id
+
+  // By the drill's id and the step's place in it. A report's owner is whoever made it.
+  pub reports: store.Table<(Text, Int), Private<Report>> = store.Table(),
 }
 
 pub State is store.Tables
@@ -81,7 +88,7 @@ pub State is saved_state.Stored {
   // This runs after every change, and nothing is saved if a rule is broken. Each `proved require`
   // has `stet prove` show that no mutation can break that rule.
   fn rules(before: State, after: State, edit tx: saved_state.Tx) {
-    State { names, plans, drills } = after
+    State { names, plans, drills, reports } = after
     is_officer = tx.role >= Role.officer.rank()
 
     only_own_name = names.all_changes(before.names, (member_id, _, _) => member_id == tx.user_id)
@@ -106,6 +113,17 @@ pub State is saved_state.Stored {
     kept_order =
       tx.keeps_rule("a drill keeps the steps that its plan had when it began", keeps_order)
     proved require kept_order
+
+    only_own_steps = reports.all_changes(before.reports, (key, _, new_report) => {
+      (drill_id, place) = key
+      report = new_report else return not drills.has(drill_id)
+      report.owner == tx.user_id
+        and drills.get(drill_id) is some(drill)
+        and drill.crew.get(place) == tx.user_id
+    })
+
+    kept_own_steps = tx.keeps_rule("people only report the steps assigned to them", only_own_steps)
+    proved require kept_own_steps
   }
 }
 

@@ -14,7 +14,12 @@ fn sample_state() -> State {
   var sample = State {}
   sample.plans.insert("crash", Plan { name: "Crash", target: none, steps: sample_drill().steps })
   sample.drills.insert("open", sample_drill())
+  sample.reports.insert(("open", 0), report_by("ann"))
   sample
+}
+
+fn report_by(owner: Str, seconds: Seconds = 10) -> Private<Report> {
+  Private(owner, Report { seconds })
 }
 
 // Olga is an officer, and everyone else is crew.
@@ -53,4 +58,15 @@ test "a drill keeps the steps that its plan had when it began" {
     Drill { ..sample_drill(), plan_id: "other" },
   )
   expect not is_allowed("olga", db => db.drills.put(each("open", "new"), changed))
+}
+
+test "people only report the steps assigned to them" {
+  expect is_allowed("bo", db => db.reports.put(("open", 1), report_by("bo")))
+  expect is_allowed("ann", db => db.reports.put(("open", 0), report_by("ann", 11)))
+
+  other = each("ann", "olga")
+  expect not is_allowed(other, db => db.reports.put(("open", 1), report_by(each(other, "bo"))))
+  expect not is_allowed("bo", db => db.reports.put(("open", 1), report_by(other)))
+  expect not is_allowed("bo", db => db.reports.put(("open", each(0, 2)), report_by("bo")))
+  expect not is_allowed(other, db => db.reports.remove(("open", 0)))
 }

@@ -2,10 +2,12 @@
 import calls { ExportCall, Seen }
 import time
 import server/scenarios { TestClient }
+import ../share/steps { Seconds }
 import ./drills { Seat }
 import ./people { invited }
 import ./plan_steps { StepDetails }
 import ./plans { PlanDetails }
+import ./reports
 
 // Adds this plan, with a target of 90 seconds, and returns its id. The steps' ids are 1 to 5.
 //
@@ -62,4 +64,26 @@ pub fn Station.new() -> Station {
 
 pub fn Station.start(self, day: Str = "2027-03-01") -> Text {
   @olga.send(starting(@olga, @plan, @crew_ids, day))
+}
+
+// Has each step's owner report it, for as many steps as there are times.
+pub fn Station.report(self, drill_id: Str, times: [Seconds]) {
+  for place, seconds in times {
+    @owner_of(place).send(Server.reports.report(drill_id, place, seconds))
+  }
+}
+
+pub fn Station.owner_of(self, place: Int) -> TestClient {
+  match place {
+    0 | 2 => @ann
+    1 => @bo
+    else => @cy
+  }
+}
+
+// Starts a drill, has those times reported, and returns its id.
+pub fn Station.run(self, times: [Seconds], day: Str = "2027-03-01") -> Text {
+  drill_id = @start(day)
+  @report(drill_id, times)
+  drill_id
 }

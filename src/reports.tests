@@ -1,0 +1,111 @@
+import tasks
+import server/scenarios { TestClient, anonymous, kill, start }
+import ./debrief { Outcome }
+import ./main { play }
+import ./station { Station }
+
+with scenarios
+
+fn outcome(client: TestClient, drill: Str) -> Outcome? {
+  client.send(Server.debrief.one(drill)).outcome
+}
+
+test "there's no total until the last step is reported, even one that couldn't matter" {
+  play(() => {
+    station = Station()
+    (drill, last) = (station.start(), each(0, 2, 4))
+    times: [Seconds] = [5, 30, 0, 20, 50]
+    for place in [0, 1, 2, 3, 4].filter(place => place != last) + [last] {
+      expect outcome(station.olga, drill) is none
+      station.owner_of(place).send(Server.reports.report(drill, place, times[place]))
+    }
+
+    expect outcome(station.bo, drill) is some(result)
+      and result.total == 85
+      and result.chain == [0, 1, 4]
+  })
+}
+
+test "a person sees their own times, and only that the others have reported" {
+  play(() => {
+    station = Station()
+    parts = station.ann.send(Server.debrief.one(station.run([5, 30, 12]))).parts
+    expect parts.map(part => part.my_seconds) == [some(5), none, some(12), none, none]
+    expect parts.map(part => part.is_reported) == [true, true, true, false, false]
+  })
+}
+
+test "nobody else can report or correct a step, not even an officer" {
+  play(() => {
+    station = Station()
+    (drill, other) = (station.run([5]), each(copy station.bo, copy station.olga))
+    expect other.send(Server.reports.report(drill, 2, 9)) fails e
+      and e.message.contains("assigned to someone else")
+    expect other.send(Server.reports.correct(drill, 0, Edit.of(5, 9))) fails e
+      and e.kind is :forbidden
+    expect anonymous().send(Server.reports.report(drill, 2, 9)) fails e and e.kind is :signed_out
+    expect station.ann.send(Server.reports.report(drill, each(-1, 5), 9)) fails e
+      and e.kind is :not_found
+  })
+}
+
+test "a second device doesn't overwrite a report or a correction that it hasn't seen" {
+  play(() => {
+    station = Station()
+    (drill, ann) = (station.run([5]), station.ann)
+    ann.send(Server.reports.report(drill, 0, 5))
+    expect ann.send(Server.reports.report(drill, 0, 6)) fails e
+      and e.message.contains("already reported 5 s")
+    _ = ann.send(Server.reports.correct(drill, 0, Edit.of(5, 7)))
+    expect ann.send(Server.reports.correct(drill, 0, Edit.of(5, 8))) fails e
+      and e.code == "changed_elsewhere"
+    expect ann.send(Server.reports.correct(drill, 2, Edit.of(5, 8))) fails e
+      and e.message.contains("haven't reported")
+  })
+}
+
+test "a correction moves the chain, and shows if the crew had seen the earlier time" {
+  play(() => {
+    station = Station()
+    (drill, bo) = (station.run([5, 300, 12, 20]), station.bo)
+    _ = bo.send(Server.reports.correct(drill, 1, Edit.of(300, 30)))
+    station.cy.send(Server.reports.report(drill, 4, 50))
+    expect outcome(bo, drill) is some(first) and first.bars[1].first_shown is none
+
+    _ = bo.send(Server.reports.correct(drill, 1, Edit.of(30, 25)))
+    _ = bo.send(Server.reports.correct(drill, 1, Edit.of(25, 15)))
+    corrected = outcome(bo, drill) else never
+    expect corrected.total == 75 and corrected.chain == [0, 3, 4]
+    expect corrected.bars[1].first_shown == 30
+
+    _ = bo.send(Server.reports.correct(drill, 1, Edit.of(15, 30)))
+    expect outcome(bo, drill) is some(last) and last.bars[1].first_shown is none
+  })
+}
+
+test "reports that arrive together are all kept, through a restart" {
+  play(() => {
+    simulate(only: [], () => {
+      station = Station()
+      drill = station.start()
+      _ = tasks.map_index(5, place => {
+        station.owner_of(place).post_call(Server.reports.report(drill, place, 10 + place))
+      })
+
+      kill()
+      start([])
+      expect outcome(station.olga, drill)?.total == 10 + 13 + 14
+    })
+  })
+}
+
+test "a report can be sent again after a crash or a failed disk" {
+  play(() => {
+    station = Station()
+    drill = station.run([5, 30, 12, 20])
+    same_call = station.cy.with_header("idempotency-key", "drive")
+    _ = simulate(() => same_call.post_call(Server.reports.report(drill, 4, 50)))
+    same_call.send(Server.reports.report(drill, 4, 50))
+    expect outcome(station.olga, drill)?.total == 85
+  })
+}
