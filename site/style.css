@@ -5,6 +5,7 @@
 
 :root {
   --radius: 0.5rem;
+  --good: light-dark(#15803d, #4ade80);
   --night: #151c28;
   --high-visibility: #d7f23c;
 }

@@ -1,4 +1,5 @@
 import tasks
+import test_tabs { css }
 import server/scenarios
 import ./main { play }
 import ./people { invited }
@@ -86,5 +87,29 @@ test "the roster tells apart two people with one name" {
     olga.send(Server.people.invite("olga", "second@example.com", :crew))
     expect olga.send(Server.drills.roster()).map(it => copy it.name)
       == ["Admin", "olga (olga@example.com)", "olga (second@example.com)"]
+  })
+}
+
+// ## Through the page
+
+test "an officer picks the crew, and they're suggested for the next drill" with test_tabs {
+  play(() => {
+    station = Station()
+    tab = station.olga.open_tab("/plans/{station.plan}/start")
+    expect tab.value("Held on") == "2027-03-01"
+    for (position, name) in [("Watch", "cy"), ("Rescuer", "bo"), ("Driver", "cy")] {
+      tab.type(position, name)
+    }
+
+    tab.click("Start drill")
+    expect tab.is_visible("Crash, drill 1")
+    expect tab.is_visible("0 of 5 reported. Waiting for cy and bo.")
+
+    tab.visit("/plans/{station.plan}/start")
+    tab.type("Watch", "ann")
+    tab.click("Start drill")
+    expect tab.is_visible("Crash, drill 2")
+    expect tab.texts(css(".box small"))
+      == ["ann", "bo", "ann", "cy", "cy"].map(name => "Waiting for {name}")
   })
 }

@@ -1,5 +1,6 @@
 import tasks
-import server/scenarios { TestClient, anonymous, kill, start }
+import test_tabs { css }
+import server/scenarios { becomes_true, wait, TestClient, anonymous, kill, start }
 import ./debrief { Outcome }
 import ./main { play }
 import ./station { Station }
@@ -107,5 +108,53 @@ test "a report can be sent again after a crash or a failed disk" {
     _ = simulate(() => same_call.post_call(Server.reports.report(drill, 4, 50)))
     same_call.send(Server.reports.report(drill, 4, 50))
     expect outcome(station.olga, drill)?.total == 85
+  })
+}
+
+// ## Through the page
+
+test "a person reports and corrects their own steps, and the others see who is left"
+    with test_tabs {
+  play(() => {
+    station = Station()
+    address = "/drills/{station.start()}"
+    (ann, olga) = (station.ann.open_tab(address), station.olga.open_tab(address))
+    expect ann.texts(css(".my-steps strong")) == ["Alarm", "Doors"]
+    expect not olga.is_visible("Your steps")
+
+    for (step, seconds) in [("Alarm", "5"), ("Doors", "120")] {
+      ann.type("Seconds for {step}", seconds)
+      ann.click("Report {step}")
+    }
+
+    ann.click("Correct Doors")
+    ann.type("Seconds for Doors", "12")
+    ann.click("Save")
+    expect ann.texts(css(".reported")) == ["5 s", "12 s"]
+    expect becomes_true(5s, () => olga.is_visible("2 of 5 reported. Waiting for bo and cy."))
+    expect olga.texts(css(".is-reported strong")) == ["Alarm", "Doors"]
+  })
+}
+
+test "a time that can't be right is explained, and isn't saved" with test_tabs {
+  play(() => {
+    station = Station()
+    tab = station.bo.open_tab("/drills/{station.start()}")
+    tab.type("Seconds for Dress", each("-1", "3601"))
+    tab.click("Report Dress")
+    expect tab.is_visible("Enter whole seconds, from 0 to 3,600.")
+    expect tab.has_text(css("main"), "0 of 5 reported")
+  })
+}
+
+test "a report gets through a bad network" with test_tabs {
+  play(() => {
+    station = Station()
+    tab = station.bo.open_tab("/drills/{station.start()}")
+    tab.type("Seconds for Dress", "30")
+    tab.set_network(each(:lost_request(1), :lost_reply(1), :repeat(5s)))
+    tab.click("Report Dress")
+    wait(45s)
+    expect tab.texts(css(".reported")) == ["30 s"]
   })
 }

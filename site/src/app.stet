@@ -3,11 +3,13 @@ import calls { CallError }
 import site
 import ./layout { Gate, Layout }
 import ./account_screen
+import ./drill_screen
 import ./people_screen
 import ./plan_screen
 import ./plans_screen
 import ./reset_screens
 import ./sign_in { SignInForm }
+import ./start_screen
 
 const config = site.Config {}
 

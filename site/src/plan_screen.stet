@@ -27,6 +27,11 @@ view PlanScreen(id: Text) at "/plans/{id}" in Shell {
     if @me.is_officer {
       <button on.click={@open = :plan_details}>"Edit plan"</button>
       <button on.click={@open = :new_step}><Icon name={icons.plus}/>"New step"</button>
+      if not @plan.steps.is_empty() {
+        <a class="button primary" href="/plans/{id}/start">
+          <Icon name={icons.siren}/>"Start a drill"
+        </a>
+      }
     }
   </header>
   if @plan.steps.is_empty() {

@@ -1,8 +1,11 @@
 // Phrases that several screens use.
 import ../../share/steps { Step }
+import ../../src/debrief { Heading }
 import ../../src/plans { PlanView }
 
 pub fn seconds(count: Int) -> Text { "{count.with_commas()} s" }
+
+pub fn drill_title(heading: Heading) -> Text { "{heading.plan_name}, drill {heading.number}" }
 
 pub fn plan_summary(plan: PlanView) -> Text {
   size = plan.steps.size.with_noun("step", "steps")

@@ -1,0 +1,46 @@
+// A drill that still has unreported steps. It shows who has reported, but no times.
+import icons { Icon }
+import locale
+import ../../src/debrief { DrillView, Part }
+import ./flow_diagram { FlowDiagram }
+
+pub view Waiting(drill: DrillView) {
+  <section class="stack">
+    <h2>"Reports"</h2>
+    <ReportProgress parts={drill.parts}/>
+    <FlowDiagram steps={drill.steps}>
+      view box(place) {
+        part = drill.parts.get(place) else return
+        <div class={if part.is_reported { "is-reported" } else { "is-awaited" }}>
+          <strong>{part.step}</strong>
+          <small>
+            if part.is_reported {
+              <Icon name={icons.check}/>"{part.person} reported"
+            } else {
+              "Waiting for {part.person}"
+            }
+          </small>
+        </div>
+      }
+    </FlowDiagram>
+    <p class="muted">
+      "Times stay private, and there's no total, until every step has been reported."
+    </p>
+  </section>
+}
+
+pub view ReportProgress(parts: [Part]) {
+  reported = parts.count(part => part.is_reported)
+
+  <div class="report-progress">
+    <div class="pips" aria-hidden="true">
+      for i in 0..parts.size { <span class.is-filled={i < reported}></span> }
+    </div>
+    <p>"{reported} of {parts.size} reported. Waiting for {locale.list(awaited_people(parts))}."</p>
+  </div>
+}
+
+fn awaited_people(parts: [Part]) -> List<Text> {
+  awaited = parts.filter(part => not part.is_reported)
+  Map.of(awaited, part => (copy part.person_id, copy part.person)).values()
+}
