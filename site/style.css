@@ -6,7 +6,10 @@
 :root {
   --radius: 0.5rem;
   --good: light-dark(#15803d, #4ade80);
-  --night: #151c28;
+  --critical: light-dark(#d9480f, #ff7a45);
+  --calm: light-dark(#71819b, #7787a3);
+  --hatching: repeating-linear-gradient(-45deg, color-mix(in oklab, var(--calm) 60%, transparent) 0 1.5px, transparent 1.5px 5px);
+  --night: light-dark(#151c28, #1d2636);
   --high-visibility: #d7f23c;
 }
 

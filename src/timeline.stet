@@ -201,10 +201,9 @@ fn chain_ending_at(
   claim is_chain(steps, result) and result.last() == last and length(seconds, result) == ends[last]
   decreases last
 
-  // allow(deep-input): It goes no deeper than a drill has steps.
-
   for j in 0..last {
     if steps[last].waits_for(steps[j]) and ends[j] == starts[last] {
+      // allow(deep-input): It goes no deeper than a drill has steps.
       return chain_ending_at(steps, seconds, starts, ends, j) + [last]
     }
   }

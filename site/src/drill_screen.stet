@@ -3,6 +3,7 @@ import locale
 import ../../src/debrief { DrillView }
 import ./layout { Shell }
 import ./my_steps { MySteps }
+import ./results { Results }
 import ./waiting { Waiting }
 import ./words
 
@@ -20,6 +21,7 @@ view DrillScreen(id: Text) at "/drills/{id}" in Shell {
       </p>
     </hgroup>
   </header>
+  if @drill.outcome is some(outcome) { <Results drill={@drill} outcome={outcome}/> }
   <YourSteps drill={@drill}/>
   if @drill.outcome is none { <Waiting drill={@drill}/> }
 }

@@ -5,6 +5,16 @@ import ../../src/plans { PlanView }
 
 pub fn seconds(count: Int) -> Text { "{count.with_commas()} s" }
 
+pub fn against_target(total: Int, target: Int) -> Text {
+  if total == target { return "Exactly on the {seconds(target)} target" }
+
+  side = if total < target { "under" } else { "over" }
+  "{seconds((total - target).abs())} {side} the {seconds(target)} target"
+}
+
+expect against_target(90, 90) == "Exactly on the 90 s target"
+expect against_target(91, 90) == "1 s over the 90 s target"
+
 pub fn drill_title(heading: Heading) -> Text { "{heading.plan_name}, drill {heading.number}" }
 
 pub fn plan_summary(plan: PlanView) -> Text {

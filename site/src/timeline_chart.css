@@ -1,0 +1,51 @@
+.timeline { --label: 15rem; --figure: 4rem; --gutter: 1rem; font-variant-numeric: tabular-nums }
+.lanes { position: relative; border-block: 1px solid var(--border) }
+ol { margin: 0; padding: 0; list-style: none }
+
+/* Every row is the same height, so that the lines behind them can be drawn by row number. */
+.lane {
+  position: relative; display: grid; align-items: center; height: 3rem; margin: 0;
+  grid-template-columns: var(--label) 1fr calc(var(--figure) + var(--gutter)) var(--figure);
+}
+li.lane:hover { background: color-mix(in oklab, var(--foreground) 4%, transparent) }
+.label { display: grid; padding-inline-end: 0.75rem; line-height: 1.25 }
+.label > * { overflow: hidden; text-overflow: ellipsis; white-space: nowrap }
+strong { font-weight: 400 }
+small, .axis, .legend { color: var(--muted-foreground); font-size: 0.8rem }
+.track { position: relative; grid-column: 2; height: 1.25rem }
+.track > * { position: absolute; inset-block: 0 }
+.took, .slack { text-align: end; white-space: nowrap }
+.axis { height: 1.75rem }
+.axis .track > span { translate: -50% }
+
+.bar { min-width: 3px; border-radius: 3px; background: var(--calm) }
+.spare { background: var(--hatching) }
+.track > .spare { inset-block: 0.3rem }
+.is-critical .bar, .bar.is-critical { background: var(--critical) }
+.is-critical strong, .is-critical .took { font-weight: 650 }
+.is-critical .slack { color: var(--primary-text); font-weight: 650 }
+
+svg {
+  position: absolute; left: var(--label); height: 100%; overflow: visible;
+  width: calc(100% - var(--label) - 2 * var(--figure) - var(--gutter));
+}
+path { fill: none; vector-effect: non-scaling-stroke }
+.grid { stroke: var(--border) }
+.target { stroke: var(--foreground); stroke-width: 1.5; stroke-dasharray: 4 4 }
+.handoff { stroke: var(--calm) }
+.handoff.is-critical { stroke: var(--critical); stroke-width: 2 }
+
+.legend { display: flex; flex-wrap: wrap; gap: 0.25rem 1.25rem; margin-top: 0.75rem }
+.legend span { display: inline-flex; align-items: center; gap: 0.4rem }
+.legend i { width: 1.25rem; height: 0.7rem }
+.legend .target-key { width: 0; height: 1rem; border-left: 2px dashed var(--foreground) }
+i { print-color-adjust: exact }
+
+@media (max-width: 48rem) {
+  .timeline { --label: 8.25rem; --figure: 2.6rem; --gutter: 0.25rem; font-size: 0.8rem }
+  .lane { height: 3.5rem }
+  .axis { height: 1.75rem }
+  .axis .track > span:nth-child(even) { display: none }
+  .label > strong { display: -webkit-box; -webkit-box-orient: vertical; -webkit-line-clamp: 2; white-space: normal }
+  small { font-size: 0.7rem }
+}

@@ -1,0 +1,97 @@
+// A finished drill's timeline, with a row for each step in the order that they started.
+import ../../src/debrief { Bar, DrillView, Outcome }
+import ./scale { Scale }
+import ./words
+
+pub view TimelineChart(drill: DrillView, outcome: Outcome) {
+  live bars = outcome.bars
+  live scale = Scale.fitting(outcome.total, drill.heading.target)
+  live places = List.filled_by(@bars.size, place => place).sorted_by(place => @bars[place].start)
+
+  <div class="timeline">
+    <div class="lane axis" aria-hidden="true">
+      <div class="track">
+        for tick in @scale.ticks() { <span style.left="{@scale.percent(tick)}%">{tick}</span> }
+      </div>
+      <span class="took">"Took"</span>
+      <span class="slack">"Slack"</span>
+    </div>
+    <div class="lanes">
+      <Backdrop drill={drill} bars={@bars} places={@places} scale={@scale}/>
+      <ol aria-label="Timeline">
+        for place in @places {
+          <Lane
+            step={drill.parts[place].step}
+            person={drill.parts[place].person}
+            bar={@bars[place]}
+            scale={@scale}
+          />
+        }
+      </ol>
+    </div>
+    <p class="legend">
+      <span><i class="bar is-critical"></i>"Held everyone up"</span>
+      <span><i class="bar"></i>"Had slack"</span>
+      <span><i class="spare"></i>"Could have run this late"</span>
+      if drill.heading.target is some(target) and target <= @scale.span {
+        <span><i class="target-key"></i>"Target"</span>
+      }
+    </p>
+  </div>
+}
+
+view Lane(step: Str, person: Str, bar: Bar, scale: Scale) {
+  took = bar.end - bar.start
+
+  <li class="lane" class.is-critical={bar.slack == 0}>
+    <div class="label">
+      <strong title={step}>{step}</strong>
+      <small>
+        "{person} · {bar.start}–{words.seconds(bar.end)}"
+        if bar.first_shown is some(was) { <em>" · was {words.seconds(was)}"</em> }
+      </small>
+    </div>
+    <div class="track" aria-hidden="true">
+      <i
+        class="spare"
+        style.left="{scale.percent(bar.end)}%"
+        style.width="{scale.percent(bar.slack)}%"
+      ></i>
+      <i
+        class="bar"
+        style.left="{scale.percent(bar.start)}%"
+        style.width="{scale.percent(took)}%"
+      ></i>
+    </div>
+    <span class="sr-only">"Took"</span>
+    <span class="took">{words.seconds(took)}</span>
+    <span class="sr-only">"Slack"</span>
+    <span class="slack">
+      if bar.slack == 0 { "None" } else { {words.seconds(bar.slack)} }
+    </span>
+  </li>
+}
+
+// The grid, the target, and a line down to each step from the prerequisite that it waited for last.
+view Backdrop(drill: DrillView, bars: [Bar], places: [Int], scale: Scale) {
+  rows = places.size
+
+  <svg viewBox="0 0 {scale.span} {rows}" preserveAspectRatio="none" aria-hidden="true">
+    for tick in scale.ticks() { <path class="grid" d="M{tick} 0 V{rows}"/> }
+    if drill.heading.target is some(target) and target <= scale.span {
+      <path class="target" d="M{target} 0 V{rows}"/>
+    }
+    for row, place in places key place {
+      for earlier_row, earlier in places[..row] key earlier {
+        if drill.steps[place].waits_for(drill.steps[earlier])
+            and bars[earlier].end == bars[place].start {
+          <path
+            class="handoff"
+            class.is-critical={bars[place].slack == 0}
+            d="M{bars[place].start} {earlier_row}.5 V{row}.5"
+          />
+        }
+      }
+    }
+  </svg>
+}

@@ -1,0 +1,77 @@
+// These read back what a drill's screen shows, and compare it with figures worked out by hand.
+import test_tabs { BrowserTab, css }
+import server/scenarios { becomes_true }
+import ./main { play }
+import ./station { Station }
+import ./reports
+
+with scenarios
+
+test "the timeline appears with the last report, and highlights the longest chain" with test_tabs {
+  play(() => {
+    station = Station()
+    drill = station.run([5, 30, 12, 20])
+    tab = station.olga.open_tab("/drills/{drill}")
+    expect not tab.is_visible("Total") and not tab.is_visible("Timeline")
+
+    station.cy.send(Server.reports.report(drill, 4, 50))
+    expect becomes_true(5s, () => tab.is_visible("Timeline"))
+    expect tab.texts(css(".total p")) == ["85 s", "5 s under the 90 s target"]
+    expect tab.texts(css(".chain strong")) == ["Alarm", "Dress", "Drive"]
+    expect tab.texts(css(".chain b")) == ["5 s", "30 s", "50 s"]
+    expect tab.texts(css(".chain small")) == [5, 10, 50].map(gain => "Up to {gain} s to gain")
+    expect tab.count(css(".tie")) == 0
+
+    expect tab.texts(css("li.is-critical strong")) == ["Alarm", "Dress", "Drive"]
+    expect tab.texts(css("li .took")) == ["5 s", "30 s", "12 s", "20 s", "50 s"]
+    expect tab.texts(css("li .slack")) == ["None", "None", "18 s", "10 s", "None"]
+    expect tab.texts(css(".lane small"))
+      == ["ann · 0–5 s", "bo · 5–35 s", "ann · 5–17 s", "cy · 5–25 s", "cy · 35–85 s"]
+  })
+}
+
+// Where each match begins and ends along the track, in seconds, if the track is `span` long.
+fn drawn(tab: BrowserTab, selector: Str, span: Int) -> List<(Int, Int)> {
+  track = tab.bounding_boxes(css("li .track"))[0]
+  tab.bounding_boxes(css(selector)).map(box => {
+    ends = [box.x, box.x + box.width].map(x => (x - track.x) / track.width * F64(span))
+    (ends[0].round().to_int_clamped(-1, 999), ends[1].round().to_int_clamped(-1, 999))
+  })
+}
+
+test "bars, slack and the target are drawn to scale" with test_tabs {
+  play(() => {
+    station = Station()
+    tab = station.olga.open_tab("/drills/{station.run([5, 30, 12, 20, 65])}")
+    expect drawn(tab, "li .bar", 100) == [(0, 5), (5, 35), (5, 17), (5, 25), (35, 100)]
+    expect drawn(tab, "li:not(.is-critical) .spare", 100) == [(17, 35), (25, 35)]
+    expect tab.attribute(css("path.target"), "d") == "M90 0 V5"
+    expect tab.count(css(".handoff")) == 4 and tab.count(css(".handoff.is-critical")) == 2
+    expect tab.texts(css(".is-over")) == ["10 s over the 90 s target"]
+  })
+}
+
+test "a tie highlights both chains, and a later correction shows" with test_tabs {
+  play(() => {
+    station = Station()
+    tab = station.cy.open_tab("/drills/{station.run([5, 30, 12, 30, 55])}")
+    expect tab.is_visible("It was a tie: “Start the truck” also held everyone up.")
+    expect tab.texts(css("li.is-critical strong")) == ["Alarm", "Dress", "Start the truck", "Drive"]
+    expect tab.texts(css(".chain small"))[1] == "Nothing to gain alone"
+    expect tab.is_visible("Exactly on the 90 s target") and tab.count(css(".is-over")) == 0
+
+    tab.click("Correct Start the truck")
+    tab.type("Seconds for Start the truck", "33")
+    tab.click("Save")
+    expect tab.texts(css(".chain strong")) == ["Alarm", "Start the truck", "Drive"]
+    expect tab.texts(css(".lane small"))[3] == "cy · 5–38 s · was 30 s"
+  })
+}
+
+test "a drill that took no time can still be drawn" with test_tabs {
+  play(() => {
+    station = Station()
+    tab = station.olga.open_tab("/drills/{station.run([0, 0, 0, 0, 0])}")
+    expect tab.texts(css(".figure")) == ["0 s"] and tab.count(css("li.is-critical")) == 5
+  })
+}
