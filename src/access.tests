@@ -57,6 +57,7 @@ const only_for_officers: List<Text> = [
   "/_calls/plan_steps/*",
   "/_calls/plans/add",
   "/_calls/plans/add_example",
+  "/_calls/plans/delete",
   "/_calls/plans/update",
 ]
 

@@ -5,7 +5,7 @@ import server/backend { User }
 import ../share/steps { Seconds, Step }
 import ./access
 import ./account
-import ./state { Drill, Report, State }
+import ./state { Drill, State }
 import ./timeline { Timeline }
 
 pub data Heading {
@@ -34,8 +34,16 @@ pub data Bar { start: Int, end: Int, slack: Int, possible_gain: Int, first_shown
 // `chain` has the places of a longest chain's steps.
 pub data Outcome { total: Int, chain: List<Int>, bars: List<Bar> }
 
+pub data Signature { officer: Text, at: Moment, lessons: Text }
+
 // `parts` and the outcome's `bars` have an entry for each step.
-pub data DrillView { heading: Heading, steps: List<Step>, parts: List<Part>, outcome: Outcome? }
+pub data DrillView {
+  heading: Heading,
+  steps: List<Step>,
+  parts: List<Part>,
+  outcome: Outcome?,
+  signature: Signature?,
+}
 
 pub fn Heading.new(db: State, id: Str, drill: Drill) -> Heading {
   Heading {
@@ -52,13 +60,28 @@ pub fn saved_drill(db: State, id: Str) -> Drill {
   db.drills.get(id) else fail calls.not_found("There's no such drill. It may have been discarded.")
 }
 
+// The drill, if it may still be changed.
+pub fn unsigned_drill(db: State, id: Str) -> Drill {
+  drill = saved_drill(db, id)
+  if drill.sign_off is not none {
+    fail calls.invalid("This drill has been signed off, so it can't be changed.")
+  }
+
+  drill
+}
+
 export query one(user: User, db: State, id: Text) -> DrillView {
   drill = saved_drill(db, id)
   DrillView {
     heading: Heading(db, id, drill),
     steps: drill.steps,
     parts: parts_of(db, user, id, drill),
-    outcome: access.all_reports(db, id).map(reports => outcome_of(drill.steps, reports)),
+    outcome: outcome_of(db, id, drill.steps),
+    signature: drill.sign_off.map(it => Signature {
+      officer: account.name_of(db, it.officer_id),
+      at: it.at,
+      lessons: it.lessons,
+    }),
   }
 }
 
@@ -74,7 +97,9 @@ pub fn parts_of(db: State, user: User, id: Str, drill: Drill) -> List<Part> {
   })
 }
 
-fn outcome_of(steps: [Step], reports: [Report]) -> Outcome {
+// This is none while any step is unreported.
+pub fn outcome_of(db: State, id: Str, steps: [Step]) -> Outcome? {
+  reports = try access.all_reports(db, id)
   seconds = reports.map(report => report.seconds)
   Timeline { starts, ends, slacks, total, chain } = timeline.assemble(steps, seconds)
   bars = List.filled_by(steps.size, place => Bar {

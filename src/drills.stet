@@ -3,8 +3,9 @@ import calls { Seen }
 import time
 import server/backend { Staff, Tx }
 import ./account
+import ./debrief { Outcome, outcome_of, unsigned_drill }
 import ./plans { PlanView, saved_plan }
-import ./state { database, Drill, State }
+import ./state { database, Drill, Lessons, SignOff, State }
 
 // Someone who can be given a step.
 pub data Colleague { key id: Text, name: Text }
@@ -76,6 +77,74 @@ export mutation start(
 
 const plan_has_changed =
   "Someone has just changed this plan or started a drill of it. Check, and then try again."
+
+// Gives unreported steps to someone else. `seen_crew` is who had each of the drill's steps.
+export mutation hand_over(
+  _: Staff,
+  edit db: State,
+  edit tx: Tx,
+  id: Text,
+  seen_crew: Seen<List<Text>>,
+  places: List<Int>,
+  person_id: Text,
+) {
+  saved = unsigned_drill(db, id)
+  seen_crew.check_unchanged(saved.crew)
+  if places.is_empty() { fail calls.invalid("Choose the steps to hand over.") }
+  if places.any(place => not 0 <= place < saved.crew.size) {
+    fail calls.not_found("That drill has no such step.")
+  }
+
+  check_can_report(tx, person_id)
+
+  crew = List.filled_by(saved.crew.size, place => if places.has(place) {
+    copy person_id
+  } else {
+    copy saved.crew[place]
+  })
+
+  if not db.keeps_reporters(id, saved.crew, crew) {
+    fail calls.invalid(
+      "A step that you chose has been reported, so it stays with whoever did that."
+    )
+  }
+
+  db.drills.put(id, Drill { ..saved, crew })
+}
+
+// `seen` is the timeline that the officer was shown, so they never sign a correction unread.
+export mutation sign_off(
+  _: Staff,
+  edit db: State,
+  edit tx: Tx,
+  id: Text,
+  seen: Seen<Outcome?>,
+  lessons: Lessons,
+) {
+  var drill = unsigned_drill(db, id)
+  if not db.is_fully_reported(id, drill.steps.size) {
+    fail calls.invalid("A drill can't be signed off until every step has been reported.")
+  }
+
+  seen.check_unchanged(
+    outcome_of(db, id, drill.steps),
+    message: "A time has just been corrected. Check the timeline, and then sign off again.",
+  )
+  drill.sign_off = SignOff { officer_id: tx.user_id, at: tx.now, lessons }
+  db.drills.put(id, drill)
+}
+
+// For a drill that was called off or entered by mistake. `seen_reports` is how many times would go.
+export mutation discard(_: Staff, edit db: State, id: Text, seen_reports: Seen<Int>) {
+  if not db.drills.has(id) { return }
+  drill = unsigned_drill(db, id)
+  seen_reports.check_unchanged(
+    db.reports.count_under(id),
+    message: "Someone has just reported a step. Check before you discard the drill.",
+  )
+  for place in 0..drill.steps.size { db.reports.remove((id, place)) }
+  db.drills.remove(id)
+}
 
 fn seated_at(tx: Tx, seats: [Seat], position: Str) -> Text {
   seat = seats.first_where(it => it.position == position)

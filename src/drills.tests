@@ -1,12 +1,15 @@
+import calls { Edit, ExportCall }
 import tasks
 import test_tabs { css }
 import server/scenarios
+import ./account { signed_in }
 import ./main { play }
 import ./people { invited }
 import ./plan_steps { set_after }
 import ./plans { PlanDetails }
 import ./station { Station, starting }
 import ./debrief
+import ./reports
 
 with scenarios
 
@@ -87,6 +90,102 @@ test "the roster tells apart two people with one name" {
     olga.send(Server.people.invite("olga", "second@example.com", :crew))
     expect olga.send(Server.drills.roster()).map(it => copy it.name)
       == ["Admin", "olga (olga@example.com)", "olga (second@example.com)"]
+  })
+}
+
+// The call that gives steps to the crew member at `to`, if the drill's crew are as they began.
+fn handing_over(station: Station, drill: Str, places: List<Int>, to: Int) -> ExportCall<()> {
+  crew = [0, 1, 0, 2, 2].map(i => copy station.crew_ids[i])
+  Server.drills.hand_over(drill, Seen.of(crew), places, station.crew_ids[to])
+}
+
+fn signing_off(station: Station, drill: Str) -> ExportCall<()> {
+  Server.drills.sign_off(drill, Seen.of(station.olga.send(Server.debrief.one(drill)).outcome), "")
+}
+
+test "a step that's handed over can only be reported by its new owner" {
+  play(() => {
+    station = Station()
+    (drill, olga) = (station.run([5]), station.olga)
+    expect olga.send(handing_over(station, drill, [0, 2], 1)) fails e
+      and e.message.contains("has been reported")
+    expect olga.send(handing_over(station, drill, [5], 1)) fails e and e.kind is :not_found
+    olga.send(handing_over(station, drill, [2], 1))
+    expect olga.send(handing_over(station, drill, [2], 2)) fails e and e.code == "changed_elsewhere"
+    expect station.ann.send(Server.reports.report(drill, 2, 9)) fails e and e.kind is :forbidden
+    station.bo.send(Server.reports.report(drill, 2, 9))
+  })
+}
+
+test "when a report races a handover, just one of them happens" {
+  play(() => {
+    simulate(only: [], () => {
+      station = Station()
+      drill = station.start()
+      replies = tasks.map_index(2, i => match i {
+        0 => station.ann.post_call(Server.reports.report(drill, 0, 5))
+        else => station.olga.post_call(handing_over(station, drill, [0], 1))
+      })
+
+      expect replies.count(reply => reply.status() == 200) == 1
+      part = station.olga.send(Server.debrief.one(drill)).parts[0]
+      expect part.is_reported == (part.person == "ann")
+    })
+  })
+}
+
+test "a drill is only signed off when it's complete and unchanged, and then it's final" {
+  play(() => {
+    station = Station()
+    (drill, olga, cy) = (station.run([5, 30, 12, 20]), station.olga, station.cy)
+    expect olga.send(signing_off(station, drill)) fails e and e.message.contains("every step")
+    cy.send(Server.reports.report(drill, 4, 50))
+    stale = signing_off(station, drill)
+    _ = cy.send(Server.reports.correct(drill, 3, Edit.of(20, 21)))
+    expect olga.send(stale) fails e and e.message.contains("just been corrected")
+    olga.send(signing_off(station, drill))
+
+    refusal = "This drill has been signed off, so it can't be changed."
+    expect cy.send(Server.reports.correct(drill, 4, Edit.of(50, 40))) fails e
+      and e.message == refusal
+    expect olga.send(Server.drills.discard(drill, Seen.of(5))) fails e and e.message == refusal
+    expect olga.send(signing_off(station, drill)) fails e and e.message == refusal
+  })
+}
+
+test "crew can't hand over, sign off or discard a drill, and nor can an officer who has left" {
+  play(() => {
+    station = Station()
+    (open, done) = (station.start(), station.run([1, 2, 3, 4, 5]))
+    call = each(
+      handing_over(station, open, [1], 0),
+      signing_off(station, done),
+      Server.drills.discard(open, Seen.of(0)),
+    )
+    expect station.ann.send(call) fails e and e.kind is :forbidden
+
+    (omar, omar_id) = invited("omar", :officer)
+    signed_in("admin").send(Server.people.set_disabled(omar_id, true))
+    expect omar.send(call) fails e and e.kind is :signed_out
+    expect omar.send(starting(station.olga, station.plan, station.crew_ids)) fails e
+      and e.kind is :signed_out
+  })
+}
+
+test "a discarded drill takes no more reports, and frees its plan to be deleted" {
+  play(() => {
+    station = Station()
+    (drill, olga) = (station.run([5, 30]), station.olga)
+    deleting = Server.plans.delete(Seen.of(olga.send(Server.plans.one(station.plan))))
+    expect olga.send(deleting) fails e and e.message == "This plan has drills, so it has to stay."
+    expect olga.send(Server.drills.discard(drill, Seen.of(1))) fails e
+      and e.message.contains("just reported")
+
+    olga.send(Server.drills.discard(drill, Seen.of(2)))
+    expect station.ann.send(Server.reports.report(drill, 2, 9)) fails e
+      and e.message.contains("discarded")
+    olga.send(deleting)
+    expect olga.send(Server.plans.list()).is_empty()
   })
 }
 

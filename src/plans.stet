@@ -1,5 +1,5 @@
 // The station's plans. Everyone can read them, and officers write them.
-import calls { Edit }
+import calls { Edit, Seen }
 import unicode
 import server/backend { Staff, Tx, User }
 import ../share/steps { Step }
@@ -60,6 +60,17 @@ export mutation update(
   check_name_is_free(db, id, details.name)
   db.plans.put(id, Plan { ..plan, name: details.name, target: details.target })
   details
+}
+
+export mutation delete(_: Staff, edit db: State, seen: Seen<PlanView>) {
+  id = seen.value.id
+  plan = db.plans.get(id) else return
+  if db.has_drills(id) {
+    fail calls.invalid("This plan has drills, so it has to stay.")
+  }
+
+  seen.check_unchanged(PlanView(id, plan))
+  db.plans.remove(id)
 }
 
 fn check_name_is_free(db: State, id: Str, name: Str) {

@@ -5,7 +5,7 @@ import server/backend { Tx, User }
 import server/private_rows { Private }
 import ../share/steps { Seconds }
 import ./access
-import ./debrief { saved_drill }
+import ./debrief { unsigned_drill }
 import ./state { Report, State }
 
 export mutation report(
@@ -16,7 +16,7 @@ export mutation report(
   place: Int,
   seconds: Seconds,
 ) {
-  access.check_may_report(tx.user_id, saved_drill(db, drill_id), place)
+  access.check_may_report(tx.user_id, unsigned_drill(db, drill_id), place)
 
   // A form on another device may not know of the first report.
   if access.own_report(db, user, drill_id, place) is some(earlier) {
@@ -35,7 +35,7 @@ export mutation correct(
   place: Int,
   change: Edit<Seconds>,
 ) -> Seconds {
-  access.check_may_report(tx.user_id, saved_drill(db, drill_id), place)
+  access.check_may_report(tx.user_id, unsigned_drill(db, drill_id), place)
   earlier = access.own_report(db, user, drill_id, place)
     else fail calls.invalid("You haven't reported that step yet.")
 

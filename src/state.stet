@@ -25,6 +25,10 @@ pub data Plan {
   drills_started: Int = 0,
 }
 
+pub type Lessons = Text where it.char_count() <= 2_000, "Keep the note to 2,000 characters."
+
+pub data SignOff { officer_id: Text, at: Moment, lessons: Lessons }
+
 // One run of a plan, with its own copy of the steps and the target. `crew` has the id of whoever
 // is to report each step.
 pub data Drill {
@@ -34,6 +38,7 @@ pub data Drill {
   target: Target?,
   steps: Steps,
   crew: List<Text>,
+  sign_off: SignOff? = none,
 } where crew.size == steps.size and not steps.is_empty()
 
 pub data DrillIndexes { plan_and_day: store.Index<(Text, time.Date)> }
@@ -67,6 +72,31 @@ pub fn State.drills_of(
   from self
 
   @drills.all_by(it => it.plan_and_day).under(plan_id).reversed()
+}
+
+pub fn State.has_drills(self, plan_id: Str) -> Bool { @drills_of(plan_id).limit(1).count() > 0 }
+
+pub fn State.is_fully_reported(self, drill_id: Str, step_count: Int) -> Bool {
+  claim result == every place in 0..step_count { @reports.row((drill_id, place)) is not none }
+
+  for place in 0..step_count {
+    if not @reports.has((drill_id, place)) { return false }
+  }
+
+  true
+}
+
+// Whether each step that has been reported is with the same person in both lists.
+pub fn State.keeps_reporters(self, drill_id: Str, old_crew: [Text], new_crew: [Text]) -> Bool {
+  claim result == every place in 0..old_crew.size {
+    new_crew.get(place) == old_crew[place] or @reports.row((drill_id, place)) is none
+  }
+
+  for place, person_id in old_crew {
+    if new_crew.get(place) != person_id and @reports.has((drill_id, place)) { return false }
+  }
+
+  true
 }
 
 pub const database = saved_state.Database<State>.new()
@@ -124,6 +154,53 @@ pub State is saved_state.Stored {
 
     kept_own_steps = tx.keeps_rule("people only report the steps assigned to them", only_own_steps)
     proved require kept_own_steps
+
+    keeps_reporters = drills.all_changes(before.drills, (id, old_drill, new_drill) => {
+      (some(earlier), some(drill)) = (old_drill, new_drill) else return true
+      before.keeps_reporters(id, earlier.crew, drill.crew)
+    })
+
+    kept_reporters = tx.keeps_rule("a reported step isn't handed over", keeps_reporters)
+    proved require kept_reporters
+
+    signed_when_done = drills.all_changes(before.drills, (id, _, new_drill) => {
+      drill = new_drill else return true
+      signed = drill.sign_off else return true
+      signed.officer_id == tx.user_id and after.is_fully_reported(id, drill.steps.size)
+    })
+
+    kept_signing = tx.keeps_rule(
+      "a drill is signed off in the officer's own name, once it's fully reported",
+      signed_when_done,
+    )
+    proved require kept_signing
+
+    stays_signed = drills.all_old_rows(before.drills, drill => drill.sign_off is none)
+      and reports.all_changes(
+        before.reports,
+        (key, _, _) => before.drills.get(key.0)?.sign_off is none,
+      )
+
+    kept_signed = tx.keeps_rule("a drill that's signed off never changes", stays_signed)
+    proved require kept_signed
+  }
+
+  // These hold of all the rows, so a release also tests them on the rows that it starts with.
+  fn invariants(before: State, after: State, edit checks: saved_state.Checks) {
+    State { plans, drills, reports, .. } = after
+
+    has_plan = drills.all_new_values(before.drills, drill => drill.plan_id, id => plans.has(id))
+      and plans.all_changes(
+        before.plans,
+        (id, _, plan) => plan is not none or not after.has_drills(id),
+      )
+    checks.guard_rule("a plan outlasts its drills", has_plan)
+
+    has_drill = drills.all_changes(
+      before.drills,
+      (id, _, drill) => drill is not none or reports.count_under(id) == 0,
+    )
+    checks.guard_rule("a discarded drill's times go with it", has_drill)
   }
 }
 

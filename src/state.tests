@@ -15,7 +15,23 @@ fn sample_state() -> State {
   sample.plans.insert("crash", Plan { name: "Crash", target: none, steps: sample_drill().steps })
   sample.drills.insert("open", sample_drill())
   sample.reports.insert(("open", 0), report_by("ann"))
+  sample.drills.insert("done", sample_drill())
+  sample.drills.insert("signed", signed_by("olga"))
+  for id in ["done", "signed"] {
+    sample.reports.insert((id, 0), report_by("ann"))
+    sample.reports.insert((id, 1), report_by("bo"))
+  }
+
   sample
+}
+
+fn signed_by(officer_id: Str, lessons: Lessons = "") -> Drill {
+  Drill { ..sample_drill(), sign_off: SignOff { officer_id, at: Moment.epoch(), lessons } }
+}
+
+fn discard(edit db: State, id: Str) {
+  db.drills.remove(id)
+  for place in 0..2 { db.reports.remove((id, place)) }
 }
 
 fn report_by(owner: Str, seconds: Seconds = 10) -> Private<Report> {
@@ -48,7 +64,7 @@ test "only an officer can change a drill" {
   (id, drill) = (each("open", "new"), Drill { ..sample_drill(), crew: ["ann", "ann"] })
   expect is_allowed("olga", db => db.drills.put(id, drill))
   expect not is_allowed("ann", db => db.drills.put(id, drill))
-  expect not is_allowed("ann", db => db.drills.remove("open"))
+  expect not is_allowed("ann", db => discard(edit db, "open"))
 }
 
 test "a drill keeps the steps that its plan had when it began" {
@@ -69,4 +85,30 @@ test "people only report the steps assigned to them" {
   expect not is_allowed("bo", db => db.reports.put(("open", 1), report_by(other)))
   expect not is_allowed("bo", db => db.reports.put(("open", each(0, 2)), report_by("bo")))
   expect not is_allowed(other, db => db.reports.remove(("open", 0)))
+}
+
+test "a reported step isn't handed over" {
+  expect not is_allowed("olga", db => db.drills.put("open", Drill {
+    ..sample_drill(),
+    crew: ["bo", "bo"],
+  }))
+}
+
+test "a drill is signed off in the officer's own name, once it's fully reported" {
+  expect is_allowed("olga", db => db.drills.put("done", signed_by("olga")))
+  expect not is_allowed("olga", db => db.drills.put("done", signed_by("omar")))
+  expect not is_allowed("olga", db => db.drills.put(each("open", "new"), signed_by("olga")))
+}
+
+test "a drill that's signed off never changes" {
+  changed = each(sample_drill(), signed_by("olga", "Second thoughts"))
+  expect not is_allowed("olga", db => db.drills.put("signed", changed))
+  expect not is_allowed("olga", db => discard(edit db, "signed"))
+  expect not is_allowed("ann", db => db.reports.put(("signed", 0), report_by("ann", 11)))
+}
+
+test "no row is left without the one that it belongs to" {
+  expect is_allowed("olga", db => discard(edit db, "done"))
+  expect not is_allowed("olga", db => db.drills.remove("done"))
+  expect not is_allowed("olga", db => db.plans.remove("crash"))
 }
