@@ -1,0 +1,100 @@
+// The rules that every change to the saved data has to follow, whichever mutation makes it.
+part of state
+
+pub State is saved_state.Stored {
+  keeps_members = true
+  keeps_jobs = true
+  staff_role = Role.officer.rank()  // The lowest rank for an export that takes `Staff`.
+
+  // This runs after every change, and nothing is saved if a rule is broken. Each `proved require`
+  // has `stet prove` show that no mutation can break that rule.
+  fn rules(before: State, after: State, edit tx: saved_state.Tx) {
+    State { names, plans, drills, reports } = after
+    is_officer = tx.role >= Role.officer.rank()
+
+    only_own_name = names.all_changes(before.names, (member_id, _, _) => member_id == tx.user_id)
+    tx.guard_rule("only an officer can set someone else's name", only_own_name or is_officer)
+
+    same_plans = plans.all_changes(before.plans, (_, _, _) => false)
+    kept_plans = tx.keeps_rule("only an officer can change a plan", same_plans or is_officer)
+    proved require kept_plans
+
+    same_drills = drills.all_changes(before.drills, (_, _, _) => false)
+    kept_drills = tx.keeps_rule("only an officer can change a drill", same_drills or is_officer)
+    proved require kept_drills
+
+    keeps_order = drills.all_changes(before.drills, (_, old_drill, new_drill) => {
+      drill = new_drill else return true
+      if old_drill is some(earlier) { return drill.has_basis_of(earlier) }
+      before.plans.get(drill.plan_id) is some(plan)
+        and drill.steps == plan.steps
+        and drill.target == plan.target
+    })
+
+    kept_order =
+      tx.keeps_rule("a drill keeps the steps that its plan had when it began", keeps_order)
+    proved require kept_order
+
+    only_own_steps = reports.all_changes(before.reports, (key, _, new_report) => {
+      (drill_id, place) = key
+      report = new_report else return not drills.has(drill_id)
+      report.owner == tx.user_id
+        and drills.get(drill_id) is some(drill)
+        and drill.crew.get(place) == tx.user_id
+    })
+
+    kept_own_steps = tx.keeps_rule("people only report the steps assigned to them", only_own_steps)
+    proved require kept_own_steps
+
+    keeps_reporters = drills.all_changes(before.drills, (id, old_drill, new_drill) => {
+      (some(earlier), some(drill)) = (old_drill, new_drill) else return true
+      before.keeps_reporters(id, earlier.crew, drill.crew)
+    })
+
+    kept_reporters = tx.keeps_rule("a reported step isn't handed over", keeps_reporters)
+    proved require kept_reporters
+
+    signed_when_done = drills.all_changes(before.drills, (id, _, new_drill) => {
+      drill = new_drill else return true
+      signed = drill.sign_off else return true
+      signed.officer_id == tx.user_id and after.is_fully_reported(id, drill.steps.size)
+    })
+
+    kept_signing = tx.keeps_rule(
+      "a drill is signed off in the officer's own name, once it's fully reported",
+      signed_when_done,
+    )
+    proved require kept_signing
+
+    stays_signed = drills.all_old_rows(before.drills, drill => drill.sign_off is none)
+      and reports.all_changes(
+        before.reports,
+        (key, _, _) => before.drills.get(key.0)?.sign_off is none,
+      )
+
+    kept_signed = tx.keeps_rule("a drill that's signed off never changes", stays_signed)
+    proved require kept_signed
+  }
+
+  // These hold of all the rows, so a release also tests them on the rows that it starts with.
+  fn invariants(before: State, after: State, edit checks: saved_state.Checks) {
+    State { plans, drills, reports, .. } = after
+
+    has_plan = drills.all_new_values(before.drills, drill => drill.plan_id, id => plans.has(id))
+      and plans.all_changes(
+        before.plans,
+        (id, _, plan) => plan is not none or not after.has_drills(id),
+      )
+    checks.guard_rule("a plan outlasts its drills", has_plan)
+
+    has_drill = drills.all_changes(
+      before.drills,
+      (id, _, drill) => drill is not none or reports.count_under(id) == 0,
+    )
+    checks.guard_rule("a discarded drill's times go with it", has_drill)
+  }
+}
+
+fn Drill.has_basis_of(self, earlier: Drill) -> Bool {
+  @plan_id == earlier.plan_id and @steps == earlier.steps and @target == earlier.target
+}
