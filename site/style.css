@@ -19,6 +19,7 @@ h1 { letter-spacing: -0.02em }
 .cards:empty { display: none }
 a.card { color: inherit; text-decoration: none; align-content: start; --gap: 0.5rem }
 a.card:hover { border-color: var(--ring) }
+.lessons { max-width: 44rem; font-size: 1.05rem; white-space: pre-wrap; overflow-wrap: anywhere }
 .field { display: grid; gap: 0.375rem }
 
 /* The screens before signing in */

@@ -212,3 +212,49 @@ test "an officer picks the crew, and they're suggested for the next drill" with 
       == ["ann", "bo", "ann", "cy", "cy"].map(name => "Waiting for {name}")
   })
 }
+
+test "an officer hands over two steps, and their new owner is shown them" with test_tabs {
+  play(() => {
+    station = Station()
+    address = "/drills/{station.run([5])}"
+    (olga, bo) = (station.olga.open_tab(address), station.bo.open_tab(address))
+    expect not bo.is_visible("Hand over steps") and not bo.is_visible("Discard")
+    olga.click("Hand over steps")
+    expect not olga.is_visible("Alarm (ann)")
+    olga.click("Doors (ann)")
+    olga.click("Drive (cy)")
+    olga.type("Give them to", "bo")
+    olga.click("Hand over")
+    expect scenarios.becomes_true(
+      5s,
+      () => bo.texts(css(".my-steps strong")) == ["Dress", "Doors", "Drive"],
+    )
+  })
+}
+
+test "an officer signs off with a note, and the crew can no longer correct" with test_tabs {
+  play(() => {
+    station = Station()
+    address = "/drills/{station.run([5, 30, 12, 20, 50])}"
+    (olga, bo) = (station.olga.open_tab(address), station.bo.open_tab(address))
+    expect bo.is_visible("Correct Dress") and not bo.is_visible("Sign off")
+    olga.type("What to work on", "Stage the boots.")
+    olga.click("Sign off")
+    expect scenarios.becomes_true(5s, () => bo.is_visible("Signed off by olga on Mar 1, 2027"))
+    expect bo.is_visible("Stage the boots.") and not bo.is_visible("Correct Dress")
+    expect not olga.is_visible("Discard")
+  })
+}
+
+test "an officer discards a drill, and anyone who has it open is told" with test_tabs {
+  play(() => {
+    station = Station()
+    address = "/drills/{station.run([5])}"
+    (olga, bo) = (station.olga.open_tab(address), station.bo.open_tab(address))
+    olga.click("Discard")
+    expect olga.has_text(css("dialog"), "It has 1 reported time.")
+    olga.click("Discard drill")
+    expect olga.is_visible("The drill was discarded.") and olga.address() != address
+    expect scenarios.becomes_true(5s, () => bo.has_text(css("body"), "It may have been discarded."))
+  })
+}

@@ -61,3 +61,18 @@ test "a new station can start from the example, once" with test_tabs {
       and e.message == "The example has already been added."
   })
 }
+
+test "an officer edits a plan, and then deletes it" with test_tabs {
+  play(() => {
+    (olga, _) = invited("olga", :officer)
+    id = olga.send(Server.plans.add(PlanDetails { name: "Spill", target: 60 }))
+    tab = olga.open_tab("/plans/{id}")
+    tab.click("Edit plan")
+    tab.type("Target in seconds", "")
+    tab.click("Save")
+    expect tab.is_visible("0 steps")
+
+    for button in ["Edit plan", "Delete plan", "Delete"] { tab.click(button) }
+    expect tab.address() == "/plans" and tab.is_visible("No plans yet")
+  })
+}

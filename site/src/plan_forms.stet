@@ -1,4 +1,5 @@
 // The dialogs that add a plan, and change its name or target.
+import calls
 import editing { Draft }
 import router
 import widgets/dialog
@@ -42,11 +43,35 @@ pub view EditPlanDialog(plan: PlanView, on.close) {
     >
       <PlanFields draft={edit @draft}/>
       <footer>
+        <DeleteButton plan={plan}/>
         <button type="button" on.click={on.close()}>"Cancel"</button>
         <button class="primary">"Save"</button>
       </footer>
     </form>
   </dialog.Dialog>
+}
+
+view DeleteButton(plan: PlanView) {
+  live decision = calls.deciding_on(plan)
+
+  <button
+    type="button"
+    class="ghost"
+    on.click={
+      detail = "Its steps go with it. A plan that has drills can't be deleted."
+      if await dialog.confirm(
+        "Delete “{plan.details.name}”?",
+        detail: detail,
+        accept: "Delete",
+        is_destructive: true,
+      ) {
+        await Server.plans.delete(@decision.seen)
+        router.replace("/plans")
+      }
+    }
+  >
+    "Delete plan"
+  </button>
 }
 
 view PlanFields(edit draft: Draft<PlanDetails>) {
