@@ -17,6 +17,7 @@ test "each route keeps users apart" with scenarios {
     :shared("/_calls/account/join"),
     :shared("/_calls/reset/*"),
     :shared("/_calls/debrief/one"),
+    :shared("/_calls/overview/*"),
     :shared("/_calls/plans/list"),
     :shared("/_calls/plans/one"),
   ])

@@ -5,6 +5,7 @@ import ./account
 import ./account_mail
 import ./debrief
 import ./drills
+import ./overview
 import ./people
 import ./plan_steps
 import ./plans
@@ -24,6 +25,7 @@ pub fn add(edit router: backend.Router) {
   account.add_routes(edit router)
   debrief.add_routes(edit router)
   drills.add_routes(edit router)
+  overview.add_routes(edit router)
   people.add_routes(edit router)
   plan_steps.add_routes(edit router)
   plans.add_routes(edit router)

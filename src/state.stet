@@ -43,10 +43,16 @@ pub data Drill {
   sign_off: SignOff? = none,
 } where crew.size == steps.size and not steps.is_empty()
 
-pub data DrillIndexes { plan_and_day: store.Index<(Text, time.Date)> }
+pub data DrillIndexes {
+  day: store.Index<time.Date>,
+  unsigned_day: store.Index<time.Date>,
+  plan_and_day: store.Index<(Text, time.Date)>,
+}
 
 pub DrillIndexes is store.Indexes<Text, Drill> {
   fn add_keys(edit self, _id: Text, drill: Drill) {
+    @day.add(drill.held_on)
+    if drill.sign_off is none { @unsigned_day.add(drill.held_on) }
     @plan_and_day.add((drill.plan_id, drill.held_on))
   }
 }

@@ -4,6 +4,8 @@ import site
 import ./layout { Gate, Layout }
 import ./account_screen
 import ./drill_screen
+import ./home_screen
+import ./log_screen
 import ./people_screen
 import ./plan_screen
 import ./plans_screen

@@ -46,6 +46,12 @@ pub view Shell(children: view()) in Layout {
     <header>
       <a class="brand" href="/"><Icon name={icons.timer}/>"The Seconds That Mattered"</a>
       <nav>
+        <a href="/" aria-current={if @section == "" { "page" }}>
+          <Icon name={icons.clipboard_check}/>"Home"
+        </a>
+        <a href="/drills" aria-current={if @section == "drills" { "page" }}>
+          <Icon name={icons.chart_gantt}/>"Drills"
+        </a>
         <a href="/plans" aria-current={if @section == "plans" { "page" }}>
           <Icon name={icons.workflow}/>"Plans"
         </a>

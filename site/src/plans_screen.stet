@@ -8,10 +8,6 @@ import ./layout { Shell }
 import ./plan_forms { NewPlanDialog }
 import ./words
 
-view Home() at "/" in Shell {
-  task redirect { router.replace("/plans") }
-}
-
 view PlansScreen() at "/plans" in Shell {
   live me = await Server.account.me()
   live listed = await Server.plans.list()

@@ -1,0 +1,27 @@
+// Small pieces that the lists of drills share.
+import ../../src/overview { Status }
+import ./words
+
+pub table status_label(status: Status) -> Str {
+  :waiting    => "Waiting for reports"
+  :complete   => "Not signed off"
+  :signed_off => "Signed off"
+}
+
+pub view StatusMark(status: Status) {
+  <span class="status" class.warning={status is :waiting} class.success={status is :signed_off}>
+    {status_label(status)}
+  </span>
+}
+
+pub view TargetBadge(total: Int, target: Int?) {
+  goal = target else return
+
+  if total > goal {
+    <span class="badge danger">"{words.seconds(total - goal)} over"</span>
+  } else if total < goal {
+    <span class="badge success">"{words.seconds(goal - total)} under"</span>
+  } else {
+    <span class="badge success">"On target"</span>
+  }
+}
