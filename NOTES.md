@@ -38,3 +38,4 @@ The brief is silent on these. Each line says what the app does today.
 - A step's slack is how much longer it could have taken, by itself, without changing the total. A step with no slack held everyone up.
 - A total that equals the target meets it.
 - Trends follow a step through a renaming, and count it only in the drills that had it. Its average slack is over the drills in which it had some. Averages are rounded to the nearest second.
+- A stopwatch only fills in the field, to the nearest second. Nothing is reported until the person presses Report.

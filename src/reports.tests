@@ -158,3 +158,36 @@ test "a report gets through a bad network" with test_tabs {
     expect tab.texts(css(".reported")) == ["30 s"]
   })
 }
+
+test "each stopwatch goes on through a reload, and fills in the nearest second" with test_tabs {
+  play(() => {
+    station = Station()
+    _ = station.start()
+    tab = station.ann.open_tab("/")
+    tab.click("Time Alarm")
+    wait(4s)
+    tab.click("Time Doors")
+    tab.reload()
+    wait(7600ms)
+    tab.click("Stop timing Alarm")
+    tab.click("Stop timing Doors")
+    expect tab.value("Seconds for Alarm") == "12" and tab.value("Seconds for Doors") == "8"
+    tab.click("Report Alarm")
+    expect tab.texts(css(".reported")) == ["12 s"]
+  })
+}
+
+test "a stopwatch that was forgotten doesn't fill in a time" with test_tabs {
+  play(() => {
+    station = Station()
+    _ = station.start()
+    tab = station.bo.open_tab("/")
+    tab.click("Time Dress")
+    tab.close()
+    wait(2h)
+    later = station.bo.open_tab("/")
+    later.click("Stop timing Dress")
+    expect later.is_visible("That stopwatch ran for too long. Type the time instead.")
+    expect later.value("Seconds for Dress") == ""
+  })
+}

@@ -4,6 +4,7 @@ import icons { Icon }
 import ../../share/steps { Seconds }
 import ../../src/debrief { Part }
 import ../../src/reports
+import ./stopwatch { Stopwatch }
 import ./words
 
 pub view MySteps(drill_id: Str, parts: [Part]) {
@@ -46,6 +47,7 @@ view ReportForm(drill_id: Str, part: Part) {
     key="{drill_id}/{part.place}"
     on.submit={await Server.reports.report(drill_id, part.place, form)}
   >
+    <Stopwatch id="{drill_id}/{part.place}" step={part.step} on.stop={@draft.set(value)}/>
     <SecondsField step={part.step} draft={edit @draft}/>
     <button class="primary" aria-label="Report {part.step}">"Report"</button>
   </form>
