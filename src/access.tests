@@ -20,6 +20,7 @@ test "each route keeps users apart" with scenarios {
     :shared("/_calls/overview/*"),
     :shared("/_calls/plans/list"),
     :shared("/_calls/plans/one"),
+    :shared("/_calls/trends/of_plan"),
   ])
 }
 

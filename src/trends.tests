@@ -1,0 +1,76 @@
+import calls { Edit, Seen }
+import server/scenarios
+import ./main { play }
+import ./plan_steps { StepDetails }
+import ./station { Station, add_crash_plan, starting }
+import ./plans
+import ./reports
+
+with scenarios
+
+// The totals are 85, 95 and 91 seconds. Dress decides the first, Start the truck the second, and
+// they tie in the third. They're entered out of order, and a fourth is still waiting.
+fn run_drills(station: Station) {
+  _ = station.run([5, 30, 12, 20, 50], "2027-02-01")
+  _ = station.run([6, 28, 21, 28, 57], "2027-02-15")
+  _ = station.run([5, 25, 10, 40, 50], "2027-02-08")
+  _ = station.run([5, 5, 99, 5], "2027-02-22")
+}
+
+fn trends(station: Station, count: DrillCount = 10) -> Trends {
+  station.ann.send(Server.trends.of_plan(station.plan, count)) else never
+}
+
+fn held_up(shown: Trends) -> List<Text> {
+  shown.steps.map(step => "{step.name} {step.tally.held_up}/{step.tally.drills}")
+}
+
+test "trends cover a plan's latest finished drills, by the day that they were held" {
+  play(() => {
+    station = Station()
+    expect station.ann.send(Server.trends.of_plan("", 10)) is none
+    expect trends(station).drills.is_empty()
+
+    run_drills(station)
+    other_plan = add_crash_plan(station.olga, "Other")
+    station.report(station.olga.send(starting(station.olga, other_plan, station.crew_ids)), [
+      1, 1, 9, 1, 1,
+    ])
+    expect trends(station).drills.map(drill => drill.total) == [85, 95, 91]
+    expect held_up(trends(station, 2))
+      == ["Alarm 2/2", "Start the truck 2/2", "Drive 2/2", "Dress 1/2", "Doors 0/2"]
+    expect station.ann.send(Server.trends.of_plan("", 10))?.plan_id == other_plan
+  })
+}
+
+test "a step is followed through a renaming, and only counted in the drills that had it" {
+  play(() => {
+    station = Station()
+    (olga, plan) = (station.olga, station.plan)
+    _ = station.run([5, 30, 12, 20, 50])
+
+    dress = StepDetails { name: "Dress", position: "Rescuer", after: [1] }
+    _ = olga.send(Server.plan_steps.update(plan, 2, Edit.of(dress, StepDetails {
+      ..dress,
+      name: "Suit up",
+    })))
+
+    olga.send(Server.plan_steps.remove(plan, Seen.of(olga.send(Server.plans.one(plan)).steps[0])))
+    _ = olga.send(Server.plan_steps.add(plan, StepDetails {
+      name: "Foam",
+      position: "Driver",
+      after: [5],
+    }))
+
+    expect held_up(trends(station)).size == 5
+
+    drill = station.start()
+    for place, person in [station.bo, station.ann, station.cy, station.cy, station.cy] {
+      person.send(Server.reports.report(drill, place, 10 - place))
+    }
+
+    expect held_up(trends(station))
+      == ["Suit up 2/2", "Drive 2/2", "Foam 1/1", "Alarm 1/1", "Start the truck 0/2", "Doors 0/2"]
+    expect trends(station).steps.filter(step => not step.is_in_plan).map(step => step.id) == [1]
+  })
+}
