@@ -25,7 +25,6 @@ pub data StepTrend {
 // chain to the least.
 pub data Trends {
   plan_id: Text,
-  target: Int?,
   drills: List<DrillTotal>,
   mean_total: Int?,
   steps: List<StepTrend>,
@@ -51,7 +50,6 @@ export query of_plan(_: User, db: State, plan_id: Text, count: DrillCount) -> Tr
   trends = known.filter_map(step => trend_of(step, finished, plan.steps))
   Trends {
     plan_id: id,
-    target: plan.target,
     drills: finished.map(drill => DrillTotal {
       heading: drill.heading,
       total: drill.timeline.total,

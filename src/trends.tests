@@ -1,4 +1,5 @@
 import calls { Edit, Seen }
+import test_tabs { BrowserTab, css }
 import server/scenarios
 import ./main { play }
 import ./plan_steps { StepDetails }
@@ -72,5 +73,50 @@ test "a step is followed through a renaming, and only counted in the drills that
     expect held_up(trends(station))
       == ["Suit up 2/2", "Drive 2/2", "Foam 1/1", "Alarm 1/1", "Start the truck 0/2", "Doors 0/2"]
     expect trends(station).steps.filter(step => not step.is_in_plan).map(step => step.id) == [1]
+  })
+}
+
+// ## Through the page
+
+fn column(tab: BrowserTab, number: Int) -> List<Text> {
+  tab.texts(css("tbody td:nth-child({number})"))
+}
+
+test "the screen shows each step's record, and each drill's total" with test_tabs {
+  play(() => {
+    station = Station()
+    tab = station.bo.open_tab("/trends")
+    expect tab.is_visible("No finished drills yet")
+
+    run_drills(station)
+    tab.reload()
+    expect tab.texts(css(".stats dd")) == ["3", "90 s", "85 s", "1 of 3"]
+    expect column(tab, 1) == ["Alarm", "Drive", "Start the truck", "Dress", "Doors"]
+    expect column(tab, 3) == ["3 of 3", "3 of 3", "2 of 3", "2 of 3", "0 of 3"]
+    expect column(tab, 4) == ["5 s", "52 s", "29 s", "28 s", "14 s"]
+    expect column(tab, 5) == ["None", "None", "10 s", "15 s", "18 s"]
+    expect column(tab, 6) == ["None", "None", "10 s", "15 s", "7 s"]
+    expect [1, 2, 3].map(n => tab.count(css("i.is-critical:nth-child({n})"))) == [3, 3, 4]
+
+    expect tab.texts(css(".totals b")) == ["85", "95", "91"]
+    expect tab.texts(css(".totals .is-over small")) == ["Feb 8", "Feb 15"]
+    columns = tab.bounding_boxes(css(".totals i"))
+    expect columns.map(box => (box.height / columns[1].height * 95.0).round()) == [85.0, 95.0, 91.0]
+    tab.click("Drill 3, Feb 8, 2027: 95 s")
+    expect tab.is_visible("Crash, drill 3")
+  })
+}
+
+test "a person picks the plan, and how far back to look" with test_tabs {
+  play(() => {
+    station = Station()
+    for _ in 0..11 { _ = station.run([0, 0, 0, 0, 90]) }
+    _ = add_crash_plan(station.olga, "Other")
+    tab = station.bo.open_tab("/trends")
+    expect tab.is_visible("10 of 10") and tab.count(css(".totals .is-over")) == 0
+    tab.click("Last 30")
+    expect tab.texts(css(".stats dd")) == ["11", "90 s", "90 s", "11 of 11"]
+    tab.type("Plan", "Other")
+    expect tab.is_visible("No finished drills yet")
   })
 }

@@ -12,6 +12,7 @@ import ./plans_screen
 import ./reset_screens
 import ./sign_in { SignInForm }
 import ./start_screen
+import ./trends_screen
 
 const config = site.Config {}
 

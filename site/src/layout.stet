@@ -52,6 +52,9 @@ pub view Shell(children: view()) in Layout {
         <a href="/drills" aria-current={if @section == "drills" { "page" }}>
           <Icon name={icons.chart_gantt}/>"Drills"
         </a>
+        <a href="/trends" aria-current={if @section == "trends" { "page" }}>
+          <Icon name={icons.chart_column}/>"Trends"
+        </a>
         <a href="/plans" aria-current={if @section == "plans" { "page" }}>
           <Icon name={icons.workflow}/>"Plans"
         </a>

@@ -24,6 +24,9 @@ view PlanScreen(id: Text) at "/plans/{id}" in Shell {
   <title>{@plan.details.name}</title>
   <header>
     <hgroup><h1>{@plan.details.name}</h1><p>{words.plan_summary(@plan)}</p></hgroup>
+    if @plan.drills_started > 0 {
+      <a class="button ghost" href="/trends?plan={id}">"See trends"</a>
+    }
     if @me.is_officer {
       <button on.click={@open = :plan_details}>"Edit plan"</button>
       <button on.click={@open = :new_step}><Icon name={icons.plus}/>"New step"</button>

@@ -1,0 +1,7 @@
+.held-up { color: var(--primary-text); font-weight: 650 }
+.history { display: flex; gap: 2px; width: min(15rem, 48vw) }
+.history.is-dense { gap: 0 }
+i { flex: 0 1 1.15rem; height: 1.15rem; border-radius: 3px; background: color-mix(in oklab, var(--calm) 22%, transparent); print-color-adjust: exact }
+.is-dense i { border-radius: 0 }
+i.is-critical { background: var(--critical) }
+i.is-absent { background: none }

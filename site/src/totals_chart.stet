@@ -1,0 +1,37 @@
+// A column for each drill's total, with a mark at the target that it had. Each leads to its drill.
+import locale
+import ../../src/trends { DrillTotal, Trends }
+import ./scale { Scale }
+import ./words
+
+pub view TotalsChart(shown: Trends) {
+  live longest = shown.drills.map(drill => drill.total).max() else 0
+  live scale = Scale.fitting(@longest, shown.drills.filter_map(drill => drill.heading.target).max())
+
+  <ol class="totals" tabindex="-1">
+    for drill in shown.drills key drill.heading.id { <Column drill={drill} scale={@scale}/> }
+  </ol>
+  if shown.drills.any(drill => drill.heading.target is not none) {
+    <p class="muted">"The dashed line is each drill's target, and the red columns missed it."</p>
+  }
+}
+
+view Column(drill: DrillTotal, scale: Scale) {
+  heading = drill.heading
+
+  <li class.is-over={heading.target is some(target) and drill.total > target}>
+    <a
+      href="/drills/{heading.id}"
+      aria-label="Drill {heading.number}, {locale.date(heading.held_on)}: {words.seconds(drill.total)}"
+    >
+      <span class="plot">
+        <i style.height="{scale.percent(drill.total)}%"></i>
+        if heading.target is some(target) and target <= scale.span {
+          <span class="target" style.bottom="{scale.percent(target)}%"></span>
+        }
+      </span>
+      <b>{drill.total}</b>
+      <small>{locale.date(heading.held_on, :month_and_day)}</small>
+    </a>
+  </li>
+}
