@@ -20,6 +20,7 @@ h1 { letter-spacing: -0.02em }
 a.card { color: inherit; text-decoration: none; align-content: start; --gap: 0.5rem }
 a.card:hover { border-color: var(--ring) }
 .lessons { max-width: 44rem; font-size: 1.05rem; white-space: pre-wrap; overflow-wrap: anywhere }
+.person { display: inline-flex; align-items: center; gap: 0.6rem }
 .field { display: grid; gap: 0.375rem }
 
 /* The screens before signing in */
@@ -45,3 +46,4 @@ a.card:hover { border-color: var(--ring) }
 .sign-in-again > .row { order: -1 }
 .sign-in-again::backdrop { background: var(--background) }
 fieldset[name=code] { display: contents }
+.account { align-items: start }

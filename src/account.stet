@@ -1,5 +1,5 @@
 // Joining, signing in, and a user's own account.
-import calls
+import calls { Edit }
 import server/backend { Password, Session, User }
 import ../share/joining { anyone_may_join }
 import ./account_mail
@@ -9,10 +9,12 @@ import ./state { database, State }
 pub type UserName = state.UserName
 
 // Only someone whose invitation was withdrawn has no name.
-pub fn name_of(db: State, user_id: Str) -> Text { db.names.get(user_id) else "Someone who left" }
+pub fn name_of(db: State, user_id: Str) -> UserName {
+  db.names.get(user_id) else "Someone who left"
+}
 
 // The page uses the last two to offer only what the server would allow.
-pub data Me { name: Text, is_officer: Bool, is_admin: Bool }
+pub data Me { name: UserName, is_officer: Bool, is_admin: Bool }
 
 export query me(user: User, db: State) -> Me {
   Me {
@@ -20,6 +22,12 @@ export query me(user: User, db: State) -> Me {
     is_officer: user.role >= Role.officer.rank(),
     is_admin: user.role >= Role.admin.rank(),
   }
+}
+
+export mutation rename(user: User, edit db: State, change: Edit<UserName>) -> UserName {
+  name = change.over(name_of(db, user.id))
+  db.names.put(user.id, name)
+  name
 }
 
 // The page calls this twice: the first call mails a code, and the second brings it. Without that, a
