@@ -31,6 +31,7 @@ a.card:hover { border-color: var(--ring) }
   border-bottom: 0.75rem solid;
   border-image: repeating-linear-gradient(-45deg, var(--high-visibility) 0 1rem, #d9480f 1rem 2rem) 12;
 }
+.gate > aside > p { margin: 0 }
 .gate .brand { display: grid; gap: 1rem; color: white; font-size: 2.6rem; font-weight: 700; line-height: 1.1; letter-spacing: -0.03em }
 .gate .brand svg { width: 3rem; height: 3rem; color: var(--high-visibility) }
 @media (max-width: 48rem) {

@@ -75,3 +75,23 @@ test "a drill that took no time can still be drawn" with test_tabs {
     expect tab.texts(css(".figure")) == ["0 s"] and tab.count(css("li.is-critical")) == 5
   })
 }
+
+test "no screen is too wide for a phone" with test_tabs {
+  play(() => {
+    station = Station()
+    (done, open) = (station.run([5, 30, 12, 20, 50]), station.run([5]))
+    tab = station.ann.open_tab("/")
+    tab.resize(360, 740)
+    for address in [
+      Text("/"),
+      "/drills",
+      "/drills/{done}",
+      "/drills/{open}",
+      "/trends",
+      "/plans/{station.plan}",
+    ] {
+      tab.visit(address)
+      expect not tab.overflows_horizontally(css("html"))
+    }
+  })
+}

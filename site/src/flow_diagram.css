@@ -3,7 +3,7 @@
   background: radial-gradient(var(--border) 1px, transparent 1px) 0 0 / 14px 14px, var(--muted);
 }
 .diagram > div { position: relative; margin-inline: auto }
-svg { position: absolute; inset: 0 }
+.diagram > div > svg { position: absolute; inset: 0 }
 .line { fill: none; stroke: var(--muted-foreground); stroke-width: 1.5 }
 .arrow { fill: var(--muted-foreground) }
 .box { position: absolute; display: grid }

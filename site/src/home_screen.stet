@@ -27,7 +27,14 @@ view HomeScreen() at "/" in Shell {
           "{@to_report.with_noun("step", "steps")} to report"
         }
       </h1>
-      <p>"Hello, {@me.name}. When a drill starts, your steps appear here."</p>
+      <p>
+        "Hello, {@me.name}. "
+        if @to_report == 0 {
+          "When a drill starts, your steps appear here."
+        } else {
+          "Time each one, or type how long it took."
+        }
+      </p>
     </hgroup>
   </header>
   for drill in @mine + @others key drill.heading.id { <WaitingCard drill={drill}/> }
@@ -46,7 +53,11 @@ view HomeScreen() at "/" in Shell {
 view WaitingCard(drill: WaitingDrill) {
   <article class="card stack">
     <hgroup>
-      <h2><a href="/drills/{drill.heading.id}">{words.drill_title(drill.heading)}</a></h2>
+      <h2>
+        <a href="/drills/{drill.heading.id}">
+          {words.drill_title(drill.heading)}<Icon name={icons.chevron_right}/>
+        </a>
+      </h2>
       <p class="muted">"Held {locale.date(drill.heading.held_on)}"</p>
     </hgroup>
     if drill.parts.any(part => part.is_mine) {

@@ -28,8 +28,13 @@ view MyStep(drill_id: Str, part: Part) {
         />
       } else {
         <span class="reported"><Icon name={icons.check}/>{words.seconds(seconds)}</span>
-        <button class="ghost" aria-label="Correct {part.step}" on.click={@is_correcting = true}>
-          "Correct"
+        <button
+          class="ghost icon"
+          title="Correct this time"
+          aria-label="Correct {part.step}"
+          on.click={@is_correcting = true}
+        >
+          <Icon name={icons.pencil}/>
         </button>
       }
     } else {

@@ -4,6 +4,7 @@
 }
 .verdict h2 { color: #aeb8c8; font-size: 0.8rem; font-weight: 600; letter-spacing: 0.06em; text-transform: uppercase }
 .total { display: grid; align-content: start; gap: 0.5rem }
+.total p { margin: 0 }
 .figure { font-size: 3.75rem; font-weight: 700; line-height: 1; letter-spacing: -0.03em; white-space: nowrap }
 .against { color: var(--high-visibility); font-weight: 600 }
 .against.is-over { color: #ffa38a }

@@ -40,7 +40,7 @@ view StartScreen(id: Text) at "/plans/{id}/start" in Shell {
     </hgroup>
   </header>
   <form class="start" on.submit={start(form)}>
-    <Field label="Held on" name="held_on" type="date" value={@today} max={@today} required/>
+    <Field label="Held on" name="held_on" type="date" value={@today} required/>
     <div class="cards">
       for position in @positions {
         <div class="card stack">

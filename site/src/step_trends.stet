@@ -34,8 +34,8 @@ fn columns() -> List<data_table.Column> {
     data_table.column("history", "Drill by drill", has_data: false),
     data_table.column("held_up", "Held everyone up"),
     data_table.column("mean_seconds", "Average time"),
-    data_table.column("mean_slack", "Average slack"),
-    data_table.column("least_slack", "Least slack"),
+    data_table.column("mean_slack", "Average slack otherwise"),
+    data_table.column("least_slack", "Least slack otherwise", cell_class: "wide-only"),
   ]
 }
 
@@ -65,7 +65,7 @@ pub view StepTrends(shown: Trends) {
     }
   </data_table.Table>
   <p class="muted">
-    "Each square is a drill, from the earliest, and is filled if the step held everyone up. The figures for slack cover the other drills."
+    "Each square is a drill, from the earliest, and is orange if the step held everyone up. The figures for slack cover the other drills."
   </p>
 }
 

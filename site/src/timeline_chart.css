@@ -41,11 +41,18 @@ path { fill: none; vector-effect: non-scaling-stroke }
 .legend .target-key { width: 0; height: 1rem; border-left: 2px dashed var(--foreground) }
 i { print-color-adjust: exact }
 
+/* On a phone, each bar gets the whole width, under its step's name. */
 @media (max-width: 48rem) {
-  .timeline { --label: 8.25rem; --figure: 2.6rem; --gutter: 0.25rem; font-size: 0.8rem }
-  .lane { height: 3.5rem }
-  .axis { height: 1.75rem }
-  .axis .track > span:nth-child(even) { display: none }
-  .label > strong { display: -webkit-box; -webkit-box-orient: vertical; -webkit-line-clamp: 2; white-space: normal }
-  small { font-size: 0.7rem }
+  .timeline { font-size: 0.85rem }
+  .lane { height: 4.25rem; grid-template-columns: minmax(0, 1fr) 3rem 3rem; align-content: center; row-gap: 0.25rem }
+  .track { grid-area: 2 / 1 / 3 / 4; height: 0.9rem }
+  .track > .spare { inset-block: 0.15rem }
+  .took { grid-column: 2 }
+  .took, .slack { margin-inline-end: -2px; padding-inline-end: 0.4rem; background: var(--background) }
+  .axis { height: 3rem }
+  .axis .track { margin-bottom: 0.25rem }
+  .axis .track > span:first-child { translate: 0 }
+  svg { left: 0; width: 100% }
+  .handoff { display: none }
+  .grid, .target { opacity: 0.5 }
 }

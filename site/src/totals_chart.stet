@@ -8,9 +8,11 @@ pub view TotalsChart(shown: Trends) {
   live longest = shown.drills.map(drill => drill.total).max() else 0
   live scale = Scale.fitting(@longest, shown.drills.filter_map(drill => drill.heading.target).max())
 
-  <ol class="totals" tabindex="-1">
-    for drill in shown.drills key drill.heading.id { <Column drill={drill} scale={@scale}/> }
-  </ol>
+  <div class="scroller">
+    <ol class="totals">
+      for drill in shown.drills key drill.heading.id { <Column drill={drill} scale={@scale}/> }
+    </ol>
+  </div>
   if shown.drills.any(drill => drill.heading.target is not none) {
     <p class="muted">"The dashed line is each drill's target, and the red columns missed it."</p>
   }

@@ -4,4 +4,5 @@
 .pips .is-filled { background: var(--good) }
 div.is-reported { border-color: var(--good); background: color-mix(in oklab, var(--good) 9%, var(--card)) }
 div.is-awaited { border-style: dashed }
-small :global(svg) { display: inline; margin-inline-end: 0.2rem; color: var(--good); vertical-align: -0.15em }
+small :global(svg) { display: inline; margin-inline-end: 0.2rem; vertical-align: -0.15em }
+.is-reported :global(svg) { color: var(--good) }

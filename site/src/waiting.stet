@@ -15,9 +15,9 @@ pub view Waiting(drill: DrillView) {
           <strong>{part.step}</strong>
           <small>
             if part.is_reported {
-              <Icon name={icons.check}/>"{part.person} reported"
+              <Icon name={icons.check}/><span class="sr-only">"Reported by "</span>{part.person}
             } else {
-              "Waiting for {part.person}"
+              <Icon name={icons.hourglass}/><span class="sr-only">"Waiting for "</span>{part.person}
             }
           </small>
         </div>
