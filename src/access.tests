@@ -1,6 +1,7 @@
-import calls { Edit }
+import calls { Edit, Seen }
 import server/access_test { Customer }
-import server/scenarios { anonymous }
+import server/request_search
+import server/scenarios { TestClient, anonymous }
 import server/two_worlds
 import ./account { joined, signed_in }
 import ./main { play }
@@ -8,6 +9,9 @@ import ./people { invited }
 import ./plan_steps { set_after }
 import ./station { Station, add_crash_plan, starting }
 import ./reports
+import ./plans
+import ./drills
+import ./debrief
 
 // This fails if a user can see or change what's another's, or use what's only for staff. It finds
 // each export by itself. What the whole station is meant to see is listed as shared.
@@ -53,6 +57,13 @@ test "while a step is unreported, nobody can tell what anyone else's time is" wi
   })
 }
 
+// This sends generated requests, and fails if one panics, or gets a 500 in place of a refusal. Each
+// seed takes half a minute, so it tries four and not all that a thorough run would draw.
+test "no request breaks a rule" with scenarios {
+  set_time_limit(10m)
+  request_search.run(play, each(1, 2, 3, 4), set_up_users)
+}
+
 const only_for_officers: List<Text> = [
   "/_calls/drills/*",
   "/_calls/people/*",
@@ -81,6 +92,8 @@ fn set_up_users(name: Str) -> Customer {
   drill = clerk.send(starting(clerk, plan, [user_id, user_id, leaver_id]))
   user.send(Server.reports.report(drill, 0, 5))
   _ = user.send(Server.reports.correct(drill, 0, Edit.of(5, 6)))
+  clerk.send(Server.plan_steps.remove(plan, Seen.of(clerk.send(Server.plans.one(plan)).steps[2])))
+  finish_a_drill(clerk, plan, user, user_id)
   Customer {
     people: [user],
     staff: [copy admin, copy clerk],  // They may see every user's data.
@@ -88,4 +101,14 @@ fn set_up_users(name: Str) -> Customer {
     refused: [(signed_out, "/_calls/account/me"), (clerk, only_for_admins)],
     leavers: [(leaver, admin.new_call(Server.people.set_disabled(leaver_id, true)))],
   }
+}
+
+// Takes a drill through every stage, which generated requests would seldom do by chance.
+fn finish_a_drill(officer: TestClient, plan: Str, user: TestClient, user_id: Text) {
+  crew = List.filled(4, user_id)
+  drill = officer.send(starting(officer, plan, crew[..3]))
+  officer.send(Server.drills.hand_over(drill, Seen.of(crew), [1], user_id))
+  for place in 0..4 { user.send(Server.reports.report(drill, place, 10)) }
+  seen = Seen.of(officer.send(Server.debrief.one(drill)).outcome)
+  officer.send(Server.drills.sign_off(drill, seen, "Well done."))
 }

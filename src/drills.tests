@@ -258,3 +258,31 @@ test "an officer discards a drill, and anyone who has it open is told" with test
     expect scenarios.becomes_true(5s, () => bo.has_text(css("body"), "It may have been discarded."))
   })
 }
+
+test "a correction that arrives while the officer is away stops their first press" with test_tabs {
+  play(() => {
+    station = Station()
+    drill = station.run([5, 30, 12, 20, 50])
+    tab = station.olga.open_tab("/drills/{drill}")
+    tab.hide()
+    _ = station.cy.send(Server.reports.correct(drill, 4, Edit.of(50, 70)))
+    tab.show()
+    tab.click("Sign off")
+    expect tab.is_visible("105 s") and tab.is_visible("Sign off")
+    tab.click("Sign off")
+    expect tab.is_visible("Signed off by olga on Mar 1, 2027")
+  })
+}
+
+test "someone whose report is overtaken by a handover is told why" with test_tabs {
+  play(() => {
+    station = Station()
+    drill = station.start()
+    tab = station.bo.open_tab("/")
+    tab.type("Seconds for Dress", "30")
+    tab.set_network(:late_request(2s))
+    tab.click("Report Dress")
+    station.olga.send(handing_over(station, drill, [1], 0))
+    expect scenarios.becomes_true(10s, () => tab.has_text(css("body"), "assigned to someone else"))
+  })
+}
