@@ -36,6 +36,7 @@ The brief is silent on these. Each line says what the app does today.
 - When a step is removed from a plan, those that waited for it wait for its prerequisites instead.
 - A plan can only be deleted while it has no drills. Discarding a drill deletes its times, and its number isn't used again.
 - A step's slack is how much longer it could have taken, by itself, without changing the total. A step with no slack held everyone up.
+- Trends cover the last 10, 30 or 100 finished drills of one plan, by the day that they were held, whether or not they are signed off. Each is judged against the target that it began with.
 - A total that equals the target meets it.
 - Trends follow a step through a renaming, and count it only in the drills that had it. Its average slack is over the drills in which it had some. Averages are rounded to the nearest second.
 - A stopwatch only fills in the field, to the nearest second. Nothing is reported until the person presses Report.
