@@ -14,14 +14,14 @@ Start reading at src/state.stet for the data, src/rules.stet for how it may chan
 
 ## What's proved
 Of every mutation, including any that's added later (src/rules.stet):
-- Only the person whom a step is assigned to can report it or change its time, and a reported step is never handed over.
+- Only the person whom a step is assigned to can report it or change its time, short of discarding the drill, and a reported step is never handed over.
 - A drill begins with its plan's steps and target, and keeps them.
 - Only an officer or an admin can change a plan, or a drill apart from its times.
 - A drill is only signed off once every step is reported, and then neither it nor its times ever change.
 
 Of the functions that decide:
 - A step starts when its last prerequisite ends. The total is the length of the chain that's named, no chain is longer, and a step on any chain that long has no slack (src/timeline.stet).
-- Putting steps in order loses none, and lists each after its prerequisites, which a circle never can be. It only refuses if some of them all wait for one another (src/ordering.stet).
+- Putting steps in order loses none, and lists each after its prerequisites, which a circle never can be (src/ordering.stet).
 - Someone else's time can only be read once all of its drill's steps are reported, and then it always can (src/access.stet). The compiler checks that no other code looks inside a saved time.
 - A step's count of hold-ups is the number of the drills given in which it had no slack, and a mean is rounded to the nearest second (src/tally.stet).
 
@@ -32,6 +32,7 @@ These are checked on every save: saved steps have no circle, a plan outlasts its
 
 These are only tested:
 - That the seconds which were sent are the ones that are saved, and reach the timeline in the right order.
+- That steps with no circle are always accepted, and `Step.waits_for`, which the claims share with the code.
 - That slack is exactly how late a step could have run, which is compared with a model that lists every chain, and the seconds that a step could gain.
 - Which drills and steps go into the trends, and their figures for time and slack.
 - That no reply gives away a time before its drill is complete.
