@@ -2,6 +2,7 @@
 import test_tabs { BrowserTab, css }
 import server/scenarios { becomes_true }
 import ./main { play }
+import ./plan_steps { set_after }
 import ./station { Station }
 import ./reports
 
@@ -65,6 +66,16 @@ test "a tie highlights both chains, and a later correction shows" with test_tabs
     tab.click("Save")
     expect tab.texts(css(".chain strong")) == ["Alarm", "Start the truck", "Drive"]
     expect tab.texts(css(".lane small"))[3] == "cy · 5–38 s · was 30 s"
+  })
+}
+
+test "steps are listed in the order that they started" with test_tabs {
+  play(() => {
+    station = Station()
+    _ = station.olga.send(set_after(station.olga, station.plan, 3, []))
+    tab = station.olga.open_tab("/drills/{station.run([5, 30, 40, 20, 50])}")
+    expect tab.texts(css(".lane strong")) == ["Alarm", "Doors", "Dress", "Start the truck", "Drive"]
+    expect tab.attribute(css(".handoff.is-critical"), "d") == "M40 1.5 V4.5"
   })
 }
 

@@ -34,6 +34,20 @@ test "a drill keeps the order it began with, and the next one gets the new order
   })
 }
 
+test "a drill keeps the target it began with" {
+  play(() => {
+    station = Station()
+    (olga, drill) = (station.olga, station.start())
+    was = olga.send(Server.plans.one(station.plan)).details
+    _ = olga.send(Server.plans.update(station.plan, Edit.of(was, PlanDetails {
+      ..was,
+      target: 60,
+    })))
+
+    expect olga.send(Server.debrief.one(drill)).heading.target == 90
+  })
+}
+
 test "a drill isn't started from a screen that shows an older plan" {
   play(() => {
     Station { olga, plan, crew_ids, .. } = Station()

@@ -1,5 +1,5 @@
 import tasks
-import test_tabs { BrowserTab, css, role }
+import test_tabs { BoundingBox, BrowserTab, css, role }
 import server/scenarios { TestClient }
 import ./main { play }
 import ./people { invited }
@@ -149,5 +149,18 @@ test "crew can read a plan, but can't change it" with test_tabs {
     expect tab.count(css("tbody td:nth-child(3)")) == 5
     expect not (tab.is_visible("New step") or tab.is_visible("Edit Dress"))
     expect ann.send(set_after(ann, plan, 2, [])) fails e and e.kind is :forbidden
+  })
+}
+
+test "the diagram has an arrow into a step for each that it waits for" with test_tabs {
+  play(() => {
+    (olga, _) = invited("olga", :officer)
+    tab = olga.open_tab("/plans/{add_crash_plan(olga)}")
+    arrows = tab.bounding_boxes(css(".diagram .arrow"))
+    arrows_in = tab.bounding_boxes(css(".diagram .box")).map(box => {
+      arrows.count(arrow => arrow.overlaps(BoundingBox { ..box, x: box.x - 4.0 }))
+    })
+
+    expect arrows_in == [0, 1, 1, 1, 3]
   })
 }
