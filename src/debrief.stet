@@ -3,10 +3,10 @@ import calls
 import time
 import server/backend { User }
 import ../share/steps { Seconds, Step }
-import ./access
+import ./access { is_complete, saved_report, saved_seconds }
 import ./account
 import ./state { Drill, State }
-import ./timeline { Timeline }
+import ./timeline { Timeline, are_slacks, is_chain, is_gain, is_longest, is_schedule, length }
 
 pub data Heading {
   key id: Text,
@@ -71,6 +71,10 @@ pub fn unsigned_drill(db: State, id: Str) -> Drill {
 }
 
 export query one(user: User, db: State, id: Text) -> DrillView {
+  claim succeeds == (db.drills.row(id) is not none)
+  claim if succeeds { db.drills.row(id)?.steps == result.steps }
+  claim if succeeds { is_outcome(db, id, result.outcome) }
+
   drill = saved_drill(db, id)
   DrillView {
     heading: Heading(db, id, drill),
@@ -99,6 +103,9 @@ pub fn parts_of(db: State, user: User, id: Str, drill: Drill) -> List<Part> {
 
 // This is none while any step is unreported.
 pub fn outcome_of(db: State, id: Str, steps: [Step]) -> Outcome? {
+  proved require db.drills.row(id)?.steps == steps
+  claim is_outcome(db, id, result)
+
   reports = try access.all_reports(db, id)
   seconds = reports.map(report => report.seconds)
   Timeline { starts, ends, slacks, total, chain } = timeline.assemble(steps, seconds)
@@ -111,4 +118,32 @@ pub fn outcome_of(db: State, id: Str, steps: [Step]) -> Outcome? {
   })
 
   Outcome { total, chain, bars }
+}
+
+// ## What a reply may say of a drill
+
+// There's no total while any step is unreported. After that, it's the length of the longest chain
+// of the drill's own steps, with the times that were saved for them.
+pub spec fn is_total(db: State, id: Str, total: Int?) -> Bool {
+  shown = total else return not is_complete(db, id)
+  is_complete(db, id)
+    and db.drills.row(id) is some(drill)
+    and is_longest(drill.steps, saved_seconds(db, id), shown)
+}
+
+// The same goes for the bars, and for the chain that's highlighted.
+spec fn is_outcome(db: State, id: Str, outcome: Outcome?) -> Bool {
+  Outcome { total, chain, bars } = outcome else return is_total(db, id, none)
+  steps = db.drills.row(id)?.steps else return false
+  seconds = saved_seconds(db, id)
+  (starts, ends) = (bars.map(bar => bar.start), bars.map(bar => bar.end))
+  is_total(db, id, total)
+    and is_chain(steps, chain)
+    and length(seconds, chain) == total
+    and is_schedule(steps, seconds, starts, ends)
+    and are_slacks(steps, starts, ends, total, bars.map(bar => bar.slack))
+    and every place, bar in bars {
+      is_gain(steps, seconds, total, place, bar.possible_gain)
+        and bar.first_shown == saved_report(db, id, place)?.first_shown
+    }
 }

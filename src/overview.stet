@@ -1,9 +1,9 @@
 // Lists of drills, for the home screen and the log.
 import server/backend { User }
 import ./access
-import ./debrief { Heading, Part, parts_of }
+import ./debrief { Heading, Part, is_total, parts_of }
 import ./state { Drill, State }
-import ./timeline { Timeline }
+import ./timeline { Timeline, is_timeline }
 
 pub type Status = waiting | complete | signed_off
 
@@ -15,11 +15,20 @@ const latest_shown = 5
 
 // This is none while any step is unreported.
 pub fn timeline_of(db: State, id: Str, drill: Drill) -> Timeline? {
+  proved require db.drills.row(id) == drill
+  claim is_total(db, id, result?.total)
+  claim if result is some(found) {
+    is_timeline(drill.steps, access.saved_seconds(db, id), found)
+  }
+
   reports = try access.all_reports(db, id)
   timeline.assemble(drill.steps, reports.map(report => report.seconds))
 }
 
 fn ListedDrill.new(db: State, id: Str, drill: Drill) -> ListedDrill {
+  proved require db.drills.row(id) == drill
+  claim result.heading.id == id and is_total(db, id, result.total)
+
   total = timeline_of(db, id, drill)?.total
   status: Status = if drill.sign_off is not none {
     :signed_off
@@ -34,6 +43,10 @@ fn ListedDrill.new(db: State, id: Str, drill: Drill) -> ListedDrill {
 
 // Both lists begin with the drill that was held last.
 export query home(user: User, db: State) -> Home {
+  claim succeeds and every listed in result.latest {
+    listed.total is not none and is_total(db, listed.heading.id, listed.total)
+  }
+
   var shown = Home {}
   for row in db.drills.all_by(it => it.unsigned_day).reversed() {
     (id, drill) = (row.key(), row.value())
@@ -54,5 +67,11 @@ export query home(user: User, db: State) -> Home {
 }
 
 export query log(_: User, db: State) -> List<ListedDrill> {
-  db.drills.all_by(it => it.day).reversed().map(row => ListedDrill(db, row.key(), row.value()))
+  claim succeeds and every listed in result { is_total(db, listed.heading.id, listed.total) }
+  claim succeeds and every id: Text {
+    (db.drills.row(id) is not none) == result.any(listed => listed.heading.id == id)
+  }
+
+  ids = db.drills.all_by(it => it.day).reversed().keys()
+  ids.map(id => ListedDrill(db, id, db.drills.get(id) else never))
 }

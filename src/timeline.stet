@@ -13,20 +13,36 @@ pub data Timeline {
 
 pub fn assemble(steps: [Step], seconds: [Seconds]) -> Timeline {
   require is_in_order(steps) and seconds.size == steps.size and not steps.is_empty()
-  claim is_schedule(steps, seconds, result.starts, result.ends)
-  claim is_last_end(result.ends, result.total)
-  claim are_slacks(steps, result.starts, result.ends, result.total, result.slacks)
-  claim is_chain(steps, result.chain) and length(seconds, result.chain) == result.total
+  claim is_timeline(steps, seconds, result)
+  claim is_longest(steps, seconds, result.total)
 
   (starts, ends) = schedule(steps, seconds)
   total = ends.max() else never
   last = ends.find_last_where(end => end == total) else never
   slacks = slacks_of(steps, starts, ends, total)
   chain = chain_ending_at(steps, seconds, starts, ends, last)
-  Timeline { starts, ends, slacks, total, chain }
+  assembled = Timeline { starts, ends, slacks, total, chain }
+  proof total_is_longest(steps, seconds, assembled)
+  assembled
 }
 
 // ## What the figures mean
+
+pub spec fn is_timeline(steps: [Step], seconds: [Seconds], timeline: Timeline) -> Bool {
+  is_schedule(steps, seconds, timeline.starts, timeline.ends)
+    and is_last_end(timeline.ends, timeline.total)
+    and are_slacks(steps, timeline.starts, timeline.ends, timeline.total, timeline.slacks)
+    and is_chain(steps, timeline.chain)
+    and length(seconds, timeline.chain) == timeline.total
+}
+
+// Some chain takes this long, and none takes longer.
+pub spec fn is_longest(steps: [Step], seconds: [Seconds], total: Int) -> Bool {
+  (any chain: List<Int> { is_chain(steps, chain) and length(seconds, chain) == total })
+    and every chain: List<Int> {
+      if is_chain(steps, chain) { length(seconds, chain) <= total }
+    }
+}
 
 // A step starts when its last prerequisite ends, or at the alarm if it has none.
 pub spec fn is_schedule(steps: [Step], seconds: [Seconds], starts: [Int], ends: [Int]) -> Bool {
@@ -77,6 +93,12 @@ spec fn is_deadline(
     })
 }
 
+// The total would have been less by `gain` if the step at `place` had taken no time.
+pub spec fn is_gain(steps: [Step], seconds: [Seconds], total: Int, place: Int, gain: Int) -> Bool {
+  0 <= place < seconds.size
+    and is_longest(steps, seconds[..place] + [0] + seconds[place + 1..], total - gain)
+}
+
 // Each step of a chain waits for the one before it.
 pub spec fn is_chain(steps: [Step], chain: [Int]) -> Bool {
   (every k in 0..chain.size { 0 <= chain[k] < steps.size })
@@ -96,6 +118,17 @@ pub proof fn no_chain_is_overlooked(steps: [Step], seconds: [Seconds], chain: [I
 
   fits_before(steps, seconds, timeline, chain, k)
   fits_after(steps, seconds, timeline, chain, k)
+}
+
+proof fn total_is_longest(steps: [Step], seconds: [Seconds], timeline: Timeline) {
+  require is_timeline(steps, seconds, timeline)
+  claim is_longest(steps, seconds, timeline.total)
+
+  prove every chain: List<Int> {
+    if is_chain(steps, chain) and not chain.is_empty() { length(seconds, chain) <= timeline.total }
+  } by {
+    fits_before(steps, seconds, timeline, chain, chain.size - 1)
+  }
 }
 
 proof fn fits_before(steps: [Step], seconds: [Seconds], timeline: Timeline, chain: [Int], k: Int) {
@@ -214,6 +247,8 @@ fn chain_ending_at(
 // How much sooner the drill would have ended if this step had taken no time. That's less than the
 // step took if another chain would then be the longest.
 pub fn possible_gain(steps: [Step], seconds: [Seconds], total: Int, place: Int) -> Int {
+  claim is_gain(steps, seconds, total, place, result)
+
   var faster: List<Seconds> = seconds
   faster[place] = 0
   total - assemble(steps, faster).total
