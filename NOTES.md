@@ -20,6 +20,7 @@ The brief is silent on these. Each line says what the app does today.
 8. A step that has been reported stays with the person who reported it.
 9. A drill is only signed off once every step is reported, and after that it never changes.
 10. Only an officer can change a plan, or start, hand over, discard or sign off a drill.
+11. A plan never gives a step's id or a drill's number out twice, even after a removal or a discard.
 
 | Who | Sees | Does |
 |-|-|-|
@@ -34,7 +35,7 @@ The brief is silent on these. Each line says what the app does today.
 - A drill can be entered days after it was held, but not for a day that hasn't begun anywhere on Earth.
 - Two steps of a plan can't have the same name, and nor can two plans, whatever their capitals.
 - When a step is removed from a plan, those that waited for it wait for its prerequisites instead.
-- A plan can only be deleted while it has no drills. Discarding a drill deletes its times, and its number isn't used again.
+- A plan can only be deleted while it has no drills. Discarding a drill deletes its times.
 - A step's slack is how much longer it could have taken, by itself, without changing the total. A step with no slack held everyone up.
 - Trends cover the last 10, 30 or 100 finished drills of one plan, by the day that they were held, whether or not they are signed off. Each is judged against the target that it began with.
 - A total that equals the target meets it.

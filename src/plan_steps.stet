@@ -38,8 +38,7 @@ export mutation update(
   saved = plan.steps.first_where(step => step.id == step_id)
     else fail calls.not_found("That step has been removed.")
   edited = checked_step(plan, step_id, change.over(StepDetails(saved)))
-  plan.steps =
-    arranged(plan.steps.map(step => if step.id == step_id { copy edited } else { copy step }))
+  plan.steps = arranged(replacing(plan.steps, edited))
   db.plans.put(plan_id, plan)
   StepDetails(edited)
 }
@@ -75,7 +74,17 @@ fn checked_step(plan: Plan, id: Int, details: StepDetails) -> Step {
 
 fn is_same_name(a: Str, b: Str) -> Bool { unicode.name_key(a) == unicode.name_key(b) }
 
+fn replacing(steps: [Step], edited: Step) -> List<Step> {
+  claim result.size == steps.size and every i, step in steps {
+    result[i] == if step.id == edited.id { edited } else { step }
+  }
+
+  steps.map(step => if step.id == edited.id { copy edited } else { copy step })
+}
+
 fn arranged(steps: [Step]) -> List<Step> {
+  claim if succeeds { every step in result { steps.has(step) } }
+
   ordering.in_order(steps) catch circle { fail calls.invalid(describe(circle)) }
 }
 

@@ -35,6 +35,39 @@ pub State is saved_state.Stored {
       tx.keeps_rule("a drill keeps the steps that its plan had when it began", keeps_order)
     proved require kept_order
 
+    fresh_ids = plans.all_changes(before.plans, (_, old_plan, new_plan) => {
+      plan = new_plan else return true
+      (known, last_id) = (old_plan?.steps else [], old_plan?.last_step_id else 0)
+      plan.last_step_id >= last_id and plan.steps.all(step => {
+        last_id < step.id <= plan.last_step_id or known.any(other => other.id == step.id)
+      })
+    })
+
+    kept_ids = tx.keeps_rule("a step's id is never used again", fresh_ids)
+    proved require kept_ids
+
+    counts_up = plans.all_changes(before.plans, (_, old_plan, new_plan) => {
+      plan = new_plan else return true
+      plan.drills_started >= (old_plan?.drills_started else 0)
+    })
+
+    fresh_numbers = drills.all_changes(before.drills, (id, old_drill, new_drill) => {
+      drill = new_drill else return true
+      if old_drill is some(earlier) { return drill.number == earlier.number }
+      (some(old_plan), some(plan)) =
+        (before.plans.get(drill.plan_id), plans.get(drill.plan_id)) else return false
+
+      // One change could start several drills, so they're compared with each other too.
+      old_plan.drills_started < drill.number <= plan.drills_started
+        and drills.all_changes(before.drills, (other_id, _, other) => {
+          other_id == id or other?.plan_id != drill.plan_id or other?.number != drill.number
+        })
+    })
+
+    kept_numbers =
+      tx.keeps_rule("a drill's number is never used again", counts_up and fresh_numbers)
+    proved require kept_numbers
+
     only_own_steps = reports.all_changes(before.reports, (key, _, new_report) => {
       (drill_id, place) = key
       report = new_report else return not drills.has(drill_id)

@@ -10,9 +10,15 @@ fn sample_drill() -> Drill {
   Drill { plan_id: "crash", number: 1, held_on, target: none, steps, crew: ["ann", "bo"] }
 }
 
+// Its steps' ids are 97 and 98. It has had a step "c" too, which was 99, and a fourth drill.
+fn sample_plan() -> Plan {
+  steps = sample_drill().steps
+  Plan { name: "Crash", target: none, steps, last_step_id: 99, drills_started: 4 }
+}
+
 fn sample_state() -> State {
   var sample = State {}
-  sample.plans.insert("crash", Plan { name: "Crash", target: none, steps: sample_drill().steps })
+  sample.plans.insert("crash", sample_plan())
   sample.drills.insert("open", sample_drill())
   sample.reports.insert(("open", 0), report_by("ann"))
   sample.drills.insert("done", sample_drill())
@@ -27,6 +33,12 @@ fn sample_state() -> State {
 
 fn signed_by(officer_id: Str, lessons: Lessons = "") -> Drill {
   Drill { ..sample_drill(), sign_off: SignOff { officer_id, at: Moment.epoch(), lessons } }
+}
+
+// Saves a drill as the plan's fifth, with the number that it's given.
+fn begin(edit db: State, id: Str, drill: Drill, number: Int = 5) {
+  db.plans.put("crash", Plan { ..sample_plan(), drills_started: 5 })
+  db.drills.put(id, Drill { ..drill, number })
 }
 
 fn discard(edit db: State, id: Str) {
@@ -54,16 +66,18 @@ test "only an officer can set someone else's name" {
 }
 
 test "only an officer can change a plan" {
-  (id, plan) = (each("crash", "new"), Plan { name: "Spill", target: 90 })
+  (id, plan) = (each("crash", "new"), Plan { ..sample_plan(), name: "Spill", target: 90 })
   expect is_allowed("olga", db => db.plans.put(id, plan))
   expect not is_allowed("ann", db => db.plans.put(id, plan))
   expect not is_allowed("ann", db => db.plans.remove("crash"))
 }
 
 test "only an officer can change a drill" {
-  (id, drill) = (each("open", "new"), Drill { ..sample_drill(), crew: ["ann", "ann"] })
-  expect is_allowed("olga", db => db.drills.put(id, drill))
-  expect not is_allowed("ann", db => db.drills.put(id, drill))
+  drill = Drill { ..sample_drill(), crew: ["ann", "ann"] }
+  expect is_allowed("olga", db => db.drills.put("open", drill))
+  expect not is_allowed("ann", db => db.drills.put("open", drill))
+  expect is_allowed("olga", db => begin(edit db, "new", drill))
+  expect not is_allowed("ann", db => begin(edit db, "new", drill))
   expect not is_allowed("ann", db => discard(edit db, "open"))
 }
 
@@ -73,7 +87,36 @@ test "a drill keeps the steps that its plan had when it began" {
     Drill { ..sample_drill(), target: 90 },
     Drill { ..sample_drill(), plan_id: "other" },
   )
-  expect not is_allowed("olga", db => db.drills.put(each("open", "new"), changed))
+  expect not is_allowed("olga", db => db.drills.put("open", changed))
+  expect not is_allowed("olga", db => begin(edit db, "new", changed))
+}
+
+fn may_have_steps(lines: [Str], last_step_id: Int) -> Bool {
+  plan = Plan { ..sample_plan(), steps: steps_from(lines), last_step_id }
+  is_allowed("olga", db => db.plans.put("crash", plan))
+}
+
+test "a step's id is never used again" {
+  expect may_have_steps(["b", "a b", "d"], 100) and may_have_steps(["b"], 99)
+  expect not may_have_steps(["a", "b a", "c"], each(99, 100))
+
+  // Either of these would let a later change give out an id that has been used.
+  expect not may_have_steps(["a", "b a"], 98)
+  expect not may_have_steps(["a", "b a", "d"], 99)
+}
+
+test "a drill's number is never used again" {
+  drill = sample_drill()
+  expect is_allowed("olga", db => begin(edit db, "new", drill, 5))
+  expect not is_allowed("olga", db => begin(edit db, "new", drill, each(1, 4, 6)))
+  expect not is_allowed("olga", db => begin(edit db, "open", drill, 5))
+  expect not is_allowed("olga", db => {
+    for id in ["new", "newer"] { begin(edit db, id, drill, 5) }
+  })
+
+  expect not is_allowed("olga", db => {
+    db.plans.put("crash", Plan { ..sample_plan(), drills_started: 3 })
+  })
 }
 
 test "people only report the steps assigned to them" {
@@ -97,7 +140,8 @@ test "a reported step isn't handed over" {
 test "a drill is signed off in the officer's own name, once it's fully reported" {
   expect is_allowed("olga", db => db.drills.put("done", signed_by("olga")))
   expect not is_allowed("olga", db => db.drills.put("done", signed_by("omar")))
-  expect not is_allowed("olga", db => db.drills.put(each("open", "new"), signed_by("olga")))
+  expect not is_allowed("olga", db => db.drills.put("open", signed_by("olga")))
+  expect not is_allowed("olga", db => begin(edit db, "new", signed_by("olga")))
 }
 
 test "a drill that's signed off never changes" {
