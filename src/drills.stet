@@ -3,7 +3,7 @@ import calls { Seen }
 import time
 import server/backend { Staff, Tx }
 import ./account
-import ./debrief { Outcome, outcome_of, unsigned_drill }
+import ./debrief { Outcome, outcome_of, saved_drill, unsigned_drill }
 import ./plans { PlanView, saved_plan }
 import ./state { database, Drill, Lessons, SignOff, State }
 
@@ -28,8 +28,8 @@ export query roster(_: Staff) -> List<Colleague> {
 // Who filled each position in the plan's latest drill, as a suggestion for the next.
 export query last_seats(_: Staff, db: State, plan_id: Text) -> List<Seat> {
   var seats = List<Seat>()
-  for row in db.drills_of(plan_id).limit(1) {
-    drill = row.value()
+  if db.drills_of(plan_id).first() is some(id) {
+    drill = saved_drill(db, id)
     for place, step in drill.steps {
       if seats.any(seat => seat.position == step.position) { continue }
       seats.push(Seat { position: step.position, person_id: drill.crew[place] })

@@ -83,7 +83,9 @@ fn replacing(steps: [Step], edited: Step) -> List<Step> {
 }
 
 fn arranged(steps: [Step]) -> List<Step> {
-  claim if succeeds { every step in result { steps.has(step) } }
+  claim if succeeds {
+    every step in result { steps.has(step) }
+  }
 
   ordering.in_order(steps) catch circle { fail calls.invalid(describe(circle)) }
 }

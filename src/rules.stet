@@ -118,14 +118,50 @@ pub State is saved_state.Stored {
         before.plans,
         (id, _, plan) => plan is not none or not after.has_drills(id),
       )
-    checks.guard_rule("a plan outlasts its drills", has_plan)
+    kept_plans = checks.keeps_rule("a plan outlasts its drills", has_plan)
+    proved require kept_plans
 
     has_drill = drills.all_changes(
       before.drills,
       (id, _, drill) => drill is not none or reports.count_under(id) == 0,
     )
     checks.guard_rule("a discarded drill's times go with it", has_drill)
+
+    has_step = reports.all_changes(before.reports, (key, _, new_report) => {
+      report = new_report else return true
+      drills.get(key.0) is some(drill) and drill.crew.get(key.1) == report.owner
+    })
+
+    kept_steps = checks.keeps_rule("a time belongs to whoever has its step", has_step)
+    proved require kept_steps
+
+    // So the last two are true of every state that a server starts on or saves. The first line
+    // is only a step, without which the others aren't proved of a start.
+    proved require if checks.have_passed() { has_plan and has_drill and has_step }
+    proved require if before.has_all_plans() and checks.have_passed() { after.has_all_plans() }
+    proved require if before.has_right_owners() and checks.have_passed() {
+      after.has_right_owners()
+    }
   }
+}
+
+spec fn State.has_all_plans(self) -> Bool {
+  every id: Text {
+    if @drills.row(id) is some(drill) { @plans.row(drill.plan_id) is not none }
+  }
+}
+
+// Each saved time is for a step of a drill, and was reported by whoever has that step.
+pub spec fn State.has_right_owners(self) -> Bool {
+  every key: (Text, Int) {
+    if @reports.row(key) is some(report) {
+      @drills.row(key.0) is some(drill) and drill.crew.get(key.1) == report.owner
+    }
+  }
+}
+
+pub proof fn new_state_is_valid() {
+  claim State {}.has_all_plans() and State {}.has_right_owners()
 }
 
 fn Drill.has_basis_of(self, earlier: Drill) -> Bool {

@@ -72,17 +72,17 @@ pub type State {
 
 pub State is store.Tables
 
-// A plan's drills, from the one that was held last.
-pub fn State.drills_of(
-  self,
-  plan_id: Str,
-) -> store.Iter<Text, Drill, store.InMemory, store.ByIndex<(Text, time.Date)>> {
-  from self
+// The ids of a plan's drills, from the one that was held last.
+pub fn State.drills_of(self, plan_id: Str) -> List<Text> {
+  claim every id in result { @drills.row(id)?.plan_id == plan_id }
+  claim every id: Text {
+    if @drills.row(id)?.plan_id == plan_id { result.has(id) }
+  }
 
-  @drills.all_by(it => it.plan_and_day).under(plan_id).reversed()
+  @drills.all_by(it => it.plan_and_day).under(plan_id).reversed().keys()
 }
 
-pub fn State.has_drills(self, plan_id: Str) -> Bool { @drills_of(plan_id).limit(1).count() > 0 }
+pub fn State.has_drills(self, plan_id: Str) -> Bool { not @drills_of(plan_id).is_empty() }
 
 pub fn State.is_fully_reported(self, drill_id: Str, step_count: Int) -> Bool {
   claim result == every place in 0..step_count { @reports.row((drill_id, place)) is not none }

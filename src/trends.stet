@@ -65,8 +65,8 @@ fn latest_plan_id(db: State) -> Text? {
 
 fn latest_finished(db: State, plan_id: Str, count: DrillCount) -> List<Finished> {
   var finished = List<Finished>()
-  for row in db.drills_of(plan_id) {
-    (id, drill) = (row.key(), row.value())
+  for id in db.drills_of(plan_id) {
+    drill = db.drills.get(id) else never
     timeline = timeline_of(db, id, drill) else continue
     finished.push(Finished { heading: Heading(db, id, drill), steps: drill.steps, timeline })
     if finished.size == count { break }
