@@ -15,7 +15,12 @@ pub type Seconds = Int where 0 <= it <= 3_600, "Enter whole seconds, from 0 to 3
 // `after` has the ids of the steps that have to finish before this one begins.
 pub data Step { key id: Int, name: StepName, position: Position, after: List<Int> }
 
-pub fn Step.waits_for(self, other: Step) -> Bool { @after.has(other.id) }
+pub fn Step.waits_for(self, other: Step) -> Bool {
+  // The code and most claims share this, so only this claim would notice a mistake in it.
+  claim result == any id in @after { id == other.id }
+
+  @after.has(other.id)
+}
 
 // Whether each step comes later in the list than all that it waits for. Steps that wait for each
 // other in a circle can't be listed that way, so a list that passes has no circle.

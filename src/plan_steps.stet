@@ -2,8 +2,8 @@
 import calls { Edit, Seen }
 import unicode
 import server/backend { Staff }
-import ../share/steps { Position, Step, StepName, max_steps }
-import ./ordering { Circle }
+import ../share/steps { Position, Step, StepName, is_in_order, max_steps }
+import ./ordering { Circle, can_be_ordered, is_without }
 import ./plans { saved_plan }
 import ./state { Plan, State }
 
@@ -15,6 +15,22 @@ fn StepDetails.new(step: Step) -> StepDetails {
 
 // Returns the new step's id.
 export mutation add(_: Staff, edit db: State, plan_id: Text, details: StepDetails) -> Int {
+  spec before = steps_in(old db, plan_id)
+  claim if (old db).counts_its_ids() {
+    succeeds
+      == ((old db).plans.row(plan_id) is not none
+        and before.size < max_steps
+        and fits_in(before, before, details))
+  }
+
+  claim if succeeds {
+    any step in steps_in(db, plan_id) {
+      step.id == result
+        and is_as_chosen(step, details)
+        and is_permutation(steps_in(db, plan_id), before + [step])
+    }
+  }
+
   var plan = saved_plan(db, plan_id)
   if plan.steps.size >= max_steps {
     fail calls.invalid("A plan can have up to {max_steps} steps.")
@@ -22,6 +38,19 @@ export mutation add(_: Staff, edit db: State, plan_id: Text, details: StepDetail
 
   plan.last_step_id += 1
   step = checked_step(plan, plan.last_step_id, details)
+
+  // Nothing waits for a new step, so it can't make a circle.
+  prove if (old db).counts_its_ids() { can_be_ordered(plan.steps + [step]) } by {
+    prove every other in plan.steps { other.id < step.id }
+    prove every other in plan.steps {
+      every id in other.after { plan.steps.any(it => it.id == id) }
+    }
+
+    prove every other in plan.steps { not other.waits_for(step) }
+    prove not step.waits_for(step)
+    prove is_in_order(plan.steps + [step])
+  }
+
   plan.steps = arranged(plan.steps + [step])
   db.plans.put(plan_id, plan)
   step.id
@@ -34,6 +63,23 @@ export mutation update(
   step_id: Int,
   change: Edit<StepDetails>,
 ) -> StepDetails {
+  spec before = steps_in(old db, plan_id)
+  claim succeeds
+    == ((old db).plans.row(plan_id) is some(was)
+      and before.first_where(step => step.id == step_id) is some(shown)
+      and change.over(StepDetails(shown)) returns details
+      and checked_step(was, step_id, details) returns step
+      and can_be_ordered(replacing(before, step)))
+  claim if succeeds {
+    before.first_where(step => step.id == step_id) is some(shown)
+      and any step in steps_in(db, plan_id) {
+        step.id == step_id
+          and is_as_chosen(step, change.over(StepDetails(shown)))
+          and result == StepDetails(step)
+          and is_permutation(steps_in(db, plan_id), replacing(before, step))
+      }
+  }
+
   var plan = saved_plan(db, plan_id)
   saved = plan.steps.first_where(step => step.id == step_id)
     else fail calls.not_found("That step has been removed.")
@@ -44,6 +90,11 @@ export mutation update(
 }
 
 export mutation remove(_: Staff, edit db: State, plan_id: Text, seen: Seen<Step>) {
+  spec before = steps_in(old db, plan_id)
+  claim if succeeds and before.any(step => step.id == seen.value.id) {
+    is_without(before, seen.value, steps_in(db, plan_id))
+  }
+
   var plan = saved_plan(db, plan_id)
   saved = plan.steps.first_where(step => step.id == seen.value.id) else return
   seen.check_unchanged(saved)
@@ -53,6 +104,9 @@ export mutation remove(_: Staff, edit db: State, plan_id: Text, seen: Seen<Step>
 
 // Makes the step that `details` describes, if it fits in with the plan's others.
 fn checked_step(plan: Plan, id: Int, details: StepDetails) -> Step {
+  claim succeeds == fits_in(plan.steps, plan.steps.filter(step => step.id != id), details)
+  claim if succeeds { result.id == id and is_as_chosen(result, details) }
+
   others = plan.steps.filter(step => step.id != id)
   if others.any(other => is_same_name(other.name, details.name)) {
     fail calls.invalid("Another step already has that name.", field: "name")
@@ -83,6 +137,8 @@ fn replacing(steps: [Step], edited: Step) -> List<Step> {
 }
 
 fn arranged(steps: [Step]) -> List<Step> {
+  claim succeeds == can_be_ordered(steps)
+  claim if succeeds { is_permutation(result, steps) }
   claim if succeeds {
     every step in result { steps.has(step) }
   }
@@ -96,4 +152,21 @@ fn describe(circle: Circle) -> Text {
 
   rest = (names[1..] + names[..1]).join(", which waits for ")
   "That would go in a circle: {names[0]} waits for {rest}."
+}
+
+// ## For claims
+
+spec fn steps_in(db: State, plan_id: Str) -> [Step] { db.plans.row(plan_id)?.steps else [] }
+
+// None of `others` has its name, and all that it waits for are among `steps`.
+spec fn fits_in(steps: [Step], others: [Step], details: StepDetails) -> Bool {
+  (every other in others { not is_same_name(other.name, details.name) })
+    and every id in details.after { steps.any(step => step.id == id) }
+}
+
+// The step waits for each that the officer chose, and for no other.
+spec fn is_as_chosen(step: Step, details: StepDetails) -> Bool {
+  step.name == details.name
+    and (step.position == details.position or is_same_name(step.position, details.position))
+    and every id: Int { step.after.has(id) == details.after.has(id) }
 }

@@ -135,13 +135,22 @@ pub State is saved_state.Stored {
     kept_steps = checks.keeps_rule("a time belongs to whoever has its step", has_step)
     proved require kept_steps
 
-    // So the last two are true of every state that a server starts on or saves. The first line
+    counts_ids = plans.all_changes(before.plans, (_, _, new_plan) => {
+      plan = new_plan else return true
+      plan.steps.all(step => step.id <= plan.last_step_id)
+    })
+
+    checks.guard_rule("a plan's next step gets a new id", counts_ids)
+
+    // So the last three are true of every state that a server starts on or saves. The first line
     // is only a step, without which the others aren't proved of a start.
-    proved require if checks.have_passed() { has_plan and has_drill and has_step }
+    proved require if checks.have_passed() { has_plan and has_drill and has_step and counts_ids }
     proved require if before.has_all_plans() and checks.have_passed() { after.has_all_plans() }
     proved require if before.has_right_owners() and checks.have_passed() {
       after.has_right_owners()
     }
+
+    proved require if before.counts_its_ids() and checks.have_passed() { after.counts_its_ids() }
   }
 }
 
@@ -160,8 +169,17 @@ pub spec fn State.has_right_owners(self) -> Bool {
   }
 }
 
+// No step has an id that its plan has yet to give out.
+pub spec fn State.counts_its_ids(self) -> Bool {
+  every id: Text {
+    if @plans.row(id) is some(plan) {
+      every step in plan.steps { step.id <= plan.last_step_id }
+    }
+  }
+}
+
 pub proof fn new_state_is_valid() {
-  claim State {}.has_all_plans() and State {}.has_right_owners()
+  claim State {}.has_all_plans() and State {}.has_right_owners() and State {}.counts_its_ids()
 }
 
 fn Drill.has_basis_of(self, earlier: Drill) -> Bool {
