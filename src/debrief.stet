@@ -132,7 +132,7 @@ pub spec fn is_total(db: State, id: Str, total: Int?) -> Bool {
 }
 
 // The same goes for the bars, and for the chain that's highlighted.
-spec fn is_outcome(db: State, id: Str, outcome: Outcome?) -> Bool {
+pub spec fn is_outcome(db: State, id: Str, outcome: Outcome?) -> Bool {
   Outcome { total, chain, bars } = outcome else return is_total(db, id, none)
   steps = db.drills.row(id)?.steps else return false
   seconds = saved_seconds(db, id)

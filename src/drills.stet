@@ -3,7 +3,7 @@ import calls { Seen }
 import time
 import server/backend { Staff, Tx }
 import ./account
-import ./debrief { Outcome, outcome_of, saved_drill, unsigned_drill }
+import ./debrief { Outcome, is_outcome, outcome_of, saved_drill, unsigned_drill }
 import ./plans { PlanView, saved_plan }
 import ./state { database, Drill, Lessons, SignOff, State }
 
@@ -49,6 +49,17 @@ export mutation start(
   held_on: time.Date,
   seats: List<Seat>,
 ) -> Text {
+  // It has the steps that the officer was shown, each with whoever they put in its position.
+  claim if succeeds {
+    db.drills.row(result) is some(drill)
+      and drill.plan_id == seen.value.id
+      and drill.held_on == held_on
+      and drill.steps == seen.value.steps
+      and every place, step in drill.steps {
+        seats.has(Seat { position: step.position, person_id: drill.crew[place] })
+      }
+  }
+
   plan_id = seen.value.id
   var plan = saved_plan(db, plan_id)
   seen.check_unchanged(PlanView(plan_id, plan), message: plan_has_changed)
@@ -88,6 +99,14 @@ export mutation hand_over(
   places: List<Int>,
   person_id: Text,
 ) {
+  claim if succeeds {
+    db.drills.row(id) is some(drill)
+      and drill.crew.size == seen_crew.value.size
+      and every place, had_it in seen_crew.value {
+        drill.crew[place] == if places.has(place) { person_id } else { had_it }
+      }
+  }
+
   saved = unsigned_drill(db, id)
   seen_crew.check_unchanged(saved.crew)
   if places.is_empty() { fail calls.invalid("Choose the steps to hand over.") }
@@ -121,6 +140,10 @@ export mutation sign_off(
   seen: Seen<Outcome?>,
   lessons: Lessons,
 ) {
+  claim if succeeds {
+    seen.value is not none and is_outcome(old db, id, seen.value)
+  }
+
   var drill = unsigned_drill(db, id)
   if not db.is_fully_reported(id, drill.steps.size) {
     fail calls.invalid("A drill can't be signed off until every step has been reported.")
