@@ -8,8 +8,7 @@ pub data Tally { drills: Int, held_up: Int, mean_seconds: Int, mean_slack: Int?,
 
 pub fn tally(samples: [Sample]) -> Tally {
   require not samples.is_empty()
-  claim result.drills == samples.size
-  claim result.held_up == samples.count(sample => sample.slack == 0)
+  claim is_tally(samples, result)
 
   slacks = samples.filter(sample => sample.slack != 0).map(sample => sample.slack)
   Tally {
@@ -23,13 +22,29 @@ pub fn tally(samples: [Sample]) -> Tally {
 
 // The nearest whole number to the mean. A half goes up.
 pub fn mean(numbers: [Int]) -> Int? {
-  claim (result is none) == numbers.is_empty()
-  claim if result is some(rounded) {
-    -numbers.size < 2 * (rounded * numbers.size - numbers.sum()) <= numbers.size
-  }
+  claim is_mean(numbers, result)
 
   if numbers.is_empty() { return none }
   (2 * numbers.sum() + numbers.size).floor_div(2 * numbers.size)
+}
+
+pub spec fn is_tally(samples: [Sample], figures: Tally) -> Bool {
+  spare = samples.map(sample => sample.slack).filter(slack => slack != 0)
+  figures.drills == samples.size
+    and figures.held_up == samples.count(sample => sample.slack == 0)
+    and is_mean(samples.map(sample => sample.seconds), figures.mean_seconds)
+    and is_mean(spare, figures.mean_slack)
+    and is_least(spare, figures.least_slack)
+}
+
+pub spec fn is_mean(numbers: [Int], figure: Int?) -> Bool {
+  rounded = figure else return numbers.is_empty()
+  -numbers.size < 2 * (rounded * numbers.size - numbers.sum()) <= numbers.size
+}
+
+spec fn is_least(numbers: [Int], figure: Int?) -> Bool {
+  least = figure else return numbers.is_empty()
+  numbers.has(least) and every number in numbers { least <= number }
 }
 
 expect mean([1, 2]) == 2 and mean([1, 1, 2]) == 1
