@@ -7,6 +7,7 @@ The brief is silent on these. Each line says what the app does today.
 - **May a time be corrected?** Yes, by whoever reported it, until an officer signs the drill off. If the crew had already seen the timeline, it shows what the time was.
 - **May an officer report for someone who is away?** No. They can hand an unreported step to someone else, including themselves, and the drill then shows that person's name.
 - **Who sees the times while a drill is waiting?** Only whoever reported each one, and not even an officer. Otherwise people could add up a total early, or fit their own time to the others'.
+- **Which of two drills held on one day is the later?** The one that was started later in the app, which has the higher number, whichever was finished first. So the lower number is the first to drop out of the last 10.
 - **Is a server for one station?** Yes. Everyone who has been invited sees every plan and every finished drill.
 
 ## Rules that always hold

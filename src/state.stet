@@ -46,14 +46,14 @@ pub data Drill {
 pub data DrillIndexes {
   day: store.Index<time.Date>,
   unsigned_day: store.Index<time.Date>,
-  plan_and_day: store.Index<(Text, time.Date)>,
+  plan_and_day: store.Index<(Text, time.Date, Int)>,
 }
 
 pub DrillIndexes is store.Indexes<Text, Drill> {
   fn add_keys(edit self, _id: Text, drill: Drill) {
     @day.add(drill.held_on)
     if drill.sign_off is none { @unsigned_day.add(drill.held_on) }
-    @plan_and_day.add((drill.plan_id, drill.held_on))
+    @plan_and_day.add((drill.plan_id, drill.held_on, drill.number))
   }
 }
 
@@ -79,7 +79,19 @@ pub fn State.drills_of(self, plan_id: Str) -> List<Text> {
     if @drills.row(id)?.plan_id == plan_id { result.has(id) }
   }
 
+  claim every i in 0..result.size {
+    every j in i + 1..result.size { @is_no_later(result[j], result[i]) }
+  }
+
   @drills.all_by(it => it.plan_and_day).under(plan_id).reversed().keys()
+}
+
+// Of two drills that were held on one day, the later is the one with the higher number.
+pub spec fn State.is_no_later(self, id: Str, other_id: Str) -> Bool {
+  @drills.row(id) is some(drill)
+    and @drills.row(other_id) is some(other)
+    and (drill.held_on < other.held_on
+      or (drill.held_on == other.held_on and drill.number <= other.number))
 }
 
 pub fn State.has_drills(self, plan_id: Str) -> Bool { not @drills_of(plan_id).is_empty() }

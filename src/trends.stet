@@ -1,11 +1,12 @@
 // How a plan's drills went, taken together. A drill only counts once it's fully reported.
 import server/backend { User }
 import ../share/steps { Step }
-import ./debrief { Heading }
+import ./access { is_complete, saved_seconds }
+import ./debrief { Heading, is_total }
 import ./overview { timeline_of }
 import ./state { State }
-import ./tally { Sample, Tally }
-import ./timeline { Timeline }
+import ./tally { Sample, Tally, is_mean, is_tally }
+import ./timeline { Timeline, is_timeline }
 
 // How many of the latest drills to look at.
 pub type DrillCount = Int where 1 <= it <= 100
@@ -35,6 +36,20 @@ data Finished { heading: Heading, steps: List<Step>, timeline: Timeline }
 // With no `plan_id`, or one that's gone, this takes the plan of the drill that was held last. It's
 // none if there are no drills either.
 export query of_plan(_: User, db: State, plan_id: Text, count: DrillCount) -> Trends? {
+  claim succeeds
+  claim if succeeds and db.plans.row(plan_id) is not none { result?.plan_id == plan_id }
+  claim if succeeds and result is some(shown) {
+    are_latest(db, shown.plan_id, count, shown.drills.map(drill => drill.heading.id))
+  }
+
+  claim if succeeds and result is some(shown) {
+    is_mean(shown.drills.map(drill => drill.total), shown.mean_total)
+      and every drill in shown.drills {
+        is_total(db, drill.heading.id, drill.total)
+          and drill.heading.target == db.drills.row(drill.heading.id)?.target
+      }
+  }
+
   id = if db.plans.has(plan_id) { plan_id } else { try latest_plan_id(db) }
   plan = try db.plans.get(id)
   finished = latest_finished(db, id, count)
@@ -64,8 +79,31 @@ fn latest_plan_id(db: State) -> Text? {
 }
 
 fn latest_finished(db: State, plan_id: Str, count: DrillCount) -> List<Finished> {
+  claim are_latest(db, plan_id, count, result.map(drill => drill.heading.id))
+  claim every drill in result { is_as_saved(db, drill) }
+
+  ids = db.drills_of(plan_id)
   var finished = List<Finished>()
-  for id in db.drills_of(plan_id) {
+  for at, id in ids {
+    invariant finished.size < count
+    invariant every found in finished {
+      is_as_saved(db, found) and is_finished(db, plan_id, found.heading.id)
+    }
+
+    invariant every found in finished {
+      every k in at..ids.size { db.is_no_later(ids[k], found.heading.id) }
+    }
+
+    invariant every i in 0..finished.size {
+      every j in i + 1..finished.size {
+        db.is_no_later(finished[j].heading.id, finished[i].heading.id)
+      }
+    }
+
+    invariant every k in 0..at {
+      if is_complete(db, ids[k]) { finished.any(found => found.heading.id == ids[k]) }
+    }
+
     drill = db.drills.get(id) else never
     timeline = timeline_of(db, id, drill) else continue
     finished.push(Finished { heading: Heading(db, id, drill), steps: drill.steps, timeline })
@@ -89,4 +127,33 @@ fn sample_of(drill: Finished, step_id: Int) -> Sample? {
   place = try drill.steps.find_where(step => step.id == step_id)
   Timeline { starts, ends, slacks, .. } = drill.timeline
   Sample { seconds: ends[place] - starts[place], slack: slacks[place] }
+}
+
+// ## What the trends have to say
+
+// `ids` are finished drills of the plan, from the earliest. Another is only left out if there's no
+// room for it, and it was no later than any of them.
+spec fn are_latest(db: State, plan_id: Str, count: Int, ids: [Text]) -> Bool {
+  ids.size <= count
+    and (every id in ids { is_finished(db, plan_id, id) })
+    and (every i in 0..ids.size {
+      every j in i + 1..ids.size { db.is_no_later(ids[i], ids[j]) }
+    })
+    and every left_out: Text {
+      if is_finished(db, plan_id, left_out) and not ids.has(left_out) {
+        ids.size == count and every id in ids { db.is_no_later(left_out, id) }
+      }
+    }
+}
+
+spec fn is_finished(db: State, plan_id: Str, id: Str) -> Bool {
+  db.drills.row(id)?.plan_id == plan_id and is_complete(db, id)
+}
+
+spec fn is_as_saved(db: State, drill: Finished) -> Bool {
+  id = drill.heading.id
+  db.drills.row(id)?.steps == drill.steps
+    and db.drills.row(id)?.target == drill.heading.target
+    and is_total(db, id, drill.timeline.total)
+    and is_timeline(drill.steps, saved_seconds(db, id), drill.timeline)
 }

@@ -44,6 +44,18 @@ test "trends cover a plan's latest finished drills, by the day that they were he
   })
 }
 
+test "of drills that were held on one day, the first to be started is the first to drop out" {
+  play(() => {
+    station = Station()
+    drills = List.filled_by(11, _ => station.start("2027-02-10"))
+    for drill in reverse drills { station.report(drill, [1, 1, 1, 1, 1]) }
+    _ = station.run([1, 1, 1, 1, 1], "2027-02-09")
+    expect trends(station).drills.map(drill => drill.heading.number)
+      == [2, 3, 4, 5, 6, 7, 8, 9, 10, 11]
+    expect trends(station, 30).drills.map(drill => drill.heading.number)[..3] == [12, 1, 2]
+  })
+}
+
 test "a step is followed through a renaming, and only counted in the drills that had it" {
   play(() => {
     station = Station()
