@@ -50,19 +50,31 @@ export query of_plan(_: User, db: State, plan_id: Text, count: DrillCount) -> Tr
       }
   }
 
+  // Each step of those drills is listed, with its own figures from them.
+  claim if succeeds and result is some(shown) {
+    ids = shown.drills.map(drill => drill.heading.id)
+    every trend in shown.steps { is_trend(db, ids, trend) }
+  }
+
+  claim if succeeds and result is some(shown) {
+    every drill in shown.drills {
+      every step in steps_of(db, drill.heading.id) { shown.steps.any(trend => trend.id == step.id) }
+    }
+  }
+
   id = if db.plans.has(plan_id) { plan_id } else { try latest_plan_id(db) }
   plan = try db.plans.get(id)
   finished = latest_finished(db, id, count)
 
-  // A step goes by its latest name, so the plan is asked before the drills.
-  var known = copy plan.steps
-  for drill in reverse finished {
-    for step in drill.steps {
-      if not known.any(other => other.id == step.id) { known.push(step) }
+  steps = step_trends(plan.steps, finished)
+  prove every trend in steps { is_trend(db, finished.map(drill => drill.heading.id), trend) } by {
+    prove every drill in finished {
+      is_sample(db, drill.heading.id, trend.id, sample_of(drill, trend.id))
+    } by {
+      sample_is_as_saved(db, drill, trend.id)
     }
   }
 
-  trends = known.filter_map(step => trend_of(step, finished, plan.steps))
   Trends {
     plan_id: id,
     drills: finished.map(drill => DrillTotal {
@@ -70,7 +82,7 @@ export query of_plan(_: User, db: State, plan_id: Text, count: DrillCount) -> Tr
       total: drill.timeline.total,
     }),
     mean_total: tally.mean(finished.map(drill => drill.timeline.total)),
-    steps: trends.sorted_by(it => (-it.tally.held_up, it.tally.mean_slack else 0)),
+    steps,
   }
 }
 
@@ -113,8 +125,38 @@ fn latest_finished(db: State, plan_id: Str, count: DrillCount) -> List<Finished>
   finished.reversed()
 }
 
+fn step_trends(planned: [Step], finished: [Finished]) -> List<StepTrend> {
+  claim every trend in result { is_drawn_from(finished, trend) }
+  claim every drill in finished {
+    every step in drill.steps { result.any(it => it.id == step.id) }
+  }
+
+  known = known_steps(planned, finished)
+  trends = known.filter_map(step => trend_of(step, finished, planned))
+  trends.sorted_by(it => (-it.tally.held_up, it.tally.mean_slack else 0))
+}
+
+// A step goes by its latest name, so the plan is asked before the drills.
+fn known_steps(planned: [Step], finished: [Finished]) -> List<Step> {
+  claim every drill in finished {
+    every step in drill.steps { result.any(it => it.id == step.id) }
+  }
+
+  var known: List<Step> = planned
+  for drill in reverse finished {
+    for step in drill.steps {
+      if not known.any(other => other.id == step.id) { known.push(step) }
+    }
+  }
+
+  known
+}
+
 // This is none if none of the drills had the step.
 fn trend_of(step: Step, finished: [Finished], planned: [Step]) -> StepTrend? {
+  claim (result is not none) == finished.any(drill => drill.steps.any(it => it.id == step.id))
+  claim if result is some(trend) { trend.id == step.id and is_drawn_from(finished, trend) }
+
   samples = finished.map(drill => sample_of(drill, step.id))
   taken = samples.filter_map(sample => sample)
   if taken.is_empty() { return none }
@@ -156,4 +198,39 @@ spec fn is_as_saved(db: State, drill: Finished) -> Bool {
     and db.drills.row(id)?.target == drill.heading.target
     and is_total(db, id, drill.timeline.total)
     and is_timeline(drill.steps, saved_seconds(db, id), drill.timeline)
+}
+
+spec fn steps_of(db: State, id: Str) -> [Step] { db.drills.row(id)?.steps else [] }
+
+spec fn is_trend(db: State, ids: [Text], trend: StepTrend) -> Bool {
+  trend.samples.size == ids.size
+    and (every i, id in ids { is_sample(db, id, trend.id, trend.samples[i]) })
+    and is_tally(trend.samples.filter_map(sample => sample), trend.tally)
+}
+
+// It has the time that was saved for the step, and the step's slack in that drill's timeline.
+spec fn is_sample(db: State, id: Str, step_id: Int, sample: Sample?) -> Bool {
+  (steps, seconds) = (steps_of(db, id), saved_seconds(db, id))
+  taken = sample else return every step in steps { step.id != step_id }
+  any place in 0..steps.size {
+    steps[place].id == step_id and seconds[place] == taken.seconds and any timeline: Timeline {
+      is_timeline(steps, seconds, timeline) and timeline.slacks[place] == taken.slack
+    }
+  }
+}
+
+spec fn is_drawn_from(finished: [Finished], trend: StepTrend) -> Bool {
+  trend.samples == finished.map(drill => sample_of(drill, trend.id))
+    and is_tally(trend.samples.filter_map(sample => sample), trend.tally)
+}
+
+proof fn sample_is_as_saved(db: State, drill: Finished, step_id: Int) {
+  require is_as_saved(db, drill)
+  claim is_sample(db, drill.heading.id, step_id, sample_of(drill, step_id))
+
+  prove is_timeline(
+    steps_of(db, drill.heading.id),
+    saved_seconds(db, drill.heading.id),
+    drill.timeline,
+  )
 }
