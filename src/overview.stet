@@ -47,23 +47,47 @@ export query home(user: User, db: State) -> Home {
     listed.total is not none and is_total(db, listed.heading.id, listed.total)
   }
 
-  var shown = Home {}
-  for row in db.drills.all_by(it => it.unsigned_day).reversed() {
-    (id, drill) = (row.key(), row.value())
-    if db.is_fully_reported(id, drill.steps.size) { continue }
-    shown.waiting.push(WaitingDrill {
-      heading: Heading(db, id, drill),
-      parts: parts_of(db, user, id, drill),
-    })
+  unsigned = db.drills.all_by(it => it.unsigned_day).reversed().keys()
+  Home {
+    waiting: unsigned.map(id => waiting_drill(db, user, id)).filter_map(it => it),
+    latest: latest_results(db, db.drills.all_by(it => it.day).reversed().keys()),
+  }
+}
+
+// This is none once every step is reported.
+pub fn waiting_drill(db: State, user: User, id: Str) -> WaitingDrill? {
+  drill = try db.drills.get(id)
+  if db.is_fully_reported(id, drill.steps.size) { return none }
+  WaitingDrill { heading: Heading(db, id, drill), parts: parts_of(db, user, id, drill) }
+}
+
+// This is none until then.
+pub fn result_of(db: State, id: Str) -> ListedDrill? {
+  claim if result is some(listed) {
+    listed.total is not none and is_total(db, listed.heading.id, listed.total)
   }
 
-  for row in db.drills.all_by(it => it.day).reversed() {
-    listed = ListedDrill(db, row.key(), row.value())
-    if listed.total is not none { shown.latest.push(listed) }
-    if shown.latest.size == latest_shown { break }
+  listed = ListedDrill(db, id, try db.drills.get(id))
+  if listed.total is none { none } else { listed }
+}
+
+fn latest_results(db: State, ids: [Text]) -> List<ListedDrill> {
+  spec all = ids.map(id => result_of(db, id)).filter_map(it => it)
+  claim identical(result, all[..min(all.size, latest_shown)])
+  claim every listed in result {
+    listed.total is not none and is_total(db, listed.heading.id, listed.total)
   }
 
-  shown
+  var latest = List<ListedDrill>()
+  for at, id in ids {
+    invariant latest.size < latest_shown
+    invariant identical(latest, ids[..at].map(it => result_of(db, it)).filter_map(it => it))
+
+    latest.push(result_of(db, id) else continue)
+    if latest.size == latest_shown { break }
+  }
+
+  latest
 }
 
 export query log(_: User, db: State) -> List<ListedDrill> {

@@ -31,7 +31,7 @@ pub data Trends {
   steps: List<StepTrend>,
 }
 
-data Finished { heading: Heading, steps: List<Step>, timeline: Timeline }
+pub data Finished { heading: Heading, steps: List<Step>, timeline: Timeline }
 
 // With no `plan_id`, or one that's gone, this takes the plan of the drill that was held last. It's
 // none if there are no drills either.
@@ -94,6 +94,10 @@ fn latest_finished(db: State, plan_id: Str, count: DrillCount) -> List<Finished>
   claim are_latest(db, plan_id, count, result.map(drill => drill.heading.id))
   claim every drill in result { is_as_saved(db, drill) }
 
+  // privacy.stet needs to know that it depends on nothing else.
+  spec all = db.drills_of(plan_id).map(id => finished_drill(db, id)).filter_map(it => it)
+  claim identical(result, all[..min(all.size, count)].reversed())
+
   ids = db.drills_of(plan_id)
   var finished = List<Finished>()
   for at, id in ids {
@@ -116,13 +120,35 @@ fn latest_finished(db: State, plan_id: Str, count: DrillCount) -> List<Finished>
       if is_complete(db, ids[k]) { finished.any(found => found.heading.id == ids[k]) }
     }
 
-    drill = db.drills.get(id) else never
-    timeline = timeline_of(db, id, drill) else continue
-    finished.push(Finished { heading: Heading(db, id, drill), steps: drill.steps, timeline })
-    if finished.size == count { break }
+    invariant identical(finished, ids[..at].map(it => finished_drill(db, it)).filter_map(it => it))
+
+    finished.push(finished_drill(db, id) else continue)
+    if finished.size == count {
+      prove identical(
+        finished,
+        ids[..at + 1].map(it => finished_drill(db, it)).filter_map(it => it),
+      )
+      prove identical(
+        all,
+        finished + ids[at + 1..].map(it => finished_drill(db, it)).filter_map(it => it),
+      )
+      break
+    }
   }
 
+  prove identical(finished, all[..min(all.size, count)])
+
   finished.reversed()
+}
+
+// This is none while any step is unreported.
+pub fn finished_drill(db: State, id: Str) -> Finished? {
+  claim (result is not none) == is_complete(db, id)
+  claim if result is some(found) { found.heading.id == id and is_as_saved(db, found) }
+
+  drill = try db.drills.get(id)
+  timeline = try timeline_of(db, id, drill)
+  Finished { heading: Heading(db, id, drill), steps: drill.steps, timeline }
 }
 
 fn step_trends(planned: [Step], finished: [Finished]) -> List<StepTrend> {
