@@ -1,8 +1,9 @@
 import calls { Edit, Seen }
 import server/access_test { Customer }
 import server/request_search
-import server/scenarios { TestClient, anonymous }
+import server/scenarios { Reply, TestClient, anonymous }
 import server/two_worlds
+import ../share/steps { Seconds }
 import ./account { joined, signed_in }
 import ./main { play }
 import ./people { invited }
@@ -54,6 +55,36 @@ test "while a step is unreported, nobody can tell what anyone else's time is" wi
       () => station.bo.post_call(Server.reports.report(drill, 1, 30)),
       () => station.bo.post_call(Server.reports.report(drill, 1, 47)),
     )
+  })
+}
+
+fn correcting(station: Station, drill: Str, was: Seconds, now: Seconds) -> Reply {
+  reply = station.bo.post_call(Server.reports.correct(drill, 1, Edit.of(was, now)))
+  expect reply.status() == 200
+  reply
+}
+
+// A correction to the same time changes nothing, so this also finds a sign that one was made. The
+// finished drill is there so that the trends and the latest results aren't empty.
+test "while a step is unreported, nobody can tell that a time was corrected, or to what"
+    with scenarios {
+  set_time_limit(5m)
+  two_worlds.run(play, worlds => {
+    station = Station()
+    _ = station.run([6, 28, 21, 28, 57])
+    drill = station.run([5, 30, 12, 20])
+    _ = worlds.secretly_either(
+      owner: station.bo,
+      outsiders: [copy station.olga, copy station.ann, copy station.cy, anonymous()],
+      () => correcting(station, drill, 30, 30),
+      () => correcting(station, drill, 30, 47),
+    )
+
+    // These are refused whatever Bo's time is, though each would fit only one of the two.
+    for guess in [30, 47] {
+      _ = station.olga.post_call(Server.reports.report(drill, 1, guess))
+      _ = station.olga.post_call(Server.reports.correct(drill, 1, Edit.of(guess, 9)))
+    }
   })
 }
 
