@@ -90,6 +90,18 @@ export query one(user: User, db: State, id: Text) -> DrillView {
 }
 
 pub fn parts_of(db: State, user: User, id: Str, drill: Drill) -> List<Part> {
+  proved require db.drills.row(id) == drill
+
+  // A person is offered just their own steps, and is shown what's saved for those.
+  claim result.size == drill.steps.size and every place, part in result {
+    part.place == place
+      and part.is_mine == (drill.crew[place] == user.id)
+      and part.is_reported == (db.reports.row((id, place)) is not none)
+      and if db.has_right_owners() {
+        part.my_seconds == if part.is_mine { saved_report(db, id, place)?.seconds } else { none }
+      }
+  }
+
   List.filled_by(drill.steps.size, place => Part {
     place,
     step: drill.steps[place].name,

@@ -147,7 +147,7 @@ proof fn same_reports(a: State, b: State, user: User, id: Str) {
 }
 
 proof fn same_parts(a: State, b: State, user: User, id: Str, drill: Drill) {
-  require looks_the_same(a, b, user)
+  require looks_the_same(a, b, user) and a.drills.row(id) == drill
   claim identical(debrief.parts_of(a, user, id, drill), debrief.parts_of(b, user, id, drill))
 }
 
