@@ -227,6 +227,21 @@ test "an officer picks the crew, and they're suggested for the next drill" with 
   })
 }
 
+test "a drill that's entered late gets its own day, and its crew aren't suggested" with test_tabs {
+  play(() => {
+    station = Station()
+    _ = station.start("2027-02-20")
+    tab = station.olga.open_tab("/plans/{station.plan}/start")
+    tab.type("Held on", "2027-02-10")
+    tab.type("Watch", "cy")
+    tab.click("Start drill")
+    expect tab.has_text(css("hgroup"), "Held Feb 10, 2027")
+
+    suggested = station.olga.send(Server.drills.last_seats(station.plan))
+    expect suggested.map(seat => copy seat.person_id) == station.crew_ids
+  })
+}
+
 test "an officer hands over two steps, and their new owner is shown them" with test_tabs {
   play(() => {
     station = Station()

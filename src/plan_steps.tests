@@ -129,6 +129,19 @@ test "an officer adds a step, and removes one that it waits for" with test_tabs 
   })
 }
 
+test "an edited step is saved with what it waited for, and what was added" with test_tabs {
+  play(() => {
+    (olga, _) = invited("olga", :officer)
+    plan = add_crash_plan(olga)
+    tab = olga.open_tab("/plans/{plan}")
+    tab.click("Edit Dress")
+    wait_for(tab, "Start the truck")
+    tab.click("Save")
+    expect steps_of(olga, plan).map(step => step.id) == [1, 3, 4, 2, 5]
+    expect steps_of(olga, plan)[3].after == [1, 4]
+  })
+}
+
 test "the form explains a circle, and keeps what was chosen" with test_tabs {
   play(() => {
     (olga, _) = invited("olga", :officer)

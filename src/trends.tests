@@ -4,7 +4,8 @@ import server/scenarios
 import ./main { play }
 import ./plan_steps { StepDetails }
 import ./station { Station, add_crash_plan, starting }
-import ./plans
+import ./plans { PlanDetails }
+import ./state { Target }
 import ./reports
 
 with scenarios
@@ -88,6 +89,21 @@ test "a step is followed through a renaming, and only counted in the drills that
   })
 }
 
+test "a step that has been removed goes by the last name that a drill had for it" {
+  play(() => {
+    station = Station()
+    (olga, plan) = (station.olga, station.plan)
+    _ = station.run([5, 30, 12, 20, 50])
+    doors = StepDetails { name: "Doors", position: "Watch", after: [1] }
+    renaming = Edit.of(doors, StepDetails { ..doors, name: "Bay doors" })
+    _ = olga.send(Server.plan_steps.update(plan, 3, renaming))
+    _ = station.run([5, 30, 40, 20, 50])
+    olga.send(Server.plan_steps.remove(plan, Seen.of(olga.send(Server.plans.one(plan)).steps[2])))
+    expect held_up(trends(station))
+      == ["Alarm 2/2", "Drive 2/2", "Dress 1/2", "Bay doors 1/2", "Start the truck 0/2"]
+  })
+}
+
 // ## Through the page
 
 fn column(tab: BrowserTab, number: Int) -> List<Text> {
@@ -130,5 +146,23 @@ test "a person picks the plan, and how far back to look" with test_tabs {
     expect tab.texts(css(".stats dd")) == ["11", "90 s", "90 s", "11 of 11"]
     tab.type("Plan", "Other")
     expect tab.is_visible("No finished drills yet")
+  })
+}
+
+test "each drill is judged against the target that it began with, if it had one" with test_tabs {
+  play(() => {
+    station = Station()
+    targets: List<Target?> = [90, 80, none, 85]
+    for target in targets {
+      was = station.olga.send(Server.plans.one(station.plan)).details
+      change = Edit.of(was, PlanDetails { ..was, target })
+      _ = station.olga.send(Server.plans.update(station.plan, change))
+      _ = station.run([5, 30, 12, 20, 50])
+    }
+
+    tab = station.bo.open_tab("/trends")
+    expect tab.texts(css(".stats dd")) == ["4", "85 s", "85 s", "2 of 3"]
+    expect tab.count(css(".totals .target")) == 3
+    expect [1, 2, 3, 4].map(n => tab.count(css(".totals .is-over:nth-child({n})"))) == [0, 1, 0, 0]
   })
 }
