@@ -160,12 +160,12 @@ export mutation sign_off(
 // For a drill that was called off or entered by mistake. `seen_reports` is how many times would go.
 export mutation discard(_: Staff, edit db: State, id: Text, seen_reports: Seen<Int>) {
   if not db.drills.has(id) { return }
-  drill = unsigned_drill(db, id)
+  _ = unsigned_drill(db, id)
   seen_reports.check_unchanged(
     db.reports.count_under(id),
     message: "Someone has just reported a step. Check before you discard the drill.",
   )
-  for place in 0..drill.steps.size { db.reports.remove((id, place)) }
+  _ = db.reports.remove_range(:under(id))
   db.drills.remove(id)
 }
 

@@ -125,7 +125,8 @@ pub State is saved_state.Stored {
       before.drills,
       (id, _, drill) => drill is not none or reports.count_under(id) == 0,
     )
-    checks.guard_rule("a discarded drill's times go with it", has_drill)
+    kept_drills = checks.keeps_rule("a discarded drill's times go with it", has_drill)
+    proved require kept_drills
 
     has_step = reports.all_changes(before.reports, (key, _, new_report) => {
       report = new_report else return true
