@@ -41,11 +41,6 @@ export mutation add(_: Staff, edit db: State, plan_id: Text, details: StepDetail
 
   // Nothing waits for a new step, so it can't make a circle.
   prove if (old db).counts_its_ids() { can_be_ordered(plan.steps + [step]) } by {
-    prove every other in plan.steps { other.id < step.id }
-    prove every other in plan.steps {
-      every id in other.after { plan.steps.any(it => it.id == id) }
-    }
-
     prove every other in plan.steps { not other.waits_for(step) }
     prove not step.waits_for(step)
     prove is_in_order(plan.steps + [step])

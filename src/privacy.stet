@@ -118,7 +118,6 @@ pub fn is_hidden_in_trends(
     if db.drills.row(id) is some(drill) { same_timeline(db, other, user, id, drill) }
   }
 
-  prove every plan: Text { identical(db.drills_of(plan), other.drills_of(plan)) }
   prove every plan: Text {
     identical(
       db.drills_of(plan).map(id => trends.finished_drill(db, id)),

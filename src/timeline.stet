@@ -163,8 +163,13 @@ fn schedule(steps: [Step], seconds: [Seconds]) -> (List<Int>, List<Int>) {
   var starts = List<Int>(), ends = List<Int>()
   for i in 0..steps.size {
     invariant starts.size == i and ends.size == i
-    invariant every k in 0..i { starts[k] >= 0 and ends[k] == starts[k] + seconds[k] }
-    invariant every k in 0..i { starts_on_cue(steps, ends, k, starts[k]) }
+
+    // The steps so far stay on schedule, since none of them waits for a later one.
+    invariant every k in 0..i {
+      starts[k] >= 0
+        and ends[k] == starts[k] + seconds[k]
+        and starts_on_cue(steps, ends, k, starts[k])
+    }
 
     start = start_of(steps, ends, i)
     starts.push(start)
@@ -196,7 +201,7 @@ fn slacks_of(steps: [Step], starts: [Int], ends: [Int], total: Int) -> List<Int>
 
   var slacks = List.filled(steps.size, 0)
   for i in reverse 0..steps.size {
-    invariant slacks.size == steps.size
+    // Only later steps wait for this one, and their slacks are already right.
     invariant every k in i + 1..steps.size {
       slacks[k] >= 0 and is_deadline(steps, starts, slacks, total, k, ends[k] + slacks[k])
     }

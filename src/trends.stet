@@ -253,10 +253,4 @@ spec fn is_drawn_from(finished: [Finished], trend: StepTrend) -> Bool {
 proof fn sample_is_as_saved(db: State, drill: Finished, step_id: Int) {
   require is_as_saved(db, drill)
   claim is_sample(db, drill.heading.id, step_id, sample_of(drill, step_id))
-
-  prove is_timeline(
-    steps_of(db, drill.heading.id),
-    saved_seconds(db, drill.heading.id),
-    drill.timeline,
-  )
 }
