@@ -156,3 +156,14 @@ test "no row is left without the one that it belongs to" {
   expect not is_allowed("olga", db => db.drills.remove("done"))
   expect not is_allowed("olga", db => db.plans.remove("crash"))
 }
+
+// No change could save such a plan, but a backup might have one.
+test "a plan's next step gets a new id" {
+  plan = Plan { ..sample_plan(), last_step_id: each(97, 98) }
+  var before = sample_state()
+  before.plans.put("crash", plan)
+  var after = copy before, tx = saved_state.fake_tx("olga", Moment.epoch(), Role.officer.rank())
+  after.plans.put("crash", Plan { ..plan, name: "Spill" })
+  saved_state.run_rules(before, after, edit tx)
+  expect (tx.broken_rule is none) == (plan.last_step_id == 98)
+}
