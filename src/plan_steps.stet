@@ -10,6 +10,9 @@ import ./state { Plan, State }
 pub data StepDetails { name: StepName, position: Position, after: List<Int> = [] }
 
 fn StepDetails.new(step: Step) -> StepDetails {
+  // `update` and its claims share this, so only this claim would notice a mistake in it.
+  claim is_as_chosen(step, result)
+
   StepDetails { name: step.name, position: step.position, after: step.after }
 }
 
