@@ -1,9 +1,11 @@
 // These read back what a drill's screen shows, and compare it with figures worked out by hand.
+import calls { Edit }
 import test_tabs { BrowserTab, css }
 import server/scenarios { becomes_true }
 import ./main { play }
 import ./plan_steps { set_after }
 import ./station { Station }
+import ./account
 import ./reports
 
 with scenarios
@@ -66,6 +68,18 @@ test "a tie highlights both chains, and a later correction shows" with test_tabs
     tab.click("Save")
     expect tab.texts(css(".chain strong")) == ["Alarm", "Start the truck", "Drive"]
     expect tab.texts(css(".lane small"))[3] == "cy · 5–38 s · was 30 s"
+  })
+}
+
+test "a long name doesn't hide that a time was corrected" with test_tabs {
+  play(() => {
+    station = Station()
+    drill = station.run([5, 130, 12, 20, 50])
+    _ = station.bo.send(Server.account.rename(Edit.of("bo", "Christopher Montgomery-Smith")))
+    _ = station.bo.send(Server.reports.correct(drill, 1, Edit.of(130, 30)))
+    tab = station.olga.open_tab("/drills/{drill}")
+    expect tab.texts(css(".lane small"))[1] == "Christopher Montgomery-Smith · 5–35 s · was 130 s"
+    expect not tab.overflows_horizontally(css(".lane small"))
   })
 }
 
