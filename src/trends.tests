@@ -149,6 +149,24 @@ test "a person picks the plan, and how far back to look" with test_tabs {
   })
 }
 
+test "each drill's square can be seen, up to the latest" with test_tabs {
+  play(() => {
+    station = Station()
+    for _ in 0..30 { _ = station.run([5, 30, 12, 20, 50]) }
+    tab = station.bo.open_tab("/trends")
+    for count in [10, 30] {
+      tab.click("Last {count}")
+      for width in [1_280, 800, 360] {
+        tab.resize(width, 800)
+        cell = tab.bounding_boxes(css("td:has(.history)"))[0]
+        squares = tab.bounding_boxes(css(".history i"))[..count]
+        expect squares.count(it => it.width >= 2.0 and it.x + it.width <= cell.x + cell.width)
+          == count
+      }
+    }
+  })
+}
+
 test "each drill is judged against the target that it began with, if it had one" with test_tabs {
   play(() => {
     station = Station()
