@@ -1,0 +1,74 @@
+// Reading an element's text doesn't show that a person could see it, so this measures each screen.
+import calls { Edit }
+import test_tabs { css }
+import server/scenarios
+import ./main { play }
+import ./plan_steps { StepDetails }
+import ./plans { PlanDetails }
+import ./station { Station }
+import ./account
+import ./reports
+
+with scenarios
+
+// A name with `size` characters, which ends with `mark` so that it's unlike the others.
+fn long_name(word: Str, size: Int, mark: Int) -> Text {
+  "{word.repeat(size).first_bytes(size - 1)}{mark}"
+}
+
+// Makes the names of the plan, its steps and the crew as long as they may be.
+fn lengthen_names(station: Station, word: Str) {
+  Station { olga, plan, .. } = station
+  was = olga.send(Server.plans.one(plan))
+  renamed = PlanDetails { ..was.details, name: long_name(word, 80, 0) }
+  _ = olga.send(Server.plans.update(plan, Edit.of(was.details, renamed)))
+
+  for step in was.steps {
+    details = StepDetails { name: step.name, position: step.position, after: step.after }
+    change = Edit.of(details, StepDetails { ..details, name: long_name(word, 60, step.id) })
+    _ = olga.send(Server.plan_steps.update(plan, step.id, change))
+  }
+
+  for i, person in [station.olga, station.ann, station.bo, station.cy] {
+    name = person.send(Server.account.me()).name
+    _ = person.send(Server.account.rename(Edit.of(name, long_name(word, 100, i))))
+  }
+}
+
+// This leaves out a diagram's boxes, which have a fixed size, and a table's cells of buttons.
+const words =
+  "main :is(h1, h2, p, a, b, strong, small, dd, td, th *):not(.sr-only, .box *, td:has(button))"
+
+test "the longest names and times are never cut off, and widen no screen" with test_tabs {
+  set_time_limit(2m)
+  play(() => {
+    station = Station()
+    lengthen_names(station, each("Montgomery ", "W"))
+    (done, open) = (station.run([3_600, 3_600, 0, 3_600, 3_600]), station.run([5]))
+    _ = station.bo.send(Server.reports.correct(done, 1, Edit.of(3_600, 3_599)))
+
+    tab = station.olga.open_tab("/")
+    tab.resize(each(360, 800, 1_280), 740)
+    for address in [
+      Text("/drills/{done}"),
+      "/drills/{open}",
+      "/",
+      "/drills",
+      "/trends",
+      "/plans",
+      "/plans/{station.plan}",
+      "/plans/{station.plan}/start",
+    ] {
+      tab.visit(address)
+      expect not tab.overflows_horizontally(css(words))
+      expect not tab.overflows_horizontally(css("html"))
+    }
+
+    // The lines behind the timeline are drawn by row number, so its rows have to stay even.
+    tab.visit("/drills/{done}")
+    rows = tab.bounding_boxes(css("li.lane"))
+    for i, label in tab.bounding_boxes(css("li.lane .label")) {
+      expect label.height <= rows[i].height and (rows[i].height - rows[0].height).abs() < 1.0
+    }
+  })
+}
