@@ -13,6 +13,13 @@
   --high-visibility: #d7f23c;
 }
 
+/* A name may be one long word, which has to wrap too. */
+hgroup, p, li, .card, td.wrap { overflow-wrap: anywhere }
+
+/* A table's headings wrap too, where they would be cut off. */
+th button { height: auto }
+th * { white-space: normal }
+
 h1 { letter-spacing: -0.02em }
 .brand svg { background: var(--night); color: var(--high-visibility) }
 .cards { display: grid; gap: 1rem; grid-template-columns: repeat(auto-fill, minmax(min(19rem, 100%), 1fr)) }

@@ -162,6 +162,7 @@ test "each drill's square can be seen, up to the latest" with test_tabs {
         squares = tab.bounding_boxes(css(".history i"))[..count]
         expect squares.count(it => it.width >= 2.0 and it.x + it.width <= cell.x + cell.width)
           == count
+        expect cell.x + cell.width <= F64(width)
       }
     }
   })

@@ -1,15 +1,16 @@
 .timeline { --label: 15rem; --figure: 4rem; --gutter: 1rem; font-variant-numeric: tabular-nums }
 .lanes { position: relative; border-block: 1px solid var(--border) }
-ol { margin: 0; padding: 0; list-style: none }
 
-/* Every row is the same height, so that the lines behind them can be drawn by row number. */
+/* Every row is as tall as the tallest, so that the lines behind them can be drawn by row number. */
+ol { display: grid; grid-auto-rows: 1fr; margin: 0; padding: 0; list-style: none }
+li.lane { min-height: 3rem; padding-block: 0.25rem }
 .lane {
-  position: relative; display: grid; align-items: center; height: 3rem; margin: 0;
+  position: relative; display: grid; align-items: center; margin: 0;
   grid-template-columns: var(--label) 1fr calc(var(--figure) + var(--gutter)) var(--figure);
 }
 li.lane:hover { background: color-mix(in oklab, var(--foreground) 4%, transparent) }
 .label { display: grid; padding-inline-end: 0.75rem; line-height: 1.25 }
-.label > * { overflow: hidden; text-overflow: ellipsis; white-space: nowrap }
+small > * { white-space: nowrap }
 strong { font-weight: 400 }
 small, .axis, .legend { color: var(--muted-foreground); font-size: 0.8rem }
 .track { position: relative; grid-column: 2; height: 1.25rem }
@@ -44,7 +45,8 @@ i { print-color-adjust: exact }
 /* On a phone, each bar gets the whole width, under its step's name. */
 @media (max-width: 48rem) {
   .timeline { font-size: 0.85rem }
-  .lane { height: 4.25rem; grid-template-columns: minmax(0, 1fr) 3rem 3rem; align-content: center; row-gap: 0.25rem }
+  li.lane { min-height: 4.25rem }
+  .lane { grid-template-columns: minmax(0, 1fr) 3rem 3rem; align-content: center; row-gap: 0.25rem }
   .track { grid-area: 2 / 1 / 3 / 4; height: 0.9rem }
   .track > .spare { inset-block: 0.15rem }
   .took { grid-column: 2 }

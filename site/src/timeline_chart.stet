@@ -45,10 +45,10 @@ view Lane(step: Str, person: Str, bar: Bar, scale: Scale) {
 
   <li class="lane" class.is-critical={bar.slack == 0}>
     <div class="label">
-      <strong title={step}>{step}</strong>
+      <strong>{step}</strong>
       <small>
-        "{person} · {bar.start}–{words.seconds(bar.end)}"
-        if bar.first_shown is some(was) { <em>" · was {words.seconds(was)}"</em> }
+        "{person} · " <span>"{bar.start}–{words.seconds(bar.end)}"</span>
+        if bar.first_shown is some(was) { " · " <em>"was {words.seconds(was)}"</em> }
       </small>
     </div>
     <div class="track" aria-hidden="true">
