@@ -142,6 +142,20 @@ test "an edited step is saved with what it waited for, and what was added" with 
   })
 }
 
+test "on a phone, pressing the middle of a step's Edit edits it" with test_tabs {
+  play(() => {
+    (olga, _) = invited("olga", :officer)
+    tab = olga.open_tab("/plans/{add_crash_plan(olga)}")
+    tab.resize(360, 740)
+
+    // By itself, `click` would look for a part of the button that nothing covers.
+    button = tab.bounding_box("Edit Dress")
+    tab.point_at("Edit Dress", button.width / 2.0, button.height / 2.0)
+    tab.click("Edit Dress")
+    expect tab.value("Step") == "Dress"
+  })
+}
+
 test "the form explains a circle, and keeps what was chosen" with test_tabs {
   play(() => {
     (olga, _) = invited("olga", :officer)
