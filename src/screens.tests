@@ -3,9 +3,10 @@ import calls { Edit }
 import test_tabs { css }
 import server/scenarios
 import ./main { play }
+import ./people { invited }
 import ./plan_steps { StepDetails }
 import ./plans { PlanDetails }
-import ./station { Station }
+import ./station { Station, starting }
 import ./account
 import ./reports
 
@@ -35,6 +36,19 @@ fn lengthen_names(station: Station, word: Str) {
   }
 }
 
+fn addresses(station: Station, done: Str, open: Str) -> List<Text> {
+  [
+    "/drills/{done}",
+    "/drills/{open}",
+    "/",
+    "/drills",
+    "/trends",
+    "/plans",
+    "/plans/{station.plan}",
+    "/plans/{station.plan}/start",
+  ]
+}
+
 // This leaves out a diagram's boxes, which have a fixed size, and a table's cells of buttons.
 const words =
   "main :is(h1, h2, p, a, b, strong, small, dd, td, th *):not(.sr-only, .box *, td:has(button))"
@@ -49,16 +63,7 @@ test "the longest names and times are never cut off, and widen no screen" with t
 
     tab = station.olga.open_tab("/")
     tab.resize(each(360, 800, 1_280), 740)
-    for address in [
-      Text("/drills/{done}"),
-      "/drills/{open}",
-      "/",
-      "/drills",
-      "/trends",
-      "/plans",
-      "/plans/{station.plan}",
-      "/plans/{station.plan}/start",
-    ] {
+    for address in addresses(station, done, open) {
       tab.visit(address)
       expect not tab.overflows_horizontally(css(words))
       expect not tab.overflows_horizontally(css("html"))
@@ -69,6 +74,30 @@ test "the longest names and times are never cut off, and widen no screen" with t
     rows = tab.bounding_boxes(css("li.lane"))
     for i, label in tab.bounding_boxes(css("li.lane .label")) {
       expect label.height <= rows[i].height and (rows[i].height - rows[0].height).abs() < 1.0
+    }
+  })
+}
+
+test "no control covers another" with test_tabs {
+  set_time_limit(2m)
+  play(() => {
+    // The officer has every step, and so is offered every control.
+    station = Station()
+    (omar, omar_id) = invited("omar", :officer)
+    [done, open] = [5, 1].map(reported => {
+      drill = omar.send(starting(omar, station.plan, List.filled(3, omar_id)))
+      for place in 0..reported { omar.send(Server.reports.report(drill, place, 10)) }
+      drill
+    }) else never
+
+    tab = omar.open_tab("/")
+    tab.resize(each(360, 800, 1_280), 740)
+    for address in addresses(station, done, open) + ["/people", "/account"] {
+      tab.visit(address)
+      controls = tab.bounding_boxes(css("main :is(a, button, input, select, textarea)"))
+      for i, control in controls {
+        expect controls[..i].filter(other => other.overlaps(control)) == []
+      }
     }
   })
 }
