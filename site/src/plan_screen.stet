@@ -106,22 +106,25 @@ fn columns(may_edit: Bool) -> List<data_table.Column> {
 view StepButtons(plan_id: Str, step: Step, on.change) {
   live decision = calls.deciding_on(step)
 
-  <button class="ghost icon small" aria-label="Edit {step.name}" on.click={on.change()}>
-    <Icon name={icons.pencil}/>
-  </button>
-  <button
-    class="ghost icon small"
-    aria-label="Remove {step.name}"
-    on.click={
-      is_sure = await dialog.confirm(
-        "Remove “{step.name}”?",
-        detail: "Any steps that wait for it will wait for its prerequisites instead.",
-        accept: "Remove",
-        is_destructive: true,
-      )
-      if is_sure { await Server.plan_steps.remove(plan_id, @decision.seen) }
-    }
-  >
-    <Icon name={icons.trash_2}/>
-  </button>
+  // On a phone, the table pulls the things in this cell together, so it's given just one.
+  <span class="step-buttons">
+    <button class="ghost icon small" aria-label="Edit {step.name}" on.click={on.change()}>
+      <Icon name={icons.pencil}/>
+    </button>
+    <button
+      class="ghost icon small"
+      aria-label="Remove {step.name}"
+      on.click={
+        is_sure = await dialog.confirm(
+          "Remove “{step.name}”?",
+          detail: "Any steps that wait for it will wait for its prerequisites instead.",
+          accept: "Remove",
+          is_destructive: true,
+        )
+        if is_sure { await Server.plan_steps.remove(plan_id, @decision.seen) }
+      }
+    >
+      <Icon name={icons.trash_2}/>
+    </button>
+  </span>
 }

@@ -1,0 +1,1 @@
+.step-buttons { display: inline-flex; gap: 0.25rem }
