@@ -191,3 +191,16 @@ test "a stopwatch that was forgotten doesn't fill in a time" with test_tabs {
     expect later.value("Seconds for Dress") == ""
   })
 }
+
+test "a stopwatch's reading is still there after a reload" with test_tabs {
+  play(() => {
+    station = Station()
+    _ = station.start()
+    tab = station.bo.open_tab("/")
+    tab.click("Time Dress")
+    wait(12s)
+    tab.click("Stop timing Dress")
+    tab.reload()
+    expect tab.value("Seconds for Dress") == "12"
+  })
+}
