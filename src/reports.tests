@@ -1,9 +1,12 @@
+import calls { Seen }
 import tasks
-import test_tabs { css }
+import test_tabs { BrowserTab, css }
 import server/scenarios { becomes_true, wait, TestClient, anonymous, kill, start }
+import ./account { sign_in_by_form }
 import ./debrief { Outcome }
 import ./main { play }
 import ./station { Station }
+import ./drills
 
 with scenarios
 
@@ -202,5 +205,85 @@ test "a stopwatch's reading is still there after a reload" with test_tabs {
     tab.click("Stop timing Dress")
     tab.reload()
     expect tab.value("Seconds for Dress") == "12"
+  })
+}
+
+// What may come between timing a step and reporting it.
+type Interruption = reload | back | link | other_screen | new_tab | sign_out
+
+// Returns a tab that shows Bo's steps again.
+fn interrupt(station: Station, tab: BrowserTab, how: Interruption) -> BrowserTab {
+  match how {
+    :reload => tab.reload()
+    :back => {
+      tab.click("Plans")
+      tab.back()
+    }
+    :link => for link in ["Plans", "Home"] { tab.click(link) }
+    :other_screen => tab.click(if tab.address() == "/" { "Crash, drill 1" } else { "Home" })
+    :new_tab => {
+      tab.close()
+      return station.bo.open_tab("/")
+    }
+    :sign_out => {
+      tab.click("Sign out")
+      sign_in_by_form(tab, "bo", "a-password")
+    }
+  }
+
+  tab
+}
+
+test "a step that was timed can be reported, whatever comes between" with test_tabs {
+  set_time_limit(2m)
+  play(() => {
+    station = Station()
+    _ = station.start()
+    var tab = station.bo.open_tab("/")
+    tab.click("Time Dress")
+    tab = interrupt(station, tab, each(Interruption.all))
+    wait(12s)
+    tab.click("Stop timing Dress")
+    reading = tab.value("Seconds for Dress")
+    tab = interrupt(station, tab, each(Interruption.all))
+    tab.click("Report Dress")
+    expect tab.texts(css(".reported")) == ["{reading} s"]
+  })
+}
+
+test "of a time that was typed and a stopwatch's, the later is kept" with test_tabs {
+  play(() => {
+    station = Station()
+    _ = station.start()
+    (how, is_typed_last) = (each(Interruption.all), each(true, false))
+    var tab = station.bo.open_tab("/")
+    if not is_typed_last { tab.type("Seconds for Dress", "30") }
+    tab.click("Time Dress")
+    wait(12s)
+    tab.click("Stop timing Dress")
+    if is_typed_last { tab.type("Seconds for Dress", "30") }
+    tab = interrupt(station, tab, how)
+    expect tab.value("Seconds for Dress") == if is_typed_last { "30" } else { "12" }
+  })
+}
+
+test "a time that's kept on a shared device is only offered to its owner, for its step"
+    with test_tabs {
+  play(() => {
+    station = Station()
+    drill = station.start()
+    tab = station.ann.open_tab("/")
+    tab.type("Seconds for Doors", "12")
+    tab.type("Seconds for Alarm", "3.5")
+    expect tab.value("Seconds for Alarm") == "3.5"
+    tab.reload()
+    expect tab.value("Seconds for Doors") == "12" and tab.value("Seconds for Alarm") == ""
+    expect not tab.is_visible("Dismiss")
+
+    crew = station.olga.send(Server.debrief.one(drill)).parts.map(part => copy part.person_id)
+    station.olga.send(Server.drills.hand_over(drill, Seen.of(crew), [2], station.crew_ids[1]))
+    tab.click("Sign out")
+    sign_in_by_form(tab, "bo", "a-password")
+    expect tab.value("Seconds for Doors") == ""
   })
 }
