@@ -42,3 +42,4 @@ The brief is silent on these. Each line says what the app does today.
 - A total that equals the target meets it.
 - Trends follow a step through a renaming, and count it only in the drills that had it. Its average slack is over the drills in which it had some. Averages are rounded to the nearest second.
 - A stopwatch only fills in the field, to the nearest second. Nothing is reported until the person presses Report.
+- A running stopwatch, and a time that has been entered but not reported, stay on that device for that account, through a reload, another screen or a sign-out.

@@ -1,6 +1,8 @@
 // The steps of one drill that are the signed-in person's to report.
 import editing { Draft }
 import icons { Icon }
+import json { Json }
+import storage
 import ../../share/steps { Seconds }
 import ../../src/debrief { Part }
 import ../../src/reports
@@ -43,17 +45,45 @@ view MyStep(drill_id: Str, part: Part) {
   </li>
 }
 
+// A step can't be timed again, so its time stays on the device until it's reported. Stet would only
+// keep one that was typed, and only for one screen.
+data Unreported { seconds: Map<Text, Seconds> = Map() }
+
+Unreported is Json
+
+live unreported = storage.slot("unreported", Unreported {}, area: :unsent)
+
+fn keep(id: Text, seconds: Seconds?) {
+  @unreported.change(it => {
+    if seconds is some(count) { it.seconds[id] = count } else { _ = it.seconds.swap_remove(id) }
+  })
+}
+
 view ReportForm(drill_id: Str, part: Part) {
-  var draft = Draft<Seconds>.blank()
+  live id = "{drill_id}/{part.place}"
+  var draft = Draft<Seconds>.blank().preset((edit field) => {
+    if @unreported.value.seconds.get(@id) is some(kept) { field.set(kept) }
+  })
 
   <form
     class="row"
+    data-never-store=""
     edits={edit @draft}
-    key="{drill_id}/{part.place}"
-    on.submit={await Server.reports.report(drill_id, part.place, form)}
+    key={@id}
+    on.submit={
+      await Server.reports.report(drill_id, part.place, form)
+      keep(@id, none)
+    }
   >
-    <Stopwatch id="{drill_id}/{part.place}" step={part.step} on.stop={@draft.set(value)}/>
-    <SecondsField step={part.step} draft={edit @draft}/>
+    <Stopwatch
+      id={@id}
+      step={part.step}
+      on.stop={
+        @draft.set(value)
+        keep(@id, value)
+      }
+    />
+    <SecondsField step={part.step} draft={edit @draft} on.input={keep(@id, @draft.value())}/>
     <button class="primary" aria-label="Report {part.step}">"Report"</button>
   </form>
 }

@@ -1,5 +1,5 @@
 // A stopwatch for one step. It keeps only the moment that it was started, in the browser's storage,
-// so it goes on while the phone is locked in a pocket or the page is reloaded.
+// so it goes on while the phone is locked in a pocket, and through a reload or a sign-out.
 import icons { Icon }
 import json { Json }
 import storage
@@ -10,7 +10,7 @@ data Watches { started: Map<Text, Moment> = Map() }
 
 Watches is Json
 
-live watches = storage.slot("stopwatches", Watches {})
+live watches = storage.slot("stopwatches", Watches {}, area: :unsent)
 
 pub view Stopwatch(id: Str, step: Str, on.stop: Seconds) {
   live started = @watches.value.started.get(id)
