@@ -242,6 +242,20 @@ test "a drill that's entered late gets its own day, and its crew aren't suggeste
   })
 }
 
+test "the crew and the day that were chosen are still there after a reload" with test_tabs {
+  play(() => {
+    station = Station()
+    _ = station.start()
+    tab = station.olga.open_tab("/plans/{station.plan}/start")
+    tab.type("Held on", "2027-02-10")
+    tab.type("Watch", "cy")
+    tab.reload()
+    tab.click("Start drill")
+    expect tab.is_visible("0 of 5 reported. Waiting for cy and bo.")
+    expect tab.has_text(css("hgroup"), "Held Feb 10, 2027")
+  })
+}
+
 test "an officer hands over two steps, and their new owner is shown them" with test_tabs {
   play(() => {
     station = Station()
