@@ -5,7 +5,7 @@ import server/scenarios
 import ./account { signed_in }
 import ./main { play }
 import ./people { invited }
-import ./plan_steps { set_after }
+import ./plan_steps { StepDetails, set_after }
 import ./plans { PlanDetails }
 import ./station { Station, starting }
 import ./debrief
@@ -253,6 +253,59 @@ test "the crew and the day that were chosen are still there after a reload" with
     tab.click("Start drill")
     expect tab.is_visible("0 of 5 reported. Waiting for cy and bo.")
     expect tab.has_text(css("hgroup"), "Held Feb 10, 2027")
+  })
+}
+
+// What may happen while an officer is choosing the crew.
+type Meanwhile = reload | back | other_drill | new_position
+
+test "a drill starts with the crew that were chosen, whatever happens meanwhile" with test_tabs {
+  play(() => {
+    station = Station()
+    Station { olga, plan, crew_ids, .. } = station
+    _ = station.start("2027-02-01")
+    tab = olga.open_tab("/plans/{plan}/start")
+    for (position, name) in [("Watch", "cy"), ("Rescuer", "ann"), ("Driver", "bo")] {
+      tab.type(position, name)
+    }
+
+    match each(Meanwhile.all) {
+      :reload => tab.reload()
+      :back => {
+        tab.click("Plans")
+        tab.back()
+      }
+      :other_drill => _ = olga.send(starting(olga, plan, List.filled(3, crew_ids[0]), "2027-02-02"))
+      :new_position => {
+        alarm = StepDetails { name: "Alarm", position: "Watch" }
+        change = Edit.of(alarm, StepDetails { ..alarm, position: "Tower" })
+        _ = olga.send(Server.plan_steps.update(plan, 1, change))
+        scenarios.wait(5s)
+        tab.type("Tower", "cy")
+      }
+    }
+
+    // The first press is stopped if the plan has changed.
+    scenarios.wait(5s)
+    tab.click("Start drill")
+    if tab.is_visible("Start drill") { tab.click("Start drill") }
+    expect tab.texts(css(".box small"))
+      == ["cy", "ann", "cy", "bo", "bo"].map(name => "Waiting for {name}")
+  })
+}
+
+test "nobody is put in the place of someone who has left" with test_tabs {
+  play(() => {
+    station = Station()
+    _ = station.start()
+    tab = station.olga.open_tab("/plans/{station.plan}/start")
+    tab.type("Watch", "cy")
+    tab.type("Driver", "ann")
+    for id in station.crew_ids[1..] { station.olga.send(Server.people.set_disabled(id, true)) }
+    scenarios.wait(5s)
+    tab.click("Start drill")
+    expect tab.value("Watch") == "" and tab.value("Rescuer") == ""
+    expect station.olga.send(Server.plans.one(station.plan)).drills_started == 1
   })
 }
 
