@@ -253,6 +253,10 @@ test "the crew and the day that were chosen are still there after a reload" with
     tab.click("Start drill")
     expect tab.is_visible("0 of 5 reported. Waiting for cy and bo.")
     expect tab.has_text(css("hgroup"), "Held Feb 10, 2027")
+
+    // They aren't kept for the drill after it.
+    tab.visit("/plans/{station.plan}/start")
+    expect tab.value("Held on") == "2027-03-01" and tab.value("Watch") == station.crew_ids[0]
   })
 }
 

@@ -2,9 +2,8 @@
 import calls
 import locale
 import router
-import time
 import ../../share/steps
-import ../../src/drills { Seat }
+import ../../src/drills
 import ../../src/plans
 import ./layout { Field, Shell }
 
@@ -15,21 +14,11 @@ view StartScreen(id: Text) at "/plans/{id}/start" in Shell {
   live decision = calls.deciding_on(@plan)
   live positions = steps.positions(@plan.steps)
   var today = locale.local_date(Clock.now())
-  var chosen = Map<Text, Text>()
 
-  // This is "" if there's no choice yet, or if that person has left.
-  fn person_for(position: Str) -> Text {
-    suggested = @last_seats.first_where(seat => seat.position == position)?.person_id
-    person_id = @chosen.get(position) else suggested else ""
+  // This is "" if nobody had the position last time, or if that person has left.
+  fn suggested_for(position: Str) -> Text {
+    person_id = @last_seats.first_where(seat => seat.position == position)?.person_id else ""
     if @roster.any(person => person.id == person_id) { person_id } else { "" }
-  }
-
-  action start(held_on: time.Date) {
-    skip if running
-
-    seats = @positions.map(position => Seat { position, person_id: person_for(position) })
-    drill_id = await Server.drills.start(@decision.seen, held_on, seats)
-    router.replace("/drills/{drill_id}")
   }
 
   <title>"Start a drill"</title>
@@ -39,14 +28,22 @@ view StartScreen(id: Text) at "/plans/{id}/start" in Shell {
       <p>"{@plan.details.name}. Each person will report the steps of their position."</p>
     </hgroup>
   </header>
-  <form class="start" on.submit={start(form)}>
+  <form
+    class="start"
+    key={id}
+    on.submit={
+      drill_id = await Server.drills.start(@decision.seen, form)
+      router.replace("/drills/{drill_id}")
+    }
+  >
     <Field label="Held on" name="held_on" type="date" value={@today} required/>
     <div class="cards">
-      for position in @positions {
+      for row, position in @positions key position {
         <div class="card stack">
+          <input type="hidden" name="seats[{row}].position" value={position}/>
           <label>
             {position}
-            <select required value={person_for(position)} on.change={@chosen[position] = value}>
+            <select name="seats[{row}].person_id" value={suggested_for(position)} required>
               <option value="">"Choose someone"</option>
               for person in @roster { <option value={person.id}>{person.name}</option> }
             </select>
