@@ -107,6 +107,15 @@ test "the roster tells apart two people with one name" {
   })
 }
 
+test "two people with one name are told apart, though a space follows one" with test_tabs {
+  play(() => {
+    station = Station()
+    station.olga.send(Server.people.invite("ann ", "second@example.com", :crew))
+    tab = station.olga.open_tab("/plans/{station.plan}/start")
+    expect tab.texts(css("option"))[2..4] == ["ann (ann@example.com)", "ann (second@example.com)"]
+  })
+}
+
 // The call that gives steps to the crew member at `to`, if the drill's crew are as they began.
 fn handing_over(station: Station, drill: Str, places: List<Int>, to: Int) -> ExportCall<()> {
   crew = [0, 1, 0, 2, 2].map(i => copy station.crew_ids[i])
