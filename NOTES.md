@@ -34,7 +34,7 @@ The brief is silent on these. Each line says what the app does today.
 - A time is a whole number of seconds, from 0 to 3,600. A plan has up to 60 steps.
 - Each step belongs to a position, such as Driver. Starting a drill puts one person in each position, and one person may fill several.
 - A drill can be entered days after it was held, but not for a day that hasn't begun anywhere on Earth.
-- Two steps of a plan can't have the same name, and nor can two plans, whatever their capitals.
+- Names are the same if they differ only in capitals, spacing or invisible characters. Two steps of a plan can't have the same name, and nor can two plans. A position keeps the spelling that the plan's other steps have for it. An officer who is choosing between people with the same name is shown their email addresses.
 - When a step is removed from a plan, those that waited for it wait for its prerequisites instead.
 - A plan can only be deleted while it has no drills. Discarding a drill deletes its times.
 - A step's slack is how much longer it could have taken, by itself, without changing the total. A step with no slack held everyone up.

@@ -4,6 +4,7 @@ import time
 import server/backend { Staff, Tx }
 import ./account
 import ./debrief { Outcome, is_outcome, outcome_of, saved_drill, unsigned_drill }
+import ./names
 import ./plans { PlanView, saved_plan }
 import ./state { database, Drill, Lessons, SignOff, State }
 
@@ -14,15 +15,16 @@ pub data Seat { position: Text, person_id: Text }
 // People who share a name are told apart by their addresses.
 export query roster(_: Staff) -> List<Colleague> {
   active = database.members().list().items.filter(member => not member.disabled)
-  names = active.map(member => account.name_of(database.state(), member.id))
+  given = active.map(member => account.name_of(database.state(), member.id))
+  keys = given.map(name => names.key(name))
   var listed = List<Colleague>()
   for i, member in active {
-    is_shared = names.count(name => name == names[i]) > 1
-    name = if is_shared { "{names[i]} ({member.name})" } else { copy names[i] }
+    is_shared = keys.count(key => key == keys[i]) > 1
+    name = if is_shared { "{given[i]} ({member.name})" } else { copy given[i] }
     listed.push(Colleague { id: member.id, name })
   }
 
-  listed.sorted_by(colleague => colleague.name.lower_ascii())
+  listed.sorted_by(colleague => names.key(colleague.name))
 }
 
 // Who filled each position in the plan's latest drill, as a suggestion for the next.

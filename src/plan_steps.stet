@@ -1,8 +1,8 @@
 // Adding, editing and removing a plan's steps. None of this touches a drill that has begun.
 import calls { Edit, Seen }
-import unicode
 import server/backend { Staff }
 import ../share/steps { Position, Step, StepName, is_in_order, max_steps }
+import ./names { is_same_name }
 import ./ordering { Circle, can_be_ordered, is_without }
 import ./plans { saved_plan }
 import ./state { Plan, State }
@@ -123,8 +123,6 @@ fn checked_step(plan: Plan, id: Int, details: StepDetails) -> Step {
   position = others.first_where(other => is_same_name(other.position, details.position))?.position
   Step { id, name: details.name, position: position else details.position, after }
 }
-
-fn is_same_name(a: Str, b: Str) -> Bool { unicode.name_key(a) == unicode.name_key(b) }
 
 fn replacing(steps: [Step], edited: Step) -> List<Step> {
   claim result.size == steps.size and every i, step in steps {

@@ -1,9 +1,9 @@
 // The station's plans. Everyone can read them, and officers write them.
 import calls { Edit, Seen }
-import unicode
 import server/backend { Staff, Tx, User }
 import ../share/steps { Step }
 import ./example_plan
+import ./names { is_same_name }
 import ./state { Plan, PlanName, State, Target }
 
 pub data PlanDetails { name: PlanName, target: Target? }
@@ -75,7 +75,7 @@ export mutation delete(_: Staff, edit db: State, seen: Seen<PlanView>) {
 
 fn check_name_is_free(db: State, id: Str, name: Str) {
   for row in db.plans.all() {
-    if row.key() != id and unicode.name_key(row.value().name) == unicode.name_key(name) {
+    if row.key() != id and is_same_name(row.value().name, name) {
       fail calls.invalid("Another plan already has that name.", field: "name")
     }
   }
