@@ -75,6 +75,11 @@ export query one(user: User, db: State, id: Text) -> DrillView {
   claim if succeeds { db.drills.row(id)?.steps == result.steps }
   claim if succeeds { is_outcome(db, id, result.outcome) }
 
+  // The page labels each bar with its part, and judges the total against this target.
+  claim if succeeds and db.drills.row(id) is some(saved) {
+    result.parts == parts_of(db, user, id, saved) and result.heading.target == saved.target
+  }
+
   drill = saved_drill(db, id)
   DrillView {
     heading: Heading(db, id, drill),
@@ -95,6 +100,8 @@ pub fn parts_of(db: State, user: User, id: Str, drill: Drill) -> List<Part> {
   // A person is offered just their own steps, and is shown what's saved for those.
   claim result.size == drill.steps.size and every place, part in result {
     part.place == place
+      and part.step == drill.steps[place].name
+      and part.person_id == drill.crew[place]
       and part.is_mine == (drill.crew[place] == user.id)
       and part.is_reported == (db.reports.row((id, place)) is not none)
       and if db.has_right_owners() {

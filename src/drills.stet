@@ -109,6 +109,8 @@ export mutation hand_over(
       }
   }
 
+  claim db.drills.differs_only_at((old db).drills, id)
+
   saved = unsigned_drill(db, id)
   seen_crew.check_unchanged(saved.crew)
   if places.is_empty() { fail calls.invalid("Choose the steps to hand over.") }
@@ -146,6 +148,9 @@ export mutation sign_off(
     seen.value is not none and is_outcome(old db, id, seen.value)
   }
 
+  claim if succeeds { db.drills.row(id)?.sign_off?.lessons == lessons }
+  claim db.drills.differs_only_at((old db).drills, id)
+
   var drill = unsigned_drill(db, id)
   if not db.is_fully_reported(id, drill.steps.size) {
     fail calls.invalid("A drill can't be signed off until every step has been reported.")
@@ -161,6 +166,9 @@ export mutation sign_off(
 
 // For a drill that was called off or entered by mistake. `seen_reports` is how many times would go.
 export mutation discard(_: Staff, edit db: State, id: Text, seen_reports: Seen<Int>) {
+  claim if succeeds { db.drills.row(id) is none }
+  claim db.drills.differs_only_at((old db).drills, id)
+
   if not db.drills.has(id) { return }
   _ = unsigned_drill(db, id)
   seen_reports.check_unchanged(

@@ -16,6 +16,14 @@ pub data Secret { drill_id: Text, place: Int, other: Report }
 fn swapped(db: State, user: User, secret: Secret) -> State {
   claim looks_the_same(db, result, user)
 
+  // The proofs below would say nothing if this never swapped a time.
+  claim if db.reports.row((secret.drill_id, secret.place)) is some(hidden)
+      and hidden.owner != user.id
+      and db.drills.row(secret.drill_id) is not none
+      and not access.is_complete(db, secret.drill_id) {
+    access.saved_report(result, secret.drill_id, secret.place) == secret.other
+  }
+
   Secret { drill_id, place, other } = secret
   var changed = copy db
   if db.reports.get((drill_id, place)) is some(saved)
