@@ -1,0 +1,140 @@
+// Plays a long run of valid calls, each of which has to be accepted, and compares what the station
+// is then shown with a plain model.
+import calls { Edit, Seen }
+import random { Rng }
+import server/scenarios
+import ../share/steps { Step }
+import ./main { play }
+import ./plan_steps { StepDetails }
+import ./station { Station, starting }
+import ./debrief
+import ./drills
+import ./overview
+import ./reports
+import ./trends
+import ./plans
+
+with scenarios
+
+// `crew` has 0 for Ann, 1 for Bo and 2 for Cy.
+data Run {
+  id: Text,
+  number: Int,
+  day: Int,
+  steps: List<Step>,
+  crew: List<Int>,
+  times: List<Int?>,
+  is_signed: Bool = false,
+}
+
+fn Run.is_finished(self) -> Bool { not @times.has(none) }
+
+// When a step ends, if the one whose id is `late_id` takes a second longer.
+fn Run.end_of(self, id: Int, late_id: Int) -> Int {
+  place = @steps.find_where(step => step.id == id) else never
+  start = @steps[place].after.map(earlier => @end_of(earlier, late_id)).max() else 0
+  start + (@times[place] else never) + if id == late_id { 1 } else { 0 }
+}
+
+fn Run.total(self, late_id: Int = 0) -> Int? {
+  if @is_finished() { @steps.map(step => @end_of(step.id, late_id)).max() } else { none }
+}
+
+const positions: [Str] = ["Watch", "Rescuer", "Driver"]
+
+fn begin(station: Station, edit rng: Rng, number: Int) -> Run {
+  (day, steps) = (1 + rng.below(4), station.olga.send(Server.plans.one(station.plan)).steps)
+  Run {
+    id: station.start("2027-02-0{day}"),
+    number,
+    day,
+    steps,
+    crew: steps.map(step => positions.find(step.position) else never),
+    times: steps.map(_ => none),
+  }
+}
+
+// Replaces one of the plan's steps with a new one.
+fn change_plan(station: Station, edit rng: Rng, name: Text) {
+  Station { olga, plan, .. } = station
+  steps = olga.send(Server.plans.one(plan)).steps
+  after = steps.map(step => step.id).filter(_ => rng.below(3) == 0)
+  position = positions[rng.below(3)]
+  _ = olga.send(Server.plan_steps.add(plan, StepDetails { name, position, after }))
+  olga.send(Server.plan_steps.remove(plan, Seen.of(steps[rng.below(steps.size)])))
+}
+
+// Reports, corrects or hands over each step, and may then sign the drill off.
+fn advance(station: Station, edit rng: Rng, edit run: Run) {
+  people = [station.ann, station.bo, station.cy]
+  for place in 0..run.steps.size {
+    (owner, seconds) = (people[run.crew[place]], rng.below(5))
+    if run.times[place] is some(was) {
+      run.times[place] = owner.send(Server.reports.correct(run.id, place, Edit.of(was, seconds)))
+    } else if rng.below(6) == 0 {
+      seen = Seen.of(run.crew.map(i => copy station.crew_ids[i]))
+      run.crew[place] = rng.below(3)
+      to = station.crew_ids[run.crew[place]]
+      station.olga.send(Server.drills.hand_over(run.id, seen, [place], to))
+    } else {
+      owner.send(Server.reports.report(run.id, place, seconds))
+      run.times[place] = seconds
+    }
+  }
+
+  if run.is_finished() and rng.below(2) == 0 {
+    seen = Seen.of(station.olga.send(Server.debrief.one(run.id)).outcome)
+    station.olga.send(Server.drills.sign_off(run.id, seen, ""))
+    run.is_signed = true
+  }
+}
+
+fn compare(station: Station, runs: [Run]) {
+  latest_first = runs.sorted_by(run => (-run.day, -run.number))
+  expect station.ann.send(Server.overview.log()).map(it => (it.heading.number, it.total))
+    == latest_first.map(run => (run.number, run.total()))
+  expect station.ann.send(Server.overview.home()).waiting.map(it => it.heading.number)
+    == latest_first.filter(run => not run.is_finished()).map(run => run.number)
+
+  finished = latest_first.filter(run => run.is_finished())
+  counted = finished[..min(finished.size, 10)].reversed()
+  shown = station.ann.send(Server.trends.of_plan(station.plan, 10)) else never
+  expect shown.drills.map(it => it.heading.number) == counted.map(run => run.number)
+
+  // A step held everyone up if one more second of it would have added to the total.
+  var held_up = Map<Int, Int>()
+  for run in counted {
+    for step in run.steps {
+      held_up.get_or_insert(step.id, 0) += if run.total(step.id) != run.total() { 1 } else { 0 }
+    }
+  }
+
+  expect shown.steps.map(it => (it.id, it.tally.held_up)).sorted()
+    == held_up.map((id, count) => (id, count)).sorted()
+}
+
+test "a season of drills is accepted, and is shown as a plain model has it" {
+  set_time_limit(2m)
+  play(() => {
+    station = Station()
+    var rng = random.new(each(1, 2, 3)), runs = List<Run>()
+    for number in 1..=30 {
+      if rng.below(3) == 0 { change_plan(station, edit rng, "Step {number}") }
+      runs.push(begin(station, edit rng, number))
+      for edit run in runs {
+        if not run.is_signed and rng.below(3) == 0 { advance(station, edit rng, edit run) }
+      }
+
+      at = rng.below(runs.size)
+      if not runs[at].is_signed and rng.below(2) == 0 {
+        run = runs.remove(at)
+        seen = Seen.of(run.times.count(time => time is not none))
+        station.olga.send(Server.drills.discard(run.id, seen))
+      }
+
+      compare(station, runs)
+    }
+
+    expect runs.count(run => run.is_finished()) > 10
+  })
+}
