@@ -6,7 +6,7 @@ import server/two_worlds
 import ../share/steps { Seconds }
 import ./account { joined, signed_in }
 import ./main { play }
-import ./people { invited }
+import ./people { id_of, invited }
 import ./plan_steps { set_after }
 import ./station { Station, add_crash_plan, starting }
 import ./reports
@@ -44,6 +44,12 @@ test "only staff can tell what a member's email address is" with scenarios {
   })
 }
 
+// Invites someone, and returns their id. The generated calls can't find one to withdraw.
+fn invitee(officer: TestClient, name: Str) -> Text {
+  officer.send(Server.people.invite(name, "{name}@example.com", :crew))
+  id_of(officer, name)
+}
+
 test "while a step is unreported, nobody can tell what anyone else's time is" with scenarios {
   set_time_limit(5m)
   two_worlds.run(play, worlds => {
@@ -55,6 +61,7 @@ test "while a step is unreported, nobody can tell what anyone else's time is" wi
       () => station.bo.post_call(Server.reports.report(drill, 1, 30)),
       () => station.bo.post_call(Server.reports.report(drill, 1, 47)),
     )
+    station.olga.send(Server.people.withdraw(invitee(station.olga, "dee")))
   })
 }
 
@@ -85,6 +92,9 @@ test "while a step is unreported, nobody can tell that a time was corrected, or 
       _ = station.olga.post_call(Server.reports.report(drill, 1, guess))
       _ = station.olga.post_call(Server.reports.correct(drill, 1, Edit.of(guess, 9)))
     }
+
+    station.olga.send(Server.people.withdraw(invitee(station.olga, "dee")))
+    _ = station.ann.send(Server.account.rename(Edit.of("ann", "Ann")))
   })
 }
 
