@@ -156,6 +156,26 @@ test "on a phone, pressing the middle of a step's Edit edits it" with test_tabs 
   })
 }
 
+test "a prerequisite that's typed but not picked isn't dropped" with test_tabs {
+  play(() => {
+    (olga, _) = invited("olga", :officer)
+    plan = add_crash_plan(olga)
+    tab = olga.open_tab("/plans/{plan}")
+    tab.click("New step")
+    tab.type("Waits for", "Drive")
+    tab.press("tab")
+    tab.type("Step", "Foam")
+    tab.type("Position that does it", "Rescuer")
+    tab.click("Add step")
+    expect steps_of(olga, plan).size == 5
+    expect tab.has_text(css("dialog"), "Pick “Drive” from the list under Waits for")
+
+    wait_for(tab, "Drive")
+    tab.click("Add step")
+    expect steps_of(olga, plan)[5].after == [5]
+  })
+}
+
 test "the form explains a circle, and keeps what was chosen" with test_tabs {
   play(() => {
     (olga, _) = invited("olga", :officer)
