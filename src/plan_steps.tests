@@ -176,6 +176,31 @@ test "a prerequisite that's typed but not picked isn't dropped" with test_tabs {
   })
 }
 
+test "a step is only saved if it would wait for all that its form shows" with test_tabs {
+  set_time_limit(2m)
+  play(() => {
+    (olga, _) = invited("olga", :officer)
+    plan = add_crash_plan(olga)
+    (before, tab) = (steps_of(olga, plan), olga.open_tab("/plans/{plan}"))
+    (opener, saver) = each(("New step", "Add step"), ("Edit Dress", "Save"))
+    tab.click(opener)
+    wait_for(tab, "Doors")
+    tab.type("Waits for", each("Start the truck", "No such step"))
+    if each(true, false) { tab.type("Waits for", "") }
+    tab.press("tab")
+    tab.type("Step", "Foam")
+    tab.type("Position that does it", "Rescuer")
+
+    is_all_picked = tab.value("Waits for") == ""
+    tab.click(saver)
+    if is_all_picked {
+      expect steps_of(olga, plan).any(step => step.name == "Foam" and step.after.has(3))
+    } else {
+      expect steps_of(olga, plan) == before and tab.value("Step") == "Foam"
+    }
+  })
+}
+
 test "the form explains a circle, and keeps what was chosen" with test_tabs {
   play(() => {
     (olga, _) = invited("olga", :officer)
