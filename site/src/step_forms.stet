@@ -1,4 +1,5 @@
 // The dialogs that add a step to a plan, and edit one.
+import calls
 import editing { Draft }
 import text_search
 import widgets/combobox
@@ -10,6 +11,7 @@ import ./layout { Field }
 
 pub view NewStepDialog(plan: PlanView, on.close) {
   var draft = Draft<StepDetails>.blank()
+  var search = ""
 
   <dialog.Dialog aria-label="New step" on.close={on.close()}>
     <h2>"New step"</h2>
@@ -17,11 +19,12 @@ pub view NewStepDialog(plan: PlanView, on.close) {
       edits={edit @draft}
       key={plan.id}
       on.submit={
+        check_picked(@search)
         _ = await Server.plan_steps.add(plan.id, form)
         on.close()
       }
     >
-      <StepFields draft={edit @draft} others={plan.steps}/>
+      <StepFields draft={edit @draft} search={edit @search} others={plan.steps}/>
       <footer>
         <button type="button" on.click={on.close()}>"Cancel"</button>
         <button class="primary">"Add step"</button>
@@ -32,6 +35,7 @@ pub view NewStepDialog(plan: PlanView, on.close) {
 
 pub view EditStepDialog(plan: PlanView, step: Step, on.close) {
   var draft = Draft.of(StepDetails { name: step.name, position: step.position, after: step.after })
+  var search = ""
 
   <dialog.Dialog aria-label="Edit step" on.close={on.close()}>
     <h2>"Edit step"</h2>
@@ -39,11 +43,16 @@ pub view EditStepDialog(plan: PlanView, step: Step, on.close) {
       edits={edit @draft}
       key={step.id}
       on.submit={
+        check_picked(@search)
         await Server.plan_steps.update(plan.id, step.id, form)
         on.close()
       }
     >
-      <StepFields draft={edit @draft} others={plan.steps.filter(other => other.id != step.id)}/>
+      <StepFields
+        draft={edit @draft}
+        search={edit @search}
+        others={plan.steps.filter(other => other.id != step.id)}
+      />
       <footer>
         <button type="button" on.click={on.close()}>"Cancel"</button>
         <button class="primary">"Save"</button>
@@ -52,8 +61,14 @@ pub view EditStepDialog(plan: PlanView, step: Step, on.close) {
   </dialog.Dialog>
 }
 
-view StepFields(edit draft: Draft<StepDetails>, others: [Step]) {
-  var search = ""
+// A name that's only typed under "Waits for" looks as if it's been chosen, but wouldn't be saved.
+fn check_picked(search: Str) {
+  if not search.is_blank() {
+    fail calls.invalid("Pick “{search}” from the list under Waits for, or clear it.")
+  }
+}
+
+view StepFields(edit draft: Draft<StepDetails>, edit search: Text, others: [Step]) {
   live chosen = (@draft.after.value() else []).map(id => option_for(others, id))
   live offered = others
     .filter(step => text_search.contains(step.name, @search))
