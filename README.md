@@ -14,7 +14,7 @@ Start reading at src/state.stet for the data, src/rules.stet for how it may chan
 
 ## What's proved
 Of every mutation, including any that's added later (src/rules.stet):
-- Only the person whom a step is assigned to can report it or change its time, short of discarding the drill, and a reported step is never handed over.
+- Only the person whom a step is assigned to can report it or change its time, short of discarding the drill, and a reported step is never handed over. An officer may assign any other step to themselves (NOTES.md).
 - A drill begins with its plan's steps and target, and keeps them.
 - A plan never gives out a step's id or a drill's number twice.
 - Only an officer or an admin can change a plan, or a drill apart from its times.
@@ -24,11 +24,11 @@ Of every mutation, including any that's added later (src/rules.stet):
 Of what the crew and officers send:
 - A report from whoever has the step is accepted, unless the drill is signed off or the step already has a different time. Their correction is accepted until sign-off, unless its form showed an older time. Each saves the seconds that were sent and changes no other time, and a correction to a complete drill keeps the time that was first shown (src/reports.stet).
 - A step is saved with just the prerequisites that were chosen, and the plan's other steps stay as they were. It's refused exactly when its name is taken, it or its plan or a prerequisite is gone, the plan is full, the form is out of date, or no order puts every step after its prerequisites, as in a circle. When a step is removed, those that waited for it wait for its prerequisites (src/plan_steps.stet).
-- A drill that's started gives each step to the person who was put in its position, a handover moves just the steps that were chosen, and an officer only signs off the timeline as it stands (src/drills.stet).
+- A drill that's started gives each step to the person who was put in its position, a handover moves just the steps that were chosen, and an officer only signs off the timeline as it stands. A handover, a sign-off or a discard changes no other drill (src/drills.stet).
 
 Of the server's replies:
 - A drill's screen, the log, the latest results and the trends have no total for a drill while any of its steps is unreported. Once they're all in, its screen and the log always have one. Any total is the length of the longest chain of that drill's steps, with the times that were saved for them.
-- In a drill's timeline, a step starts when its last prerequisite ends, the chain that's named is as long as the total, and a step on any chain that long has no slack. What a step could gain is how much shorter the longest chain would be if it took no time (src/debrief.stet, src/timeline.stet).
+- A drill's screen is sent its own target, and each of its steps' names and owners. In its timeline, a step starts when its last prerequisite ends, the chain that's named is as long as the total, and a step on any chain that long has no slack. What a step could gain is how much shorter the longest chain would be if it took no time (src/debrief.stet, src/timeline.stet).
 - The trends count a plan's latest finished drills, each with its own target, and only leave one out once they have as many as were asked for. Every step of those drills is listed. Its count of hold-ups, its average time, and its average and least slack come from its own times and slack in them. Averages are rounded to the nearest second (src/trends.stet, src/tally.stet).
 - While a drill is waiting, changing one of its times makes no difference to what those four queries send anyone but its owner, whether that's a reply or a refusal (src/privacy.stet). The compiler checks that only src/access.stet can read a saved time.
 
@@ -40,13 +40,13 @@ These are checked as it runs:
 - When a release starts on another's rows, that each drill has its plan, each time belongs to whoever has its step, and no step's id is ahead of its plan's count. The proofs that a report, a correction or a new step is accepted rest on the last two.
 
 These are only tested:
-- That a valid start, handover, sign-off, discard, removal of a step or change to a plan's details is accepted.
-- Which names count as the same, which the claims about steps share with the code.
+- That a valid start, handover, sign-off, discard, removal of a step or change to a plan's details is accepted. src/season.tests plays long runs of most of those against a model.
+- Which names count as the same, which the claims about steps share with the code (src/names.stet).
 - That slack is exactly how late a step could have run, which is compared with a model that lists every chain.
 - That the trends count no drill and list no step twice, which plan they open on, and their steps' names and order.
-- Which drills the home screen lists, the order of those and of the log, the suggested crew, and the steps that are named in a circle.
+- Which drills the home screen lists, the order of those and of the log, the status and target that they're listed with, the suggested crew, and the steps that are named in a circle.
 - That no mutation's reply and no other query gives away a hidden time, whether it's a first report or a correction.
-- All of the page, including which steps it highlights, the fastest total and how many drills met their target. Tests read back its figures and drawings, for several people at once, on stale screens and bad networks. Others crash the server, and test/largest.py runs the largest plan through the built one.
+- All of the page, including which steps it highlights, the fastest total and how many drills met their target. Tests read back its figures and drawings, for several people at once, on stale screens and bad networks, and measure that no text is cut off, apart from names in a diagram's boxes, and that no control is covered. Others crash the server, and test/largest.py runs the largest plan through the built one.
 
 ## Parts
 The page uses Stet's look, data_table, dialog, toasts, menus, MultiSelect, avatar and icons. It leaves out sortable, since prerequisites decide the order and not dragging, and tabs, since each screen has its own address. The timeline is a list and not a data_table, because lines are drawn across its rows. Stet has no part for charts or diagrams, so those are drawn here.
