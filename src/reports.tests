@@ -248,6 +248,7 @@ test "a step that was timed can be reported, whatever comes between" with test_t
     tab = interrupt(station, tab, each(Interruption.all))
     tab.click("Report Dress")
     expect tab.texts(css(".reported")) == ["{reading} s"]
+    expect tab.stored(:unsent, "unreported") == `{"seconds":{}}`
   })
 }
 
