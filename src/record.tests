@@ -1,0 +1,93 @@
+// What a drill's record says, and goes on saying, about who did what and when.
+import calls { Edit, ExportCall, Seen }
+import test_tabs { css }
+import time
+import server/scenarios { TestClient, kill, start }
+import ../share/steps { Seconds }
+import ./drills { Seat }
+import ./main { play }
+import ./people { invited }
+import ./plan_steps { StepDetails }
+import ./plans { PlanDetails }
+import ./account
+import ./debrief
+import ./reports
+
+with scenarios
+
+// Olga and Oscar are officers. Ann has Dress, and Cy has Drive, which waits for it.
+data Shift {
+  olga: TestClient,
+  oscar: TestClient,
+  ann: TestClient,
+  bo: TestClient,
+  cy: TestClient,
+  plan: Text,
+}
+
+fn Shift.new() -> Shift {
+  (olga, oscar) = (invited("olga", :officer).0, invited("oscar", :officer).0)
+  plan = olga.send(Server.plans.add(PlanDetails { name: "Crash", target: 90 }))
+  for details in [
+    StepDetails { name: "Dress", position: "Rescuer" },
+    StepDetails { name: "Drive", position: "Driver", after: [1] },
+  ] {
+    _ = olga.send(Server.plan_steps.add(plan, details))
+  }
+
+  Shift { olga, oscar, ann: invited("ann").0, bo: invited("bo").0, cy: invited("cy").0, plan }
+}
+
+// The id of whoever was invited by that name.
+fn Shift.id_of(self, name: Str) -> Text { people.id_of(@olga, name) }
+
+// Starts a drill, has as many steps reported as there are times, and returns its id.
+fn Shift.run(self, times: [Seconds], day: Str = "2027-03-01") -> Text {
+  seats: List<Seat> = [
+    Seat { position: "Rescuer", person_id: @id_of("ann") },
+    Seat { position: "Driver", person_id: @id_of("cy") },
+  ]
+
+  seen = Seen.of(@olga.send(Server.plans.one(@plan)))
+  drill = @olga.send(Server.drills.start(seen, date(day), seats))
+  for place, seconds in times {
+    [@ann, @cy][place].send(Server.reports.report(drill, place, seconds))
+  }
+
+  drill
+}
+
+// The call that signs a drill off as it's shown now.
+fn Shift.signing_off(self, drill: Str) -> ExportCall<()> {
+  Server.drills.sign_off(drill, Seen.of(@olga.send(Server.debrief.one(drill)).outcome), "")
+}
+
+fn date(day: Str) -> time.Date { time.Date.parse(day) else panic("not a date") }
+
+fn rename(person: TestClient, name: Str) {
+  _ = person.send(Server.account.rename(Edit.of(person.send(Server.account.me()).name, name)))
+}
+
+// ## Names
+
+test "a signed-off drill keeps its names, and an open one shows today's" with test_tabs {
+  play(() => {
+    shift = Shift()
+    first = shift.run([30, 70])
+    shift.olga.send(shift.signing_off(first))
+    second = shift.run([])
+    rename(shift.cy, "Cyrus")
+    rename(shift.olga, "Olga K")
+    if each(false, true) {
+      kill()
+      start([])
+    }
+
+    tab = shift.bo.open_tab("/drills/{first}")
+    expect tab.texts(css(".lane small")) == ["ann · 0–30 s", "cy · 30–100 s"]
+    expect tab.texts(css(".figure")) == ["100 s"]
+    expect tab.is_visible("Signed off by olga on Mar 1, 2027")
+    tab.visit("/drills/{second}")
+    expect tab.texts(css(".box small")) == ["Waiting for ann", "Waiting for Cyrus"]
+  })
+}
