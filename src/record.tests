@@ -9,7 +9,7 @@ import ./main { play }
 import ./people { invited }
 import ./plan_steps { StepDetails }
 import ./plans { PlanDetails }
-import ./account
+import ./account { signed_in }
 import ./debrief
 import ./reports
 
@@ -89,5 +89,46 @@ test "a signed-off drill keeps its names, and an open one shows today's" with te
     expect tab.is_visible("Signed off by olga on Mar 1, 2027")
     tab.visit("/drills/{second}")
     expect tab.texts(css(".box small")) == ["Waiting for ann", "Waiting for Cyrus"]
+  })
+}
+
+// What may happen at a station after a sign-off.
+type Later = renames | swaps_names | leaves | namesake | plan_edit | restart
+
+test "whatever happens later, a signed-off drill reads the same but for its plan's name" {
+  play(() => {
+    shift = Shift()
+    Shift { olga, oscar, ann, bo, cy, plan } = shift
+    drill = shift.run([30, 70])
+    rename(ann, "Ann at sign-off")
+    olga.send(shift.signing_off(drill))
+    var signed = bo.send(Server.debrief.one(drill))
+    expect signed.parts[0].person == "Ann at sign-off"
+
+    match each(Later.all) {
+      :renames => for i, person in [olga, oscar, ann, bo, cy] { rename(person, "Person {i}") }
+      :swaps_names => {
+        rename(cy, "Nobody")
+        rename(olga, "cy")
+        rename(cy, "olga")
+      }
+      :leaves => for id in ["olga", "oscar", "ann", "cy"].map(it => shift.id_of(it)) {
+        signed_in("admin").send(Server.people.set_disabled(id, true))
+      }
+      :namesake => olga.send(Server.people.invite("cy", "second@example.com", :crew))
+      :plan_edit => {
+        was = olga.send(Server.plans.one(plan))
+        renamed = PlanDetails { name: "Spill", target: 60 }
+        _ = olga.send(Server.plans.update(plan, Edit.of(was.details, renamed)))
+        olga.send(Server.plan_steps.remove(plan, Seen.of(was.steps[0])))
+        signed.heading.plan_name = "Spill"
+      }
+      :restart => {
+        kill()
+        start([])
+      }
+    }
+
+    expect bo.send(Server.debrief.one(drill)) == signed
   })
 }
