@@ -3,7 +3,7 @@
 ## Open questions
 The brief is silent on these. Each line says what the app does today.
 
-- **May people choose their own names?** Yes, any name at any time, even a colleague's. Every drill shows today's names, even once it's signed off, and doesn't tell apart two people with one name. So an officer who takes over Cy's steps can appear as "Cy". The alternatives are for only officers to set names, or for a drill to keep those that it began with.
+- **May people choose their own names?** Yes, any name at any time, even a colleague's. A drill doesn't tell apart two people with one name. So an officer who takes over Cy's steps can appear as "Cy". The alternative is for only officers to set names.
 - **May a drill's day be corrected?** No, and any past day is accepted, even in the year 27. A drill with the wrong day is out of place in the trends, and can only be discarded with its times, before it's signed off. The alternative is to let an officer change the day until then.
 
 ## Rules that always hold
@@ -15,7 +15,7 @@ The brief is silent on these. Each line says what the app does today.
 6. Until then, nobody else sees the time that I reported, not even an officer.
 7. The total is the length of the longest chain of dependent steps, and that chain is highlighted.
 8. A step that has been reported stays with the person who reported it.
-9. A drill is only signed off once every step is reported, and after that it never changes.
+9. A drill is only signed off once every step is reported, and after that nothing changes whom it names, its day or its times.
 10. Only an officer can change a plan, or start, hand over, discard or sign off a drill.
 11. A plan never gives a step's id or a drill's number out twice, even after a removal or a discard.
 12. A step never leaves the person whom its drill began with, without the drill showing it.
@@ -36,6 +36,7 @@ The brief is silent on these. Each line says what the app does today.
 - A drill can be entered days after it was held, but not for a day that hasn't begun anywhere on Earth.
 - Of two drills of a plan that were held on one day, the one with the higher number is the later, whichever was finished first. Drills of different plans go by which was started later in the app.
 - An officer can hand an unreported step to anyone, including themselves. While it isn't with its first person, everyone sees that person and the officer who last moved it, as in "Handed over from cy by olga". Handing a step to whoever already has it doesn't move it.
+- A drill shows today's names until it's signed off, and then everyone's as they stood at sign-off, the officer's included. Its title always follows its plan's name.
 - Names are the same if they differ only in capitals, spacing or invisible characters. Two steps of a plan can't have the same name, and nor can two plans. A position keeps the spelling that the plan's other steps have for it. An officer who is choosing between people with the same name is shown their email addresses.
 - When a step is removed from a plan, those that waited for it wait for its prerequisites instead.
 - Discarding a drill deletes its times. Its line stays in its day's place in the log, with its plan, number and day, who discarded it (by their name then), on what day, and whether every step had been reported. The line opens no screen, and doesn't count on the home screen, in the trends or in the suggested crew.

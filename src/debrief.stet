@@ -70,6 +70,11 @@ pub fn unsigned_drill(db: State, id: Str) -> Drill {
   drill
 }
 
+// What a drill calls someone: their name at its sign-off, and until then today's.
+fn name_in(db: State, drill: Drill, person_id: Str) -> Text {
+  drill.sign_off?.names.get(person_id) else account.name_of(db, person_id)
+}
+
 export query one(user: User, db: State, id: Text) -> DrillView {
   claim succeeds == (db.drills.row(id) is not none)
   claim if succeeds { db.drills.row(id)?.steps == result.steps }
@@ -87,7 +92,7 @@ export query one(user: User, db: State, id: Text) -> DrillView {
     parts: parts_of(db, user, id, drill),
     outcome: outcome_of(db, id, drill.steps),
     signature: drill.sign_off.map(it => Signature {
-      officer: account.name_of(db, it.officer_id),
+      officer: name_in(db, drill, it.officer_id),
       at: it.at,
       lessons: it.lessons,
     }),
@@ -113,7 +118,7 @@ pub fn parts_of(db: State, user: User, id: Str, drill: Drill) -> List<Part> {
     place,
     step: drill.steps[place].name,
     person_id: drill.crew[place],
-    person: account.name_of(db, drill.crew[place]),
+    person: name_in(db, drill, drill.crew[place]),
     is_mine: drill.crew[place] == user.id,
     is_reported: db.reports.has((id, place)),
     my_seconds: access.own_report(db, user, id, place)?.seconds,

@@ -160,7 +160,8 @@ export mutation sign_off(
     outcome_of(db, id, drill.steps),
     message: "A time has just been corrected. Check the timeline, and then sign off again.",
   )
-  drill.sign_off = SignOff { officer_id: tx.user_id, at: tx.now, lessons }
+  named = Map.of(drill.people() + [tx.user_id], it => (copy it, account.name_of(db, it)))
+  drill.sign_off = SignOff { officer_id: tx.user_id, at: tx.now, lessons, names: named }
   db.drills.put(id, drill)
 }
 

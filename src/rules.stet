@@ -99,6 +99,16 @@ pub State is saved_state.Stored {
     )
     proved require kept_signing
 
+    keeps_names = drills.all_changes(before.drills, (_, _, new_drill) => {
+      drill = new_drill else return true
+      signed = drill.sign_off else return true
+      signed.names.get(signed.officer_id) == account.name_of(before, signed.officer_id)
+        and drill.people().all(id => signed.names.get(id) == account.name_of(before, id))
+    })
+
+    kept_names = tx.keeps_rule("a sign-off keeps everyone's name as it stands", keeps_names)
+    proved require kept_names
+
     stays_signed = drills.all_old_rows(before.drills, drill => drill.sign_off is none)
       and reports.all_changes(
         before.reports,

@@ -7,6 +7,7 @@ import server/private_rows { Private }
 import server/saved_state
 import server/store
 import ../share/steps { Seconds, Steps }
+import ./account
 import ./roles { Role }
 
 // A form shows the message that follows each `where`.
@@ -29,7 +30,14 @@ pub data Plan {
 
 pub type Lessons = Text where it.char_count() <= 2_000, "Keep the note to 2,000 characters."
 
-pub data SignOff { officer_id: Text, at: Moment, lessons: Lessons }
+// `names` has what the officer and the drill's people were called then, by their ids. It's empty in
+// a sign-off that was saved before names were kept.
+pub data SignOff {
+  officer_id: Text,
+  at: Moment,
+  lessons: Lessons,
+  names: Map<Text, UserName> = Map(),
+}
 
 // One run of a plan, with its own copy of the steps and the target. `crew` has the id of whoever
 // is to report each step.
@@ -42,6 +50,9 @@ pub data Drill {
   crew: List<Text>,
   sign_off: SignOff? = none,
 } where crew.size == steps.size and not steps.is_empty()
+
+// The ids of everyone whom the drill names at a step.
+pub fn Drill.people(self) -> List<Text> { copy @crew }
 
 pub data DrillIndexes {
   day: store.Index<time.Date>,

@@ -16,8 +16,15 @@ fn sample_plan() -> Plan {
   Plan { name: "Crash", target: none, steps, last_step_id: 99, drills_started: 4 }
 }
 
+fn sample_names() -> Map<Text, UserName> {
+  var given = Map<Text, UserName>()
+  for id in ["ann", "bo", "olga", "omar"] { given[id] = id.upper_ascii() }
+  given
+}
+
 fn sample_state() -> State {
   var sample = State {}
+  for id, name in sample_names() { sample.names.insert(id, name) }
   sample.plans.insert("crash", sample_plan())
   sample.drills.insert("open", sample_drill())
   sample.reports.insert(("open", 0), report_by("ann"))
@@ -31,8 +38,13 @@ fn sample_state() -> State {
   sample
 }
 
-fn signed_by(officer_id: Str, lessons: Lessons = "") -> Drill {
-  Drill { ..sample_drill(), sign_off: SignOff { officer_id, at: Moment.epoch(), lessons } }
+fn signed_by(
+  officer_id: Str,
+  lessons: Lessons = "",
+  kept: Map<Text, UserName> = sample_names(),
+) -> Drill {
+  sign_off = SignOff { officer_id, at: Moment.epoch(), lessons, names: kept }
+  Drill { ..sample_drill(), sign_off }
 }
 
 // Saves a drill as the plan's fifth, with the number that it's given.
@@ -142,6 +154,13 @@ test "a drill is signed off in the officer's own name, once it's fully reported"
   expect not is_allowed("olga", db => db.drills.put("done", signed_by("omar")))
   expect not is_allowed("olga", db => db.drills.put("open", signed_by("olga")))
   expect not is_allowed("olga", db => begin(edit db, "new", signed_by("olga")))
+}
+
+test "a sign-off keeps everyone's name as it stands" {
+  id = each("ann", "bo", "olga")
+  var kept = sample_names()
+  if each(false, true) { kept[id] = "Someone" } else { _ = kept.swap_remove(id) }
+  expect not is_allowed("olga", db => db.drills.put("done", signed_by("olga", kept: kept)))
 }
 
 test "a drill that's signed off never changes" {
