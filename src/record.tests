@@ -132,3 +132,33 @@ test "whatever happens later, a signed-off drill reads the same but for its plan
     expect bo.send(Server.debrief.one(drill)) == signed
   })
 }
+
+const name_is_taken = "Someone else already has that name."
+
+test "nobody takes another account's name, but anyone may respell their own" {
+  play(() => {
+    shift = Shift()
+    Shift { olga, bo, cy, .. } = shift
+    for is_disabled in [false, true] {
+      olga.send(Server.people.set_disabled(shift.id_of("ann"), is_disabled))
+      for name in ["ann", " ANN "] {
+        expect rename(cy, name) fails e and e.message == name_is_taken
+      }
+    }
+
+    expect cy.send(Server.account.me()).name == "cy"
+    rename(cy, "CY")
+    olga.send(Server.people.invite("bo", "second@example.com", :crew))
+    rename(bo, "Bo")
+    expect [cy, bo].map(it => it.send(Server.account.me()).name) == ["CY", "Bo"]
+  })
+}
+
+test "the account screen says that a name is taken" with test_tabs {
+  play(() => {
+    tab = Shift().cy.open_tab("/account")
+    tab.type("Your name", "ann")
+    tab.click("Change name")
+    expect tab.is_visible(name_is_taken) and not tab.is_visible("Your name has been changed.")
+  })
+}
