@@ -1,9 +1,11 @@
 // Wherever a person picks something by its name, two names that read the same count as one.
+import calls { Edit }
 import server/scenarios
 import ./main { play }
-import ./people { invited }
+import ./people { id_of, invited }
 import ./plan_steps { StepDetails }
 import ./plans { PlanDetails }
+import ./account
 import ./drills
 
 with scenarios
@@ -50,5 +52,29 @@ test "names of people, plans, steps and positions are the same if they read the 
     step = StepDetails { name: second, position: "Driver" }
     answer = olga.post_call(Server.plan_steps.add(plan, step))
     expect (answer.status() != 200) == is_alike and answer.contains("already has") == is_alike
+  })
+}
+
+type Holder = active | invited | disabled | withdrawn
+
+test "a new name is refused just if it reads as another account's, whatever state that's in" {
+  play(() => {
+    ((olga, _), (ann, ann_id)) = (invited("olga", :officer), invited("ann"))
+    holder = each(Holder.all)
+    if holder is :active | :disabled {
+      _ = ann.send(Server.account.rename(Edit.of("ann", first)))
+      olga.send(Server.people.set_disabled(ann_id, holder is :disabled))
+    } else {
+      olga.send(Server.people.invite(first, "dee@example.com", :crew))
+      if holder is :withdrawn { olga.send(Server.people.withdraw(id_of(olga, "dee"))) }
+    }
+
+    for name in alike + unlike {
+      was = olga.send(Server.account.me()).name
+      is_taken = alike.has(name) and holder is not :withdrawn
+      reply = olga.post_call(Server.account.rename(Edit.of(was, name)))
+      expect reply.contains("already has") == is_taken
+      expect olga.send(Server.account.me()).name == if is_taken { was } else { name }
+    }
   })
 }

@@ -15,6 +15,16 @@ pub State is saved_state.Stored {
     only_own_name = names.all_changes(before.names, (member_id, _, _) => member_id == tx.user_id)
     tx.guard_rule("only an officer can set someone else's name", only_own_name or is_officer)
 
+    // An invitation may reuse a name, so namesakes exist, and each may respell their own.
+    takes_no_name = names.all_changes(before.names, (member_id, old_name, new_name) => {
+      (some(was), some(name)) = (old_name, new_name) else return true
+      member_id != tx.user_id
+        or is_same_name(was, name)
+        or not after.is_anothers_name(member_id, name)
+    })
+
+    tx.guard_rule("nobody changes their name to another account's", takes_no_name)
+
     same_plans = plans.all_changes(before.plans, (_, _, _) => false)
     kept_plans = tx.keeps_rule("only an officer can change a plan", same_plans or is_officer)
     proved require kept_plans

@@ -8,6 +8,7 @@ import server/saved_state
 import server/store
 import ../share/steps { Seconds, Steps }
 import ./account
+import ./names { is_same_name }
 import ./roles { Role }
 
 // A form shows the message that follows each `where`.
@@ -82,6 +83,15 @@ pub type State {
 }
 
 pub State is store.Tables
+
+// Whether an account other than this one has the name, even an invited or a disabled one.
+pub fn State.is_anothers_name(self, user_id: Str, name: Str) -> Bool {
+  claim result == any id: Text {
+    id != user_id and @names.row(id) is some(other) and is_same_name(other, name)
+  }
+
+  @names.all().to_list().any(((id, other)) => id != user_id and is_same_name(other, name))
+}
 
 // The ids of a plan's drills, from the one that was held last.
 pub fn State.drills_of(self, plan_id: Str) -> List<Text> {

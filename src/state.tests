@@ -77,6 +77,13 @@ test "only an officer can set someone else's name" {
   expect not is_allowed("bo", db => db.names.put("ann", "Ann"))
 }
 
+test "nobody changes their name to another account's" {
+  id = each("ann", "olga")
+  expect is_allowed(id, db => db.names.put(id, each(Text(id), "Dee")))
+  expect not is_allowed(id, db => db.names.put(id, each("BO", " bo")))
+  expect is_allowed("olga", db => db.names.put("invited", "BO"))
+}
+
 test "only an officer can change a plan" {
   (id, plan) = (each("crash", "new"), Plan { ..sample_plan(), name: "Spill", target: 90 })
   expect is_allowed("olga", db => db.plans.put(id, plan))
