@@ -3,7 +3,6 @@
 ## Open questions
 The brief is silent on these. Each line says what the app does today.
 
-- **May people choose their own names?** Yes, any name at any time, even a colleague's. A drill doesn't tell apart two people with one name. So an officer who takes over Cy's steps can appear as "Cy". The alternative is for only officers to set names.
 - **May a drill's day be corrected?** No, and any past day is accepted, even in the year 27. A drill with the wrong day is out of place in the trends, and can only be discarded with its times, before it's signed off. The alternative is to let an officer change the day until then.
 
 ## Rules that always hold
@@ -37,6 +36,7 @@ The brief is silent on these. Each line says what the app does today.
 - Of two drills of a plan that were held on one day, the one with the higher number is the later, whichever was finished first. Drills of different plans go by which was started later in the app.
 - An officer can hand an unreported step to anyone, including themselves. While it isn't with its first person, everyone sees that person and the officer who last moved it, as in "Handed over from cy by olga". Handing a step to whoever already has it doesn't move it.
 - A drill shows today's names until it's signed off, and then everyone's as they stood at sign-off, the officer's included. Its title always follows its plan's name.
+- Nobody can change their name to one that another account has, even an invited or a disabled one. Keeping or respelling their own is accepted. An invitation may reuse a name, since namesakes exist.
 - Names are the same if they differ only in capitals, spacing or invisible characters. Two steps of a plan can't have the same name, and nor can two plans. A position keeps the spelling that the plan's other steps have for it. An officer who is choosing between people with the same name is shown their email addresses.
 - When a step is removed from a plan, those that waited for it wait for its prerequisites instead.
 - Discarding a drill deletes its times. Its line stays in its day's place in the log, with its plan, number and day, who discarded it (by their name then), on what day, and whether every step had been reported. The line opens no screen, and doesn't count on the home screen, in the trends or in the suggested crew.

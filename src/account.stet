@@ -3,6 +3,7 @@ import calls { Edit }
 import server/backend { Password, Session, User }
 import ../share/joining { anyone_may_join }
 import ./account_mail
+import ./names { is_same_name }
 import ./roles { Role }
 import ./state { database, State }
 
@@ -25,7 +26,21 @@ export query me(user: User, db: State) -> Me {
 }
 
 export mutation rename(user: User, edit db: State, change: Edit<UserName>) -> UserName {
-  name = change.over(name_of(db, user.id))
+  spec had = name_of(old db, user.id)
+  claim succeeds
+    == (change.over(had) returns wanted
+      and (is_same_name(had, wanted) or not (old db).is_anothers_name(user.id, wanted)))
+
+  claim if succeeds {
+    change.over(had) == result and db.names.row(user.id) == result
+  }
+
+  was = name_of(db, user.id)
+  name = change.over(was)
+  if not is_same_name(was, name) and db.is_anothers_name(user.id, name) {
+    fail calls.invalid("Someone else already has that name.")
+  }
+
   db.names.put(user.id, name)
   name
 }

@@ -1,5 +1,6 @@
 // What a drill's record says, and goes on saying, about who did what and when.
 import calls { Edit, ExportCall, Seen }
+import tasks
 import test_tabs { css }
 import time
 import server/scenarios { TestClient, kill, start }
@@ -160,5 +161,26 @@ test "the account screen says that a name is taken" with test_tabs {
     tab.type("Your name", "ann")
     tab.click("Change name")
     expect tab.is_visible(name_is_taken) and not tab.is_visible("Your name has been changed.")
+  })
+}
+
+test "of two people who take one name at once, just one gets it" {
+  play(() => {
+    simulate(only: [], () => {
+      given = ["ann", "cy"]
+      both = given.map(name => invited(name).0)
+      replies =
+        tasks.map_index(2, i => both[i].post_call(Server.account.rename(Edit.of(given[i], "Dee"))))
+      expect replies.count(reply => reply.status() == 200) == 1
+      expect replies.count(reply => reply.contains(name_is_taken)) == 1
+    })
+  })
+}
+
+test "inviting someone who has an account doesn't rename them" {
+  play(() => {
+    Shift { olga, cy, .. } = Shift()
+    expect olga.send(Server.people.invite("ann", "{each("olga", "cy")}@example.com", :crew)) fails _
+    expect [olga, cy].map(it => it.send(Server.account.me()).name) == ["olga", "cy"]
   })
 }
