@@ -184,3 +184,18 @@ test "inviting someone who has an account doesn't rename them" {
     expect [olga, cy].map(it => it.send(Server.account.me()).name) == ["olga", "cy"]
   })
 }
+
+// ## Days
+
+const too_early = "A drill's day can't be before 1 January 2000."
+
+test "a drill isn't started for a day before 2000, and the try uses up no number" {
+  play(() => {
+    shift = Shift()
+    for day in ["0027-01-05", "1999-12-31"] {
+      expect shift.run([], day) fails e and e.message == too_early
+    }
+
+    expect shift.bo.send(Server.debrief.one(shift.run([], "2000-01-01"))).heading.number == 1
+  })
+}
