@@ -45,6 +45,16 @@ pub State is saved_state.Stored {
       tx.keeps_rule("a drill keeps the steps that its plan had when it began", keeps_order)
     proved require kept_order
 
+    // This only tests a day as it's given, since an earlier release saved any past day.
+    sound_days = drills.all_new_values(
+      before.drills,
+      drill => drill.held_on,
+      day => { day.year >= 2000 and day <= time.date(tx.now + 14h) },
+    )
+
+    kept_days = tx.keeps_rule("a drill is given a day from 2000 on, which has begun", sound_days)
+    proved require kept_days
+
     fresh_ids = plans.all_changes(before.plans, (_, old_plan, new_plan) => {
       plan = new_plan else return true
       (known, last_id) = (old_plan?.steps else [], old_plan?.last_step_id else 0)

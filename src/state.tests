@@ -3,9 +3,12 @@
 
 import ./ordering { steps_from }
 
+fn date(day: Str) -> time.Date { time.Date.parse(day) else never }
+fn now() -> Moment { date("2027-03-01").start_of_day() }
+
 // Ann has the first of a drill's two steps, and Bo has the second.
 fn sample_drill() -> Drill {
-  held_on = time.date(Moment.epoch())
+  held_on = date("2027-02-01")
   steps = steps_from(["a", "b a"])
   Drill { plan_id: "crash", number: 1, held_on, target: none, steps, crew: ["ann", "bo"] }
 }
@@ -29,6 +32,7 @@ fn sample_state() -> State {
   sample.drills.insert("open", sample_drill())
   sample.reports.insert(("open", 0), report_by("ann"))
   sample.drills.insert("done", sample_drill())
+  sample.drills.insert("early", drill_on("0027-01-05"))
   sample.drills.insert("signed", signed_by("olga"))
   for id in ["done", "signed"] {
     sample.reports.insert((id, 0), report_by("ann"))
@@ -37,6 +41,8 @@ fn sample_state() -> State {
 
   sample
 }
+
+fn drill_on(day: Str) -> Drill { Drill { ..sample_drill(), held_on: date(day) } }
 
 fn signed_by(
   officer_id: Str,
@@ -66,7 +72,7 @@ fn report_by(owner: Str, seconds: Seconds = 10) -> Private<Report> {
 fn is_allowed(user_id: Str, make_edit: fn(edit State)) -> Bool {
   role = if user_id == "olga" { Role.officer } else { Role.crew }
   before = sample_state()
-  var after = copy before, tx = saved_state.fake_tx(user_id, Moment.epoch(), role.rank())
+  var after = copy before, tx = saved_state.fake_tx(user_id, now(), role.rank())
   make_edit(edit after)
   saved_state.run_rules(before, after, edit tx)
   tx.broken_rule is none
@@ -108,6 +114,22 @@ test "a drill keeps the steps that its plan had when it began" {
   )
   expect not is_allowed("olga", db => db.drills.put("open", changed))
   expect not is_allowed("olga", db => begin(edit db, "new", changed))
+}
+
+test "a drill is given a day from 2000 on, which has begun" {
+  (day, is_sound) = each(
+    ("0027-01-05", false),
+    ("1999-12-31", false),
+    ("2000-01-01", true),
+    ("2027-03-01", true),
+    ("2027-03-02", false),
+  )
+  expect is_allowed("olga", db => begin(edit db, "new", drill_on(day))) == is_sound
+  expect is_allowed("olga", db => db.drills.put("open", drill_on(day))) == is_sound
+
+  // A drill that was saved with an early day can go on with it.
+  expect is_allowed("olga", db => db.drills.put("early", drill_on("0027-01-05")))
+  expect is_allowed("ann", db => db.reports.put(("early", 0), report_by("ann")))
 }
 
 fn may_have_steps(lines: [Str], last_step_id: Int) -> Bool {
