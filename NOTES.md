@@ -3,7 +3,7 @@
 ## Open questions
 The brief is silent on these. Each line says what the app does today.
 
-- **May a drill's day be corrected?** No, and any past day is accepted, even in the year 27. A drill with the wrong day is out of place in the trends, and can only be discarded with its times, before it's signed off. The alternative is to let an officer change the day until then.
+- **May a drill's day be corrected?** No. A drill with the wrong day is out of place in the trends, and can only be discarded with its times, before it's signed off. The alternative is to let an officer change the day until then.
 
 ## Rules that always hold
 1. I can only report the steps that are assigned to me, and nobody else can report or change them.
@@ -32,7 +32,7 @@ The brief is silent on these. Each line says what the app does today.
 - A time is a whole number of seconds, from 0 to 3,600. A plan has up to 60 steps.
 - Whoever reported a time can correct it until sign-off. If the crew had already seen the timeline, it shows what the time was. The trends use the corrected time with no mark.
 - Each step belongs to a position, such as Driver. Starting a drill puts one person in each position, and one person may fill several. Whoever had a position's first step in the plan's latest drill is suggested, even if it was handed over to them.
-- A drill can be entered days after it was held, but not for a day that hasn't begun anywhere on Earth.
+- A drill can be entered days after it was held, but not for a day before 1 January 2000, or one that hasn't begun anywhere on Earth.
 - Of two drills of a plan that were held on one day, the one with the higher number is the later, whichever was finished first. Drills of different plans go by which was started later in the app.
 - An officer can hand an unreported step to anyone, including themselves. While it isn't with its first person, everyone sees that person and the officer who last moved it, as in "Handed over from cy by olga". Handing a step to whoever already has it doesn't move it.
 - A drill shows today's names until it's signed off, and then everyone's as they stood at sign-off, the officer's included. Its title always follows its plan's name.

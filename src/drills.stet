@@ -69,8 +69,7 @@ export mutation start(
     fail calls.invalid("Add a step to this plan before running it.")
   }
 
-  // The server doesn't know the station's time zone, and none is over 14 hours ahead of UTC.
-  if held_on > time.date(tx.now + 14h) { fail calls.invalid("That day hasn't come yet.") }
+  check_day(held_on, tx.now)
 
   crew = plan.steps.map(step => seated_at(tx, seats, step.position))
   plan.drills_started += 1
@@ -178,6 +177,15 @@ export mutation discard(_: Staff, edit db: State, id: Text, seen_reports: Seen<I
   )
   _ = db.reports.remove_range(:under(id))
   db.drills.remove(id)
+}
+
+fn check_day(day: time.Date, now: Moment) {
+  if day.year < 2000 {
+    fail calls.invalid("A drill's day can't be before 1 January 2000.")
+  }
+
+  // The server doesn't know the station's time zone, and none is over 14 hours ahead of UTC.
+  if day > time.date(now + 14h) { fail calls.invalid("That day hasn't come yet.") }
 }
 
 fn seated_at(tx: Tx, seats: [Seat], position: Str) -> Text {
