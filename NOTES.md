@@ -1,9 +1,7 @@
 # Notes
 
 ## Open questions
-The brief is silent on these. Each line says what the app does today.
-
-- **May a drill's day be corrected?** No. A drill with the wrong day is out of place in the trends, and can only be discarded with its times, before it's signed off. The alternative is to let an officer change the day until then.
+None.
 
 ## Rules that always hold
 1. I can only report the steps that are assigned to me, and nobody else can report or change them.
@@ -15,7 +13,7 @@ The brief is silent on these. Each line says what the app does today.
 7. The total is the length of the longest chain of dependent steps, and that chain is highlighted.
 8. A step that has been reported stays with the person who reported it.
 9. A drill is only signed off once every step is reported, and after that nothing changes whom it names, its day or its times.
-10. Only an officer can change a plan, or start, hand over, discard or sign off a drill.
+10. Only an officer can change a plan, start, hand over, discard or sign off a drill, or change its day.
 11. A plan never gives a step's id or a drill's number out twice, even after a removal or a discard.
 12. A step never leaves the person whom its drill began with, without the drill showing it.
 13. A discarded drill always leaves its line in the log while its plan exists, and that line never gives away a time or a total.
@@ -33,6 +31,8 @@ The brief is silent on these. Each line says what the app does today.
 - Whoever reported a time can correct it until sign-off. If the crew had already seen the timeline, it shows what the time was. The trends use the corrected time with no mark.
 - Each step belongs to a position, such as Driver. Starting a drill puts one person in each position, and one person may fill several. Whoever had a position's first step in the plan's latest drill is suggested, even if it was handed over to them.
 - A drill can be entered days after it was held, but not for a day before 1 January 2000, or one that hasn't begun anywhere on Earth.
+- Until sign-off, an officer can change a drill's day, within those limits. It keeps its number, crew and times, and the home screen, the log and the trends follow the new day.
+- A sign-off is refused if its screen showed another day, or a time that has since been corrected.
 - Of two drills of a plan that were held on one day, the one with the higher number is the later, whichever was finished first. Drills of different plans go by which was started later in the app.
 - An officer can hand an unreported step to anyone, including themselves. While it isn't with its first person, everyone sees that person and the officer who last moved it, as in "Handed over from cy by olga". Handing a step to whoever already has it doesn't move it.
 - A drill shows today's names until it's signed off, and then everyone's as they stood at sign-off, the officer's included. Its title always follows its plan's name.

@@ -8,7 +8,7 @@ import ./account { joined, signed_in }
 import ./main { play }
 import ./people { id_of, invited }
 import ./plan_steps { set_after }
-import ./station { Station, add_crash_plan, starting }
+import ./station { Station, add_crash_plan, signing_off, starting }
 import ./reports
 import ./plans
 import ./drills
@@ -150,6 +150,7 @@ fn finish_a_drill(officer: TestClient, plan: Str, user: TestClient, user_id: Tex
   drill = officer.send(starting(officer, plan, crew[..3]))
   officer.send(Server.drills.hand_over(drill, Seen.of(crew), [1], user_id))
   for place in 0..4 { user.send(Server.reports.report(drill, place, 10)) }
-  seen = Seen.of(officer.send(Server.debrief.one(drill)).outcome)
-  officer.send(Server.drills.sign_off(drill, seen, "Well done."))
+  day = officer.send(Server.debrief.one(drill)).heading.held_on
+  _ = officer.send(Server.drills.change_day(drill, Edit.of(day, day.plus_days(-1) else never)))
+  officer.send(signing_off(officer, drill, "Well done."))
 }

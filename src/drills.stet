@@ -1,7 +1,8 @@
 // What officers do to a drill. reports.stet has what the crew do.
-import calls { Seen }
+import calls { Edit, Seen }
 import time
 import server/backend { Staff, Tx }
+import ../share/days
 import ./account
 import ./debrief { Outcome, is_outcome, outcome_of, saved_drill, unsigned_drill }
 import ./names
@@ -90,6 +91,39 @@ export mutation start(
 const plan_has_changed =
   "Someone has just changed this plan or started a drill of it. Check, and then try again."
 
+// For a day that was mistyped.
+export mutation change_day(
+  _: Staff,
+  edit db: State,
+  edit tx: Tx,
+  id: Text,
+  change: Edit<time.Date>,
+) -> time.Date {
+  spec saved = (old db).drills.row(id)
+  claim succeeds
+    == (saved is some(was)
+      and was.sign_off is none
+      and change.over(was.held_on) returns day
+      and day.year >= 2000
+      and day <= time.date(tx.now + 14h))
+
+  // All that changes is this drill's day.
+  claim if succeeds {
+    saved is some(was)
+      and change.over(was.held_on) == result
+      and db.drills.row(id) == Drill { ..was, held_on: result }
+  }
+
+  claim identical(db, State { ..old db, drills: db.drills })
+    and db.drills.differs_only_at((old db).drills, id)
+
+  drill = unsigned_drill(db, id)
+  held_on = change.over(drill.held_on)
+  check_day(held_on, tx.now)
+  db.drills.put(id, Drill { ..drill, held_on })
+  held_on
+}
+
 // Gives unreported steps to someone else. `seen_crew` is who had each of the drill's steps.
 export mutation hand_over(
   _: Staff,
@@ -134,17 +168,22 @@ export mutation hand_over(
   db.drills.put(id, Drill { ..saved, crew })
 }
 
-// `seen` is the timeline that the officer was shown, so they never sign a correction unread.
+// What an officer signs: a drill's day and its timeline.
+pub data Findings { held_on: time.Date, outcome: Outcome? }
+
+// `seen` is what the officer was shown, so they never sign a correction unread.
 export mutation sign_off(
   _: Staff,
   edit db: State,
   edit tx: Tx,
   id: Text,
-  seen: Seen<Outcome?>,
+  seen: Seen<Findings>,
   lessons: Lessons,
 ) {
   claim if succeeds {
-    seen.value is not none and is_outcome(old db, id, seen.value)
+    seen.value.outcome is not none
+      and is_outcome(old db, id, seen.value.outcome)
+      and db.drills.row(id)?.held_on == seen.value.held_on
   }
 
   claim if succeeds { db.drills.row(id)?.sign_off?.lessons == lessons }
@@ -156,8 +195,12 @@ export mutation sign_off(
   }
 
   seen.check_unchanged(
-    outcome_of(db, id, drill.steps),
-    message: "A time has just been corrected. Check the timeline, and then sign off again.",
+    Findings { held_on: drill.held_on, outcome: outcome_of(db, id, drill.steps) },
+    message: if seen.value.held_on != drill.held_on {
+      "The drill's day has just been changed. Check it, and then sign off again."
+    } else {
+      "A time has just been corrected. Check the timeline, and then sign off again."
+    },
   )
   named = Map.of(drill.people() + [tx.user_id], it => (copy it, account.name_of(db, it)))
   drill.sign_off = SignOff { officer_id: tx.user_id, at: tx.now, lessons, names: named }
@@ -180,9 +223,7 @@ export mutation discard(_: Staff, edit db: State, id: Text, seen_reports: Seen<I
 }
 
 fn check_day(day: time.Date, now: Moment) {
-  if day.year < 2000 {
-    fail calls.invalid("A drill's day can't be before 1 January 2000.")
-  }
+  if day.year < days.first_year { fail calls.invalid(days.too_early) }
 
   // The server doesn't know the station's time zone, and none is over 14 hours ahead of UTC.
   if day > time.date(now + 14h) { fail calls.invalid("That day hasn't come yet.") }

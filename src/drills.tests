@@ -7,7 +7,7 @@ import ./main { play }
 import ./people { invited }
 import ./plan_steps { StepDetails, set_after }
 import ./plans { PlanDetails }
-import ./station { Station, starting }
+import ./station { Station, signing_off, starting }
 import ./debrief
 import ./reports
 
@@ -122,10 +122,6 @@ fn handing_over(station: Station, drill: Str, places: List<Int>, to: Int) -> Exp
   Server.drills.hand_over(drill, Seen.of(crew), places, station.crew_ids[to])
 }
 
-fn signing_off(station: Station, drill: Str) -> ExportCall<()> {
-  Server.drills.sign_off(drill, Seen.of(station.olga.send(Server.debrief.one(drill)).outcome), "")
-}
-
 test "a step that's handed over can only be reported by its new owner" {
   play(() => {
     station = Station()
@@ -161,18 +157,18 @@ test "a drill is only signed off when it's complete and unchanged, and then it's
   play(() => {
     station = Station()
     (drill, olga, cy) = (station.run([5, 30, 12, 20]), station.olga, station.cy)
-    expect olga.send(signing_off(station, drill)) fails e and e.message.contains("every step")
+    expect olga.send(signing_off(olga, drill)) fails e and e.message.contains("every step")
     cy.send(Server.reports.report(drill, 4, 50))
-    stale = signing_off(station, drill)
+    stale = signing_off(olga, drill)
     _ = cy.send(Server.reports.correct(drill, 3, Edit.of(20, 21)))
     expect olga.send(stale) fails e and e.message.contains("just been corrected")
-    olga.send(signing_off(station, drill))
+    olga.send(signing_off(olga, drill))
 
     refusal = "This drill has been signed off, so it can't be changed."
     expect cy.send(Server.reports.correct(drill, 4, Edit.of(50, 40))) fails e
       and e.message == refusal
     expect olga.send(Server.drills.discard(drill, Seen.of(5))) fails e and e.message == refusal
-    expect olga.send(signing_off(station, drill)) fails e and e.message == refusal
+    expect olga.send(signing_off(olga, drill)) fails e and e.message == refusal
   })
 }
 
@@ -182,7 +178,7 @@ test "crew can't hand over, sign off or discard a drill, and nor can an officer 
     (open, done) = (station.start(), station.run([1, 2, 3, 4, 5]))
     call = each(
       handing_over(station, open, [1], 0),
-      signing_off(station, done),
+      signing_off(station.olga, done),
       Server.drills.discard(open, Seen.of(0)),
     )
     expect station.ann.send(call) fails e and e.kind is :forbidden

@@ -12,7 +12,10 @@ import ./plan_steps { StepDetails }
 import ./plans { PlanDetails }
 import ./account { signed_in }
 import ./debrief
+import ./overview
 import ./reports
+import ./station { signing_off }
+import ./trends
 
 with scenarios
 
@@ -58,9 +61,10 @@ fn Shift.run(self, times: [Seconds], day: Str = "2027-03-01") -> Text {
   drill
 }
 
-// The call that signs a drill off as it's shown now.
-fn Shift.signing_off(self, drill: Str) -> ExportCall<()> {
-  Server.drills.sign_off(drill, Seen.of(@olga.send(Server.debrief.one(drill)).outcome), "")
+// The call that changes a drill's day from what's shown now.
+fn Shift.changing_day(self, drill: Str, day: Str) -> ExportCall<time.Date> {
+  was = @olga.send(Server.debrief.one(drill)).heading.held_on
+  Server.drills.change_day(drill, Edit.of(was, date(day)))
 }
 
 fn date(day: Str) -> time.Date { time.Date.parse(day) else panic("not a date") }
@@ -75,7 +79,7 @@ test "a signed-off drill keeps its names, and an open one shows today's" with te
   play(() => {
     shift = Shift()
     first = shift.run([30, 70])
-    shift.olga.send(shift.signing_off(first))
+    shift.olga.send(signing_off(shift.olga, first))
     second = shift.run([])
     rename(shift.cy, "Cyrus")
     rename(shift.olga, "Olga K")
@@ -102,7 +106,7 @@ test "whatever happens later, a signed-off drill reads the same but for its plan
     Shift { olga, oscar, ann, bo, cy, plan } = shift
     drill = shift.run([30, 70])
     rename(ann, "Ann at sign-off")
-    olga.send(shift.signing_off(drill))
+    olga.send(signing_off(olga, drill))
     var signed = bo.send(Server.debrief.one(drill))
     expect signed.parts[0].person == "Ann at sign-off"
 
@@ -197,5 +201,109 @@ test "a drill isn't started for a day before 2000, and the try uses up no number
     }
 
     expect shift.bo.send(Server.debrief.one(shift.run([], "2000-01-01"))).heading.number == 1
+  })
+}
+
+test "the start screen says why an early day is refused, and takes a better one" with test_tabs {
+  play(() => {
+    shift = Shift()
+    _ = shift.run([])
+    tab = shift.olga.open_tab("/plans/{shift.plan}/start")
+    for day in ["0027-01-05", "1999-12-31"] {
+      tab.type("Held on", day)
+      tab.click("Start drill")
+      expect tab.is_visible(too_early)
+    }
+
+    tab.type("Held on", "2000-01-01")
+    tab.click("Start drill")
+    expect tab.is_visible("Crash, drill 2") and tab.has_text(css("hgroup"), "Held Jan 1, 2000")
+  })
+}
+
+test "only an officer changes a day, within the limits of a start, and not from a stale form" {
+  play(() => {
+    shift = Shift()
+    (olga, drill) = (shift.olga, shift.run([], "2000-01-01"))
+    expect olga.send(shift.changing_day(drill, "1999-12-31")) fails e and e.message == too_early
+    expect olga.send(shift.changing_day(drill, "2099-01-01")) fails e
+      and e.message == "That day hasn't come yet."
+    stale = shift.changing_day(drill, "2027-01-05")
+    expect shift.ann.send(stale) fails e and e.kind is :forbidden
+    expect olga.send(Server.debrief.one(drill)).heading.held_on == date("2000-01-01")
+
+    _ = shift.oscar.send(shift.changing_day(drill, "2027-01-06"))
+    expect olga.send(stale) fails e and e.code == "changed_elsewhere"
+  })
+}
+
+test "the lists follow a changed day, and a sign-off that showed the old one is refused" {
+  play(() => {
+    shift = Shift()
+    Shift { olga, oscar, bo, plan, .. } = shift
+    (drill, _) = (shift.run([30, 70], "2026-01-07"), shift.run([20, 60], "2027-01-05"))
+    expect bo.send(Server.trends.of_plan(plan, 10))?.drills.map(it => it.total) == [100, 80]
+
+    stale = signing_off(oscar, drill)
+    var shown = bo.send(Server.debrief.one(drill))
+    shown.heading.held_on = olga.send(shift.changing_day(drill, "2027-01-07"))
+    expect bo.send(Server.debrief.one(drill)) == shown
+    expect bo.send(Server.trends.of_plan(plan, 10))?.drills.map(it => it.total) == [80, 100]
+    expect bo.send(Server.overview.log()).map(it => it.heading.number) == [1, 2]
+    expect bo.send(Server.overview.home()).latest.map(it => it.heading.number) == [1, 2]
+
+    expect oscar.send(stale) fails e and e.message.contains("day has just been changed")
+    oscar.send(signing_off(oscar, drill))
+    expect olga.send(shift.changing_day(drill, "2027-01-06")) fails e
+      and e.message.contains("signed off")
+  })
+}
+
+test "when a sign-off races a change of day, just one of them happens" {
+  play(() => {
+    simulate(only: [], () => {
+      shift = Shift()
+      drill = shift.run([30, 70])
+      (signing, changing) =
+        (signing_off(shift.oscar, drill), shift.changing_day(drill, "2027-01-07"))
+      replies = tasks.map_index(2, i => match i {
+        0 => shift.oscar.post_call(signing)
+        else => shift.olga.post_call(changing)
+      })
+
+      expect replies.count(reply => reply.status() == 200) == 1
+      shown = shift.bo.send(Server.debrief.one(drill))
+      expect (shown.signature is none) == (shown.heading.held_on == date("2027-01-07"))
+    })
+  })
+}
+
+test "an officer changes the day on its screen, which stops another's first press" with test_tabs {
+  play(() => {
+    shift = Shift()
+    address = "/drills/{shift.run([30, 70], "2026-01-07")}"
+    (olga, oscar) = (shift.olga.open_tab(address), shift.oscar.open_tab(address))
+    expect not shift.ann.open_tab(address).is_visible("Change day")
+    olga.click("Change day")
+    expect olga.value("Held on") == "2026-01-07"
+    olga.type("Held on", "0027-01-07")
+    olga.click("Save day")
+    expect olga.is_visible(too_early)
+    olga.type("Held on", "2027-01-07")
+    olga.click("Save day")
+    expect olga.has_text(css("hgroup"), "Held Jan 7, 2027") and not olga.is_visible("Save day")
+
+    // Olga's own change doesn't stop her.
+    signer = if each(false, true) {
+      olga
+    } else {
+      scenarios.wait(5s)
+      oscar.click("Sign off")
+      expect oscar.has_text(css("hgroup"), "Held Jan 7, 2027") and oscar.is_visible("Sign off")
+      oscar
+    }
+
+    signer.click("Sign off")
+    expect signer.has_text(css("main"), "Signed off by") and not signer.is_visible("Change day")
   })
 }

@@ -2,12 +2,12 @@
 // is then shown with a plain model.
 import calls { Edit, Seen }
 import random { Rng }
+import time
 import server/scenarios
 import ../share/steps { Step }
 import ./main { play }
 import ./plan_steps { StepDetails }
-import ./station { Station, starting }
-import ./debrief
+import ./station { Station, signing_off, starting }
 import ./drills
 import ./overview
 import ./reports
@@ -42,6 +42,8 @@ fn Run.total(self, late_id: Int = 0) -> Int? {
 
 const positions: [Str] = ["Watch", "Rescuer", "Driver"]
 
+fn february(day: Int) -> time.Date { time.Date.of(2027, 2, day) else never }
+
 fn begin(station: Station, edit rng: Rng, number: Int) -> Run {
   (day, steps) = (1 + rng.below(4), station.olga.send(Server.plans.one(station.plan)).steps)
   Run {
@@ -64,7 +66,7 @@ fn change_plan(station: Station, edit rng: Rng, name: Text) {
   olga.send(Server.plan_steps.remove(plan, Seen.of(steps[rng.below(steps.size)])))
 }
 
-// Reports, corrects or hands over each step, and may then sign the drill off.
+// Reports, corrects or hands over each step, and may then change the day or sign the drill off.
 fn advance(station: Station, edit rng: Rng, edit run: Run) {
   people = [station.ann, station.bo, station.cy]
   for place in 0..run.steps.size {
@@ -82,9 +84,14 @@ fn advance(station: Station, edit rng: Rng, edit run: Run) {
     }
   }
 
+  if rng.below(4) == 0 {
+    (was, day) = (february(run.day), 1 + rng.below(4))
+    _ = station.olga.send(Server.drills.change_day(run.id, Edit.of(was, february(day))))
+    run.day = day
+  }
+
   if run.is_finished() and rng.below(2) == 0 {
-    seen = Seen.of(station.olga.send(Server.debrief.one(run.id)).outcome)
-    station.olga.send(Server.drills.sign_off(run.id, seen, ""))
+    station.olga.send(signing_off(station.olga, run.id))
     run.is_signed = true
   }
 }
@@ -128,7 +135,7 @@ test "a season of drills is accepted, and is shown as a plain model has it" {
       at = rng.below(runs.size)
       if not runs[at].is_signed and rng.below(2) == 0 {
         run = runs.remove(at)
-        seen = Seen.of(run.times.count(time => time is not none))
+        seen = Seen.of(run.times.count(seconds => seconds is not none))
         station.olga.send(Server.drills.discard(run.id, seen))
       }
 

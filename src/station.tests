@@ -3,7 +3,8 @@ import calls { ExportCall, Seen }
 import time
 import server/scenarios { TestClient }
 import ../share/steps { Seconds }
-import ./drills { Seat }
+import ./debrief
+import ./drills { Findings, Seat }
 import ./people { invited }
 import ./plan_steps { StepDetails }
 import ./plans { PlanDetails }
@@ -44,6 +45,13 @@ pub fn starting(
 
   seen = Seen.of(officer.send(Server.plans.one(plan_id)))
   Server.drills.start(seen, time.Date.parse(day) else never, seats)
+}
+
+// The call that signs a drill off as that officer is shown it now.
+pub fn signing_off(officer: TestClient, drill_id: Str, lessons: Str = "") -> ExportCall<()> {
+  shown = officer.send(Server.debrief.one(drill_id))
+  findings = Findings { held_on: shown.heading.held_on, outcome: shown.outcome }
+  Server.drills.sign_off(drill_id, Seen.of(findings), lessons)
 }
 
 // Olga is an officer. Ann has the watch, Bo is the rescuer and Cy drives.

@@ -1,11 +1,13 @@
 // What an officer can do on a drill's screen.
 import calls
+import editing { Draft }
 import icons { Icon }
 import router
 import widgets/dialog
 import widgets/toasts
-import ../../src/debrief { DrillView }
-import ../../src/drills
+import ../../src/debrief { DrillView, Heading }
+import ../../src/drills { Findings }
+import ./day_field { DayField }
 import ./words
 
 pub view DiscardButton(drill: DrillView) {
@@ -29,6 +31,39 @@ pub view DiscardButton(drill: DrillView) {
   }
 
   <button class="ghost" on.click={discard()}><Icon name={icons.trash_2}/>"Discard"</button>
+}
+
+pub view ChangeDayButton(heading: Heading) {
+  var is_open = false
+
+  <button class="ghost" on.click={@is_open = true}>
+    <Icon name={icons.calendar}/>"Change day"
+  </button>
+  if @is_open {
+    <ChangeDayDialog heading={heading} on.close={@is_open = false}/>
+  }
+}
+
+view ChangeDayDialog(heading: Heading, on.close) {
+  var draft = Draft.of(heading.held_on)
+
+  <dialog.Dialog aria-label="Change the day" on.close={on.close()}>
+    <h2>"Change the day"</h2>
+    <form
+      edits={edit @draft}
+      key={heading.id}
+      on.submit={
+        await Server.drills.change_day(heading.id, form)
+        on.close()
+      }
+    >
+      <DayField value={edit @draft} autofocus/>
+      <footer>
+        <button type="button" on.click={on.close()}>"Cancel"</button>
+        <button class="primary">"Save day"</button>
+      </footer>
+    </form>
+  </dialog.Dialog>
 }
 
 pub view HandOverButton(drill: DrillView) {
@@ -76,7 +111,8 @@ view HandOverDialog(drill: DrillView, on.close) {
 }
 
 pub view SignOffForm(drill: DrillView) {
-  live decision = calls.deciding_on(drill.outcome)
+  live decision =
+    calls.deciding_on(Findings { held_on: drill.heading.held_on, outcome: drill.outcome })
 
   <section class="stack">
     <h2>"Debrief"</h2>
@@ -86,7 +122,9 @@ pub view SignOffForm(drill: DrillView) {
       </label>
       <div class="row">
         <button class="primary">"Sign off"</button>
-        <small class="muted">"After that, nobody can correct a time or discard the drill."</small>
+        <small class="muted">
+          "After that, nobody can correct a time, change the day or discard the drill."
+        </small>
       </div>
     </form>
   </section>

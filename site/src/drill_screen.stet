@@ -2,7 +2,7 @@
 import locale
 import ../../src/account
 import ../../src/debrief { DrillView, Signature }
-import ./drill_actions { DiscardButton, HandOverButton, SignOffForm }
+import ./drill_actions { ChangeDayButton, DiscardButton, HandOverButton, SignOffForm }
 import ./layout { Shell }
 import ./my_steps { MySteps }
 import ./results { Results }
@@ -25,6 +25,7 @@ view DrillScreen(id: Text) at "/drills/{id}" in Shell {
     </hgroup>
     if @me.is_officer and @drill.signature is none {
       <DiscardButton drill={@drill}/>
+      <ChangeDayButton heading={@heading}/>
       if @drill.outcome is none { <HandOverButton drill={@drill}/> }
     }
   </header>

@@ -5,7 +5,8 @@ import router
 import ../../share/steps
 import ../../src/drills
 import ../../src/plans
-import ./layout { Field, Shell }
+import ./day_field { DayField }
+import ./layout { Shell }
 
 view StartScreen(id: Text) at "/plans/{id}/start" in Shell {
   live plan = await Server.plans.one(id)
@@ -36,7 +37,7 @@ view StartScreen(id: Text) at "/plans/{id}/start" in Shell {
       router.replace("/drills/{drill_id}")
     }
   >
-    <Field label="Held on" name="held_on" type="date" value={@today} required/>
+    <DayField name="held_on" value={@today}/>
     <div class="cards">
       for row, position in @positions key position {
         <div class="card stack">
