@@ -17,12 +17,16 @@ pub data Heading {
   target: Int?,
 }
 
+// The names of a step's first person, and of the officer who last moved it.
+pub data HandedOver { from: Text, by: Text }
+
 // Who has a step, and whether they've reported it.
 pub data Part {
   key place: Int,
   step: Text,
   person_id: Text,
   person: Text,
+  handed_over: HandedOver?,
   is_mine: Bool,
   is_reported: Bool,
   my_seconds: Seconds?,
@@ -119,6 +123,10 @@ pub fn parts_of(db: State, user: User, id: Str, drill: Drill) -> List<Part> {
     step: drill.steps[place].name,
     person_id: drill.crew[place],
     person: name_in(db, drill, drill.crew[place]),
+    handed_over: drill.handover_at(place).map(it => HandedOver {
+      from: name_in(db, drill, it.first_person_id),
+      by: name_in(db, drill, it.officer_id),
+    }),
     is_mine: drill.crew[place] == user.id,
     is_reported: db.reports.has((id, place)),
     my_seconds: access.own_report(db, user, id, place)?.seconds,

@@ -7,7 +7,7 @@ import ./account
 import ./debrief { Outcome, is_outcome, outcome_of, saved_drill, unsigned_drill }
 import ./names
 import ./plans { PlanView, saved_plan }
-import ./state { database, Drill, Lessons, SignOff, State }
+import ./state { database, Drill, Handover, Lessons, SignOff, State }
 
 // Someone who can be given a step.
 pub data Colleague { key id: Text, name: Text }
@@ -165,7 +165,15 @@ export mutation hand_over(
     )
   }
 
-  db.drills.put(id, Drill { ..saved, crew })
+  handovers = List.filled_by(crew.size, place => mark_of(saved, place, crew[place], tx.user_id))
+  db.drills.put(id, Drill { ..saved, crew, handovers })
+}
+
+// A step's mark once that officer has given it to that person, who may have it already.
+fn mark_of(drill: Drill, place: Int, person_id: Str, officer_id: Str) -> Handover? {
+  if person_id == drill.crew[place] { return drill.handover_at(place) }
+  first_person_id = drill.first_person(place) else never
+  if person_id == first_person_id { none } else { Handover { first_person_id, officer_id } }
 }
 
 // What an officer signs: a drill's day and its timeline.

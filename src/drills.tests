@@ -117,7 +117,7 @@ test "two people with one name are told apart, though a space follows one" with 
 }
 
 // The call that gives steps to the crew member at `to`, if the drill's crew are as they began.
-fn handing_over(station: Station, drill: Str, places: List<Int>, to: Int) -> ExportCall<()> {
+pub fn handing_over(station: Station, drill: Str, places: List<Int>, to: Int) -> ExportCall<()> {
   crew = [0, 1, 0, 2, 2].map(i => copy station.crew_ids[i])
   Server.drills.hand_over(drill, Seen.of(crew), places, station.crew_ids[to])
 }

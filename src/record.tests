@@ -11,7 +11,7 @@ import ./people { invited }
 import ./plan_steps { StepDetails }
 import ./plans { PlanDetails }
 import ./account { signed_in }
-import ./debrief
+import ./debrief { HandedOver }
 import ./overview
 import ./reports
 import ./station { signing_off }
@@ -67,6 +67,11 @@ fn Shift.changing_day(self, drill: Str, day: Str) -> ExportCall<time.Date> {
   Server.drills.change_day(drill, Edit.of(was, date(day)))
 }
 
+fn Shift.hand_over(self, officer: TestClient, drill: Str, places: List<Int>, to: Str) {
+  crew = officer.send(Server.debrief.one(drill)).parts.map(part => copy part.person_id)
+  officer.send(Server.drills.hand_over(drill, Seen.of(crew), places, @id_of(to)))
+}
+
 fn date(day: Str) -> time.Date { time.Date.parse(day) else panic("not a date") }
 
 fn rename(person: TestClient, name: Str) {
@@ -104,7 +109,9 @@ test "whatever happens later, a signed-off drill reads the same but for its plan
   play(() => {
     shift = Shift()
     Shift { olga, oscar, ann, bo, cy, plan } = shift
-    drill = shift.run([30, 70])
+    drill = shift.run([30])
+    shift.hand_over(oscar, drill, [1], "bo")
+    bo.send(Server.reports.report(drill, 1, 70))
     rename(ann, "Ann at sign-off")
     olga.send(signing_off(olga, drill))
     var signed = bo.send(Server.debrief.one(drill))
@@ -305,5 +312,54 @@ test "an officer changes the day on its screen, which stops another's first pres
 
     signer.click("Sign off")
     expect signer.has_text(css("main"), "Signed off by") and not signer.is_visible("Change day")
+  })
+}
+
+// ## Handovers
+
+test "a step shows its first person and who last moved it, until it's back" with test_tabs {
+  play(() => {
+    shift = Shift()
+    drill = shift.run([])
+    tab = shift.ann.open_tab(each("/drills/{drill}", Text("/")))
+    for (officer, to, by) in [(shift.olga, "bo", "olga"), (shift.oscar, "ann", "oscar")] {
+      shift.hand_over(officer, drill, [1], to)
+      scenarios.wait(5s)
+      expect tab.texts(css(".handovers li")) == ["Drive is with {to} Handed over from cy by {by}"]
+    }
+
+    shift.hand_over(shift.olga, drill, [1], "cy")
+    scenarios.wait(5s)
+    expect not tab.has_text(css("main"), "Handed over")
+  })
+}
+
+test "a step that stays where it is keeps its mark, which has today's names" {
+  play(() => {
+    shift = Shift()
+    drill = shift.run([])
+    shift.hand_over(shift.olga, drill, [1], "bo")
+    shift.hand_over(shift.oscar, drill, [0, 1], "bo")
+    rename(shift.cy, "Cyrus")
+    expect shift.ann.send(Server.debrief.one(drill)).parts.map(it => copy it.handed_over)
+      == [HandedOver { from: "ann", by: "oscar" }, HandedOver { from: "Cyrus", by: "olga" }]
+  })
+}
+
+test "an officer who takes a step is shown in the timeline, and after sign-off" with test_tabs {
+  play(() => {
+    shift = Shift()
+    (olga, drill) = (shift.olga, shift.run([30]))
+    shift.hand_over(olga, drill, [1], "olga")
+    olga.send(Server.reports.report(drill, 1, 0))
+    if each(false, true) {
+      olga.send(signing_off(olga, drill))
+      rename(shift.cy, "Cyrus")
+    }
+
+    tab = shift.bo.open_tab("/drills/{drill}")
+    expect tab.texts(css(".figure")) == ["30 s"]
+    expect tab.texts(css(".lane small"))
+      == ["ann · 0–30 s", "olga · 30–30 s", "Handed over from cy by olga"]
   })
 }

@@ -107,6 +107,15 @@ pub State is saved_state.Stored {
     kept_reporters = tx.keeps_rule("a reported step isn't handed over", keeps_reporters)
     proved require kept_reporters
 
+    marks_handovers = drills.all_changes(before.drills, (_, old_drill, new_drill) => {
+      drill = new_drill else return true
+      earlier = old_drill else return drill.handovers.is_empty()
+      drill.marks_moves_since(earlier, tx.user_id)
+    })
+
+    kept_marks = tx.keeps_rule("a step never leaves its first person unmarked", marks_handovers)
+    proved require kept_marks
+
     signed_when_done = drills.all_changes(before.drills, (id, _, new_drill) => {
       drill = new_drill else return true
       signed = drill.sign_off else return true
@@ -215,4 +224,22 @@ pub proof fn new_state_is_valid() {
 
 fn Drill.has_basis_of(self, earlier: Drill) -> Bool {
   @plan_id == earlier.plan_id and @steps == earlier.steps and @target == earlier.target
+}
+
+// A step that hasn't moved keeps its mark. One that has is marked with its first person and this
+// officer, unless it's back with that person.
+fn Drill.marks_moves_since(self, earlier: Drill, officer_id: Str) -> Bool {
+  // The drill never forgets who had a step first, and with no mark, that's whoever has it now.
+  claim if result {
+    every place in 0..@crew.size { @first_person(place) == earlier.first_person(place) }
+  }
+
+  List.filled_by(@crew.size, place => place).all(place => {
+    mark = @handover_at(place)
+    if earlier.crew.get(place) == @crew[place] { return mark == earlier.handover_at(place) }
+    if earlier.first_person(place) == @crew[place] { return mark is none }
+    mark is some(made)
+      and earlier.first_person(place) == made.first_person_id
+      and made.officer_id == officer_id
+  })
 }

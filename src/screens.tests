@@ -2,6 +2,7 @@
 import calls { Edit }
 import test_tabs { css }
 import server/scenarios
+import ./drills { handing_over }
 import ./main { play }
 import ./people { invited }
 import ./plan_steps { StepDetails }
@@ -58,7 +59,9 @@ test "the longest names and times are never cut off, and widen no screen" with t
   play(() => {
     station = Station()
     lengthen_names(station, each("Montgomery ", "W"))
-    (done, open) = (station.run([3_600, 3_600, 0, 3_600, 3_600]), station.run([5]))
+    (done, open) = (station.run([3_600, 3_600, 0, 3_600]), station.run([5]))
+    for drill in [done, open] { station.olga.send(handing_over(station, drill, [4], 1)) }
+    station.bo.send(Server.reports.report(done, 4, 3_600))
     _ = station.bo.send(Server.reports.correct(done, 1, Edit.of(3_600, 3_599)))
 
     tab = station.olga.open_tab("/")

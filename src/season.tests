@@ -8,6 +8,7 @@ import ../share/steps { Step }
 import ./main { play }
 import ./plan_steps { StepDetails }
 import ./station { Station, signing_off, starting }
+import ./debrief
 import ./drills
 import ./overview
 import ./reports
@@ -16,13 +17,14 @@ import ./plans
 
 with scenarios
 
-// `crew` has 0 for Ann, 1 for Bo and 2 for Cy.
+// `crew` and `first_crew` have 0 for Ann, 1 for Bo and 2 for Cy.
 data Run {
   id: Text,
   number: Int,
   day: Int,
   steps: List<Step>,
   crew: List<Int>,
+  first_crew: List<Int>,
   times: List<Int?>,
   is_signed: Bool = false,
 }
@@ -46,12 +48,14 @@ fn february(day: Int) -> time.Date { time.Date.of(2027, 2, day) else never }
 
 fn begin(station: Station, edit rng: Rng, number: Int) -> Run {
   (day, steps) = (1 + rng.below(4), station.olga.send(Server.plans.one(station.plan)).steps)
+  crew = steps.map(step => positions.find(step.position) else never)
   Run {
     id: station.start("2027-02-0{day}"),
     number,
     day,
     steps,
-    crew: steps.map(step => positions.find(step.position) else never),
+    crew,
+    first_crew: crew,
     times: steps.map(_ => none),
   }
 }
@@ -93,6 +97,12 @@ fn advance(station: Station, edit rng: Rng, edit run: Run) {
   if run.is_finished() and rng.below(2) == 0 {
     station.olga.send(signing_off(station.olga, run.id))
     run.is_signed = true
+  }
+
+  for place, part in station.ann.send(Server.debrief.one(run.id)).parts {
+    first = run.first_crew[place]
+    expect part.handed_over?.from
+      == if run.crew[place] == first { none } else { ["ann", "bo", "cy"][first] }
   }
 }
 

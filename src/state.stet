@@ -40,8 +40,12 @@ pub data SignOff {
   names: Map<Text, UserName> = Map(),
 }
 
+// The mark on a step that isn't with its first person. `officer_id` is who last moved it.
+pub data Handover { first_person_id: Text, officer_id: Text }
+
 // One run of a plan, with its own copy of the steps and the target. `crew` has the id of whoever
-// is to report each step.
+// is to report each step. `handovers` is empty until the first, and then has an entry for each
+// step.
 pub data Drill {
   plan_id: Text,
   number: Int,
@@ -50,10 +54,21 @@ pub data Drill {
   steps: Steps,
   crew: List<Text>,
   sign_off: SignOff? = none,
+  handovers: List<Handover?> = [],
 } where crew.size == steps.size and not steps.is_empty()
 
+pub fn Drill.handover_at(self, place: Int) -> Handover? { try @handovers.get(place) }
+
+// The id of whoever had a step when the drill began.
+pub fn Drill.first_person(self, place: Int) -> Text? {
+  @handover_at(place)?.first_person_id else try @crew.get(place)
+}
+
 // The ids of everyone whom the drill names at a step.
-pub fn Drill.people(self) -> List<Text> { copy @crew }
+pub fn Drill.people(self) -> List<Text> {
+  marks = @handovers.filter_map(it => it)
+  @crew + marks.map(it => copy it.first_person_id) + marks.map(it => copy it.officer_id)
+}
 
 pub data DrillIndexes {
   day: store.Index<time.Date>,

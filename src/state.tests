@@ -32,6 +32,7 @@ fn sample_state() -> State {
   sample.drills.insert("open", sample_drill())
   sample.reports.insert(("open", 0), report_by("ann"))
   sample.drills.insert("done", sample_drill())
+  sample.drills.insert("moved", moved_to("cy", mark("bo", "omar")))
   sample.drills.insert("early", drill_on("0027-01-05"))
   sample.drills.insert("signed", signed_by("olga"))
   for id in ["done", "signed"] {
@@ -40,6 +41,15 @@ fn sample_state() -> State {
   }
 
   sample
+}
+
+fn mark(first_person_id: Str, officer_id: Str) -> Handover? {
+  Handover { first_person_id, officer_id }
+}
+
+// The drill with its second step given to that person.
+fn moved_to(person_id: Str, made: Handover?) -> Drill {
+  Drill { ..sample_drill(), crew: ["ann", person_id], handovers: [none, made] }
 }
 
 fn drill_on(day: Str) -> Drill { Drill { ..sample_drill(), held_on: date(day) } }
@@ -99,8 +109,8 @@ test "only an officer can change a plan" {
 
 test "only an officer can change a drill" {
   drill = Drill { ..sample_drill(), crew: ["ann", "ann"] }
-  expect is_allowed("olga", db => db.drills.put("open", drill))
-  expect not is_allowed("ann", db => db.drills.put("open", drill))
+  expect is_allowed("olga", db => db.drills.put("open", moved_to("ann", mark("bo", "olga"))))
+  expect not is_allowed("ann", db => db.drills.put("open", moved_to("ann", mark("bo", "ann"))))
   expect is_allowed("olga", db => begin(edit db, "new", drill))
   expect not is_allowed("ann", db => begin(edit db, "new", drill))
   expect not is_allowed("ann", db => discard(edit db, "open"))
@@ -175,7 +185,30 @@ test "a reported step isn't handed over" {
   expect not is_allowed("olga", db => db.drills.put("open", Drill {
     ..sample_drill(),
     crew: ["bo", "bo"],
+    handovers: [mark("ann", "olga"), none],
   }))
+}
+
+test "a step never leaves its first person unmarked" {
+  unmarked: Handover? = none
+  for (id, person_id, made, is_right) in [
+    ("open", "cy", mark("bo", "olga"), true),
+    ("open", "cy", unmarked, false),
+    ("open", "cy", mark("ann", "olga"), false),
+    ("open", "cy", mark("bo", "omar"), false),
+    ("open", "bo", mark("bo", "olga"), false),
+    ("moved", "ann", mark("bo", "olga"), true),
+    ("moved", "ann", mark("cy", "olga"), false),
+    ("moved", "ann", mark("bo", "omar"), false),
+    ("moved", "bo", unmarked, true),
+    ("moved", "bo", mark("bo", "olga"), false),
+    ("moved", "cy", unmarked, false),
+    ("moved", "cy", mark("bo", "olga"), false),
+  ] {
+    expect is_allowed("olga", db => db.drills.put(id, moved_to(person_id, made))) == is_right
+  }
+
+  expect not is_allowed("olga", db => begin(edit db, "new", moved_to("cy", mark("bo", "olga"))))
 }
 
 test "a drill is signed off in the officer's own name, once it's fully reported" {

@@ -7,7 +7,7 @@ import ../../src/plans
 import ./drill_parts { TargetBadge, status_label }
 import ./layout { Shell }
 import ./my_steps { MySteps }
-import ./waiting { ReportProgress }
+import ./waiting { Handovers, ReportProgress }
 import ./words
 
 view HomeScreen() at "/" in Shell {
@@ -64,6 +64,7 @@ view WaitingCard(drill: WaitingDrill) {
       <MySteps drill_id={drill.heading.id} parts={drill.parts}/>
     }
     <ReportProgress parts={drill.parts}/>
+    <Handovers parts={drill.parts}/>
   </article>
 }
 

@@ -1,5 +1,5 @@
 // A finished drill's timeline, with a row for each step in the order that they started.
-import ../../src/debrief { Bar, DrillView, Outcome }
+import ../../src/debrief { Bar, DrillView, Outcome, Part }
 import ./scale { Scale }
 import ./words
 
@@ -21,8 +21,7 @@ pub view TimelineChart(drill: DrillView, outcome: Outcome) {
       <ol aria-label="Timeline">
         for place in @places {
           <Lane
-            step={drill.parts[place].step}
-            person={drill.parts[place].person}
+            part={drill.parts[place]}
             bar={@bars[place]}
             scale={@scale}
           />
@@ -40,16 +39,17 @@ pub view TimelineChart(drill: DrillView, outcome: Outcome) {
   </div>
 }
 
-view Lane(step: Str, person: Str, bar: Bar, scale: Scale) {
+view Lane(part: Part, bar: Bar, scale: Scale) {
   took = bar.end - bar.start
 
   <li class="lane" class.is-critical={bar.slack == 0}>
     <div class="label">
-      <strong>{step}</strong>
+      <strong>{part.step}</strong>
       <small>
-        "{person} · " <span>"{bar.start}–{words.seconds(bar.end)}"</span>
+        "{part.person} · " <span>"{bar.start}–{words.seconds(bar.end)}"</span>
         if bar.first_shown is some(was) { " · " <em>"was {words.seconds(was)}"</em> }
       </small>
+      if part.handed_over is some(names) { <small>{words.handover(names)}</small> }
     </div>
     <div class="track" aria-hidden="true">
       <i

@@ -6,3 +6,4 @@ div.is-reported { border-color: var(--good); background: color-mix(in oklab, var
 div.is-awaited { border-style: dashed }
 small :global(svg) { display: inline; margin-inline-end: 0.2rem; vertical-align: -0.15em }
 .is-reported :global(svg) { color: var(--good) }
+.handovers small { white-space: normal }

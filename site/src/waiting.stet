@@ -3,6 +3,7 @@ import icons { Icon }
 import locale
 import ../../src/debrief { DrillView, Part }
 import ./flow_diagram { FlowDiagram }
+import ./words
 
 pub view Waiting(drill: DrillView) {
   <section class="stack">
@@ -23,6 +24,7 @@ pub view Waiting(drill: DrillView) {
         </div>
       }
     </FlowDiagram>
+    <Handovers parts={drill.parts}/>
     <p class="muted">
       "Times stay private, and there's no total, until every step has been reported."
     </p>
@@ -38,6 +40,18 @@ pub view ReportProgress(parts: [Part]) {
     </div>
     <p>"{reported} of {parts.size} reported. Waiting for {locale.list(awaited_people(parts))}."</p>
   </div>
+}
+
+// A diagram's boxes shorten what doesn't fit, so these are listed apart from it.
+pub view Handovers(parts: [Part]) {
+  if parts.any(part => part.handed_over is not none) {
+    <ul class="list handovers" aria-label="Handovers">
+      for part in parts {
+        names = part.handed_over else continue
+        <li><div>"{part.step} is with {part.person}"<small>{words.handover(names)}</small></div></li>
+      }
+    </ul>
+  }
 }
 
 fn awaited_people(parts: [Part]) -> List<Text> {

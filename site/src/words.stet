@@ -1,6 +1,6 @@
 // Phrases that several screens use.
 import ../../share/steps { Step }
-import ../../src/debrief { Heading }
+import ../../src/debrief { HandedOver, Heading }
 import ../../src/plans { PlanView }
 
 pub fn seconds(count: Int) -> Text { "{count.with_commas()} s" }
@@ -16,6 +16,8 @@ expect against_target(90, 90) == "Exactly on the 90 s target"
 expect against_target(91, 90) == "1 s over the 90 s target"
 
 pub fn drill_title(heading: Heading) -> Text { "{heading.plan_name}, drill {heading.number}" }
+
+pub fn handover(names: HandedOver) -> Text { "Handed over from {names.from} by {names.by}" }
 
 pub fn plan_summary(plan: PlanView) -> Text {
   size = plan.steps.size.with_noun("step", "steps")
