@@ -53,11 +53,15 @@ pub fn Heading.new(db: State, id: Str, drill: Drill) -> Heading {
   Heading {
     id,
     plan_id: drill.plan_id,
-    plan_name: db.plans.get(drill.plan_id)?.name else panic("a plan outlasts its drills"),
+    plan_name: plan_name(db, drill.plan_id),
     number: drill.number,
     held_on: drill.held_on,
     target: drill.target,
   }
+}
+
+pub fn plan_name(db: State, plan_id: Str) -> Text {
+  db.plans.get(plan_id)?.name else panic("a plan outlasts its drills")
 }
 
 pub fn saved_drill(db: State, id: Str) -> Drill {

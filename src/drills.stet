@@ -7,7 +7,7 @@ import ./account
 import ./debrief { Outcome, is_outcome, outcome_of, saved_drill, unsigned_drill }
 import ./names
 import ./plans { PlanView, saved_plan }
-import ./state { database, Drill, Handover, Lessons, SignOff, State }
+import ./state { database, Discard, Drill, Handover, Lessons, SignOff, State }
 
 // Someone who can be given a step.
 pub data Colleague { key id: Text, name: Text }
@@ -216,16 +216,24 @@ export mutation sign_off(
 }
 
 // For a drill that was called off or entered by mistake. `seen_reports` is how many times would go.
-export mutation discard(_: Staff, edit db: State, id: Text, seen_reports: Seen<Int>) {
+export mutation discard(_: Staff, edit db: State, edit tx: Tx, id: Text, seen_reports: Seen<Int>) {
   claim if succeeds { db.drills.row(id) is none }
   claim db.drills.differs_only_at((old db).drills, id)
 
   if not db.drills.has(id) { return }
-  _ = unsigned_drill(db, id)
+  drill = unsigned_drill(db, id)
   seen_reports.check_unchanged(
     db.reports.count_under(id),
     message: "Someone has just reported a step. Check before you discard the drill.",
   )
+  db.discards.insert((drill.plan_id, id), Discard {
+    number: drill.number,
+    held_on: drill.held_on,
+    officer: account.name_of(db, tx.user_id),
+    at: tx.now,
+    was_complete: db.is_fully_reported(id, drill.steps.size),
+  })
+
   _ = db.reports.remove_range(:under(id))
   db.drills.remove(id)
 }

@@ -1,13 +1,16 @@
 // Lists of drills, for the home screen and the log.
 import server/backend { User }
 import ./access
-import ./debrief { Heading, Part, is_total, parts_of }
-import ./state { Drill, State }
+import ./debrief { Heading, Part, is_total, parts_of, plan_name }
+import ./state { Discard, Drill, State }
 import ./timeline { Timeline, is_timeline }
 
-pub type Status = waiting | complete | signed_off
+pub type Status = waiting | complete | signed_off | discarded
 
-pub data ListedDrill { heading: Heading, status: Status, total: Int? }
+// Who discarded a drill and when, and whether every step had been reported.
+pub data Discarded { by: Text, at: Moment, was_complete: Bool }
+
+pub data ListedDrill { heading: Heading, status: Status, total: Int?, discarded: Discarded? = none }
 pub data WaitingDrill { heading: Heading, parts: List<Part> }
 pub data Home { waiting: List<WaitingDrill> = [], latest: List<ListedDrill> = [] }
 
@@ -27,7 +30,7 @@ pub fn timeline_of(db: State, id: Str, drill: Drill) -> Timeline? {
 
 fn ListedDrill.new(db: State, id: Str, drill: Drill) -> ListedDrill {
   proved require db.drills.row(id) == drill
-  claim result.heading.id == id and is_total(db, id, result.total)
+  claim result.heading.id == id and is_total(db, id, result.total) and result.discarded is none
 
   total = timeline_of(db, id, drill)?.total
   status: Status = if drill.sign_off is not none {
@@ -90,12 +93,60 @@ fn latest_results(db: State, ids: [Text]) -> List<ListedDrill> {
   latest
 }
 
+// It begins with the drill that was held last. Ids are in the order that the drills were started.
 export query log(_: User, db: State) -> List<ListedDrill> {
-  claim succeeds and every listed in result { is_total(db, listed.heading.id, listed.total) }
-  claim succeeds and every id: Text {
-    (db.drills.row(id) is not none) == result.any(listed => listed.heading.id == id)
+  claim succeeds and every listed in result {
+    if listed.discarded is none {
+      is_total(db, listed.heading.id, listed.total)
+    } else {
+      db.discards.row((listed.heading.plan_id, listed.heading.id)) is some(line)
+        and is_line(line, listed)
+    }
   }
 
-  ids = db.drills.all_by(it => it.day).reversed().keys()
-  ids.map(id => ListedDrill(db, id, db.drills.get(id) else never))
+  claim succeeds and every id: Text {
+    (db.drills.row(id) is not none)
+      == result.any(listed => listed.heading.id == id and listed.discarded is none)
+  }
+
+  claim succeeds and every key: (Text, Text) {
+    if db.discards.row(key) is not none {
+      result.any(
+        listed => (listed.heading.plan_id, listed.heading.id) == key
+          and listed.discarded is not none
+      )
+    }
+  }
+
+  ids = db.drills.all_by(it => it.day).keys()
+  kept = ids.map(id => ListedDrill(db, id, db.drills.get(id) else never))
+  lines = db.discards.all().to_list().map(((key, line)) => discarded_drill(db, key.0, key.1, line))
+  (kept + lines).sorted_by(it => (it.heading.held_on, it.heading.id[..])).reversed()
+}
+
+fn discarded_drill(db: State, plan_id: Str, id: Str, line: Discard) -> ListedDrill {
+  Discard { number, held_on, officer, at, was_complete } = line
+  ListedDrill {
+    heading: Heading {
+      id,
+      plan_id,
+      plan_name: plan_name(db, plan_id),
+      number,
+      held_on,
+      target: none,
+    },
+    status: :discarded,
+    total: none,
+    discarded: Discarded { by: officer, at, was_complete },
+  }
+}
+
+// It says what was saved at the discard, and has no total.
+spec fn is_line(line: Discard, listed: ListedDrill) -> Bool {
+  listed.status is :discarded
+    and listed.total is none
+    and listed.heading.number == line.number
+    and listed.heading.held_on == line.held_on
+    and listed.discarded
+      == Discarded { by: line.officer, at: line.at, was_complete: line.was_complete }
 }

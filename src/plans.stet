@@ -70,6 +70,7 @@ export mutation delete(_: Staff, edit db: State, seen: Seen<PlanView>) {
   }
 
   seen.check_unchanged(PlanView(id, plan))
+  _ = db.discards.remove_range(:under(id))
   db.plans.remove(id)
 }
 

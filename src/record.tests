@@ -12,10 +12,10 @@ import ./plan_steps { StepDetails }
 import ./plans { PlanDetails }
 import ./account { signed_in }
 import ./debrief { HandedOver }
-import ./overview
+import ./overview { Home }
 import ./reports
-import ./station { signing_off }
-import ./trends
+import ./station { add_crash_plan, signing_off, starting }
+import ./trends { Trends }
 
 with scenarios
 
@@ -362,4 +362,72 @@ test "an officer who takes a step is shown in the timeline, and after sign-off" 
     expect tab.texts(css(".lane small"))
       == ["ann · 0–30 s", "olga · 30–30 s", "Handed over from cy by olga"]
   })
+}
+
+// ## Discards
+
+test "a discarded drill leaves a line with no times, which counts nowhere else" with test_tabs {
+  play(() => {
+    shift = Shift()
+    Shift { olga, oscar, bo, plan, .. } = shift
+    (first, second) = (shift.run([30, 70], "2027-02-01"), shift.run([25], "2027-02-01"))
+    olga.send(Server.drills.discard(first, Seen.of(2)))
+    oscar.send(Server.drills.discard(second, Seen.of(1)))
+
+    // None of these changes a line.
+    olga.send(Server.drills.discard(second, Seen.of(1)))
+    rename(olga, "Olga K")
+    kill()
+    start([])
+
+    tab = bo.open_tab("/drills")
+    expect tab.texts(css("tbody td")).chunks(6).map(row => row.join("|")) == [
+      "Crash|2|Feb 1, 2027|Discarded By oscar on Mar 1, 2027. Not every step had been reported.||",
+      "Crash|1|Feb 1, 2027|Discarded By olga on Mar 1, 2027. Every step had been reported.||",
+    ]
+
+    expect tab.count(css("tbody a")) == 0
+    reader = each(copy olga, copy shift.ann, copy bo)
+    for drill in [first, second] {
+      expect reader.send(Server.debrief.one(drill)) fails e and e.kind is :not_found
+    }
+
+    expect reader.send(Server.overview.log()).map(it => it.total) == [none, none]
+    expect reader.send(Server.overview.home()) == Home {}
+    expect reader.send(Server.trends.of_plan(plan, 10))
+      == Trends { plan_id: plan, drills: [], mean_total: none, steps: [] }
+    expect reader.send(Server.trends.of_plan("", 10)) is none
+    expect olga.send(Server.drills.last_seats(plan)).is_empty()
+
+    olga.send(Server.plans.delete(Seen.of(olga.send(Server.plans.one(plan)))))
+    tab.reload()
+    expect tab.is_visible("No drills have been held yet.")
+  })
+}
+
+test "a line has its day's place among every plan's drills, and only goes with its own plan" {
+  play(() => {
+    shift = Shift()
+    Shift { olga, bo, .. } = shift
+    (spill, crew) = (add_crash_plan(olga, "Spill"), List.filled(3, shift.id_of("bo")))
+    for day in ["2027-02-02", "2027-02-01"] {
+      _ = shift.run([], day)
+      olga.send(Server.drills.discard(olga.send(starting(olga, spill, crew, day)), Seen.of(0)))
+      olga.send(Server.drills.discard(shift.run([], day), Seen.of(0)))
+    }
+
+    expect log_of(bo) == ["Crash 2", "Spill 1", "Crash 1", "Crash 4", "Spill 2", "Crash 3"]
+    olga.send(Server.plans.delete(Seen.of(olga.send(Server.plans.one(spill)))))
+    was = olga.send(Server.plans.one(shift.plan)).details
+    _ = olga.send(Server.plans.update(shift.plan, Edit.of(was, PlanDetails {
+      ..was,
+      name: "Fire",
+    })))
+
+    expect log_of(bo) == ["Fire 2", "Fire 1", "Fire 4", "Fire 3"]
+  })
+}
+
+fn log_of(person: TestClient) -> List<Text> {
+  person.send(Server.overview.log()).map(it => "{it.heading.plan_name} {it.heading.number}")
 }

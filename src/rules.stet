@@ -9,7 +9,7 @@ pub State is saved_state.Stored {
   // This runs after every change, and nothing is saved if a rule is broken. Each `proved require`
   // has `stet prove` show that no mutation can break that rule.
   fn rules(before: State, after: State, edit tx: saved_state.Tx) {
-    State { names, plans, drills, reports } = after
+    State { names, plans, drills, reports, discards } = after
     is_officer = tx.role >= Role.officer.rank()
 
     only_own_name = names.all_changes(before.names, (member_id, _, _) => member_id == tx.user_id)
@@ -146,11 +146,37 @@ pub State is saved_state.Stored {
 
     kept_signed = tx.keeps_rule("a drill that's signed off never changes", stays_signed)
     proved require kept_signed
+
+    // The line is given in full, so it can't hold anything that comes from a time.
+    leaves_line = drills.all_changes(before.drills, (id, old_drill, new_drill) => {
+      (some(drill), none) = (old_drill, new_drill) else return true
+      not plans.has(drill.plan_id)
+        or discards.get((drill.plan_id, id)) == Discard {
+          number: drill.number,
+          held_on: drill.held_on,
+          officer: account.name_of(before, tx.user_id),
+          at: tx.now,
+          was_complete: before.is_fully_reported(id, drill.steps.size),
+        }
+    })
+
+    kept_line = tx.keeps_rule("a discarded drill leaves a true line", leaves_line)
+    proved require kept_line
+
+    lines_stay = discards.all_changes(before.discards, (key, old_line, new_line) => {
+      (plan_id, id) = key
+      if old_line is not none { return new_line is none and not plans.has(plan_id) }
+      before.drills.get(id)?.plan_id == plan_id and not drills.has(id)
+    })
+
+    kept_lines =
+      tx.keeps_rule("a line comes from a discard, and stays while its plan does", lines_stay)
+    proved require kept_lines
   }
 
   // These hold of all the rows, so a release also tests them on the rows that it starts with.
   fn invariants(before: State, after: State, edit checks: saved_state.Checks) {
-    State { plans, drills, reports, .. } = after
+    State { plans, drills, reports, discards, .. } = after
 
     has_plan = drills.all_new_values(before.drills, drill => drill.plan_id, id => plans.has(id))
       and plans.all_changes(
@@ -159,6 +185,17 @@ pub State is saved_state.Stored {
       )
     kept_plans = checks.keeps_rule("a plan outlasts its drills", has_plan)
     proved require kept_plans
+
+    lines_go = plans.all_changes(
+      before.plans,
+      (id, _, plan) => plan is not none or discards.count_under(id) == 0,
+    )
+    kept_lines = checks.keeps_rule("a deleted plan's lines go with it", lines_go)
+    proved require kept_lines
+
+    line_has_plan =
+      discards.all_changes(before.discards, (key, _, line) => line is none or plans.has(key.0))
+    checks.guard_rule("a discarded drill's line has its plan", line_has_plan)
 
     has_drill = drills.all_changes(
       before.drills,

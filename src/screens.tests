@@ -1,5 +1,5 @@
 // Reading an element's text doesn't show that a person could see it, so this measures each screen.
-import calls { Edit }
+import calls { Edit, Seen }
 import test_tabs { css }
 import server/scenarios
 import ./drills { handing_over }
@@ -62,6 +62,7 @@ test "the longest names and times are never cut off, and widen no screen" with t
     (done, open) = (station.run([3_600, 3_600, 0, 3_600]), station.run([5]))
     for drill in [done, open] { station.olga.send(handing_over(station, drill, [4], 1)) }
     station.bo.send(Server.reports.report(done, 4, 3_600))
+    station.olga.send(Server.drills.discard(station.start(), Seen.of(0)))
     _ = station.bo.send(Server.reports.correct(done, 1, Edit.of(3_600, 3_599)))
 
     tab = station.olga.open_tab("/")

@@ -106,10 +106,15 @@ fn advance(station: Station, edit rng: Rng, edit run: Run) {
   }
 }
 
-fn compare(station: Station, runs: [Run]) {
+fn compare(station: Station, runs: [Run], discarded: [Run]) {
+  var lines = List<(Int, Int, Int?, Bool?)>()
+  for run in runs { lines.push((run.day, run.number, run.total(), none)) }
+  for run in discarded { lines.push((run.day, run.number, none, run.is_finished())) }
+  expect station.ann.send(Server.overview.log()).map(
+    it => (Int(it.heading.held_on.day), it.heading.number, it.total, it.discarded?.was_complete)
+  ) == lines.sorted_by(line => (-line.0, -line.1))
+
   latest_first = runs.sorted_by(run => (-run.day, -run.number))
-  expect station.ann.send(Server.overview.log()).map(it => (it.heading.number, it.total))
-    == latest_first.map(run => (run.number, run.total()))
   expect station.ann.send(Server.overview.home()).waiting.map(it => it.heading.number)
     == latest_first.filter(run => not run.is_finished()).map(run => run.number)
 
@@ -134,7 +139,7 @@ test "a season of drills is accepted, and is shown as a plain model has it" {
   set_time_limit(2m)
   play(() => {
     station = Station()
-    var rng = random.new(each(1, 2, 3)), runs = List<Run>()
+    var rng = random.new(each(1, 2, 3)), runs = List<Run>(), discarded = List<Run>()
     for number in 1..=30 {
       if rng.below(3) == 0 { change_plan(station, edit rng, "Step {number}") }
       runs.push(begin(station, edit rng, number))
@@ -147,9 +152,10 @@ test "a season of drills is accepted, and is shown as a plain model has it" {
         run = runs.remove(at)
         seen = Seen.of(run.times.count(seconds => seconds is not none))
         station.olga.send(Server.drills.discard(run.id, seen))
+        discarded.push(run)
       }
 
-      compare(station, runs)
+      compare(station, runs, discarded)
     }
 
     expect runs.count(run => run.is_finished()) > 10

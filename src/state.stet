@@ -87,6 +87,15 @@ pub DrillIndexes is store.Indexes<Text, Drill> {
 // `first_shown` is the time that the crew first saw in the timeline, if it's been corrected since.
 pub data Report { seconds: Seconds, first_shown: Seconds? = none }
 
+// All that's left of a discarded drill. `officer` is the name that they had then.
+pub data Discard {
+  number: Int,
+  held_on: time.Date,
+  officer: UserName,
+  at: Moment,
+  was_complete: Bool,
+}
+
 pub type State {
   // By user id. Show these to others, and not email addresses.
   pub names: store.Table<Text, UserName> = store.Table(),
@@ -95,6 +104,9 @@ pub type State {
 
   // By the drill's id and the step's place in it. A report's owner is whoever made it.
   pub reports: store.Table<(Text, Int), Private<Report>> = store.Table(),
+
+  // By the plan's id and the drill's. They're apart from the drills, so only the log meets them.
+  pub discards: store.Table<(Text, Text), Discard> = store.Table(),
 }
 
 pub State is store.Tables

@@ -29,6 +29,8 @@ fn sample_state() -> State {
   var sample = State {}
   for id, name in sample_names() { sample.names.insert(id, name) }
   sample.plans.insert("crash", sample_plan())
+  sample.plans.insert("spill", Plan { name: "Spill", target: none })
+  sample.discards.insert(("spill", "gone"), line_by("OMAR", false))
   sample.drills.insert("open", sample_drill())
   sample.reports.insert(("open", 0), report_by("ann"))
   sample.drills.insert("done", sample_drill())
@@ -69,7 +71,12 @@ fn begin(edit db: State, id: Str, drill: Drill, number: Int = 5) {
   db.drills.put(id, Drill { ..drill, number })
 }
 
-fn discard(edit db: State, id: Str) {
+fn line_by(officer: Str, was_complete: Bool) -> Discard {
+  Discard { number: 1, held_on: sample_drill().held_on, officer, at: now(), was_complete }
+}
+
+fn discard(edit db: State, id: Str, officer: Str = "OLGA") {
+  db.discards.put(("crash", id), line_by(officer, was_complete: db.is_fully_reported(id, 2)))
   db.drills.remove(id)
   for place in 0..2 { db.reports.remove((id, place)) }
 }
@@ -113,7 +120,7 @@ test "only an officer can change a drill" {
   expect not is_allowed("ann", db => db.drills.put("open", moved_to("ann", mark("bo", "ann"))))
   expect is_allowed("olga", db => begin(edit db, "new", drill))
   expect not is_allowed("ann", db => begin(edit db, "new", drill))
-  expect not is_allowed("ann", db => discard(edit db, "open"))
+  expect not is_allowed("ann", db => discard(edit db, "open", officer: "ANN"))
 }
 
 test "a drill keeps the steps that its plan had when it began" {
@@ -232,10 +239,45 @@ test "a drill that's signed off never changes" {
   expect not is_allowed("ann", db => db.reports.put(("signed", 0), report_by("ann", 11)))
 }
 
+test "a discarded drill leaves a true line" {
+  expect is_allowed("olga", db => discard(edit db, each("open", "done")))
+  line = line_by("OLGA", true)
+  untrue = each(
+    line_by("OMAR", true),
+    line_by("OLGA", false),
+    Discard { ..line, number: 20 },
+    Discard { ..line, held_on: date("2027-02-02") },
+    Discard { ..line, at: Moment.epoch() },
+  )
+  expect not is_allowed("olga", db => {
+    discard(edit db, "done")
+    db.discards.put(("crash", "done"), untrue)
+  })
+
+  expect not is_allowed("olga", db => {
+    discard(edit db, "done")
+    db.discards.remove(("crash", "done"))
+  })
+}
+
+test "a line comes from a discard, and stays while its plan does" {
+  key = each(("spill", "gone"), ("crash", "done"), ("crash", "made-up"))
+  expect not is_allowed("olga", db => db.discards.put(key, line_by("OLGA", true)))
+  expect not is_allowed("olga", db => db.discards.remove(("spill", "gone")))
+  expect is_allowed("olga", db => {
+    db.discards.remove(("spill", "gone"))
+    db.plans.remove("spill")
+  })
+}
+
 test "no row is left without the one that it belongs to" {
   expect is_allowed("olga", db => discard(edit db, "done"))
-  expect not is_allowed("olga", db => db.drills.remove("done"))
-  expect not is_allowed("olga", db => db.plans.remove("crash"))
+  expect not is_allowed("olga", db => {
+    db.discards.put(("crash", "done"), line_by("OLGA", true))
+    db.drills.remove("done")
+  })
+
+  expect not is_allowed("olga", db => db.plans.remove(each("crash", "spill")))
 }
 
 // No change could save such a plan, but a backup might have one.

@@ -19,7 +19,7 @@ pub view DiscardButton(drill: DrillView) {
 
     is_sure = await dialog.confirm(
       "Discard {words.drill_title(drill.heading)}?",
-      detail: "It has {@reported.with_noun("reported time", "reported times")}. This can't be undone.",
+      detail: "It has {@reported.with_noun("reported time", "reported times")}. This can't be undone, and the log will show that you discarded it.",
       accept: "Discard drill",
       is_destructive: true,
     )

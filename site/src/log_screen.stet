@@ -14,6 +14,7 @@ data LogRow {
   number: Int,
   held_on: time.Date,
   status: Status,
+  discard_note: Text,
   total: Int?,
   target: Int?,
 }
@@ -21,13 +22,14 @@ data LogRow {
 LogRow is fields.Fields
 
 fn LogRow.new(drill: ListedDrill) -> LogRow {
-  ListedDrill { heading, status, total } = drill
+  ListedDrill { heading, status, total, discarded } = drill
   LogRow {
     id: heading.id,
     plan: heading.plan_name,
     number: heading.number,
     held_on: heading.held_on,
     status,
+    discard_note: discarded.map(it => words.discard(it)) else "",
     total,
     target: heading.target,
   }
@@ -40,7 +42,7 @@ fn columns() -> List<data_table.Column> {
     data_table.column("plan", "Plan", filter: true, cell_class: "wrap"),
     data_table.column("number", "Drill"),
     data_table.column("held_on", "Held on"),
-    data_table.column("status", "Status", options: statuses),
+    data_table.column("status", "Status", options: statuses, cell_class: "wrap", also_shows: ["discard_note"]),
     data_table.column("total", "Total"),
     data_table.column("target", "Against target", sortable: false, searchable: false),
   ]
@@ -57,9 +59,12 @@ view LogScreen() at "/drills" in Shell {
   <DataTable table={@table} label="Drills" empty="No drills have been held yet.">
     view cell(row, field) {
       match field {
-        "plan" => <a class="row-link" href="/drills/{row.id}">{row.plan}</a>
+        "plan" if row.status is not :discarded => <a class="row-link" href="/drills/{row.id}">{row.plan}</a>
         "held_on" => "{locale.date(row.held_on)}"
-        "status" => <StatusMark status={row.status}/>
+        "status" => <div>
+          <StatusMark status={row.status}/>
+          if row.status is :discarded { <small class="muted">{row.discard_note}</small> }
+        </div>
         "total" => if row.total is some(total) { <b>{words.seconds(total)}</b> }
         "target" => if row.total is some(total) { <TargetBadge total={total} target={row.target}/> }
         else => "{@table.cell_text(row, field)}"

@@ -1,6 +1,8 @@
 // Phrases that several screens use.
+import locale
 import ../../share/steps { Step }
 import ../../src/debrief { HandedOver, Heading }
+import ../../src/overview { Discarded }
 import ../../src/plans { PlanView }
 
 pub fn seconds(count: Int) -> Text { "{count.with_commas()} s" }
@@ -18,6 +20,11 @@ expect against_target(91, 90) == "1 s over the 90 s target"
 pub fn drill_title(heading: Heading) -> Text { "{heading.plan_name}, drill {heading.number}" }
 
 pub fn handover(names: HandedOver) -> Text { "Handed over from {names.from} by {names.by}" }
+
+pub fn discard(line: Discarded) -> Text {
+  steps = if line.was_complete { "Every step" } else { "Not every step" }
+  "By {line.by} on {locale.moment_date(line.at)}. {steps} had been reported."
+}
 
 pub fn plan_summary(plan: PlanView) -> Text {
   size = plan.steps.size.with_noun("step", "steps")
