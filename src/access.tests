@@ -11,7 +11,7 @@ import ./plan_steps { set_after }
 import ./station { Station, add_crash_plan, signing_off, starting }
 import ./reports
 import ./plans
-import ./drills
+import ./drills { handing_over }
 import ./debrief
 
 // This fails if a user can see or change what's another's, or use what's only for staff. It finds
@@ -65,6 +65,11 @@ test "while a step is unreported, nobody can tell what anyone else's time is" wi
   })
 }
 
+fn put_a_day_earlier(officer: TestClient, drill: Str) {
+  day = officer.send(Server.debrief.one(drill)).heading.held_on
+  _ = officer.send(Server.drills.change_day(drill, Edit.of(day, day.plus_days(-1) else never)))
+}
+
 fn correcting(station: Station, drill: Str, was: Seconds, now: Seconds) -> Reply {
   reply = station.bo.post_call(Server.reports.correct(drill, 1, Edit.of(was, now)))
   expect reply.status() == 200
@@ -78,7 +83,7 @@ test "while a step is unreported, nobody can tell that a time was corrected, or 
   set_time_limit(5m)
   two_worlds.run(play, worlds => {
     station = Station()
-    _ = station.run([6, 28, 21, 28, 57])
+    finished = station.run([6, 28, 21, 28, 57])
     drill = station.run([5, 30, 12, 20])
     _ = worlds.secretly_either(
       owner: station.bo,
@@ -94,6 +99,13 @@ test "while a step is unreported, nobody can tell that a time was corrected, or 
     }
 
     station.olga.send(Server.people.withdraw(invitee(station.olga, "dee")))
+    put_a_day_earlier(station.olga, drill)
+
+    // The last step goes to Bo, since an outsider who reported it would rightly be shown every
+    // time.
+    station.olga.send(handing_over(station, drill, [4], 1))
+    _ = station.olga.post_call(signing_off(station.olga, drill))
+    station.olga.send(signing_off(station.olga, finished))
     _ = station.ann.send(Server.account.rename(Edit.of("ann", "Ann")))
   })
 }
@@ -150,7 +162,6 @@ fn finish_a_drill(officer: TestClient, plan: Str, user: TestClient, user_id: Tex
   drill = officer.send(starting(officer, plan, crew[..3]))
   officer.send(Server.drills.hand_over(drill, Seen.of(crew), [1], user_id))
   for place in 0..4 { user.send(Server.reports.report(drill, place, 10)) }
-  day = officer.send(Server.debrief.one(drill)).heading.held_on
-  _ = officer.send(Server.drills.change_day(drill, Edit.of(day, day.plus_days(-1) else never)))
+  put_a_day_earlier(officer, drill)
   officer.send(signing_off(officer, drill, "Well done."))
 }
