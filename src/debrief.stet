@@ -80,6 +80,9 @@ pub fn unsigned_drill(db: State, id: Str) -> Drill {
 
 // What a drill calls someone: their name at its sign-off, and until then today's.
 fn name_in(db: State, drill: Drill, person_id: Str) -> Text {
+  claim if drill.sign_off?.names.get(person_id) is some(kept) { result == kept }
+  claim if drill.sign_off is none and db.names.row(person_id) is some(today) { result == today }
+
   drill.sign_off?.names.get(person_id) else account.name_of(db, person_id)
 }
 
@@ -91,6 +94,11 @@ export query one(user: User, db: State, id: Text) -> DrillView {
   // The page labels each bar with its part, and judges the total against this target.
   claim if succeeds and db.drills.row(id) is some(saved) {
     result.parts == parts_of(db, user, id, saved) and result.heading.target == saved.target
+  }
+
+  claim if succeeds and db.drills.row(id) is some(saved) {
+    result.heading.held_on == saved.held_on
+      and result.signature?.officer == saved.sign_off.map(it => name_in(db, saved, it.officer_id))
   }
 
   drill = saved_drill(db, id)
@@ -119,6 +127,17 @@ pub fn parts_of(db: State, user: User, id: Str, drill: Drill) -> List<Part> {
       and part.is_reported == (db.reports.row((id, place)) is not none)
       and if db.has_right_owners() {
         part.my_seconds == if part.is_mine { saved_report(db, id, place)?.seconds } else { none }
+      }
+  }
+
+  // Each step is shown with its person, and with its mark if it has one.
+  claim every place, part in result {
+    part.person == name_in(db, drill, drill.crew[place])
+      and if drill.handover_at(place) is some(mark) {
+        part.handed_over?.from == name_in(db, drill, mark.first_person_id)
+          and part.handed_over?.by == name_in(db, drill, mark.officer_id)
+      } else {
+        part.handed_over is none
       }
   }
 
@@ -154,6 +173,31 @@ pub fn outcome_of(db: State, id: Str, steps: [Step]) -> Outcome? {
   })
 
   Outcome { total, chain, bars }
+}
+
+// Nothing calls this. It proves that once a sign-off has kept its people's names, the drill's
+// screen is sent the same whatever anyone is called later.
+pub fn ignores_later_names(db: State, later: State, user: User, id: Text) -> ProofOnly<Bool> {
+  proved require identical(later, State { ..db, names: later.names })
+  proved require db.drills.row(id) is some(drill) and has_kept_names(drill)
+  claim if succeeds { result }
+
+  (before, after) = (one(user, db, id), one(user, later, id))
+  prove identical(access.all_reports(db, id), access.all_reports(later, id))
+  prove identical(before.outcome, after.outcome)
+  prove identical(before.parts, after.parts)
+  proof_only(identical(before, after))
+}
+
+// Whether it's signed off, with a name for the officer and for everyone at a step or in a mark.
+pub spec fn has_kept_names(drill: Drill) -> Bool {
+  kept = drill.sign_off else return false
+  kept.names.has(kept.officer_id) and every place, person_id in drill.crew {
+    kept.names.has(person_id)
+      and if drill.handover_at(place) is some(mark) {
+        kept.names.has(mark.first_person_id) and kept.names.has(mark.officer_id)
+      }
+  }
 }
 
 // ## What a reply may say of a drill

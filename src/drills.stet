@@ -4,7 +4,7 @@ import time
 import server/backend { Staff, Tx }
 import ../share/days
 import ./account
-import ./debrief { Outcome, is_outcome, outcome_of, saved_drill, unsigned_drill }
+import ./debrief { Outcome, has_kept_names, is_outcome, outcome_of, saved_drill, unsigned_drill }
 import ./names
 import ./plans { PlanView, saved_plan }
 import ./state { database, Discard, Drill, Handover, Lessons, SignOff, State }
@@ -195,6 +195,7 @@ export mutation sign_off(
   }
 
   claim if succeeds { db.drills.row(id)?.sign_off?.lessons == lessons }
+  claim if succeeds { db.drills.row(id) is some(signed) and has_kept_names(signed) }
   claim db.drills.differs_only_at((old db).drills, id)
 
   var drill = unsigned_drill(db, id)

@@ -118,10 +118,34 @@ export query log(_: User, db: State) -> List<ListedDrill> {
     }
   }
 
+  // privacy.stet needs to know that it depends on nothing else.
+  claim succeeds and identical(result, latest_first(kept_drills(db) + discarded_drills(db)))
+
+  latest_first(kept_drills(db) + discarded_drills(db))
+}
+
+pub fn latest_first(listed: [ListedDrill]) -> List<ListedDrill> {
+  listed.sorted_by(it => (it.heading.held_on, it.heading.id[..])).reversed()
+}
+
+pub fn kept_drills(db: State) -> List<ListedDrill> {
   ids = db.drills.all_by(it => it.day).keys()
-  kept = ids.map(id => ListedDrill(db, id, db.drills.get(id) else never))
-  lines = db.discards.all().to_list().map(((key, line)) => discarded_drill(db, key.0, key.1, line))
-  (kept + lines).sorted_by(it => (it.heading.held_on, it.heading.id[..])).reversed()
+  ids.map(id => ListedDrill(db, id, db.drills.get(id) else never))
+}
+
+pub fn discarded_drills(db: State) -> List<ListedDrill> {
+  claim every listed in result {
+    db.discards.row((listed.heading.plan_id, listed.heading.id)) is some(line)
+      and is_line(line, listed)
+  }
+
+  claim every key: (Text, Text) {
+    if db.discards.row(key) is not none {
+      result.any(listed => (listed.heading.plan_id, listed.heading.id) == key)
+    }
+  }
+
+  db.discards.all().to_list().map(((key, line)) => discarded_drill(db, key.0, key.1, line))
 }
 
 fn discarded_drill(db: State, plan_id: Str, id: Str, line: Discard) -> ListedDrill {

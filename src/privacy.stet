@@ -72,6 +72,11 @@ pub fn is_hidden_in_log(db: State, user: User, secret: Secret) -> ProofOnly<Bool
     if db.drills.row(id) is some(drill) { same_timeline(db, other, user, id, drill) }
   }
 
+  (kept, other_kept) = (overview.kept_drills(db), overview.kept_drills(other))
+  (lines, other_lines) = (overview.discarded_drills(db), overview.discarded_drills(other))
+  prove identical(kept, other_kept)
+  prove identical(lines, other_lines)
+  prove before is :replied(a) and after is :replied(b) and identical(a, b)
   proof_only(identical(before, after))
 }
 

@@ -66,6 +66,13 @@ pub fn Drill.first_person(self, place: Int) -> Text? {
 
 // The ids of everyone whom the drill names at a step.
 pub fn Drill.people(self) -> List<Text> {
+  claim every place, person_id in @crew {
+    result.has(person_id)
+      and if @handover_at(place) is some(mark) {
+        result.has(mark.first_person_id) and result.has(mark.officer_id)
+      }
+  }
+
   marks = @handovers.filter_map(it => it)
   @crew + marks.map(it => copy it.first_person_id) + marks.map(it => copy it.officer_id)
 }

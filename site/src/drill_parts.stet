@@ -6,7 +6,7 @@ pub table status_label(status: Status) -> Str {
   :waiting    => "Waiting for reports"
   :complete   => "Not signed off"
   :signed_off => "Signed off"
-  :discarded => "Discarded"
+  :discarded  => "Discarded"
 }
 
 pub view StatusMark(status: Status) {

@@ -42,7 +42,9 @@ fn columns() -> List<data_table.Column> {
     data_table.column("plan", "Plan", filter: true, cell_class: "wrap"),
     data_table.column("number", "Drill"),
     data_table.column("held_on", "Held on"),
-    data_table.column("status", "Status", options: statuses, cell_class: "wrap", also_shows: ["discard_note"]),
+    data_table.column("status", "Status", options: statuses, cell_class: "wrap", also_shows: [
+      "discard_note",
+    ]),
     data_table.column("total", "Total"),
     data_table.column("target", "Against target", sortable: false, searchable: false),
   ]
@@ -59,7 +61,9 @@ view LogScreen() at "/drills" in Shell {
   <DataTable table={@table} label="Drills" empty="No drills have been held yet.">
     view cell(row, field) {
       match field {
-        "plan" if row.status is not :discarded => <a class="row-link" href="/drills/{row.id}">{row.plan}</a>
+        "plan" if row.status is not :discarded => <a class="row-link" href="/drills/{row.id}">
+          {row.plan}
+        </a>
         "held_on" => "{locale.date(row.held_on)}"
         "status" => <div>
           <StatusMark status={row.status}/>

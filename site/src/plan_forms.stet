@@ -58,7 +58,8 @@ view DeleteButton(plan: PlanView) {
     type="button"
     class="ghost"
     on.click={
-      detail = "Its steps and discarded drills go with it. A plan that has other drills can't be deleted."
+      detail =
+        "Its steps and discarded drills go with it. A plan that has other drills can't be deleted."
       if await dialog.confirm(
         "Delete “{plan.details.name}”?",
         detail: detail,

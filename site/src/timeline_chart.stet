@@ -20,11 +20,7 @@ pub view TimelineChart(drill: DrillView, outcome: Outcome) {
       <Backdrop drill={drill} bars={@bars} places={@places} scale={@scale}/>
       <ol aria-label="Timeline">
         for place in @places {
-          <Lane
-            part={drill.parts[place]}
-            bar={@bars[place]}
-            scale={@scale}
-          />
+          <Lane part={drill.parts[place]} bar={@bars[place]} scale={@scale}/>
         }
       </ol>
     </div>

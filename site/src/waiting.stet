@@ -48,7 +48,9 @@ pub view Handovers(parts: [Part]) {
     <ul class="list handovers" aria-label="Handovers">
       for part in parts {
         names = part.handed_over else continue
-        <li><div>"{part.step} is with {part.person}"<small>{words.handover(names)}</small></div></li>
+        <li>
+          <div>"{part.step} is with {part.person}"<small>{words.handover(names)}</small></div>
+        </li>
       }
     </ul>
   }
