@@ -1,6 +1,7 @@
 #!/usr/bin/env python3
 """Runs the largest plan through the built server: 60 steps of an hour, each waiting for all
-before it, in as many drills as the trends can show. It then restarts the server and reads them."""
+before it, in as many drills as the trends can show. It then restarts the server and reads them.
+Every step of the last is handed over from a different person, and as many drills are discarded."""
 import contextlib
 import http.client
 import json
@@ -11,8 +12,11 @@ import time
 import uuid
 
 STEPS, SECONDS, DRILLS = 60, 3600, 100
+NAMES = [f"{number}".rjust(100, "é") for number in range(STEPS)]
 PORT = int(os.environ["PORT"])
 ADMIN = {"email": "admin@example.com", "password": "a-long-password"}
+# Inviting someone needs these. Nothing listens there, so no mail goes out.
+MAIL = {"SMTP": "127.0.0.1:1", "MAIL_FROM": "app@example.com", "SITE_URL": "https://app.example"}
 
 
 class Client:
@@ -54,6 +58,7 @@ def sign_in():
 @contextlib.contextmanager
 def serving(folder):
     settings = {"DATA": folder, "ADMIN_EMAIL": ADMIN["email"], "ADMIN_PASSWORD": ADMIN["password"]}
+    settings |= MAIL
     server = subprocess.Popen(
         [os.environ["PROGRAM"]], env=os.environ | settings, stderr=subprocess.DEVNULL
     )
@@ -64,18 +69,47 @@ def serving(folder):
         server.wait()
 
 
-def run_drills(admin):
+def add_plan(admin):
     plan = admin.call("plans/add", details={"name": "Largest", "target": 180})
     for number in range(1, STEPS + 1):
-        step = {"name": f"Step {number}", "position": "Crew", "after": list(range(1, number))}
+        step = {"name": f"Step {number}", "position": f"{number}", "after": list(range(1, number))}
         admin.call("plan_steps/add", plan_id=plan, details=step)
+    return plan
 
-    seats = [{"position": "Crew", "person_id": admin.call("drills/roster")[0]["id"]}]
+
+def invite_crew(admin):
+    for number, name in enumerate(NAMES):
+        admin.call("people/invite", name=name, email=f"crew{number}@example.com", role="crew")
+    ids = {person["name"]: person["id"] for person in admin.call("drills/roster")}
+    return [ids[name] for name in NAMES]
+
+
+def start(admin, plan, crew):
+    seats = [{"position": f"{place + 1}", "person_id": id} for place, id in enumerate(crew)]
+    seen = admin.call("plans/one", id=plan)
+    return admin.call("drills/start", seen=seen, held_on="2020-01-01", seats=seats)
+
+
+def report(admin, drill):
+    for place in range(STEPS):
+        admin.call("reports/report", drill_id=drill, place=place, seconds=SECONDS)
+
+
+def run_drills(admin):
+    admin_id = admin.call("drills/roster")[0]["id"]
+    plan, crew = add_plan(admin), invite_crew(admin)
+    for _ in range(DRILLS - 1):
+        report(admin, start(admin, plan, [admin_id] * STEPS))
     for _ in range(DRILLS):
-        seen = admin.call("plans/one", id=plan)
-        drill = admin.call("drills/start", seen=seen, held_on="2020-01-01", seats=seats)
-        for place in range(STEPS):
-            admin.call("reports/report", drill_id=drill, place=place, seconds=SECONDS)
+        admin.call("drills/discard", id=start(admin, plan, crew), seen_reports=0)
+
+    drill, places = start(admin, plan, crew), list(range(STEPS))
+    admin.timed("drills/hand_over", id=drill, seen_crew=crew, places=places, person_id=admin_id)
+    report(admin, drill)
+    admin.timed("drills/change_day", id=drill, change={"was": "2020-01-01", "now": "2020-01-02"})
+    seen = {"held_on": "2020-01-02", "outcome": admin.call("debrief/one", id=drill)["outcome"]}
+    admin.timed("drills/sign_off", id=drill, seen=seen, lessons="é" * 2000)
+    admin.timed("account/rename", change={"was": "Admin", "now": "é" * 100})
     return plan, drill
 
 
@@ -84,8 +118,12 @@ with tempfile.TemporaryDirectory() as scratch:
         plan, drill = run_drills(admin)
 
     with serving(f"{scratch}/data") as admin:
-        outcome = admin.timed("debrief/one", id=drill)["outcome"]
+        shown = admin.timed("debrief/one", id=drill)
+        outcome = shown["outcome"]
         assert outcome["total"] == STEPS * SECONDS and outcome["chain"] == list(range(STEPS))
+        marks = [part["handed_over"] for part in shown["parts"]]
+        assert marks == [{"from": name, "by": "Admin"} for name in NAMES]
         trends = admin.timed("trends/of_plan", plan_id=plan, count=DRILLS)
         assert [step["tally"]["held_up"] for step in trends["steps"]] == [DRILLS] * STEPS
-        assert [row["total"] for row in admin.timed("overview/log")] == [STEPS * SECONDS] * DRILLS
+        totals = [row.get("total") for row in admin.timed("overview/log")]
+        assert totals == [STEPS * SECONDS] + [None] * DRILLS + [STEPS * SECONDS] * (DRILLS - 1)
