@@ -12,7 +12,7 @@ None.
 6. Until then, nobody else sees the time that I reported, not even an officer.
 7. The total is the length of the longest chain of dependent steps, and that chain is highlighted.
 8. A step that has been reported stays with the person who reported it.
-9. A drill is only signed off once every step is reported, and after that nothing changes whom it names, its day or its times.
+9. A drill is only signed off once every step is reported, and after that nothing changes whom it names, its day or its times. README.md gives the limit for drills from earlier releases.
 10. Only an officer can change a plan, start, hand over, discard or sign off a drill, or change its day.
 11. A plan never gives a step's id or a drill's number out twice, even after a removal or a discard.
 12. A step never leaves the person whom its drill began with, without the drill showing it.

@@ -12,23 +12,38 @@ Open http://127.0.0.1:8081 and sign in. Invite the crew under People, add a plan
 
 Start reading at src/state.stet for the data, src/rules.stet for how it may change, and src/timeline.stet for the longest chain. The screens are in site/src/.
 
+## Records from earlier releases
+Data that was saved before drills kept their names and traces still opens, even with a day before 2000 or a shared name. It has these limits:
+- A drill that was already signed off goes on showing today's names.
+- Earlier handovers and discards left no trace. Whoever had a step at the upgrade counts as its first person.
+- An early day stays until an officer changes it, which they can't once the drill is signed off.
+
+Back up before upgrading, since an earlier release won't start once a sign-off, a handover or a discard has been saved by this one.
+
 ## What's proved
 Of every mutation, including any that's added later (src/rules.stet):
-- Only the person whom a step is assigned to can report it or change its time, short of discarding the drill, and a reported step is never handed over. An officer may assign any other step to themselves (NOTES.md).
+- Only the person whom a step is assigned to can report it or change its time, short of discarding the drill, and a reported step is never handed over. An officer may assign any other step to themselves.
+- A step that leaves its first person is marked with that person and the officer who last moved it, until it goes back.
 - A drill begins with its plan's steps and target, and keeps them.
+- A day that's given to a drill is from 1 January 2000 on, and has begun somewhere.
 - A plan never gives out a step's id or a drill's number twice.
 - Only an officer or an admin can change a plan, or a drill apart from its times.
-- A drill is only signed off once every step is reported, and then neither it nor its times ever change.
+- A drill is only signed off once every step is reported, and then neither it nor its times ever change. The sign-off saves the name, as it stands, of its officer and of everyone at a step or in a mark.
 - A plan outlasts its drills, and a discarded drill's times go with it.
+- A discarded drill leaves a line with just its number and day, the officer's name, the moment, and whether every step was reported. The line never changes, and goes when its plan does, and not before.
 
 Of what the crew and officers send:
 - A report from whoever has the step is accepted, unless the drill is signed off or the step already has a different time. Their correction is accepted until sign-off, unless its form showed an older time. Each saves the seconds that were sent and changes no other time, and a correction to a complete drill keeps the time that was first shown (src/reports.stet).
 - A step is saved with just the prerequisites that were chosen, and the plan's other steps stay as they were. It's refused exactly when its name is taken, it or its plan or a prerequisite is gone, the plan is full, the form is out of date, or no order puts every step after its prerequisites, as in a circle. When a step is removed, those that waited for it wait for its prerequisites (src/plan_steps.stet).
-- A drill that's started gives each step to the person who was put in its position, a handover moves just the steps that were chosen, and an officer only signs off the timeline as it stands. A handover, a sign-off or a discard changes no other drill (src/drills.stet).
+- A drill that's started gives each step to the person who was put in its position, a handover moves just the steps that were chosen, and an officer only signs off the day and the timeline as they stand. A handover, a sign-off or a discard changes no other drill (src/drills.stet).
+- An officer's change of a drill's day is accepted unless the drill is gone or signed off, the form is out of date or the day is outside those limits. It changes nothing but that day.
+- A change of one's own name is refused exactly when the form is out of date, or the name is another account's and isn't a respelling of one's own (src/account.stet).
 
 Of the server's replies:
 - A drill's screen, the log, the latest results and the trends have no total for a drill while any of its steps is unreported. Once they're all in, its screen and the log always have one. Any total is the length of the longest chain of that drill's steps, with the times that were saved for them.
 - A drill's screen is sent its own target, and each of its steps' names and owners. In its timeline, a step starts when its last prerequisite ends, the chain that's named is as long as the total, and a step on any chain that long has no slack. What a step could gain is how much shorter the longest chain would be if it took no time (src/debrief.stet, src/timeline.stet).
+- A drill's screen is sent its day and each step's mark, with today's names until sign-off. Once a sign-off has saved its names, no later name makes any difference to what that screen is sent (src/debrief.stet).
+- The log lists every drill, and every discarded drill's line as it was saved, with no total (src/overview.stet).
 - The trends count a plan's latest finished drills, each with its own target, and only leave one out once they have as many as were asked for. Every step of those drills is listed. Its count of hold-ups, its average time, and its average and least slack come from its own times and slack in them. Averages are rounded to the nearest second (src/trends.stet, src/tally.stet).
 - While a drill is waiting, changing one of its times makes no difference to what those four queries send anyone but its owner, whether that's a reply or a refusal (src/privacy.stet). The compiler checks that only src/access.stet can read a saved time.
 
@@ -36,15 +51,16 @@ The proofs take Stet's store, accounts and forms on trust, and are about calls t
 
 ## What's only checked or tested
 These are checked as it runs:
-- On every save, that steps have no circle, no repeated id and no missing prerequisite, that no step's id is ahead of its plan's count, and that only an officer sets someone else's name.
-- When a release starts on another's rows, that each drill has its plan, each time belongs to whoever has its step, and no step's id is ahead of its plan's count. The proofs that a report, a correction or a new step is accepted rest on the last two.
+- On every save, that steps have no circle, no repeated id and no missing prerequisite, that no step's id is ahead of its plan's count, that only an officer sets someone else's name, that nobody changes theirs to another account's, and that a discarded drill's line has its plan.
+- When a release starts on another's rows, that each drill and each line has its plan, each time belongs to whoever has its step, and no step's id is ahead of its plan's count. The proofs that a report, a correction or a new step is accepted rest on the last two.
 
 These are only tested:
 - That a valid start, handover, sign-off, discard, removal of a step or change to a plan's details is accepted. src/season.tests plays long runs of most of those against a model.
-- Which names count as the same, which the claims about steps share with the code (src/names.stet).
+- Which names count as the same, which the claims about steps and a change of name share with the code (src/names.stet).
 - That slack is exactly how late a step could have run, which is compared with a model that lists every chain.
 - That the trends count no drill and list no step twice, which plan they open on, and their steps' names and order.
 - Which drills the home screen lists, the order of those and of the log, the status and target that they're listed with, the suggested crew, and the steps that are named in a circle.
+- That a discarded drill counts nowhere but in the log, and doesn't stop its plan from being deleted.
 - That no mutation's reply and no other query gives away a hidden time, whether it's a first report or a correction.
 - All of the page, including which steps it highlights, the fastest total and how many drills met their target. Tests read back its figures and drawings, for several people at once, on stale screens and bad networks, and measure that no text is cut off, apart from names in a diagram's boxes, and that no control is covered. Others crash the server, and test/largest.py runs the largest plan through the built one.
 
