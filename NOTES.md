@@ -5,10 +5,10 @@ None.
 
 ## Rules that always hold
 1. I can only report the steps that are assigned to me, and nobody else can report or change them.
-2. A drill keeps the steps, the order and the target that it began with, whatever happens to its plan.
+2. A drill keeps the steps, the order, the target, the standards and the deadlines that it began with. Changing a plan never changes how an earlier drill is judged.
 3. A step starts when its last prerequisite ends, or at the alarm if it has none.
 4. No step waits for itself, directly or through other steps.
-5. No total, timeline or trend comes from a drill while any of its steps is unreported.
+5. No total, timeline or trend comes from a drill while any of its steps is unreported. Nor is any step judged against its standard or its deadline, even one whose steps are all in.
 6. Until then, nobody else sees the time that I reported, not even an officer.
 7. The total is the length of the longest chain of dependent steps, and that chain is highlighted.
 8. A step that has been reported stays with the person who reported it.
@@ -17,6 +17,7 @@ None.
 11. A plan never gives a step's id or a drill's number out twice, even after a removal or a discard.
 12. A step never leaves the person whom its drill began with, without the drill showing it.
 13. A discarded drill always leaves its line in the log while its plan exists, and that line never gives away a time or a total.
+14. A drill that lost seconds always has a step with a cost, and no step costs more than it was over, or than the drill lost.
 
 | Who | Sees | Does |
 |-|-|-|
@@ -43,8 +44,18 @@ None.
 - A plan can only be deleted while it has no drills, apart from discarded ones, whose lines go with it.
 - If chains tie for longest, every step on any of them is highlighted, and counts as having held everyone up.
 - A step's slack is how much longer it could have taken, by itself, without changing the total. A step with no slack held everyone up, even if it took no time.
-- Trends cover the last 10, 30 or 100 finished drills of one plan, by the day that they were held, whether or not they are signed off. Each is judged against the target that it began with.
-- A total that equals the target meets it.
+- A step may have a standard, which is how long it should take, from 1 to 3,600 whole seconds. It may have a deadline, which is how long after the alarm it should have ended, from 1 to 7,200. Neither affects a total, a chain, slack or the target's verdict.
+- If every step has a standard, a plan's screen gives the total at those times, and warns of the target and each deadline that would be missed, and by how much. A warning stops nothing. Otherwise it says how many steps lack a standard. A plan with no steps says neither.
+- A step is over by however much it exceeded its standard, and one with no standard is never over. The total at standard is the total had each step that was over taken its standard, and the others what they really took. The drill lost the difference.
+- A step's cost is the seconds lost less its slack, but no more than it was over, and no less than 0. So costs may add up to more than was lost.
+- A drill that has any standard lists the steps that were over by highest cost, then furthest over, then the timeline's order.
+- A drill shows each deadline, in the timeline's order, with when its step ended and by how much it was met or missed. A missed one names every step on any longest chain that ends with its step, even one that took no time.
+- The timeline marks each deadline, and the part of a bar that's over. Its axis stretches to a deadline of up to twice the total, and one beyond the axis is an arrow at the end of its row.
+- The log and the latest results say how many deadlines a drill missed, if any, even when it met its target.
+- Trends cover the last 10, 30 or 100 finished drills of one plan, by the day that they were held, whether or not they are signed off. Each is judged against the target, the standards and the deadlines that it began with.
+- A total that equals the target meets it, and so does a step that ends exactly on its deadline.
+- What to train comes first in the trends, if any of their drills had a standard. It lists each step that was over, with how often, out of the drills that gave it a standard, and the sum of its costs. The highest sum leads, then the most times over, then the order of the table of steps.
+- The trends show how often each step met its deadline, out of the drills that gave it one.
 - Trends list the steps by how many drills each held up, and not by what share of its drills.
 - Trends follow a step through a renaming, and count it only in the drills that had it. Its average slack is over the drills in which it had some. Averages are rounded to the nearest second.
 - A stopwatch only fills in the field, to the nearest second. Nothing is reported until the person presses Report.
