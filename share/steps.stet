@@ -12,8 +12,21 @@ pub type Position = Text
 
 pub type Seconds = Int where 0 <= it <= 3_600, "Enter whole seconds, from 0 to 3,600."
 
+// How long a step should take.
+pub type Standard = Int where 1 <= it <= 3_600, "Enter a standard from 1 to 3,600 whole seconds."
+
+// How long after the alarm a step should have ended.
+pub type Deadline = Int where 1 <= it <= 7_200, "Enter a deadline from 1 to 7,200 whole seconds."
+
 // `after` has the ids of the steps that have to finish before this one begins.
-pub data Step { key id: Int, name: StepName, position: Position, after: List<Int> }
+pub data Step {
+  key id: Int,
+  name: StepName,
+  position: Position,
+  after: List<Int>,
+  standard: Standard? = none,
+  deadline: Deadline? = none,
+}
 
 pub fn Step.waits_for(self, other: Step) -> Bool {
   // The code and most claims share this, so only this claim would notice a mistake in it.

@@ -1,19 +1,26 @@
 // Adding, editing and removing a plan's steps. None of this touches a drill that has begun.
 import calls { Edit, Seen }
 import server/backend { Staff }
-import ../share/steps { Position, Step, StepName, is_in_order, max_steps }
+import ../share/steps { Deadline, Position, Standard, Step, StepName, is_in_order, max_steps }
 import ./names { is_same_name }
 import ./ordering { Circle, can_be_ordered, is_without }
 import ./plans { saved_plan }
 import ./state { Plan, State }
 
-pub data StepDetails { name: StepName, position: Position, after: List<Int> = [] }
+pub data StepDetails {
+  name: StepName,
+  position: Position,
+  after: List<Int> = [],
+  standard: Standard? = none,
+  deadline: Deadline? = none,
+}
 
 fn StepDetails.new(step: Step) -> StepDetails {
   // `update` and its claims share this, so only this claim would notice a mistake in it.
   claim is_as_chosen(step, result)
 
-  StepDetails { name: step.name, position: step.position, after: step.after }
+  Step { name, position, after, standard, deadline, .. } = step
+  StepDetails { name, position, after, standard, deadline }
 }
 
 // Returns the new step's id.
@@ -121,7 +128,14 @@ fn checked_step(plan: Plan, id: Int, details: StepDetails) -> Step {
 
   // "driver" is the same seat as "Driver", so it gets the spelling that's already in use.
   position = others.first_where(other => is_same_name(other.position, details.position))?.position
-  Step { id, name: details.name, position: position else details.position, after }
+  Step {
+    id,
+    name: details.name,
+    position: position else details.position,
+    after,
+    standard: details.standard,
+    deadline: details.deadline,
+  }
 }
 
 fn replacing(steps: [Step], edited: Step) -> List<Step> {
@@ -160,9 +174,11 @@ spec fn fits_in(steps: [Step], others: [Step], details: StepDetails) -> Bool {
     and every id in details.after { steps.any(step => step.id == id) }
 }
 
-// The step waits for each that the officer chose, and for no other.
+// The step has the figures that the officer gave, and waits for each that they chose and no other.
 spec fn is_as_chosen(step: Step, details: StepDetails) -> Bool {
   step.name == details.name
+    and step.standard == details.standard
+    and step.deadline == details.deadline
     and (step.position == details.position or is_same_name(step.position, details.position))
     and every id: Int { step.after.has(id) == details.after.has(id) }
 }

@@ -3,7 +3,7 @@ import test_tabs { BoundingBox, BrowserTab, css, role }
 import server/scenarios { TestClient }
 import ./main { play }
 import ./people { invited }
-import ./station { add_crash_plan }
+import ./station { Station, add_crash_plan }
 
 with scenarios
 
@@ -20,6 +20,21 @@ pub fn set_after(
 ) -> calls.ExportCall<StepDetails> {
   was = StepDetails(steps_of(client, plan_id).first_where(step => step.id == step_id) else never)
   Server.plan_steps.update(plan_id, step_id, Edit.of(was, StepDetails { ..was, after }))
+}
+
+// The call that gives a step this standard and this deadline.
+pub fn set_figures(
+  plan_id: Str,
+  step: Step,
+  standard: Standard?,
+  deadline: Deadline?,
+) -> calls.ExportCall<StepDetails> {
+  was = StepDetails(step)
+  Server.plan_steps.update(plan_id, step.id, Edit.of(was, StepDetails {
+    ..was,
+    standard,
+    deadline,
+  }))
 }
 
 test "a step that waits for a later one is moved after it" {
@@ -100,6 +115,48 @@ test "a plan takes 60 steps, and no more" {
   })
 }
 
+test "only an officer changes a standard or a deadline, and not over a change that wasn't seen" {
+  play(() => {
+    station = Station(has_standards: true)
+    change = set_figures(station.plan, station.step("Doors"), each(15, 16), 26)
+    expect station.ann.send(change) fails e and e.kind is :forbidden
+
+    station.set("Doors", 3_600, 7_200)
+    expect station.olga.send(change) fails e and e.code == "changed_elsewhere"
+    expect (station.step("Doors").standard, station.step("Doors").deadline) == (3_600, 7_200)
+  })
+}
+
+test "the server refuses a standard or a deadline that no form would send" {
+  play(() => {
+    station = Station()
+    (figure, status) = each(
+      (`"standard": 0`, 400),
+      (`"standard": 3601`, 400),
+      (`"standard": 12.5`, 400),
+      (`"deadline": 0`, 400),
+      (`"deadline": 7201`, 400),
+      (`"deadline": 12.5`, 400),
+      (`"standard": 1, "deadline": 1`, 200),
+    )
+    details = `{"name": "Foam", "position": "Driver", ` + figure + "}"
+    body = `{"plan_id": "` + station.plan + `", "details": ` + details + "}"
+    expect station.olga.post("/_calls/plan_steps/add", body).status() == status
+    expect steps_of(station.olga, station.plan).size == if status == 200 { 6 } else { 5 }
+  })
+}
+
+test "a step keeps its figures when it's moved, or when a prerequisite is removed" {
+  play(() => {
+    station = Station(has_standards: true)
+    Station { olga, plan, .. } = station
+    _ = olga.send(set_after(olga, plan, 3, [4]))
+    olga.send(Server.plan_steps.remove(plan, Seen.of(station.step("Dress"))))
+    expect steps_of(olga, plan).map(step => step.standard else 0) == [5, 20, 15, 50, 10]
+    expect steps_of(olga, plan).map(step => step.deadline else 0) == [0, 0, 25, 85, 0]
+  })
+}
+
 // ## Through the page
 
 fn wait_for(tab: BrowserTab, name: Str) {
@@ -139,6 +196,57 @@ test "an edited step is saved with what it waited for, and what was added" with 
     tab.click("Save")
     expect steps_of(olga, plan).map(step => step.id) == [1, 3, 4, 2, 5]
     expect steps_of(olga, plan)[3].after == [1, 4]
+  })
+}
+
+test "an officer sets, changes and clears a step's figures, and the crew see them" with test_tabs {
+  play(() => {
+    station = Station(has_standards: true)
+    tab = station.olga.open_tab("/plans/{station.plan}")
+    tab.click("New step")
+    tab.type("Step", "Rescue")
+    tab.type("Position that does it", "Rescuer")
+    tab.type("Standard in seconds", "3600")
+    tab.type("Deadline in seconds", "7200")
+    tab.click("Add step")
+
+    for (name, field, typed) in [("Doors", "Standard", ""), ("Drive", "Deadline", "90")] {
+      tab.click("Edit {name}")
+      tab.type("{field} in seconds", typed)
+      tab.click("Save")
+    }
+
+    crew = station.ann.open_tab("/plans/{station.plan}")
+    expect crew.texts(css("tbody td:nth-child(4)"))
+      == ["5 s", "25 s", "None", "20 s", "50 s", "10 s", "3,600 s"]
+    expect crew.texts(css("tbody td:nth-child(5)"))
+      == ["None", "None", "25 s", "None", "90 s", "None", "7,200 s"]
+  })
+}
+
+test "a figure that's out of range or isn't whole is explained, and isn't saved" with test_tabs {
+  play(() => {
+    station = Station(has_standards: true)
+    (before, tab) = (station.step("Doors"), station.olga.open_tab("/plans/{station.plan}"))
+    tab.click("Edit Doors")
+    for typed in ["0", "3601"] {
+      tab.type("Standard in seconds", typed)
+      tab.click("Save")
+      expect tab.is_visible("Enter a standard from 1 to 3,600 whole seconds.")
+    }
+
+    tab.type("Standard in seconds", "12.5")
+    tab.click("Save")
+    expect tab.is_visible("Enter a whole number.")
+
+    tab.type("Standard in seconds", "16")
+    for typed in ["0", "7201"] {
+      tab.type("Deadline in seconds", typed)
+      tab.click("Save")
+      expect tab.is_visible("Enter a deadline from 1 to 7,200 whole seconds.")
+    }
+
+    expect station.step("Doors") == before
   })
 }
 

@@ -1,6 +1,7 @@
 // These tests break each rule in `State.rules` on purpose. The mutations never do, so nothing else
 // would notice if a rule were weakened or removed.
 
+import ../share/steps { Step }
 import ./ordering { steps_from }
 
 fn date(day: Str) -> time.Date { time.Date.parse(day) else never }
@@ -126,6 +127,8 @@ test "only an officer can change a drill" {
 test "a drill keeps the steps that its plan had when it began" {
   changed = each(
     Drill { ..sample_drill(), steps: steps_from(["a", "b"]) },
+    Drill { ..sample_drill(), steps: sample_drill().steps.map(it => Step { ..it, standard: 5 }) },
+    Drill { ..sample_drill(), steps: sample_drill().steps.map(it => Step { ..it, deadline: 5 }) },
     Drill { ..sample_drill(), target: 90 },
     Drill { ..sample_drill(), plan_id: "other" },
   )

@@ -2,11 +2,11 @@
 import calls { ExportCall, Seen }
 import time
 import server/scenarios { TestClient }
-import ../share/steps { Seconds }
+import ../share/steps { Deadline, Seconds, Standard, Step }
 import ./debrief
 import ./drills { Findings, Seat }
 import ./people { invited }
-import ./plan_steps { StepDetails }
+import ./plan_steps { StepDetails, set_figures }
 import ./plans { PlanDetails }
 import ./reports
 
@@ -30,7 +30,25 @@ pub fn add_crash_plan(officer: TestClient, name: Str = "Crash") -> Text {
   id
 }
 
-// The call that starts a drill of that plan, with these people as Watch, Rescuer and Driver. A
+// Adds a plan like that one, with a target of 95 seconds, and with Foam after Drive. Every step has
+// a standard, and two have deadlines.
+pub fn add_plan_with_standards(officer: TestClient) -> Text {
+  id = officer.send(Server.plans.add(PlanDetails { name: "Crash", target: 95 }))
+  for details in [
+    StepDetails { name: "Alarm", position: "Watch", standard: 5 },
+    StepDetails { name: "Dress", position: "Rescuer", after: [1], standard: 25 },
+    StepDetails { name: "Doors", position: "Watch", after: [1], standard: 15, deadline: 25 },
+    StepDetails { name: "Truck", position: "Driver", after: [1], standard: 20 },
+    StepDetails { name: "Drive", position: "Driver", after: [2, 3, 4], standard: 50, deadline: 85 },
+    StepDetails { name: "Foam", position: "Driver", after: [5], standard: 10 },
+  ] {
+    _ = officer.send(Server.plan_steps.add(id, details))
+  }
+
+  id
+}
+
+// The call that starts a drill of either plan, with these people as Watch, Rescuer and Driver. A
 // scene begins on the first of March.
 pub fn starting(
   officer: TestClient,
@@ -64,10 +82,20 @@ pub data Station {
   plan: Text,
 }
 
-pub fn Station.new() -> Station {
+pub fn Station.new(has_standards: Bool = false) -> Station {
   (olga, _) = invited("olga", :officer)
   ((ann, ann_id), (bo, bo_id), (cy, cy_id)) = (invited("ann"), invited("bo"), invited("cy"))
-  Station { plan: add_crash_plan(olga), olga, ann, bo, cy, crew_ids: [ann_id, bo_id, cy_id] }
+  plan = if has_standards { add_plan_with_standards(olga) } else { add_crash_plan(olga) }
+  Station { plan, olga, ann, bo, cy, crew_ids: [ann_id, bo_id, cy_id] }
+}
+
+pub fn Station.step(self, name: Str) -> Step {
+  @olga.send(Server.plans.one(@plan)).steps.first_where(step => step.name == name) else never
+}
+
+// Gives one of the plan's steps this standard and this deadline.
+pub fn Station.set(self, name: Str, standard: Standard?, deadline: Deadline? = none) {
+  _ = @olga.send(set_figures(@plan, @step(name), standard, deadline))
 }
 
 pub fn Station.start(self, day: Str = "2027-03-01") -> Text {

@@ -52,7 +52,7 @@ view PlanScreen(id: Text) at "/plans/{id}" in Shell {
     </FlowDiagram>
     <StepTable plan={@plan} may_edit={@me.is_officer} on.change={@open = :step(value)}/>
     <p class="muted">
-      "A drill keeps the steps that it began with, so changes here only affect later drills."
+      "A drill keeps the steps, standards and deadlines that it began with, so changes here only affect later drills."
     </p>
   }
   match @open {
@@ -67,7 +67,14 @@ view PlanScreen(id: Text) at "/plans/{id}" in Shell {
   }
 }
 
-data StepRow { id: Int, name: Text, position: Text, waits_for: Text }
+data StepRow {
+  id: Int,
+  name: Text,
+  position: Text,
+  waits_for: Text,
+  standard: Int?,
+  deadline: Int?,
+}
 
 StepRow is fields.Fields
 
@@ -77,16 +84,21 @@ view StepTable(plan: PlanView, may_edit: Bool, on.change: Int) {
     name: step.name,
     position: step.position,
     waits_for: words.prerequisites(plan.steps, step),
+    standard: step.standard,
+    deadline: step.deadline,
   })
 
   live table = data_table.table(@rows, row => "{row.id}", columns(may_edit), is_paged: false)
 
   <data_table.Table table={@table} label="Steps">
     view cell(row, field) {
-      if field != "actions" {
-        {@table.cell_text(row, field)}
-      } else if plan.steps.first_where(step => step.id == row.id) is some(step) {
-        <StepButtons plan_id={plan.id} step={step} on.change={on.change(step.id)}/>
+      match field {
+        "standard" => "{words.seconds_or_none(row.standard)}"
+        "deadline" => "{words.seconds_or_none(row.deadline)}"
+        "actions" => if plan.steps.first_where(step => step.id == row.id) is some(step) {
+          <StepButtons plan_id={plan.id} step={step} on.change={on.change(step.id)}/>
+        }
+        else => "{@table.cell_text(row, field)}"
       }
     }
   </data_table.Table>
@@ -97,6 +109,8 @@ fn columns(may_edit: Bool) -> List<data_table.Column> {
     data_table.column("name", "Step", cell_class: "wrap"),
     data_table.column("position", "Position"),
     data_table.column("waits_for", "Waits for", sortable: false, cell_class: "wrap"),
+    data_table.column("standard", "Standard"),
+    data_table.column("deadline", "Deadline"),
   ]
 
   if may_edit { shown.push(data_table.actions_column("Actions", width: 104)) }

@@ -34,7 +34,14 @@ pub view NewStepDialog(plan: PlanView, on.close) {
 }
 
 pub view EditStepDialog(plan: PlanView, step: Step, on.close) {
-  var draft = Draft.of(StepDetails { name: step.name, position: step.position, after: step.after })
+  var draft = Draft.of(StepDetails {
+    name: step.name,
+    position: step.position,
+    after: step.after,
+    standard: step.standard,
+    deadline: step.deadline,
+  })
+
   var search = ""
 
   <dialog.Dialog aria-label="Edit step" on.close={on.close()}>
@@ -98,6 +105,24 @@ view StepFields(edit draft: Draft<StepDetails>, edit search: Text, others: [Step
     <small class="muted">
       "It starts when the last of these ends. With none, it starts at the alarm."
     </small>
+  </div>
+  <div class="field">
+    <Field
+      label="Standard in seconds"
+      value={edit @draft.standard}
+      inputmode="numeric"
+      placeholder="Optional"
+    />
+    <small class="muted">"How long it should take."</small>
+  </div>
+  <div class="field">
+    <Field
+      label="Deadline in seconds"
+      value={edit @draft.deadline}
+      inputmode="numeric"
+      placeholder="Optional"
+    />
+    <small class="muted">"How long after the alarm it should have ended."</small>
   </div>
 }
 

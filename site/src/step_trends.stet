@@ -59,8 +59,8 @@ pub view StepTrends(shown: Trends) {
           "{row.held_up} of {step.tally.drills}"
         </span>
         "mean_seconds" => "{words.seconds(row.mean_seconds)}"
-        "mean_slack" => "{seconds_or_none(row.mean_slack)}"
-        else => "{seconds_or_none(row.least_slack)}"
+        "mean_slack" => "{words.seconds_or_none(row.mean_slack)}"
+        else => "{words.seconds_or_none(row.least_slack)}"
       }
     }
   </data_table.Table>
@@ -68,8 +68,6 @@ pub view StepTrends(shown: Trends) {
     "Each square is a drill, from the earliest, and is orange if the step held everyone up. The figures for slack cover the other drills."
   </p>
 }
-
-fn seconds_or_none(count: Int?) -> Text { words.seconds(count else return "None") }
 
 view History(samples: [Sample?]) {
   <span class="history" class.is-dense={samples.size > 30} aria-hidden="true">

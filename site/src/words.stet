@@ -6,6 +6,7 @@ import ../../src/overview { Discarded }
 import ../../src/plans { PlanView }
 
 pub fn seconds(count: Int) -> Text { "{count.with_commas()} s" }
+pub fn seconds_or_none(count: Int?) -> Text { seconds(count else return "None") }
 
 pub fn against_target(total: Int, target: Int) -> Text {
   if total == target { return "Exactly on the {seconds(target)} target" }
