@@ -3,11 +3,19 @@ import calls { Edit, Seen }
 import server/backend { Staff, Tx, User }
 import ../share/steps { Step }
 import ./example_plan
+import ./forecast { Forecast, is_forecast }
 import ./names { is_same_name }
 import ./state { Plan, PlanName, State, Target }
 
 pub data PlanDetails { name: PlanName, target: Target? }
-pub data PlanView { key id: Text, details: PlanDetails, steps: List<Step>, drills_started: Int }
+
+pub data PlanView {
+  key id: Text,
+  details: PlanDetails,
+  steps: List<Step>,
+  drills_started: Int,
+  forecast: Forecast?,
+}
 
 fn PlanDetails.new(plan: Plan) -> PlanDetails {
   PlanDetails { name: plan.name, target: plan.target }
@@ -19,6 +27,7 @@ pub fn PlanView.new(id: Str, plan: Plan) -> PlanView {
     details: PlanDetails(plan),
     steps: plan.steps,
     drills_started: plan.drills_started,
+    forecast: forecast.at_standards(plan.steps, plan.target),
   }
 }
 
@@ -30,7 +39,16 @@ export query list(_: User, db: State) -> List<PlanView> {
   db.plans.all().map(row => PlanView(row.key(), row.value()))
 }
 
-export query one(_: User, db: State, id: Text) -> PlanView { PlanView(id, saved_plan(db, id)) }
+export query one(_: User, db: State, id: Text) -> PlanView {
+  claim succeeds == (db.plans.row(id) is not none)
+  claim if succeeds and db.plans.row(id) is some(saved) {
+    result.steps == saved.steps
+      and result.details.target == saved.target
+      and is_forecast(saved.steps, saved.target, result.forecast)
+  }
+
+  PlanView(id, saved_plan(db, id))
+}
 
 export mutation add(_: Staff, edit db: State, edit tx: Tx, details: PlanDetails) -> Text {
   id = tx.new_id()

@@ -258,3 +258,8 @@ pub fn possible_gain(steps: [Step], seconds: [Seconds], total: Int, place: Int) 
   faster[place] = 0
   total - assemble(steps, faster).total
 }
+
+// How far a time is past a limit, such as a standard or a deadline. It's 0 if there's no limit.
+pub fn excess(seconds: Int, limit: Int?) -> Int {
+  if limit is some(allowed) and seconds > allowed { seconds - allowed } else { 0 }
+}

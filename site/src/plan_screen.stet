@@ -44,6 +44,7 @@ view PlanScreen(id: Text) at "/plans/{id}" in Shell {
       <p>"A step is one timed piece of the drill, such as dressing or opening the doors."</p>
     </div>
   } else {
+    <PlanForecast plan={@plan}/>
     <FlowDiagram steps={@plan.steps}>
       view box(place) {
         step = @plan.steps.get(place) else return
@@ -65,6 +66,34 @@ view PlanScreen(id: Text) at "/plans/{id}" in Shell {
     }
     none => {}
   }
+}
+
+view PlanForecast(plan: PlanView) {
+  <div class="forecast stack">
+    if plan.forecast is some(expected) {
+      <p>
+        "If every step takes its standard, the total is " <b>{words.seconds(expected.total)}</b> "."
+      </p>
+      if plan.details.target is some(target) and expected.past_target > 0 {
+        <Warning subject="The {words.seconds(target)} target" missed_by={expected.past_target}/>
+      }
+      for place, step in plan.steps key step.id {
+        if step.deadline is some(deadline) and expected.past_deadlines[place] > 0 {
+          <Warning
+            subject="The {words.seconds(deadline)} deadline for “{step.name}”"
+            missed_by={expected.past_deadlines[place]}
+          />
+        }
+      }
+    } else {
+      lacking = plan.steps.count(step => step.standard is none)
+      <p class="muted">"{lacking.with_noun("step lacks", "steps lack")} a standard."</p>
+    }
+  </div>
+}
+
+view Warning(subject: Str, missed_by: Int) {
+  <p class="alert warning">"{subject} would be missed by {words.seconds(missed_by)}."</p>
 }
 
 data StepRow {
