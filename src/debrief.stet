@@ -5,6 +5,7 @@ import server/backend { User }
 import ../share/steps { Seconds, Step }
 import ./access { is_complete, saved_report, saved_seconds }
 import ./account
+import ./losses { Losses, are_losses, is_fair, losses_of }
 import ./state { Drill, State }
 import ./timeline { Timeline, are_slacks, is_chain, is_gain, is_longest, is_schedule, length }
 
@@ -35,8 +36,8 @@ pub data Part {
 // A step on the timeline.
 pub data Bar { start: Int, end: Int, slack: Int, possible_gain: Int, first_shown: Int? }
 
-// `chain` has the places of a longest chain's steps.
-pub data Outcome { total: Int, chain: List<Int>, bars: List<Bar> }
+// `chain` has the places of a longest chain's steps. `losses` is none if no step has a standard.
+pub data Outcome { total: Int, chain: List<Int>, bars: List<Bar>, losses: Losses? }
 
 pub data Signature { officer: Text, at: Moment, lessons: Text }
 
@@ -163,7 +164,8 @@ pub fn outcome_of(db: State, id: Str, steps: [Step]) -> Outcome? {
 
   reports = try access.all_reports(db, id)
   seconds = reports.map(report => report.seconds)
-  Timeline { starts, ends, slacks, total, chain } = timeline.assemble(steps, seconds)
+  actual = timeline.assemble(steps, seconds)
+  Timeline { starts, ends, slacks, total, chain } = actual
   bars = List.filled_by(steps.size, place => Bar {
     start: starts[place],
     end: ends[place],
@@ -172,7 +174,7 @@ pub fn outcome_of(db: State, id: Str, steps: [Step]) -> Outcome? {
     first_shown: reports[place].first_shown,
   })
 
-  Outcome { total, chain, bars }
+  Outcome { total, chain, bars, losses: losses_of(steps, seconds, actual) }
 }
 
 // Nothing calls this. It proves that once a sign-off has kept its people's names, the drill's
@@ -211,9 +213,9 @@ pub spec fn is_total(db: State, id: Str, total: Int?) -> Bool {
     and is_longest(drill.steps, saved_seconds(db, id), shown)
 }
 
-// The same goes for the bars, and for the chain that's highlighted.
+// The same goes for the bars, for the chain that's highlighted, and for how the steps are judged.
 pub spec fn is_outcome(db: State, id: Str, outcome: Outcome?) -> Bool {
-  Outcome { total, chain, bars } = outcome else return is_total(db, id, none)
+  Outcome { total, chain, bars, losses } = outcome else return is_total(db, id, none)
   steps = db.drills.row(id)?.steps else return false
   seconds = saved_seconds(db, id)
   (starts, ends) = (bars.map(bar => bar.start), bars.map(bar => bar.end))
@@ -222,6 +224,8 @@ pub spec fn is_outcome(db: State, id: Str, outcome: Outcome?) -> Bool {
     and length(seconds, chain) == total
     and is_schedule(steps, seconds, starts, ends)
     and are_slacks(steps, starts, ends, total, bars.map(bar => bar.slack))
+    and are_losses(steps, seconds, total, bars.map(bar => bar.slack), losses)
+    and (if losses is some(found) { is_fair(found) })
     and every place, bar in bars {
       is_gain(steps, seconds, total, place, bar.possible_gain)
         and bar.first_shown == saved_report(db, id, place)?.first_shown

@@ -39,10 +39,10 @@ test "steps that took no time stay on the chain" {
 }
 
 // Small times make ties and zeros common.
-data Drawn { links: u8, seconds: Int } where 0 <= seconds <= 4
+pub data Drawn { links: u8, seconds: Int } where 0 <= seconds <= 4
 
 // The bits of `links` say which of the eight steps before it a step waits for.
-fn drill_from(drawn: [Drawn]) -> (List<Step>, List<Seconds>) {
+pub fn drill_from(drawn: [Drawn]) -> (List<Step>, List<Seconds>) {
   steps = List.filled_by(drawn.size, id => Step {
     id,
     name: "Step",
@@ -54,7 +54,7 @@ fn drill_from(drawn: [Drawn]) -> (List<Step>, List<Seconds>) {
 }
 
 // A slow model, which lists every chain that there is.
-fn all_chains(steps: [Step]) -> List<List<Int>> {
+pub fn all_chains(steps: [Step]) -> List<List<Int>> {
   var chains = List<List<Int>>()
   for step in steps {
     longer =

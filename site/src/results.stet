@@ -1,6 +1,8 @@
-// A drill whose steps are all reported: its total, the chain that decided that, and its timeline.
+// A drill whose steps are all reported: its total, the chain that decided that, how its steps are
+// judged, and its timeline.
 import locale
 import ../../src/debrief { DrillView, Outcome }
+import ./lost_seconds { LostSeconds }
 import ./timeline_chart { TimelineChart }
 import ./words
 
@@ -27,6 +29,9 @@ pub view Results(drill: DrillView, outcome: Outcome) {
       }
     </div>
   </div>
+  if outcome.losses is some(losses) {
+    <LostSeconds drill={drill} outcome={outcome} losses={losses}/>
+  }
   <section class="stack">
     <h2>"Timeline"</h2>
     <TimelineChart drill={drill} outcome={outcome}/>

@@ -3,10 +3,15 @@ import ../../src/debrief { Bar, DrillView, Outcome, Part }
 import ./scale { Scale }
 import ./words
 
+// The steps' places, in the order of their rows.
+pub fn timeline_order(outcome: Outcome) -> List<Int> {
+  List.filled_by(outcome.bars.size, place => place).sorted_by(place => outcome.bars[place].start)
+}
+
 pub view TimelineChart(drill: DrillView, outcome: Outcome) {
   live bars = outcome.bars
   live scale = Scale.fitting(outcome.total, drill.heading.target)
-  live places = List.filled_by(@bars.size, place => place).sorted_by(place => @bars[place].start)
+  live places = timeline_order(outcome)
 
   <div class="timeline">
     <div class="lane axis" aria-hidden="true">
