@@ -5,6 +5,7 @@ import server/backend { User }
 import ../share/steps { Seconds, Step }
 import ./access { is_complete, saved_report, saved_seconds }
 import ./account
+import ./deadlines { Verdict, is_verdict, verdict_on }
 import ./losses { Losses, are_losses, is_fair, losses_of }
 import ./state { Drill, State }
 import ./timeline { Timeline, are_slacks, is_chain, is_gain, is_longest, is_schedule, length }
@@ -33,8 +34,15 @@ pub data Part {
   my_seconds: Seconds?,
 }
 
-// A step on the timeline.
-pub data Bar { start: Int, end: Int, slack: Int, possible_gain: Int, first_shown: Int? }
+// A step on the timeline. `verdict` is none if it has no deadline.
+pub data Bar {
+  start: Int,
+  end: Int,
+  slack: Int,
+  possible_gain: Int,
+  first_shown: Int?,
+  verdict: Verdict?,
+}
 
 // `chain` has the places of a longest chain's steps. `losses` is none if no step has a standard.
 pub data Outcome { total: Int, chain: List<Int>, bars: List<Bar>, losses: Losses? }
@@ -172,6 +180,7 @@ pub fn outcome_of(db: State, id: Str, steps: [Step]) -> Outcome? {
     slack: slacks[place],
     possible_gain: timeline.possible_gain(steps, seconds, total, place),
     first_shown: reports[place].first_shown,
+    verdict: verdict_on(steps, seconds, actual, place),
   })
 
   Outcome { total, chain, bars, losses: losses_of(steps, seconds, actual) }
@@ -229,5 +238,6 @@ pub spec fn is_outcome(db: State, id: Str, outcome: Outcome?) -> Bool {
     and every place, bar in bars {
       is_gain(steps, seconds, total, place, bar.possible_gain)
         and bar.first_shown == saved_report(db, id, place)?.first_shown
+        and is_verdict(steps, seconds, place, bar.end, bar.verdict)
     }
 }

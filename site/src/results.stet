@@ -2,6 +2,7 @@
 // judged, and its timeline.
 import locale
 import ../../src/debrief { DrillView, Outcome }
+import ./deadline_list { DeadlineList }
 import ./lost_seconds { LostSeconds }
 import ./timeline_chart { TimelineChart }
 import ./words
@@ -31,6 +32,9 @@ pub view Results(drill: DrillView, outcome: Outcome) {
   </div>
   if outcome.losses is some(losses) {
     <LostSeconds drill={drill} outcome={outcome} losses={losses}/>
+  }
+  if outcome.bars.any(bar => bar.verdict is not none) {
+    <DeadlineList drill={drill} outcome={outcome}/>
   }
   <section class="stack">
     <h2>"Timeline"</h2>

@@ -1,6 +1,7 @@
 // Phrases that several screens use.
 import locale
 import ../../share/steps { Step }
+import ../../src/deadlines { Verdict }
 import ../../src/debrief { HandedOver, Heading }
 import ../../src/overview { Discarded }
 import ../../src/plans { PlanView }
@@ -17,6 +18,13 @@ pub fn against_target(total: Int, target: Int) -> Text {
 
 expect against_target(90, 90) == "Exactly on the 90 s target"
 expect against_target(91, 90) == "1 s over the 90 s target"
+
+pub fn against_deadline(end: Int, verdict: Verdict) -> Text {
+  if end == verdict.deadline { return "Met exactly" }
+
+  side = if verdict.is_met { "Met" } else { "Missed" }
+  "{side} by {seconds((end - verdict.deadline).abs())}"
+}
 
 pub fn drill_title(heading: Heading) -> Text { "{heading.plan_name}, drill {heading.number}" }
 
