@@ -65,6 +65,30 @@ test "while a step is unreported, nobody can tell what anyone else's time is" wi
   })
 }
 
+// One of Bo's times is over his standard and makes Drive miss its deadline, and the other isn't.
+test "while a step is unreported, nobody can tell how the others would be judged" with scenarios {
+  set_time_limit(5m)
+  two_worlds.run(play, worlds => {
+    station = Station(has_standards: true)
+    station.set("Drive", none, 85)
+    finished = station.run([5, 33, 15, 33, 50, 10])
+    drill = station.run([5, 20, 22, 20, 60])
+    _ = worlds.secretly_either(
+      owner: station.bo,
+      outsiders: [copy station.olga, copy station.ann, anonymous()],
+      () => correcting(station, drill, 20, 19),
+      () => correcting(station, drill, 20, 37),
+    )
+
+    station.olga.send(Server.people.withdraw(invitee(station.olga, "dee")))
+    put_a_day_earlier(station.olga, drill)
+    crew = [0, 1, 0, 2, 2, 2].map(i => copy station.crew_ids[i])
+    station.olga.send(Server.drills.hand_over(drill, Seen.of(crew), [5], station.crew_ids[1]))
+    station.olga.send(signing_off(station.olga, finished))
+    _ = station.ann.send(Server.account.rename(Edit.of("ann", "Ann")))
+  })
+}
+
 fn put_a_day_earlier(officer: TestClient, drill: Str) {
   day = officer.send(Server.debrief.one(drill)).heading.held_on
   _ = officer.send(Server.drills.change_day(drill, Edit.of(day, day.plus_days(-1) else never)))

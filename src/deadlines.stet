@@ -10,6 +10,18 @@ pub fn is_met(step: Step, end: Int) -> Bool? {
   step.deadline.map(deadline => excess(end, deadline) == 0)
 }
 
+pub fn count_missed(steps: [Step], ends: [Int]) -> Int {
+  proved require ends.size == steps.size
+  claim result == misses(steps, ends)
+
+  var missed = 0
+  for place, step in steps {
+    if is_met(step, ends[place]) == false { missed += 1 }
+  }
+
+  missed
+}
+
 pub fn verdict_on(steps: [Step], seconds: [Seconds], actual: Timeline, place: Int) -> Verdict? {
   proved require is_in_order(steps) and is_timeline(steps, seconds, actual)
   proved require 0 <= place < steps.size
@@ -46,6 +58,10 @@ fn holds_up_any(steps: [Step], actual: Timeline, marked: [Bool], i: Int) -> Bool
 }
 
 // ## What the figures mean
+
+pub spec fn misses(steps: [Step], ends: [Int]) -> Int {
+  range_list(0, steps.size).count(place => steps[place].deadline is some(due) and ends[place] > due)
+}
 
 // Ending exactly on a deadline meets it.
 pub spec fn is_verdict(

@@ -1,6 +1,7 @@
 import calls { Edit }
 import test_tabs { BrowserTab, css }
 import server/scenarios { becomes_true }
+import ./losses { rows_in, totals_on }
 import ./main { play }
 import ./ordering { steps_from }
 import ./station { Station }
@@ -83,5 +84,43 @@ test "a deadline needs no standard, and is met by ending exactly on it" with tes
     tab = station.ann.open_tab("/drills/{station.run([5, 30, 12, 20, 50])}")
     expect deadlines_on(tab) == ["Drive: Due by 85 s, and ended at 85 s. Met exactly"]
     expect tab.count(css(".losses")) == 0
+  })
+}
+
+test "the log and the latest results count missed deadlines, even under the target" with test_tabs {
+  play(() => {
+    station = Station(has_standards: true)
+    _ = station.run([5, 25, 20, 20, 55, 10])
+    drill = station.run([5, 37, 22, 20, 48, 10])
+    tab = station.ann.open_tab(each("/drills", "/"))
+    expect tab.texts(css("main .badge")).sorted() == ["2 deadlines missed", "5 s over", "On target"]
+
+    _ = station.bo.send(Server.reports.correct(drill, 1, Edit.of(37, 27)))
+    tab.reload()
+    expect tab.texts(css("main .badge")).sorted() == ["1 deadline missed", "5 s under", "On target"]
+    expect tab.texts(css(":is(tbody tr, .results li):first-child .badge")).sorted()
+      == ["1 deadline missed", "5 s under"]
+  })
+}
+
+test "nothing is judged while a drill waits, even a deadline whose steps are all in"
+    with test_tabs {
+  play(() => {
+    station = Station(has_standards: true)
+    station.set("Drive", none, 85)
+    drill = station.run([5, 37, 22, 20, 60])
+    tab = each(station.olga, station.ann).open_tab("/")
+    for address in [Text("/"), "/drills", "/trends", "/drills/{drill}"] {
+      tab.visit(address)
+      shown = tab.screen().lower_ascii()
+      expect ["deadline", "standard", "missed", "met ", "lost", "s over"].filter(
+        it => shown.contains(it)
+      ) == []
+    }
+
+    station.cy.send(Server.reports.report(drill, 5, 10))
+    expect becomes_true(5s, () => totals_on(tab) == ["112 s", "100 s", "12 s"])
+    expect rows_in(tab, ".losses")
+      == ["Dress, 37 s, 25 s, 12 s, 12 s", "Doors, 22 s, 15 s, 7 s, 0 s"]
   })
 }

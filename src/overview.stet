@@ -1,6 +1,7 @@
 // Lists of drills, for the home screen and the log.
 import server/backend { User }
 import ./access
+import ./deadlines { count_missed, misses }
 import ./debrief { Heading, Part, is_total, parts_of, plan_name }
 import ./state { Discard, Drill, State }
 import ./timeline { Timeline, is_timeline }
@@ -10,7 +11,15 @@ pub type Status = waiting | complete | signed_off | discarded
 // Who discarded a drill and when, and whether every step had been reported.
 pub data Discarded { by: Text, at: Moment, was_complete: Bool }
 
-pub data ListedDrill { heading: Heading, status: Status, total: Int?, discarded: Discarded? = none }
+// `missed_deadlines` is 0 while there's no total.
+pub data ListedDrill {
+  heading: Heading,
+  status: Status,
+  total: Int?,
+  missed_deadlines: Int = 0,
+  discarded: Discarded? = none,
+}
+
 pub data WaitingDrill { heading: Heading, parts: List<Part> }
 pub data Home { waiting: List<WaitingDrill> = [], latest: List<ListedDrill> = [] }
 
@@ -30,9 +39,10 @@ pub fn timeline_of(db: State, id: Str, drill: Drill) -> Timeline? {
 
 fn ListedDrill.new(db: State, id: Str, drill: Drill) -> ListedDrill {
   proved require db.drills.row(id) == drill
-  claim result.heading.id == id and is_total(db, id, result.total) and result.discarded is none
+  claim result.heading.id == id and is_result(db, result) and result.discarded is none
 
-  total = timeline_of(db, id, drill)?.total
+  actual = timeline_of(db, id, drill)
+  total = actual?.total
   status: Status = if drill.sign_off is not none {
     :signed_off
   } else if total is none {
@@ -41,14 +51,14 @@ fn ListedDrill.new(db: State, id: Str, drill: Drill) -> ListedDrill {
     :complete
   }
 
-  ListedDrill { heading: Heading(db, id, drill), status, total }
+  missed_deadlines = actual.map(it => count_missed(drill.steps, it.ends)) else 0
+  ListedDrill { heading: Heading(db, id, drill), status, total, missed_deadlines }
 }
 
 // Both lists begin with the drill that was held last.
 export query home(user: User, db: State) -> Home {
-  claim succeeds and every listed in result.latest {
-    listed.total is not none and is_total(db, listed.heading.id, listed.total)
-  }
+  claim succeeds
+    and every listed in result.latest { listed.total is not none and is_result(db, listed) }
 
   unsigned = db.drills.all_by(it => it.unsigned_day).reversed().keys()
   Home {
@@ -66,9 +76,7 @@ pub fn waiting_drill(db: State, user: User, id: Str) -> WaitingDrill? {
 
 // This is none until then.
 pub fn result_of(db: State, id: Str) -> ListedDrill? {
-  claim if result is some(listed) {
-    listed.total is not none and is_total(db, listed.heading.id, listed.total)
-  }
+  claim if result is some(listed) { listed.total is not none and is_result(db, listed) }
 
   listed = ListedDrill(db, id, try db.drills.get(id))
   if listed.total is none { none } else { listed }
@@ -77,9 +85,7 @@ pub fn result_of(db: State, id: Str) -> ListedDrill? {
 fn latest_results(db: State, ids: [Text]) -> List<ListedDrill> {
   spec all = ids.map(id => result_of(db, id)).filter_map(it => it)
   claim identical(result, all[..min(all.size, latest_shown)])
-  claim every listed in result {
-    listed.total is not none and is_total(db, listed.heading.id, listed.total)
-  }
+  claim every listed in result { listed.total is not none and is_result(db, listed) }
 
   var latest = List<ListedDrill>()
   for at, id in ids {
@@ -97,7 +103,7 @@ fn latest_results(db: State, ids: [Text]) -> List<ListedDrill> {
 export query log(_: User, db: State) -> List<ListedDrill> {
   claim succeeds and every listed in result {
     if listed.discarded is none {
-      is_total(db, listed.heading.id, listed.total)
+      is_result(db, listed)
     } else {
       db.discards.row((listed.heading.plan_id, listed.heading.id)) is some(line)
         and is_line(line, listed)
@@ -165,10 +171,25 @@ fn discarded_drill(db: State, plan_id: Str, id: Str, line: Discard) -> ListedDri
   }
 }
 
+// It has the drill's total and how many of its own deadlines it missed, or neither while it waits.
+spec fn is_result(db: State, listed: ListedDrill) -> Bool {
+  id = listed.heading.id
+  is_total(db, id, listed.total)
+    and if listed.total is none {
+      listed.missed_deadlines == 0
+    } else {
+      db.drills.row(id) is some(drill) and any actual: Timeline {
+        is_timeline(drill.steps, access.saved_seconds(db, id), actual)
+          and listed.missed_deadlines == misses(drill.steps, actual.ends)
+      }
+    }
+}
+
 // It says what was saved at the discard, and has no total.
 spec fn is_line(line: Discard, listed: ListedDrill) -> Bool {
   listed.status is :discarded
     and listed.total is none
+    and listed.missed_deadlines == 0
     and listed.heading.number == line.number
     and listed.heading.held_on == line.held_on
     and listed.discarded

@@ -26,3 +26,9 @@ pub view TargetBadge(total: Int, target: Int?) {
     <span class="badge success">"On target"</span>
   }
 }
+
+pub view DeadlinesBadge(missed: Int) {
+  if missed > 0 {
+    <span class="badge danger">"{missed.with_noun("deadline", "deadlines")} missed"</span>
+  }
+}

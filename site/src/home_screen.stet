@@ -4,7 +4,7 @@ import locale
 import ../../src/account
 import ../../src/overview { ListedDrill, WaitingDrill }
 import ../../src/plans
-import ./drill_parts { TargetBadge, status_label }
+import ./drill_parts { DeadlinesBadge, TargetBadge, status_label }
 import ./layout { Shell }
 import ./my_steps { MySteps }
 import ./waiting { Handovers, ReportProgress }
@@ -95,6 +95,7 @@ view ResultRow(drill: ListedDrill) {
     <div>
       <a href="/drills/{drill.heading.id}">{words.drill_title(drill.heading)}</a>
       <small>"{locale.date(drill.heading.held_on)} · {status_label(drill.status)}"</small>
+      <DeadlinesBadge missed={drill.missed_deadlines}/>
     </div>
     <TargetBadge total={total} target={drill.heading.target}/>
     <b>{words.seconds(total)}</b>

@@ -4,7 +4,7 @@ import locale
 import time
 import extra/data_table { DataTable, FilterOption }
 import ../../src/overview { ListedDrill, Status }
-import ./drill_parts { StatusMark, TargetBadge, status_label }
+import ./drill_parts { DeadlinesBadge, StatusMark, TargetBadge, status_label }
 import ./layout { Shell }
 import ./words
 
@@ -17,12 +17,13 @@ data LogRow {
   discard_note: Text,
   total: Int?,
   target: Int?,
+  missed_deadlines: Int,
 }
 
 LogRow is fields.Fields
 
 fn LogRow.new(drill: ListedDrill) -> LogRow {
-  ListedDrill { heading, status, total, discarded } = drill
+  ListedDrill { heading, status, total, missed_deadlines, discarded } = drill
   LogRow {
     id: heading.id,
     plan: heading.plan_name,
@@ -32,6 +33,7 @@ fn LogRow.new(drill: ListedDrill) -> LogRow {
     discard_note: discarded.map(it => words.discard(it)) else "",
     total,
     target: heading.target,
+    missed_deadlines,
   }
 }
 
@@ -70,7 +72,10 @@ view LogScreen() at "/drills" in Shell {
           if row.status is :discarded { <small class="muted">{row.discard_note}</small> }
         </div>
         "total" => if row.total is some(total) { <b>{words.seconds(total)}</b> }
-        "target" => if row.total is some(total) { <TargetBadge total={total} target={row.target}/> }
+        "target" => if row.total is some(total) {
+          <TargetBadge total={total} target={row.target}/>
+          <DeadlinesBadge missed={row.missed_deadlines}/>
+        }
         else => "{@table.cell_text(row, field)}"
       }
     }
