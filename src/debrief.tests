@@ -56,6 +56,49 @@ test "bars, slack and the target are drawn to scale" with test_tabs {
   })
 }
 
+test "each deadline and the part of a bar that's over are drawn to scale, on a phone too"
+    with test_tabs {
+  play(() => {
+    station = Station(has_standards: true)
+    tab = station.olga.open_tab("/drills/{station.run([5, 37, 22, 20, 48, 10])}")
+    tab.resize(each(360, 1_280), 740)
+    expect drawn(tab, "li .over", 100) == [(30, 42), (20, 27)]
+    expect drawn(tab, "li .deadline", 100) == [(25, 25), (85, 85)]
+    expect tab.texts(css("li .note")) == [
+      "12 s over its standard",
+      "7 s over its standard",
+      "Missed its 25 s deadline",
+      "Missed its 85 s deadline",
+    ]
+  })
+}
+
+test "the timeline makes room for a late deadline, and points to a far one" with test_tabs {
+  play(() => {
+    station = Station()
+    station.set("Doors", none, 7_200)
+    station.set("Drive", none, 120)
+    tab = station.olga.open_tab("/drills/{station.run([5, 30, 12, 20, 50])}")
+    expect drawn(tab, "li .bar", 120)[4] == (35, 85)
+    expect drawn(tab, "li .deadline", 120).map(ends => ends.1) == [120, 120]
+    expect tab.texts(css("li:has(.is-beyond) .note")) == ["Met its 7,200 s deadline"]
+  })
+}
+
+test "a drill with no standards or deadlines shows nothing of them" with test_tabs {
+  play(() => {
+    station = Station()
+    drill = station.run([5, 60, 15, 20, 50])
+    station.set("Dress", 25, 30)
+    tab = station.olga.open_tab("/")
+    for address in [Text("/"), "/drills", "/trends", "/drills/{drill}"] {
+      tab.visit(address)
+      shown = tab.screen().lower_ascii()
+      expect ["deadline", "standard", "lost", "train"].filter(it => shown.contains(it)) == []
+    }
+  })
+}
+
 test "a tie highlights both chains, and a later correction shows" with test_tabs {
   play(() => {
     station = Station()

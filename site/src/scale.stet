@@ -3,10 +3,11 @@
 // The axis runs from 0 to `span`.
 pub data Scale { span: Int } where span >= 1
 
-// Leaves room for the target, unless that would squeeze the data into under half of the chart.
-pub fn Scale.fitting(longest: Int, target: Int?) -> Scale {
-  goal = target else 0
-  Scale { span: max(1, if goal <= 2 * longest { max(longest, goal) } else { longest }) }
+// Leaves room for the target and each deadline, unless that would squeeze the data into under half
+// of the chart.
+pub fn Scale.fitting(longest: Int, target: Int?, deadlines: List<Int> = []) -> Scale {
+  goal = (deadlines + [target else 0]).filter(it => it <= 2 * longest).max() else 0
+  Scale { span: max(1, max(longest, goal)) }
 }
 
 pub fn Scale.percent(self, seconds: Int) -> F64 {
@@ -22,5 +23,6 @@ pub fn Scale.ticks(self) -> List<Int> {
 
 expect Scale.fitting(85, 90).ticks() == [0, 15, 30, 45, 60, 75, 90]
 expect Scale.fitting(40, 90).span == 40
+expect Scale.fitting(40, 50, [81, 80, 10]).span == 80
 expect Scale.fitting(0, none).ticks() == [0, 1]
 expect Scale.fitting(216_000, 180).ticks().size <= 7

@@ -26,6 +26,24 @@ small, .axis, .legend { color: var(--muted-foreground); font-size: 0.8rem }
 .is-critical strong, .is-critical .took { font-weight: 650 }
 .is-critical .slack { color: var(--primary-text); font-weight: 650 }
 
+/* The stripes and the outline keep these clear on a bar of either color, and on paper. */
+.over {
+  min-width: 4px; border: 1px solid var(--foreground); border-radius: 0 3px 3px 0;
+  background: repeating-linear-gradient(45deg, var(--foreground) 0 2px, transparent 2px 5px);
+}
+.track > .deadline, .legend .deadline { width: 3px; background: var(--foreground); box-shadow: 0 0 0 1px var(--background) }
+.track > .deadline { inset-block: -0.2rem; translate: -50% }
+.deadline::before {
+  content: ""; position: absolute; top: -0.2rem; left: 50%; width: 0.7rem; height: 0.45rem; translate: -50%;
+  background: inherit; clip-path: polygon(0 0, 100% 0, 50% 100%);
+}
+.legend .deadline { position: relative; height: 0.9rem; margin-inline: 0.25rem }
+.track > .is-beyond, .legend .is-beyond { width: 0.6rem; clip-path: polygon(0 15%, 100% 50%, 0 85%) }
+.track > .is-beyond { translate: -100% }
+.is-beyond::before { display: none }
+.note { color: var(--foreground) }
+.note.is-missed { font-weight: 650 }
+
 svg {
   position: absolute; left: var(--label); height: 100%; overflow: visible;
   width: calc(100% - var(--label) - 2 * var(--figure) - var(--gutter));
@@ -49,6 +67,7 @@ i { print-color-adjust: exact }
   .lane { grid-template-columns: minmax(0, 1fr) 3rem 3rem; align-content: center; row-gap: 0.25rem }
   .track { grid-area: 2 / 1 / 3 / 4; height: 0.9rem }
   .track > .spare { inset-block: 0.15rem }
+  .track:has(.deadline) { margin-top: 0.3rem }
   .took { grid-column: 2 }
   .took, .slack { margin-inline-end: -2px; padding-inline-end: 0.4rem; background: var(--background) }
   .axis { height: 3rem }

@@ -10,7 +10,9 @@ pub fn timeline_order(outcome: Outcome) -> List<Int> {
 
 pub view TimelineChart(drill: DrillView, outcome: Outcome) {
   live bars = outcome.bars
-  live scale = Scale.fitting(outcome.total, drill.heading.target)
+  live overs = outcome.losses?.overruns.map(it => it?.over else 0) else @bars.map(_ => 0)
+  live deadlines = @bars.filter_map(bar => bar.verdict?.deadline)
+  live scale = Scale.fitting(outcome.total, drill.heading.target, @deadlines)
   live places = timeline_order(outcome)
 
   <div class="timeline">
@@ -25,7 +27,7 @@ pub view TimelineChart(drill: DrillView, outcome: Outcome) {
       <Backdrop drill={drill} bars={@bars} places={@places} scale={@scale}/>
       <ol aria-label="Timeline">
         for place in @places {
-          <Lane part={drill.parts[place]} bar={@bars[place]} scale={@scale}/>
+          <Lane part={drill.parts[place]} bar={@bars[place]} over={@overs[place]} scale={@scale}/>
         }
       </ol>
     </div>
@@ -33,6 +35,11 @@ pub view TimelineChart(drill: DrillView, outcome: Outcome) {
       <span><i class="bar is-critical"></i>"Held everyone up"</span>
       <span><i class="bar"></i>"Had slack"</span>
       <span><i class="spare"></i>"Could have run this late"</span>
+      if @overs.any(over => over > 0) { <span><i class="over"></i>"Over its standard"</span> }
+      if not @deadlines.is_empty() { <span><i class="deadline"></i>"Deadline"</span> }
+      if @deadlines.any(deadline => deadline > @scale.span) {
+        <span><i class="deadline is-beyond"></i>"Deadline beyond the chart"</span>
+      }
       if drill.heading.target is some(target) and target <= @scale.span {
         <span><i class="target-key"></i>"Target"</span>
       }
@@ -40,7 +47,7 @@ pub view TimelineChart(drill: DrillView, outcome: Outcome) {
   </div>
 }
 
-view Lane(part: Part, bar: Bar, scale: Scale) {
+view Lane(part: Part, bar: Bar, over: Int, scale: Scale) {
   took = bar.end - bar.start
 
   <li class="lane" class.is-critical={bar.slack == 0}>
@@ -50,6 +57,14 @@ view Lane(part: Part, bar: Bar, scale: Scale) {
         "{part.person} · " <span>"{bar.start}–{words.seconds(bar.end)}"</span>
         if bar.first_shown is some(was) { " · " <em>"was {words.seconds(was)}"</em> }
       </small>
+      if over > 0 {
+        <small class="note">"{words.seconds(over)} over its standard"</small>
+      }
+      if bar.verdict is some(verdict) {
+        <small class="note" class.is-missed={not verdict.is_met}>
+          "{if verdict.is_met { "Met" } else { "Missed" }} its {words.seconds(verdict.deadline)} deadline"
+        </small>
+      }
       if part.handed_over is some(names) { <small>{words.handover(names)}</small> }
     </div>
     <div class="track" aria-hidden="true">
@@ -63,6 +78,20 @@ view Lane(part: Part, bar: Bar, scale: Scale) {
         style.left="{scale.percent(bar.start)}%"
         style.width="{scale.percent(took)}%"
       ></i>
+      if over > 0 {
+        <i
+          class="over"
+          style.right="{scale.percent(scale.span - bar.end)}%"
+          style.width="{scale.percent(over)}%"
+        ></i>
+      }
+      if bar.verdict is some(verdict) {
+        <i
+          class="deadline"
+          class.is-beyond={verdict.deadline > scale.span}
+          style.left="{scale.percent(min(verdict.deadline, scale.span))}%"
+        ></i>
+      }
     </div>
     <span class="sr-only">"Took"</span>
     <span class="took">{words.seconds(took)}</span>
