@@ -128,7 +128,7 @@ pub fn is_hidden_in_trends(
   prove every id: Text {
     identical(trends.finished_drill(db, id), trends.finished_drill(other, id))
   } by {
-    if db.drills.row(id) is some(drill) { same_timeline(db, other, user, id, drill) }
+    same_reports(db, other, user, id)
   }
 
   prove every plan: Text {

@@ -1,10 +1,24 @@
 // Sums up how one step went over several drills.
+import ./losses { Overrun }
 
-// How a step went in one drill. With no slack, it held everyone up.
-pub data Sample { seconds: Int, slack: Int }
+// How a step went in one drill. With no slack, it held everyone up. The last two are none if that
+// drill gave it no standard, or no deadline.
+pub data Sample { seconds: Int, slack: Int, overrun: Overrun? = none, met_deadline: Bool? = none }
 
-// The figures for slack cover only the drills in which the step had some.
-pub data Tally { drills: Int, held_up: Int, mean_seconds: Int, mean_slack: Int?, least_slack: Int? }
+// The figures for slack cover only the drills in which the step had some. `with_standard` and
+// `with_deadline` count the drills that gave it one, and `cost` is the sum of its costs.
+pub data Tally {
+  drills: Int,
+  held_up: Int,
+  mean_seconds: Int,
+  mean_slack: Int?,
+  least_slack: Int?,
+  with_standard: Int = 0,
+  times_over: Int = 0,
+  cost: Int = 0,
+  with_deadline: Int = 0,
+  deadlines_met: Int = 0,
+}
 
 pub fn tally(samples: [Sample]) -> Tally {
   require not samples.is_empty()
@@ -17,6 +31,11 @@ pub fn tally(samples: [Sample]) -> Tally {
     mean_seconds: mean(samples.map(sample => sample.seconds)) else never,
     mean_slack: mean(slacks),
     least_slack: slacks.min(),
+    with_standard: samples.count(sample => sample.overrun is not none),
+    times_over: samples.count(sample => sample.overrun is some(it) and it.over > 0),
+    cost: samples.sum(sample => sample.overrun?.cost else 0),
+    with_deadline: samples.count(sample => sample.met_deadline is not none),
+    deadlines_met: samples.count(sample => sample.met_deadline == true),
   }
 }
 
@@ -35,6 +54,11 @@ pub spec fn is_tally(samples: [Sample], figures: Tally) -> Bool {
     and is_mean(samples.map(sample => sample.seconds), figures.mean_seconds)
     and is_mean(spare, figures.mean_slack)
     and is_least(spare, figures.least_slack)
+    and figures.with_standard == samples.count(sample => sample.overrun is not none)
+    and figures.times_over == samples.count(sample => (sample.overrun?.over else 0) > 0)
+    and figures.cost == samples.sum(sample => sample.overrun?.cost else 0)
+    and figures.with_deadline == samples.count(sample => sample.met_deadline is not none)
+    and figures.deadlines_met == samples.count(sample => sample.met_deadline == true)
 }
 
 pub spec fn is_mean(numbers: [Int], figure: Int?) -> Bool {

@@ -2,8 +2,9 @@
 import server/backend { User }
 import ../share/steps { Step }
 import ./access { is_complete, saved_seconds }
+import ./deadlines
 import ./debrief { Heading, is_total }
-import ./overview { timeline_of }
+import ./losses { Losses, are_losses, losses_of }
 import ./state { State }
 import ./tally { Sample, Tally, is_mean, is_tally }
 import ./timeline { Timeline, is_timeline }
@@ -31,7 +32,7 @@ pub data Trends {
   steps: List<StepTrend>,
 }
 
-pub data Finished { heading: Heading, steps: List<Step>, timeline: Timeline }
+pub data Finished { heading: Heading, steps: List<Step>, timeline: Timeline, losses: Losses? }
 
 // With no `plan_id`, or one that's gone, this takes the plan of the drill that was held last. It's
 // none if there are no drills either.
@@ -147,8 +148,14 @@ pub fn finished_drill(db: State, id: Str) -> Finished? {
   claim if result is some(found) { found.heading.id == id and is_as_saved(db, found) }
 
   drill = try db.drills.get(id)
-  timeline = try timeline_of(db, id, drill)
-  Finished { heading: Heading(db, id, drill), steps: drill.steps, timeline }
+  seconds = (try access.all_reports(db, id)).map(report => report.seconds)
+  actual = timeline.assemble(drill.steps, seconds)
+  Finished {
+    heading: Heading(db, id, drill),
+    steps: drill.steps,
+    timeline: actual,
+    losses: losses_of(drill.steps, seconds, actual),
+  }
 }
 
 fn step_trends(planned: [Step], finished: [Finished]) -> List<StepTrend> {
@@ -194,7 +201,12 @@ fn trend_of(step: Step, finished: [Finished], planned: [Step]) -> StepTrend? {
 fn sample_of(drill: Finished, step_id: Int) -> Sample? {
   place = try drill.steps.find_where(step => step.id == step_id)
   Timeline { starts, ends, slacks, .. } = drill.timeline
-  Sample { seconds: ends[place] - starts[place], slack: slacks[place] }
+  Sample {
+    seconds: ends[place] - starts[place],
+    slack: slacks[place],
+    overrun: if drill.losses is some(found) { found.overruns[place] } else { none },
+    met_deadline: deadlines.is_met(drill.steps[place], ends[place]),
+  }
 }
 
 // ## What the trends have to say
@@ -224,6 +236,13 @@ spec fn is_as_saved(db: State, drill: Finished) -> Bool {
     and db.drills.row(id)?.target == drill.heading.target
     and is_total(db, id, drill.timeline.total)
     and is_timeline(drill.steps, saved_seconds(db, id), drill.timeline)
+    and are_losses(
+      drill.steps,
+      saved_seconds(db, id),
+      drill.timeline.total,
+      drill.timeline.slacks,
+      drill.losses,
+    )
 }
 
 spec fn steps_of(db: State, id: Str) -> [Step] { db.drills.row(id)?.steps else [] }
@@ -234,13 +253,20 @@ spec fn is_trend(db: State, ids: [Text], trend: StepTrend) -> Bool {
     and is_tally(trend.samples.filter_map(sample => sample), trend.tally)
 }
 
-// It has the time that was saved for the step, and the step's slack in that drill's timeline.
+// It has the time that was saved for the step, and the step's slack in that drill's timeline. It's
+// judged by that drill's own standards and deadline.
 spec fn is_sample(db: State, id: Str, step_id: Int, sample: Sample?) -> Bool {
   (steps, seconds) = (steps_of(db, id), saved_seconds(db, id))
   taken = sample else return every step in steps { step.id != step_id }
   any place in 0..steps.size {
     steps[place].id == step_id and seconds[place] == taken.seconds and any timeline: Timeline {
-      is_timeline(steps, seconds, timeline) and timeline.slacks[place] == taken.slack
+      is_timeline(steps, seconds, timeline)
+        and timeline.slacks[place] == taken.slack
+        and taken.met_deadline == steps[place].deadline.map(due => timeline.ends[place] <= due)
+        and any losses: Losses? {
+          are_losses(steps, seconds, timeline.total, timeline.slacks, losses)
+            and taken.overrun == if losses is some(found) { found.overruns[place] } else { none }
+        }
     }
   }
 }

@@ -1,9 +1,11 @@
 import calls { Edit, Seen }
 import test_tabs { BrowserTab, css }
-import server/scenarios
+import server/scenarios { kill, start }
+import ./deadlines { deadlines_on }
+import ./losses { rows_in, totals_on }
 import ./main { play }
 import ./plan_steps { StepDetails }
-import ./station { Station, add_crash_plan, starting }
+import ./station { Station, add_crash_plan, signing_off, starting }
 import ./plans { PlanDetails }
 import ./state { Target }
 import ./reports
@@ -183,5 +185,100 @@ test "each drill is judged against the target that it began with, if it had one"
     expect tab.texts(css(".stats dd")) == ["4", "85 s", "85 s", "2 of 3"]
     expect tab.count(css(".totals .target")) == 3
     expect [1, 2, 3, 4].map(n => tab.count(css(".totals .is-over:nth-child({n})"))) == [0, 1, 0, 0]
+  })
+}
+
+// ## Standards and deadlines
+
+fn deadline_trends(tab: BrowserTab) -> List<Text> {
+  tab.texts(css(".deadlines li > *")).chunks(2).map(it => it.join(": "))
+}
+
+test "each drill is judged by its own figures, whatever happens to the plan" with test_tabs {
+  set_time_limit(2m)
+  play(() => {
+    station = Station(has_standards: true)
+    (olga, first) = (station.olga, station.start())
+    station.set("Dress", 40)
+    station.set("Drive", 50, 90)
+    second = station.start()
+    for drill in [first, second] { station.report(drill, [5, 37, 22, 20, 48, 10]) }
+
+    tab = station.ann.open_tab("/")
+    doors = "Doors: Due by 25 s, and ended at 27 s. Decided by “Alarm” and “Doors”. Missed by 2 s"
+    for stage in ["finished", "restarted", "removed"] {
+      if stage == "restarted" {
+        olga.send(signing_off(olga, first))
+        kill()
+        start([])
+      } else if stage == "removed" {
+        olga.send(Server.plan_steps.remove(station.plan, Seen.of(station.step("Doors"))))
+      }
+
+      tab.visit("/drills/{first}")
+      expect totals_on(tab) == ["100 s", "88 s", "12 s"]
+      expect rows_in(tab, ".losses")
+        == ["Dress, 37 s, 25 s, 12 s, 12 s", "Doors, 22 s, 15 s, 7 s, 0 s"]
+      expect deadlines_on(tab) == [
+        doors,
+        "Drive: Due by 85 s, and ended at 90 s. Decided by “Alarm”, “Dress”, and “Drive”. Missed by 5 s",
+      ]
+
+      tab.visit("/drills/{second}")
+      expect totals_on(tab) == ["100 s", "100 s", "0 s"]
+      expect rows_in(tab, ".losses") == ["Doors, 22 s, 15 s, 7 s, 0 s"]
+      expect deadlines_on(tab) == [doors, "Drive: Due by 90 s, and ended at 90 s. Met exactly"]
+
+      tab.visit("/trends")
+      name = if stage == "removed" { "Doors Removed" } else { "Doors" }
+      expect rows_in(tab, ".training") == ["Dress, 1 of 2, 12 s", "{name}, 2 of 2, 0 s"]
+      expect deadline_trends(tab) == ["Drive: Met in 1 of 2", "{name}: Met in 0 of 2"]
+    }
+
+    next = olga.send(Server.debrief.one(station.start())).steps
+    expect next.filter(step => step.deadline is not none).map(step => Text(step.name)) == ["Drive"]
+  })
+}
+
+test "what to train comes first, and counts just the drills that gave a standard" with test_tabs {
+  play(() => {
+    station = Station(has_standards: true)
+    planned = station.olga.send(Server.plans.one(station.plan)).steps
+    for step in planned { station.set(step.name, none) }
+    first = station.run([5, 60, 15, 20, 50, 10])
+    for step in planned { station.set(step.name, step.standard, step.deadline) }
+    _ = station.run([5, 37, 22, 20, 48, 10])
+    _ = station.run([5, 33, 15, 33, 50, 10])
+    _ = station.run([4, 30, 15, 40, 50, 13])
+    _ = station.run([99, 99, 99, 99, 99])
+
+    tab = station.ann.open_tab("/drills/{first}")
+    expect totals_on(tab) == ["125 s"] and tab.count(css(".deadlines, .deadline, .over")) == 0
+
+    tab.visit("/trends")
+    expect tab.texts(css("main :is(h2, dt)"))[..2] == ["What to train", "Drills"]
+    expect tab.texts(css(".stats dd"))[0] == "4"
+    expect rows_in(tab, ".training")
+      == ["Truck, 2 of 3, 26 s", "Dress, 3 of 3, 25 s", "Foam, 1 of 3, 3 s", "Doors, 1 of 3, 0 s"]
+    expect deadline_trends(tab) == ["Drive: Met in 0 of 3", "Doors: Met in 2 of 3"]
+  })
+}
+
+test "steps of equal cost go by times over, and then as the table of steps has them"
+    with test_tabs {
+  play(() => {
+    station = Station(has_standards: true)
+    _ = station.run([5, 25, 15, 20, 50, 10])
+    tab = station.ann.open_tab("/trends")
+    expect tab.is_visible("No step was over its standard in these drills.")
+
+    // Neither costs anything, and Truck has less slack, so the table has it before Doors.
+    _ = station.run([5, 25, 16, 21, 50, 10])
+    tab.reload()
+    expect rows_in(tab, ".training") == ["Truck, 1 of 2, 0 s", "Doors, 1 of 2, 0 s"]
+
+    _ = station.run([5, 25, 16, 20, 50, 10])
+    tab.reload()
+    expect rows_in(tab, ".training") == ["Doors, 2 of 3, 0 s", "Truck, 1 of 3, 0 s"]
   })
 }

@@ -51,9 +51,7 @@ pub view StepTrends(shown: Trends) {
     view cell(row, field) {
       step = shown.steps.first_where(it => it.id == row.id) else return
       match field {
-        "name" => <span>
-          {step.name} if not step.is_in_plan { " " <span class="badge">"Removed"</span> }
-        </span>
+        "name" => <StepName step={step}/>
         "history" => <History samples={step.samples}/>
         "held_up" => <span class.held-up={row.held_up > 0}>
           "{row.held_up} of {step.tally.drills}"
@@ -67,6 +65,12 @@ pub view StepTrends(shown: Trends) {
   <p class="muted">
     "Each square is a drill, from the earliest, and is orange if the step held everyone up. The figures for slack cover the other drills."
   </p>
+}
+
+pub view StepName(step: StepTrend) {
+  <span>
+    {step.name} if not step.is_in_plan { " " <span class="badge">"Removed"</span> }
+  </span>
 }
 
 view History(samples: [Sample?]) {

@@ -5,6 +5,7 @@ import ../../src/trends { DrillCount, Trends }
 import ./layout { Shell }
 import ./step_trends { StepTrends }
 import ./totals_chart { TotalsChart }
+import ./training { DeadlineTrends, WhatToTrain }
 import ./words
 
 view TrendsScreen(edit plan: Text = "", edit last: DrillCount = 10) at "/trends" in Shell {
@@ -30,7 +31,11 @@ view TrendsScreen(edit plan: Text = "", edit last: DrillCount = 10) at "/trends"
     }
   </header>
   if @found is some(shown) and not shown.drills.is_empty() {
+    if shown.steps.any(step => step.tally.with_standard > 0) { <WhatToTrain steps={shown.steps}/> }
     <Summary shown={shown}/>
+    if shown.steps.any(step => step.tally.with_deadline > 0) {
+      <DeadlineTrends steps={shown.steps}/>
+    }
     <section class="stack"><h2>"Step by step"</h2><StepTrends shown={shown}/></section>
     <section class="stack"><h2>"Totals, in seconds"</h2><TotalsChart shown={shown}/></section>
   } else {

@@ -1,0 +1,1 @@
+li > b { white-space: nowrap }
