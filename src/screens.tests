@@ -37,6 +37,17 @@ fn lengthen_names(station: Station, word: Str) {
   }
 }
 
+// Gives every step a standard that's far too short or too long, and a deadline likewise.
+fn give_extreme_figures(station: Station) {
+  for step in station.olga.send(Server.plans.one(station.plan)).steps {
+    if step.id % 2 == 0 {
+      station.set(step.name, 3_600, 7_200)
+    } else {
+      station.set(step.name, 1, 1)
+    }
+  }
+}
+
 fn addresses(station: Station, done: Str, open: Str) -> List<Text> {
   [
     "/drills/{done}",
@@ -59,6 +70,7 @@ test "the longest names and times are never cut off, and widen no screen" with t
   play(() => {
     station = Station()
     lengthen_names(station, each("Montgomery ", "W"))
+    if each(false, true) { give_extreme_figures(station) }
     (done, open) = (station.run([3_600, 3_600, 0, 3_600]), station.run([5]))
     for drill in [done, open] { station.olga.send(handing_over(station, drill, [4], 1)) }
     station.bo.send(Server.reports.report(done, 4, 3_600))
@@ -87,6 +99,7 @@ test "no control covers another" with test_tabs {
   play(() => {
     // The officer has every step, and so is offered every control.
     station = Station()
+    if each(false, true) { give_extreme_figures(station) }
     (omar, omar_id) = invited("omar", :officer)
     [done, open] = [5, 1].map(reported => {
       drill = omar.send(starting(omar, station.plan, List.filled(3, omar_id)))

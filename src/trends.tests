@@ -256,7 +256,7 @@ test "what to train comes first, and counts just the drills that gave a standard
     expect totals_on(tab) == ["125 s"] and tab.count(css(".deadlines, .deadline, .over")) == 0
 
     tab.visit("/trends")
-    expect tab.texts(css("main :is(h2, dt)"))[..2] == ["What to train", "Drills"]
+    expect tab.texts(css("main :is(h2, dt)"))[..3] == ["What to train", "Overall", "Drills"]
     expect tab.texts(css(".stats dd"))[0] == "4"
     expect rows_in(tab, ".training")
       == ["Truck, 2 of 3, 26 s", "Dress, 3 of 3, 25 s", "Foam, 1 of 3, 3 s", "Doors, 1 of 3, 0 s"]

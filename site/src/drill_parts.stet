@@ -29,6 +29,6 @@ pub view TargetBadge(total: Int, target: Int?) {
 
 pub view DeadlinesBadge(missed: Int) {
   if missed > 0 {
-    <span class="badge danger">"{missed.with_noun("deadline", "deadlines")} missed"</span>
+    <span class="badge danger missed">"{missed.with_noun("deadline", "deadlines")} missed"</span>
   }
 }

@@ -74,6 +74,7 @@ view LogScreen() at "/drills" in Shell {
         "total" => if row.total is some(total) { <b>{words.seconds(total)}</b> }
         "target" => if row.total is some(total) {
           <TargetBadge total={total} target={row.target}/>
+          if row.target is not none and row.missed_deadlines > 0 { <br/> }
           <DeadlinesBadge missed={row.missed_deadlines}/>
         }
         else => "{@table.cell_text(row, field)}"

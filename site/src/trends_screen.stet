@@ -31,8 +31,12 @@ view TrendsScreen(edit plan: Text = "", edit last: DrillCount = 10) at "/trends"
     }
   </header>
   if @found is some(shown) and not shown.drills.is_empty() {
-    if shown.steps.any(step => step.tally.with_standard > 0) { <WhatToTrain steps={shown.steps}/> }
-    <Summary shown={shown}/>
+    if shown.steps.any(step => step.tally.with_standard > 0) {
+      <WhatToTrain steps={shown.steps}/>
+      <section class="stack"><h2>"Overall"</h2><Summary shown={shown}/></section>
+    } else {
+      <Summary shown={shown}/>
+    }
     if shown.steps.any(step => step.tally.with_deadline > 0) {
       <DeadlineTrends steps={shown.steps}/>
     }

@@ -1,0 +1,1 @@
+.missed { height: auto; margin-block: 0.25rem; white-space: normal }
