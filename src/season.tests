@@ -4,10 +4,11 @@ import calls { Edit, Seen }
 import random { Rng }
 import time
 import server/scenarios
-import ../share/steps { Step }
+import ../share/steps { Deadline, Standard, Step }
 import ./main { play }
 import ./plan_steps { StepDetails }
 import ./station { Station, signing_off, starting }
+import ./tally { Tally }
 import ./debrief
 import ./drills
 import ./overview
@@ -42,6 +43,26 @@ fn Run.total(self, late_id: Int = 0) -> Int? {
   if @is_finished() { @steps.map(step => @end_of(step.id, late_id)).max() } else { none }
 }
 
+fn Run.over(self, place: Int) -> Int {
+  max(0, (@times[place] else never) - (@steps[place].standard else return 0))
+}
+
+fn Run.cost(self, place: Int) -> Int {
+  total = @total() else never
+  var ideal = copy self, slower = copy self, slack = -1
+  for i, seconds in @times { ideal.times[i] = (seconds else never) - @over(i) }
+  while slower.total() == total {
+    slack += 1
+    slower.times[place] = (@times[place] else never) + slack + 1
+  }
+
+  max(0, min(@over(place), total - (ideal.total() else never) - slack))
+}
+
+fn Run.has_missed(self, step: Step) -> Bool {
+  @is_finished() and step.deadline is some(deadline) and @end_of(step.id, 0) > deadline
+}
+
 const positions: [Str] = ["Watch", "Rescuer", "Driver"]
 
 fn february(day: Int) -> time.Date { time.Date.of(2027, 2, day) else never }
@@ -68,6 +89,16 @@ fn change_plan(station: Station, edit rng: Rng, name: Text) {
   position = positions[rng.below(3)]
   _ = olga.send(Server.plan_steps.add(plan, StepDetails { name, position, after }))
   olga.send(Server.plan_steps.remove(plan, Seen.of(steps[rng.below(steps.size)])))
+}
+
+// Sets, changes or clears the standard and the deadline of one of the plan's steps.
+fn change_figures(station: Station, edit rng: Rng) {
+  steps = station.olga.send(Server.plans.one(station.plan)).steps
+  station.set(
+    steps[rng.below(steps.size)].name,
+    Standard.of(rng.below(4)),
+    Deadline.of(rng.below(8)),
+  )
 }
 
 // Reports, corrects or hands over each step, and may then change the day or sign the drill off.
@@ -118,6 +149,11 @@ fn compare(station: Station, runs: [Run], discarded: [Run]) {
   expect station.ann.send(Server.overview.home()).waiting.map(it => it.heading.number)
     == latest_first.filter(run => not run.is_finished()).map(run => run.number)
 
+  expect station.ann.send(Server.overview.log())
+      .filter(it => it.discarded is none)
+      .map(it => it.missed_deadlines)
+    == latest_first.map(run => run.steps.count(step => run.has_missed(step)))
+
   finished = latest_first.filter(run => run.is_finished())
   counted = finished[..min(finished.size, 10)].reversed()
   shown = station.ann.send(Server.trends.of_plan(station.plan, 10)) else never
@@ -133,6 +169,29 @@ fn compare(station: Station, runs: [Run], discarded: [Run]) {
 
   expect shown.steps.map(it => (it.id, it.tally.held_up)).sorted()
     == held_up.map((id, count) => (id, count)).sorted()
+
+  for trend in shown.steps {
+    var model = Tally {
+      ..trend.tally,
+      with_standard: 0,
+      times_over: 0,
+      cost: 0,
+      with_deadline: 0,
+      deadlines_met: 0,
+    }
+
+    for run in counted {
+      place = run.steps.find_where(step => step.id == trend.id) else continue
+      step = run.steps[place]
+      if step.standard is not none { model.with_standard += 1 }
+      if run.over(place) > 0 { model.times_over += 1 }
+      model.cost += run.cost(place)
+      if step.deadline is not none { model.with_deadline += 1 }
+      if step.deadline is not none and not run.has_missed(step) { model.deadlines_met += 1 }
+    }
+
+    expect trend.tally == model
+  }
 }
 
 test "a season of drills is accepted, and is shown as a plain model has it" {
@@ -140,7 +199,9 @@ test "a season of drills is accepted, and is shown as a plain model has it" {
   play(() => {
     station = Station()
     var rng = random.new(each(1, 2, 3)), runs = List<Run>(), discarded = List<Run>()
+    var figures_rng = random.new(4)
     for number in 1..=30 {
+      change_figures(station, edit figures_rng)
       if rng.below(3) == 0 { change_plan(station, edit rng, "Step {number}") }
       runs.push(begin(station, edit rng, number))
       for edit run in runs {

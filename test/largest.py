@@ -1,7 +1,8 @@
 #!/usr/bin/env python3
 """Runs the largest plan through the built server: 60 steps of an hour, each waiting for all
 before it, in as many drills as the trends can show. It then restarts the server and reads them.
-Every step of the last is handed over from a different person, and as many drills are discarded."""
+Every step of the last is handed over from a different person, and as many drills are discarded.
+Every step is as far over its standard as it can be, and misses its deadline."""
 import contextlib
 import http.client
 import json
@@ -73,7 +74,9 @@ def add_plan(admin):
     plan = admin.call("plans/add", details={"name": "Largest", "target": 180})
     for number in range(1, STEPS + 1):
         step = {"name": f"Step {number}", "position": f"{number}", "after": list(range(1, number))}
-        admin.call("plan_steps/add", plan_id=plan, details=step)
+        admin.call("plan_steps/add", plan_id=plan, details=step | {"standard": 1, "deadline": 1})
+    forecast = admin.timed("plans/one", id=plan)["forecast"]
+    assert forecast["total"] == STEPS and forecast["past_deadlines"] == list(range(STEPS))
     return plan
 
 
@@ -121,9 +124,18 @@ with tempfile.TemporaryDirectory() as scratch:
         shown = admin.timed("debrief/one", id=drill)
         outcome = shown["outcome"]
         assert outcome["total"] == STEPS * SECONDS and outcome["chain"] == list(range(STEPS))
+        assert outcome["losses"]["lost"] == STEPS * (SECONDS - 1)
+        deciders = [bar["verdict"]["decided_by"] for bar in outcome["bars"]]
+        assert deciders == [list(range(place + 1)) for place in range(STEPS)]
         marks = [part["handed_over"] for part in shown["parts"]]
         assert marks == [{"from": name, "by": "Admin"} for name in NAMES]
         trends = admin.timed("trends/of_plan", plan_id=plan, count=DRILLS)
         assert [step["tally"]["held_up"] for step in trends["steps"]] == [DRILLS] * STEPS
-        totals = [row.get("total") for row in admin.timed("overview/log")]
+        costs = [step["tally"]["cost"] for step in trends["steps"]]
+        assert costs == [DRILLS * (SECONDS - 1)] * STEPS
+        latest = admin.timed("overview/home")["latest"]
+        assert [row["missed_deadlines"] for row in latest] == [STEPS] * 5
+        log = admin.timed("overview/log")
+        assert sum(row["missed_deadlines"] for row in log) == DRILLS * STEPS
+        totals = [row.get("total") for row in log]
         assert totals == [STEPS * SECONDS] + [None] * DRILLS + [STEPS * SECONDS] * (DRILLS - 1)
