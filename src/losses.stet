@@ -1,6 +1,8 @@
 // Where a finished drill lost its seconds, against the standards that it began with.
 import ../share/steps { Seconds, Step, is_in_order }
-import ./timeline { Timeline, excess, is_longest, is_timeline }
+import ./timeline {
+  Timeline, excess, fits_after, fits_before, is_longest, is_timeline, length, total_is_longest,
+}
 
 // How far a step exceeded its standard, which may be 0, and what that cost the drill.
 pub data Overrun { over: Int, cost: Int }
@@ -18,14 +20,22 @@ pub fn losses_of(steps: [Step], seconds: [Seconds], actual: Timeline) -> Losses?
 
   overs = List.filled_by(steps.size, place => excess(seconds[place], steps[place].standard))
   trimmed = List.filled_by(steps.size, place => Seconds(seconds[place] - overs[place]))
-  total_at_standard = timeline.assemble(steps, trimmed).total
-  lost = actual.total - total_at_standard
+  prove trimmed == at_standard(steps, seconds)
+  ideal = timeline.assemble(steps, trimmed)
+  lost = actual.total - ideal.total
   overruns = List.filled_by(steps.size, place => steps[place].standard.map(_ => Overrun {
     over: overs[place],
     cost: (lost - actual.slacks[place]).clamp(0, overs[place]),
   }))
 
-  Losses { total_at_standard, lost, overruns }
+  proof loss_has_a_cause(steps, seconds, actual, trimmed, ideal)
+  prove every place in 0..steps.size {
+    if lost > 0 and trimmed[place] < seconds[place] and actual.slacks[place] == 0 {
+      (overruns[place]?.cost else 0) > 0
+    }
+  }
+
+  Losses { total_at_standard: ideal.total, lost, overruns }
 }
 
 // ## What the figures mean
@@ -37,6 +47,11 @@ pub spec fn are_losses(
   slacks: [Int],
   losses: Losses?,
 ) -> Bool {
+  opaque
+
+  claim if result and losses is some(found) { found.overruns.size == steps.size }
+
+  if seconds.size != steps.size or slacks.size != steps.size { return false }
   has_standard = any step in steps { step.standard is not none }
   Losses { total_at_standard, lost, overruns } = losses else return not has_standard
   has_standard
@@ -50,6 +65,9 @@ pub spec fn are_losses(
 
 // Each step that was over takes its standard, and the others what they really took.
 spec fn at_standard(steps: [Step], seconds: [Seconds]) -> [Seconds] {
+  require seconds.size == steps.size
+  claim result.size == steps.size
+
   range_list(0, steps.size).map(place => {
     if steps[place].standard is some(standard) and standard < seconds[place] {
       Seconds(standard)
@@ -74,4 +92,34 @@ pub spec fn is_fair(losses: Losses) -> Bool {
     and every overrun in losses.overruns {
       if overrun is some(it) { 0 <= it.cost <= it.over and it.cost <= losses.lost }
     }
+}
+
+// Trimming some steps never adds to the total, and only takes from it if one of them had no slack.
+proof fn loss_has_a_cause(
+  steps: [Step],
+  seconds: [Seconds],
+  actual: Timeline,
+  trimmed: [Seconds],
+  ideal: Timeline,
+) {
+  require is_in_order(steps)
+    and is_timeline(steps, seconds, actual)
+    and is_timeline(steps, trimmed, ideal)
+  require every place in 0..steps.size { trimmed[place] <= seconds[place] }
+  claim ideal.total <= actual.total
+  claim ideal.total == actual.total or any place in 0..steps.size {
+    trimmed[place] < seconds[place] and actual.slacks[place] == 0
+  }
+
+  total_is_longest(steps, seconds, actual)
+  total_is_longest(steps, trimmed, ideal)
+  sum_le(ideal.chain, place => trimmed[place], place => seconds[place])
+  prove length(trimmed, ideal.chain) <= length(seconds, ideal.chain)
+  if actual.chain.find_where(place => trimmed[place] < seconds[place]) is some(k) {
+    fits_before(steps, seconds, actual, actual.chain, k)
+    fits_after(steps, seconds, actual, actual.chain, k)
+    prove actual.slacks[actual.chain[k]] == 0
+  } else {
+    prove length(trimmed, actual.chain) == length(seconds, actual.chain)
+  }
 }

@@ -120,7 +120,7 @@ pub proof fn no_chain_is_overlooked(steps: [Step], seconds: [Seconds], chain: [I
   fits_after(steps, seconds, timeline, chain, k)
 }
 
-proof fn total_is_longest(steps: [Step], seconds: [Seconds], timeline: Timeline) {
+pub proof fn total_is_longest(steps: [Step], seconds: [Seconds], timeline: Timeline) {
   require is_timeline(steps, seconds, timeline)
   claim is_longest(steps, seconds, timeline.total)
 
@@ -131,7 +131,13 @@ proof fn total_is_longest(steps: [Step], seconds: [Seconds], timeline: Timeline)
   }
 }
 
-proof fn fits_before(steps: [Step], seconds: [Seconds], timeline: Timeline, chain: [Int], k: Int) {
+pub proof fn fits_before(
+  steps: [Step],
+  seconds: [Seconds],
+  timeline: Timeline,
+  chain: [Int],
+  k: Int,
+) {
   require is_schedule(steps, seconds, timeline.starts, timeline.ends)
   require is_chain(steps, chain) and 0 <= k < chain.size
   claim length(seconds, chain[..k + 1]) <= timeline.ends[chain[k]]
@@ -140,7 +146,13 @@ proof fn fits_before(steps: [Step], seconds: [Seconds], timeline: Timeline, chai
   if k > 0 { fits_before(steps, seconds, timeline, chain, k - 1) }
 }
 
-proof fn fits_after(steps: [Step], seconds: [Seconds], timeline: Timeline, chain: [Int], k: Int) {
+pub proof fn fits_after(
+  steps: [Step],
+  seconds: [Seconds],
+  timeline: Timeline,
+  chain: [Int],
+  k: Int,
+) {
   require is_in_order(steps) and is_schedule(steps, seconds, timeline.starts, timeline.ends)
   require are_slacks(steps, timeline.starts, timeline.ends, timeline.total, timeline.slacks)
   require is_chain(steps, chain) and 0 <= k < chain.size
