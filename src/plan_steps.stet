@@ -41,6 +41,8 @@ export mutation add(_: Staff, edit db: State, plan_id: Text, details: StepDetail
     }
   }
 
+  claim identical(db, State { ..old db, plans: db.plans })
+
   var plan = saved_plan(db, plan_id)
   if plan.steps.size >= max_steps {
     fail calls.invalid("A plan can have up to {max_steps} steps.")
@@ -85,6 +87,8 @@ export mutation update(
       }
   }
 
+  claim identical(db, State { ..old db, plans: db.plans })
+
   var plan = saved_plan(db, plan_id)
   saved = plan.steps.first_where(step => step.id == step_id)
     else fail calls.not_found("That step has been removed.")
@@ -99,6 +103,8 @@ export mutation remove(_: Staff, edit db: State, plan_id: Text, seen: Seen<Step>
   claim if succeeds and before.any(step => step.id == seen.value.id) {
     is_without(before, seen.value, steps_in(db, plan_id))
   }
+
+  claim identical(db, State { ..old db, plans: db.plans })
 
   var plan = saved_plan(db, plan_id)
   saved = plan.steps.first_where(step => step.id == seen.value.id) else return

@@ -73,6 +73,8 @@ export mutation update(
   id: Text,
   change: Edit<PlanDetails>,
 ) -> PlanDetails {
+  claim identical(db, State { ..old db, plans: db.plans })
+
   plan = saved_plan(db, id)
   details = change.over(PlanDetails(plan))
   check_name_is_free(db, id, details.name)

@@ -1,0 +1,30 @@
+// Proves that changing a plan never changes how an earlier drill is judged. Each mutation that
+// edits a plan claims to change only the plans, and this swaps those for any others.
+import server/backend { User }
+import ./access
+import ./debrief
+import ./overview
+import ./state { State }
+import ./trends
+
+// Nothing calls this. It compares the drill's screen, its line in the lists, and what the trends
+// take from it.
+pub fn ignores_later_plans(db: State, later: State, user: User, id: Text) -> ProofOnly<Bool> {
+  proved require identical(later, State { ..db, plans: later.plans })
+  claim if succeeds { result }
+
+  prove identical(access.all_reports(db, id), access.all_reports(later, id))
+
+  (shown, shown_later) = (debrief.one(user, db, id), debrief.one(user, later, id))
+  (listed, listed_later) = (overview.result_of(db, id), overview.result_of(later, id))
+  (counted, counted_later) = (trends.finished_drill(db, id), trends.finished_drill(later, id))
+  proof_only(
+    identical(shown.steps, shown_later.steps)
+      and identical(shown.outcome, shown_later.outcome)
+      and shown.heading.target == shown_later.heading.target
+      and listed?.missed_deadlines == listed_later?.missed_deadlines
+      and identical(counted?.steps, counted_later?.steps)
+      and identical(counted?.timeline, counted_later?.timeline)
+      and identical(counted?.losses, counted_later?.losses)
+  )
+}
