@@ -52,6 +52,7 @@ fn deciders(steps: [Step], actual: Timeline, last: Int) -> List<Bool> {
   var found = List.filled(steps.size, false)
   found[last] = true
   for i in reverse 0..last {
+    // Only later steps wait for this one, and their entries are already right.
     invariant is_traced(steps, actual, last, found, i + 1)
 
     found[i] = holds_up_any(steps, actual, found, i)
@@ -184,7 +185,6 @@ proof fn carries_on(
     if is_chain_to(steps, seconds, chain, i, actual.ends[i]) and chain.has(place) {
       only_goes_forward(steps, chain, chain.size - 1)
       prove is_chain_to(steps, seconds, chain + [k], k, actual.ends[k])
-      prove (chain + [k]).has(place) and (chain + [k]).has(k)
     }
   }
 }
@@ -206,7 +206,6 @@ proof fn decides_itself(steps: [Step], seconds: [Seconds], actual: Timeline, k: 
   if actual.starts[k] == 0 {
     prove is_chain_to(steps, seconds, [k], k, actual.ends[k])
   } else {
-    prove any i in 0..k { follows(steps, actual, k, i) }
     prove every i in 0..k {
       if follows(steps, actual, k, i) { decides(steps, seconds, k, k, actual.ends[k]) }
     } by {
@@ -265,7 +264,6 @@ proof fn is_all_marked(
 
   if k > 0 {
     fits_before(steps, seconds, actual, chain, k - 1)
-    prove chain[k - 1] < chain[k] and follows(steps, actual, chain[k], chain[k - 1])
     is_all_marked(steps, seconds, actual, last, marked, chain, k - 1)
   }
 }

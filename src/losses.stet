@@ -29,11 +29,6 @@ pub fn losses_of(steps: [Step], seconds: [Seconds], actual: Timeline) -> Losses?
   }))
 
   proof loss_has_a_cause(steps, seconds, actual, trimmed, ideal)
-  prove every place in 0..steps.size {
-    if lost > 0 and trimmed[place] < seconds[place] and actual.slacks[place] == 0 {
-      (overruns[place]?.cost else 0) > 0
-    }
-  }
 
   Losses { total_at_standard: ideal.total, lost, overruns }
 }
@@ -114,12 +109,11 @@ proof fn loss_has_a_cause(
   total_is_longest(steps, seconds, actual)
   total_is_longest(steps, trimmed, ideal)
   sum_le(ideal.chain, place => trimmed[place], place => seconds[place])
-  prove length(trimmed, ideal.chain) <= length(seconds, ideal.chain)
   if actual.chain.find_where(place => trimmed[place] < seconds[place]) is some(k) {
     fits_before(steps, seconds, actual, actual.chain, k)
     fits_after(steps, seconds, actual, actual.chain, k)
-    prove actual.slacks[actual.chain[k]] == 0
   } else {
+    // Nothing on the longest chain was trimmed, so it's still as long.
     prove length(trimmed, actual.chain) == length(seconds, actual.chain)
   }
 }

@@ -95,6 +95,9 @@ export mutation update(
   edited = checked_step(plan, step_id, change.over(StepDetails(saved)))
   plan.steps = arranged(replacing(plan.steps, edited))
   db.plans.put(plan_id, plan)
+
+  // It's the step that the claim above asks for.
+  prove steps_in(db, plan_id).has(edited)
   StepDetails(edited)
 }
 
