@@ -111,3 +111,21 @@ test "a drill says so if no step was over" with test_tabs {
     expect totals_on(tab) == ["89 s", "89 s", "0 s"]
   })
 }
+
+test "an officer starts a drill despite a warning, and signs off what it lost" with test_tabs {
+  play(() => {
+    station = Station(has_standards: true)
+    _ = station.start()
+    station.set("Dress", 31)
+    if each(false, true) { station.set("Alarm", none) }
+    tab = station.olga.open_tab("/plans/{station.plan}/start")
+    tab.click("Start drill")
+    drill = tab.address().strip_prefix("/drills/") else never
+    station.report(Text(drill), [5, 37, 22, 20, 48, 10])
+
+    tab.reload()
+    tab.click("Sign off")
+    expect tab.has_text(css("main"), "Signed off by olga")
+    expect totals_on(tab) == ["100 s", "94 s", "6 s"]
+  })
+}
