@@ -2,6 +2,8 @@
 
 A web app for an airport rescue station. A training officer lists a drill's steps, and says which must finish before others begin. Each crew member times their own steps, with the stopwatch on their phone or by typing the seconds. When the last one is in, everyone sees the timeline and the chain of steps that decided the total. Trends show how often each step held everyone up, and how much slack it had otherwise.
 
+A step can have a standard, which is how long it should take, and a deadline, counted from the alarm. A plan then warns if its standards would miss the target or a deadline. A finished drill shows which steps were over, what each cost and which deadlines were missed, and the trends begin with what to train.
+
     ADMIN_EMAIL=you@example.com ADMIN_PASSWORD=a-long-password stet run --watch
 
 Open http://127.0.0.1:8081 and sign in. Invite the crew under People, add a plan or take the example under Plans, and start a drill. `stet run` prints each invitation in place of mailing it. Admins give out roles, and can demote or disable each other. NOTES.md has the rules.
@@ -10,7 +12,7 @@ Open http://127.0.0.1:8081 and sign in. Invite the crew under People, add a plan
     stet test --scripts     # runs the tests, which need Node 22.15 or later, Chromium and Python 3.9
     stet accept             # records the saved types, after they change
 
-Start reading at src/state.stet for the data, src/rules.stet for how it may change, and src/timeline.stet for the longest chain. The screens are in site/src/.
+Start reading at src/state.stet for the data, src/rules.stet for how it may change, src/timeline.stet for the longest chain, and src/losses.stet and src/deadlines.stet for how a drill is judged. The screens are in site/src/.
 
 ## Records from earlier releases
 Data that was saved before drills kept their names and traces still opens, even with a day before 2000 or a shared name. It has these limits:
@@ -18,13 +20,15 @@ Data that was saved before drills kept their names and traces still opens, even 
 - Earlier handovers and discards left no trace. Whoever had a step at the upgrade counts as its first person.
 - An early day stays until an officer changes it, which they can't once the drill is signed off.
 
-Back up before upgrading, since an earlier release won't start once a sign-off, a handover or a discard has been saved by this one.
+Plans and drills from before standards and deadlines open with none, and such a drill never gets any.
+
+Back up before upgrading, since an earlier release may not start once this one has saved a plan or a drill.
 
 ## What's proved
 Of every mutation, including any that's added later (src/rules.stet):
 - Only the person whom a step is assigned to can report it or change its time, short of discarding the drill, and a reported step is never handed over. An officer may assign any other step to themselves.
 - A step that leaves its first person is marked with that person and the officer who last moved it, until it goes back.
-- A drill begins with its plan's steps and target, and keeps them.
+- A drill begins with its plan's steps and target, and keeps them, with each step's standard and deadline.
 - A day that's given to a drill is from 1 January 2000 on, and has begun somewhere.
 - A plan never gives out a step's id or a drill's number twice.
 - Only an officer or an admin can change a plan, or a drill apart from its times.
@@ -34,7 +38,7 @@ Of every mutation, including any that's added later (src/rules.stet):
 
 Of what the crew and officers send:
 - A report from whoever has the step is accepted, unless the drill is signed off or the step already has a different time. Their correction is accepted until sign-off, unless its form showed an older time. Each saves the seconds that were sent and changes no other time, and a correction to a complete drill keeps the time that was first shown (src/reports.stet).
-- A step is saved with just the prerequisites that were chosen, and the plan's other steps stay as they were. It's refused exactly when its name is taken, it or its plan or a prerequisite is gone, the plan is full, the form is out of date, or no order puts every step after its prerequisites, as in a circle. When a step is removed, those that waited for it wait for its prerequisites (src/plan_steps.stet).
+- A step is saved with the standard and deadline that were given and just the prerequisites that were chosen, and the plan's other steps stay as they were. It's refused exactly when its name is taken, it or its plan or a prerequisite is gone, the plan is full, the form is out of date, or no order puts every step after its prerequisites, as in a circle. When a step is removed, those that waited for it wait for its prerequisites (src/plan_steps.stet).
 - A drill that's started gives each step to the person who was put in its position, a handover moves just the steps that were chosen, and an officer only signs off the day and the timeline as they stand. A handover, a sign-off or a discard changes no other drill (src/drills.stet).
 - An officer's change of a drill's day is accepted unless the drill is gone or signed off, the form is out of date or the day is outside those limits. It changes nothing but that day.
 - A change of one's own name is refused exactly when the form is out of date, or the name is another account's and isn't a respelling of one's own (src/account.stet).
@@ -42,9 +46,13 @@ Of what the crew and officers send:
 Of the server's replies:
 - A drill's screen, the log, the latest results and the trends have no total for a drill while any of its steps is unreported. Once they're all in, its screen and the log always have one. Any total is the length of the longest chain of that drill's steps, with the times that were saved for them.
 - A drill's screen is sent its own target, and each of its steps' names and owners. In its timeline, a step starts when its last prerequisite ends, the chain that's named is as long as the total, and a step on any chain that long has no slack. What a step could gain is how much shorter the longest chain would be if it took no time (src/debrief.stet, src/timeline.stet).
+- A finished drill's screen is sent its losses exactly when one of its steps has a standard. The total at standard, the seconds lost, and how far each step was over and what it cost are as NOTES.md defines them. A drill that lost seconds has a step with a cost, and no step costs more than it was over, or than the drill lost (src/losses.stet).
+- It's sent whether each deadline was met, and for a miss, just the steps on the chains that end with its step and are as long as the time at which that ended. The log and the latest results are sent how many were missed. A waiting drill has none of these (src/deadlines.stet, src/overview.stet).
+- Editing a plan or its steps changes only the plans. Whatever those become, a drill's screen is sent the same steps, target, timeline, losses and verdicts, its count of missed deadlines is the same, and so is what the trends take from it (src/hindsight.stet).
+- A plan's screen is sent a total exactly when it has steps and each has a standard. That's the longest chain at those times, and it comes with how far past the target and each deadline the plan would be (src/forecast.stet).
 - A drill's screen is sent its day and each step's mark, with today's names until sign-off. Once a sign-off has saved its names, no later name makes any difference to what that screen is sent (src/debrief.stet).
 - The log lists every drill, and every discarded drill's line as it was saved, with no total (src/overview.stet).
-- The trends count a plan's latest finished drills, each with its own target, and only leave one out once they have as many as were asked for. Every step of those drills is listed. Its count of hold-ups, its average time, and its average and least slack come from its own times and slack in them. Averages are rounded to the nearest second (src/trends.stet, src/tally.stet).
+- The trends count a plan's latest finished drills, each with its own target, and only leave one out once they have as many as were asked for. Every step of those drills is listed. Its count of hold-ups, its average time, and its average and least slack come from its own times and slack in them. How often it was over, the sum of its costs and how often it met its deadline come from each drill's own standards and deadlines, and count the drills that gave it one. Averages are rounded to the nearest second (src/trends.stet, src/tally.stet).
 - While a drill is waiting, changing one of its times makes no difference to what those four queries send anyone but its owner, whether that's a reply or a refusal (src/privacy.stet). The compiler checks that only src/access.stet can read a saved time.
 
 The proofs take Stet's store, accounts and forms on trust, and are about calls that return, so they don't rule out a panic. Those about what's sent and replied cover today's exports, and a new one needs its own. They stop before the page, and say nothing of how long a reply takes.
@@ -57,15 +65,16 @@ These are checked as it runs:
 These are only tested:
 - That a valid start, handover, sign-off, discard, removal of a step or change to a plan's details is accepted. src/season.tests plays long runs of most of those against a model.
 - Which names count as the same, which the claims about steps and a change of name share with the code (src/names.stet).
+- That a standard or a deadline outside its limits is refused, and that the example plan has no warning.
 - That slack is exactly how late a step could have run, which is compared with a model that lists every chain.
 - That the trends count no drill and list no step twice, which plan they open on, and their steps' names and order.
 - Which drills the home screen lists, the order of those and of the log, the status and target that they're listed with, the suggested crew, and the steps that are named in a circle.
 - That a discarded drill counts nowhere but in the log, and doesn't stop its plan from being deleted.
 - That no mutation's reply and no other query gives away a hidden time, whether it's a first report or a correction.
-- All of the page, including which steps it highlights, the fastest total and how many drills met their target. Tests read back its figures and drawings, for several people at once, on stale screens and bad networks, and measure that no text is cut off, apart from names in a diagram's boxes, and that no control is covered. Others crash the server, and test/largest.py runs the largest plan through the built one.
+- All of the page, including which steps it highlights, the fastest total, how many drills met their target, how many steps lack a standard, by how much a deadline was met or missed, and which steps it lists as over or to train, and in what order. Tests read back its figures and drawings, for several people at once, on stale screens and bad networks, and measure that no text is cut off, apart from names in a diagram's boxes, and that no control is covered. Others crash the server, and test/largest.py runs the largest plan through the built one.
 
 ## Parts
-The page uses Stet's look, data_table, dialog, toasts, menus, MultiSelect, avatar and icons. It leaves out sortable, since prerequisites decide the order and not dragging, and tabs, since each screen has its own address. The timeline is a list and not a data_table, because lines are drawn across its rows. Stet has no part for charts or diagrams, so those are drawn here.
+The page uses Stet's look, data_table, dialog, toasts, menus, MultiSelect, avatar and icons. It leaves out sortable, since prerequisites decide the order and not dragging, and tabs, since each screen has its own address. The timeline is a list and not a data_table, because lines are drawn across its rows. Deadlines are plain lists too, since each is a name and a phrase, with no columns to sort. Stet has no part for charts or diagrams, so those are drawn here.
 
 ## Putting it online
 Stet's pages are experimental.
