@@ -18,12 +18,14 @@ None.
 12. A step never leaves the person whom its drill began with, without the drill showing it.
 13. A discarded drill always leaves its line in the log while its plan exists, and that line never gives away a time or a total.
 14. A drill that lost seconds always has a step with a cost, and no step costs more than it was over, or than the drill lost.
+15. No drill of a plan is missing from its file, or is in it twice.
+16. No name can add a row or a column to that file, or run as a formula.
 
 | Who | Sees | Does |
 |-|-|-|
 | A visitor | The sign-in form | Nothing. People join by invitation |
 | Crew | Plans, who has reported, their own times, finished drills and trends | Report and correct their own steps |
-| A training officer | The same, and everyone's email address | The same, and all of rule 10. Invite and disable crew |
+| A training officer | The same, and everyone's email address | The same, and all of rule 10. Download a plan's drills. Invite and disable crew |
 | An admin | The same | The same, and give out roles |
 
 ## Other rules
@@ -58,5 +60,10 @@ None.
 - The trends show how often each step met its deadline, out of the drills that gave it one.
 - Trends list the steps by how many drills each held up, and not by what share of its drills.
 - Trends follow a step through a renaming, and count it only in the drills that had it. Its average slack is over the drills in which it had some. Averages are rounded to the nearest second.
+- Download drills, on a plan's screen, saves all of that plan's drills as one CSV file, such as "Crash drills.csv". It's refused if the plan is gone.
+- The file's columns are Plan, Drill, Held on, Status, Step, Person, Took, Start, End, Slack, Standard, Cost, Deadline, Total and Target. It has a row for each step of each drill, from the drill that was held first, and in the timeline's order. Figures are whole seconds, and a cell with nothing to give is empty, as Cost is for a step with no standard.
+- In the file, each drill has the names, standards, deadlines and target that its own screen has. A discarded drill has one row, with just the first four cells filled in.
+- A drill that's waiting for reports is in the file too, with its steps in the order that it began with. By rules 5 and 6, its Took, Start, End, Slack, Cost and Total are empty, even for the officer's own steps.
+- A name is in the file as it was typed, but with an apostrophe before it if a spreadsheet would run it or change it, as it would =1+1, 007 or May 5. For rule 16, an apostrophe also goes before a formula that directly follows a comma, a semicolon, a tab or a line break inside a name, since some spreadsheets split cells there.
 - A stopwatch only fills in the field, to the nearest second. Nothing is reported until the person presses Report.
 - A running stopwatch, and a time that has been entered but not reported, stay on that device for that account, through a reload, another screen or a sign-out.
