@@ -69,3 +69,10 @@ pub fn positions(steps: [Step]) -> List<Text> {
 
   found
 }
+
+// The places of a drill's steps, in the timeline's order. Those that started together keep theirs.
+pub fn in_order_of_start(starts: [Int]) -> List<Int> {
+  List.filled_by(starts.size, place => place).sorted_by(place => starts[place])
+}
+
+expect in_order_of_start([0, 5, 42, 5, 48]) == [0, 1, 3, 2, 4]

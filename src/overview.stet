@@ -1,12 +1,11 @@
 // Lists of drills, for the home screen and the log.
 import server/backend { User }
+import ../share/status { Status }
 import ./access
 import ./deadlines { count_missed, misses }
 import ./debrief { Heading, Part, is_total, parts_of, plan_name }
 import ./state { Discard, Drill, State }
 import ./timeline { Timeline, is_timeline }
-
-pub type Status = waiting | complete | signed_off | discarded
 
 // Who discarded a drill and when, and whether every step had been reported.
 pub data Discarded { by: Text, at: Moment, was_complete: Bool }
@@ -37,20 +36,18 @@ pub fn timeline_of(db: State, id: Str, drill: Drill) -> Timeline? {
   timeline.assemble(drill.steps, reports.map(report => report.seconds))
 }
 
+pub fn status_of(drill: Drill, total: Int?) -> Status {
+  if drill.sign_off is not none { return :signed_off }
+  if total is none { :waiting } else { :complete }
+}
+
 fn ListedDrill.new(db: State, id: Str, drill: Drill) -> ListedDrill {
   proved require db.drills.row(id) == drill
   claim result.heading.id == id and is_result(db, result) and result.discarded is none
 
   actual = timeline_of(db, id, drill)
   total = actual?.total
-  status: Status = if drill.sign_off is not none {
-    :signed_off
-  } else if total is none {
-    :waiting
-  } else {
-    :complete
-  }
-
+  status = status_of(drill, total)
   missed_deadlines = actual.map(it => count_missed(drill.steps, it.ends)) else 0
   ListedDrill { heading: Heading(db, id, drill), status, total, missed_deadlines }
 }

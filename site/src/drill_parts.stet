@@ -1,13 +1,6 @@
 // Small pieces that the lists of drills share.
-import ../../src/overview { Status }
+import ../../share/status { Status, status_label }
 import ./words
-
-pub table status_label(status: Status) -> Str {
-  :waiting    => "Waiting for reports"
-  :complete   => "Not signed off"
-  :signed_off => "Signed off"
-  :discarded  => "Discarded"
-}
 
 pub view StatusMark(status: Status) {
   <span class="status" class.warning={status is :waiting} class.success={status is :signed_off}>

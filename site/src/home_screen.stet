@@ -1,10 +1,11 @@
 // The first screen: a person's own steps to report, and then how the latest drills went.
 import icons { Icon }
 import locale
+import ../../share/status { status_label }
 import ../../src/account
 import ../../src/overview { ListedDrill, WaitingDrill }
 import ../../src/plans
-import ./drill_parts { DeadlinesBadge, TargetBadge, status_label }
+import ./drill_parts { DeadlinesBadge, TargetBadge }
 import ./layout { Shell }
 import ./my_steps { MySteps }
 import ./waiting { Handovers, ReportProgress }

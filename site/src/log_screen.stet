@@ -3,8 +3,9 @@ import fields
 import locale
 import time
 import extra/data_table { DataTable, FilterOption }
-import ../../src/overview { ListedDrill, Status }
-import ./drill_parts { DeadlinesBadge, StatusMark, TargetBadge, status_label }
+import ../../share/status { Status, status_label }
+import ../../src/overview { ListedDrill }
+import ./drill_parts { DeadlinesBadge, StatusMark, TargetBadge }
 import ./layout { Shell }
 import ./words
 

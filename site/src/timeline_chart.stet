@@ -1,11 +1,12 @@
 // A finished drill's timeline, with a row for each step in the order that they started.
+import ../../share/steps { in_order_of_start }
 import ../../src/debrief { Bar, DrillView, Outcome, Part }
 import ./scale { Scale }
 import ./words
 
 // The steps' places, in the order of their rows.
 pub fn timeline_order(outcome: Outcome) -> List<Int> {
-  List.filled_by(outcome.bars.size, place => place).sorted_by(place => outcome.bars[place].start)
+  in_order_of_start(outcome.bars.map(bar => bar.start))
 }
 
 pub view TimelineChart(drill: DrillView, outcome: Outcome) {
