@@ -1,0 +1,45 @@
+// What a spreadsheet finds in the cell of a name, which is written between two others.
+fn read_back(name: Str) -> Text {
+  [row] = csv.rows(line(["1", name, "2"], [1]), ',') else panic("it's not one row")
+  expect row.size == 3 and row[0] == "1" and row[2] == "2"
+  copy row[1]
+}
+
+test "a row of plain names and figures has no quotes or apostrophes" {
+  expect line(["Crash", "1", "2027-01-04", "", "0"], [0]) == "Crash,1,2027-01-04,,0\r\n"
+}
+
+test "a name that a spreadsheet would leave alone is as it was typed" {
+  for name in [
+    "Zoë", "Doors, \"east\"", "O'Neil", "'t Hooft", " Dress ", "Two\r\nlines", "a;b", "Foam, +2",
+    "Truck 1", "1st truck", "1. Alarm", "May", "Mayday 1", "Marshal 2", "Bay 5 May", "A1", "Sun 2",
+    "Pump 2 pm", "Маша 2", "12",
+  ] {
+    expect read_back(name) == name
+  }
+}
+
+test "a formula, a number, a date or a time gets an apostrophe before it" {
+  for name in [
+    "=1+1", "+A1", "-A1", "@SUM(A1)", "＝1+1", "- dress", "007", "1E5", "1.50", "-5", "5%", "$5",
+    "€5", "5 £", "TRUE", "1/2", "3-4", "2027-01-04", "12:30", "5 pm", "5:30PM", "1 A", "MAR12",
+    "May 5", "5 May", "1-Jan", "Sept 3", "January 2027", "March 3, 2027", "Mon 4 Jan 9:00 am",
+  ] {
+    expect read_back(name) == "'{name}"
+  }
+}
+
+test "a formula can't run in a spreadsheet that splits cells at another separator" {
+  for separator in [",", ";", "\t", "\n"] {
+    expect read_back("a{separator}=1+1") == "a{separator}'=1+1"
+  }
+}
+
+const awkward: [Str] = [",", ";", "\"", "'", "\r", "\n", "\t", " ", "=", "@", "-", "1", "may", "é"]
+
+test "no name adds a row or a cell, begins with a formula, or loses anything" (picks: List<u8>) {
+  name = picks.map(pick => awkward[Int(pick) % awkward.size]).join("")
+  found = read_back(name)
+  expect not found.starts_with("=") and not found.starts_with("@")
+  expect csv.unescape_formula(found) == name
+}
