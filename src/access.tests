@@ -142,6 +142,7 @@ test "no request breaks a rule" with scenarios {
 }
 
 const only_for_officers: List<Text> = [
+  "/_calls/drill_file/*",
   "/_calls/drills/*",
   "/_calls/people/*",
   "/_calls/plan_steps/*",

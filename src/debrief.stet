@@ -88,7 +88,7 @@ pub fn unsigned_drill(db: State, id: Str) -> Drill {
 }
 
 // What a drill calls someone: their name at its sign-off, and until then today's.
-fn name_in(db: State, drill: Drill, person_id: Str) -> Text {
+pub fn name_in(db: State, drill: Drill, person_id: Str) -> Text {
   claim if drill.sign_off?.names.get(person_id) is some(kept) { result == kept }
   claim if drill.sign_off is none and db.names.row(person_id) is some(today) { result == today }
 

@@ -4,6 +4,7 @@ import server/http
 import ./account
 import ./account_mail
 import ./debrief
+import ./drill_file
 import ./drills
 import ./overview
 import ./people
@@ -25,6 +26,7 @@ pub fn config() -> http.Config {
 pub fn add(edit router: backend.Router) {
   account.add_routes(edit router)
   debrief.add_routes(edit router)
+  drill_file.add_routes(edit router)
   drills.add_routes(edit router)
   overview.add_routes(edit router)
   people.add_routes(edit router)

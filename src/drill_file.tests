@@ -1,0 +1,213 @@
+import calls { Edit, Seen }
+import csv
+import server/scenarios { TestClient, anonymous }
+import ../share/steps { Seconds, Step }
+import ./account { signed_in }
+import ./main { play }
+import ./people { invited }
+import ./plan_steps { StepDetails }
+import ./plans { PlanDetails }
+import ./station { Station, add_crash_plan, signing_off, starting }
+import ./drills
+import ./reports
+
+with scenarios
+
+// Ann has Alarm and Doors, and Bo has the rest. Doors starts before Board, though it's listed
+// after.
+fn inspected_station() -> Station {
+  ((olga, _), (ann, ann_id), (bo, bo_id)) =
+    (invited("olga", :officer), invited("ann"), invited("bo"))
+  plan = olga.send(Server.plans.add(PlanDetails { name: "Crash", target: 95 }))
+  for details in [
+    StepDetails { name: "Alarm", position: "Watch", standard: 5 },
+    StepDetails { name: "Dress", position: "Rescuer", after: [1], standard: 25 },
+    StepDetails { name: "Board", position: "Rescuer", after: [2] },
+    StepDetails { name: "Doors", position: "Watch", after: [1], standard: 15, deadline: 25 },
+    StepDetails { name: "Drive", position: "Driver", after: [3, 4], standard: 50, deadline: 85 },
+  ] {
+    _ = olga.send(Server.plan_steps.add(plan, details))
+  }
+
+  Station { olga, ann, bo, cy: bo, crew_ids: [ann_id, bo_id, bo_id], plan }
+}
+
+const usual_times: [Seconds] = [5, 37, 6, 22, 48]
+
+// Starts a drill, has as many steps reported as there are times, and returns its id.
+fn hold(station: Station, times: [Seconds] = usual_times, day: Str = "2027-01-04") -> Text {
+  drill = station.start(day)
+  for place, seconds in times {
+    owner = if place is 0 | 3 { station.ann } else { station.bo }
+    owner.send(Server.reports.report(drill, place, seconds))
+  }
+
+  drill
+}
+
+fn rename_step(station: Station, was: Str, name: Str) {
+  Step { id, position, after, standard, deadline, .. } = station.step(was)
+  details = StepDetails { name: was, position, after, standard, deadline }
+  change = Edit.of(details, StepDetails { ..details, name })
+  _ = station.olga.send(Server.plan_steps.update(station.plan, id, change))
+}
+
+fn change_plan(station: Station, details: PlanDetails) {
+  was = station.olga.send(Server.plans.one(station.plan)).details
+  _ = station.olga.send(Server.plans.update(station.plan, Edit.of(was, details)))
+}
+
+fn file_of(station: Station) -> Text { station.olga.send(Server.drill_file.of_plan(station.plan)) }
+
+const first_row = "\u{feff}Plan,Drill,Held on,Status,Step,Person,Took,Start,End,Slack,Standard,Cost,Deadline,Total,Target\r\n"
+
+// The lines that follow the first row.
+fn lines_of(file: Str) -> List<Text> {
+  rest = file.strip_prefix(first_row) else panic("the first row is wrong")
+  rest.lines().map(line => Text(line))
+}
+
+// The cells of some columns in each row after the first, with a | between them.
+fn columns_of(station: Station, columns: [Int]) -> List<Text> {
+  csv.rows(file_of(station), ',')[1..].map(row => columns.map(column => copy row[column]).join("|"))
+}
+
+const usual_lines: List<Text> = [
+  "Crash,1,2027-01-04,Not signed off,Alarm,ann,5,0,5,0,5,0,,96,95",
+  "Crash,1,2027-01-04,Not signed off,Dress,bo,37,5,42,0,25,12,,96,95",
+  "Crash,1,2027-01-04,Not signed off,Doors,ann,22,5,27,21,15,0,25,96,95",
+  "Crash,1,2027-01-04,Not signed off,Board,bo,6,42,48,0,,,,96,95",
+  "Crash,1,2027-01-04,Not signed off,Drive,bo,48,48,96,0,50,0,85,96,95",
+]
+
+test "a drill has a row for each step, which follows a correction and a sign-off" {
+  play(() => {
+    station = inspected_station()
+    drill = hold(station)
+    expect lines_of(file_of(station)) == usual_lines
+
+    _ = station.bo.send(Server.reports.correct(drill, 1, Edit.of(37, 27)))
+    station.olga.send(signing_off(station.olga, drill))
+    expect lines_of(file_of(station)) == [
+      "Crash,1,2027-01-04,Signed off,Alarm,ann,5,0,5,0,5,0,,86,95",
+      "Crash,1,2027-01-04,Signed off,Dress,bo,27,5,32,0,25,2,,86,95",
+      "Crash,1,2027-01-04,Signed off,Doors,ann,22,5,27,11,15,0,25,86,95",
+      "Crash,1,2027-01-04,Signed off,Board,bo,6,32,38,0,,,,86,95",
+      "Crash,1,2027-01-04,Signed off,Drive,bo,48,38,86,0,50,0,85,86,95",
+    ]
+  })
+}
+
+test "drills go by day and number, a discarded one has one row, and no other plan's is there" {
+  play(() => {
+    station = inspected_station()
+    drills = ["06", "04", "06"].map(day => hold(station, day: "2027-01-{day}"))
+    other = Station { ..station, plan: add_crash_plan(station.olga, "Fuel fire") }
+    _ = other.run([1, 2, 3, 4, 5], "2027-01-05")
+    station.olga.send(Server.drills.discard(other.start("2027-01-05"), Seen.of(0)))
+    station.olga.send(Server.drills.discard(drills[2], Seen.of(5)))
+
+    expect columns_of(station, [0, 1, 2])
+      == List<Text>.filled(5, "Crash|2|2027-01-04")
+        + List<Text>.filled(5, "Crash|1|2027-01-06")
+        + ["Crash|3|2027-01-06"]
+    expect lines_of(file_of(station)).last() == "Crash,3,2027-01-06,Discarded,,,,,,,,,,,"
+  })
+}
+
+test "a step that took no time has 0, and a plan with no limits has empty cells" {
+  play(() => {
+    station = Station()
+    change_plan(station, PlanDetails { name: "Crash", target: none })
+    _ = station.run([5, 30, 0, 20, 50])
+    expect columns_of(station, [6]) == ["5", "30", "0", "20", "50"]
+    expect columns_of(station, [10, 11, 12, 14]) == List<Text>.filled(5, "|||")
+  })
+}
+
+test "names keep their accents, commas and quotes, and none is a formula" {
+  play(() => {
+    station = inspected_station()
+    rename_step(station, "Doors", "Doors, \"east\"")
+    rename_step(station, "Board", "=1+1")
+    _ = station.ann.send(Server.account.rename(Edit.of("ann", "Zoë")))
+    _ = hold(station)
+    expect csv.rows(file_of(station), ',').map(row => row.size) == List.filled(6, 15)
+    expect columns_of(station, [4, 5])
+      == ["Alarm|Zoë", "Dress|bo", "Doors, \"east\"|Zoë", "'=1+1|bo", "Drive|bo"]
+  })
+}
+
+test "the name of a plan, a step or a person is kept from becoming a date" {
+  play(() => {
+    station = inspected_station()
+    change_plan(station, PlanDetails { name: "March 2027", target: 95 })
+    rename_step(station, "Alarm", "1-2")
+    _ = station.ann.send(Server.account.rename(Edit.of("ann", "May 2")))
+    _ = hold(station)
+    expect columns_of(station, [0, 1, 2, 4, 5, 6])[0] == "'March 2027|1|2027-01-04|'1-2|'May 2|5"
+  })
+}
+
+test "a plan with no drills has just the first row, for officers, until it's gone" {
+  play(() => {
+    station = inspected_station()
+    asking = Server.drill_file.of_plan(station.plan)
+    expect file_of(station) == first_row and signed_in("admin").send(asking) == first_row
+    expect station.bo.post_call(asking).status() == 403
+    expect anonymous().post_call(asking).status() == 401
+
+    station.olga.send(
+      Server.plans.delete(Seen.of(station.olga.send(Server.plans.one(station.plan))))
+    )
+    expect station.olga.post_call(asking).status() == 404
+  })
+}
+
+test "the file goes back further than the trends" {
+  set_time_limit(2m)
+  play(() => {
+    station = inspected_station()
+    for _ in 0..101 { _ = hold(station) }
+    expect columns_of(station, [1]) == List.filled_by(505, row => "{1 + row / 5}")
+  })
+}
+
+test "a waiting drill has its steps in their own order, and no time, not even the officer's" {
+  play(() => {
+    station = inspected_station()
+    station.olga.send(Server.drills.discard(station.start("2027-01-04"), Seen.of(0)))
+    drill = hold(station, [5, 37, 6])
+    crew = [0, 1, 1, 0, 1].map(i => copy station.crew_ids[i])
+    station.olga.send(
+      Server.drills.hand_over(drill, Seen.of(crew), [3], people.id_of(station.olga, "olga"))
+    )
+    station.olga.send(Server.reports.report(drill, 3, 22))
+    expect lines_of(file_of(station)) == [
+      "Crash,1,2027-01-04,Discarded,,,,,,,,,,,",
+      "Crash,2,2027-01-04,Waiting for reports,Alarm,ann,,,,,5,,,,95",
+      "Crash,2,2027-01-04,Waiting for reports,Dress,bo,,,,,25,,,,95",
+      "Crash,2,2027-01-04,Waiting for reports,Board,bo,,,,,,,,,95",
+      "Crash,2,2027-01-04,Waiting for reports,Doors,olga,,,,,15,,25,,95",
+      "Crash,2,2027-01-04,Waiting for reports,Drive,bo,,,,,50,,85,,95",
+    ]
+  })
+}
+
+test "a drill keeps its own steps and limits, and once it's signed off, its names" {
+  play(() => {
+    station = inspected_station()
+    station.olga.send(signing_off(station.olga, hold(station)))
+    _ = hold(station)
+    change_plan(station, PlanDetails { name: "Fire", target: 60 })
+    station.set("Alarm", 2, 3)
+    rename_step(station, "Alarm", "Bell")
+    _ = station.ann.send(Server.account.rename(Edit.of("ann", "Anna")))
+    _ = hold(station)
+
+    lines = lines_of(file_of(station))
+    expect lines[0] == "Fire,1,2027-01-04,Signed off,Alarm,ann,5,0,5,0,5,0,,96,95"
+    expect lines[5] == "Fire,2,2027-01-04,Not signed off,Alarm,Anna,5,0,5,0,5,0,,96,95"
+    expect lines[10] == "Fire,3,2027-01-04,Not signed off,Bell,Anna,5,0,5,0,2,3,3,96,60"
+  })
+}
