@@ -1,6 +1,7 @@
 import calls { Edit, Seen }
 import csv
-import server/scenarios { TestClient, anonymous }
+import test_tabs { css }
+import server/scenarios { TestClient, anonymous, wait }
 import ../share/steps { Seconds, Step }
 import ./account { signed_in }
 import ./main { play }
@@ -55,6 +56,11 @@ fn rename_step(station: Station, was: Str, name: Str) {
 fn change_plan(station: Station, details: PlanDetails) {
   was = station.olga.send(Server.plans.one(station.plan)).details
   _ = station.olga.send(Server.plans.update(station.plan, Edit.of(was, details)))
+}
+
+fn delete_plan(station: Station) {
+  shown = station.olga.send(Server.plans.one(station.plan))
+  station.olga.send(Server.plans.delete(Seen.of(shown)))
 }
 
 fn file_of(station: Station) -> Text { station.olga.send(Server.drill_file.of_plan(station.plan)) }
@@ -157,9 +163,7 @@ test "a plan with no drills has just the first row, for officers, until it's gon
     expect station.bo.post_call(asking).status() == 403
     expect anonymous().post_call(asking).status() == 401
 
-    station.olga.send(
-      Server.plans.delete(Seen.of(station.olga.send(Server.plans.one(station.plan))))
-    )
+    delete_plan(station)
     expect station.olga.post_call(asking).status() == 404
   })
 }
@@ -209,5 +213,45 @@ test "a drill keeps its own steps and limits, and once it's signed off, its name
     expect lines[0] == "Fire,1,2027-01-04,Signed off,Alarm,ann,5,0,5,0,5,0,,96,95"
     expect lines[5] == "Fire,2,2027-01-04,Not signed off,Alarm,Anna,5,0,5,0,5,0,,96,95"
     expect lines[10] == "Fire,3,2027-01-04,Not signed off,Bell,Anna,5,0,5,0,2,3,3,96,60"
+  })
+}
+
+// ## Through the page
+
+test "the button saves the file as it stands at each press, and changes nothing" with test_tabs {
+  play(() => {
+    station = inspected_station()
+    tab = each(station.olga, signed_in("admin")).open_tab("/plans/{station.plan}")
+    tab.click("Download drills")
+    _ = hold(station)
+    wait(2s)
+
+    (screen, log) = (tab.screen(), station.olga.send(Server.overview.log()))
+    tab.click("Download drills")
+    expect tab.downloads().map(file => copy file.name) == ["Crash drills.csv", "Crash drills.csv"]
+    expect tab.downloads()[0].body == first_row.bytes
+    expect lines_of(tab.downloads()[1].text()) == usual_lines
+    expect tab.screen() == screen and station.olga.send(Server.overview.log()) == log
+  })
+}
+
+test "crew aren't shown the button" with test_tabs {
+  play(() => {
+    station = inspected_station()
+    tab = station.bo.open_tab("/plans/{station.plan}")
+    expect tab.texts(css("h1")) == ["Crash"] and not tab.is_visible("Download drills")
+  })
+}
+
+test "if the plan goes while the request is on its way, there's a refusal and no file"
+    with test_tabs {
+  play(() => {
+    station = inspected_station()
+    tab = station.olga.open_tab("/plans/{station.plan}")
+    tab.set_network(:late_request(1s), only: "/_calls/drill_file/")
+    tab.click("Download drills")
+    delete_plan(station)
+    wait(5s)
+    expect tab.screen().contains("There's no such plan.") and tab.downloads().is_empty()
   })
 }

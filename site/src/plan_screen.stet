@@ -1,4 +1,5 @@
 // One plan: its steps as a diagram and as a table, where officers edit them.
+import browser
 import calls
 import fields
 import icons { Icon }
@@ -6,6 +7,7 @@ import extra/data_table
 import widgets/dialog
 import ../../share/steps { Step }
 import ../../src/account
+import ../../src/drill_file
 import ../../src/plan_steps
 import ../../src/plans { PlanView }
 import ./flow_diagram { FlowDiagram }
@@ -28,6 +30,7 @@ view PlanScreen(id: Text) at "/plans/{id}" in Shell {
       <a class="button ghost" href="/trends?plan={id}">"See trends"</a>
     }
     if @me.is_officer {
+      <DownloadButton plan={@plan}/>
       <button on.click={@open = :plan_details}>"Edit plan"</button>
       <button on.click={@open = :new_step}><Icon name={icons.plus}/>"New step"</button>
       if not @plan.steps.is_empty() {
@@ -66,6 +69,17 @@ view PlanScreen(id: Text) at "/plans/{id}" in Shell {
     }
     none => {}
   }
+}
+
+view DownloadButton(plan: PlanView) {
+  <button
+    on.click={
+      text = await Server.drill_file.of_plan(plan.id)
+      Files.download(File([text], "{plan.details.name} drills.csv", type: "text/csv"))
+    }
+  >
+    <Icon name={icons.download}/>"Download drills"
+  </button>
 }
 
 view PlanForecast(plan: PlanView) {
