@@ -1,6 +1,7 @@
 // Plays a long run of valid calls, each of which has to be accepted, and compares what the station
 // is then shown with a plain model.
 import calls { Edit, Seen }
+import csv
 import random { Rng }
 import time
 import server/scenarios
@@ -10,6 +11,7 @@ import ./plan_steps { StepDetails }
 import ./station { Station, signing_off, starting }
 import ./tally { Tally }
 import ./debrief
+import ./drill_file
 import ./drills
 import ./overview
 import ./reports
@@ -47,20 +49,50 @@ fn Run.over(self, place: Int) -> Int {
   max(0, (@times[place] else never) - (@steps[place].standard else return 0))
 }
 
-fn Run.cost(self, place: Int) -> Int {
+fn Run.slack(self, place: Int) -> Int {
   total = @total() else never
-  var ideal = copy self, slower = copy self, slack = -1
-  for i, seconds in @times { ideal.times[i] = (seconds else never) - @over(i) }
+  var slower = copy self, slack = -1
   while slower.total() == total {
     slack += 1
     slower.times[place] = (@times[place] else never) + slack + 1
   }
 
-  max(0, min(@over(place), total - (ideal.total() else never) - slack))
+  slack
+}
+
+fn Run.cost(self, place: Int) -> Int {
+  var ideal = copy self
+  for i, seconds in @times { ideal.times[i] = (seconds else never) - @over(i) }
+  max(0, min(@over(place), (@total() else never) - (ideal.total() else never) - @slack(place)))
 }
 
 fn Run.has_missed(self, step: Step) -> Bool {
   @is_finished() and step.deadline is some(deadline) and @end_of(step.id, 0) > deadline
+}
+
+fn cell(seconds: Int?) -> Text { seconds.map(it => "{it}") else "" }
+
+// Its lines in the downloaded file, from the Status column on.
+fn Run.lines(self) -> List<Text> {
+  var lines = List<(Int, Int, Text)>()
+  for place, step in @steps {
+    who = "{step.name},{["ann", "bo", "cy"][@crew[place]]}"
+    (standard, deadline) = (cell(step.standard), cell(step.deadline))
+    total = @total() else {
+      lines.push((0, place, "Waiting for reports,{who},,,,,{standard},,{deadline},,90"))
+      continue
+    }
+
+    status = if @is_signed { "Signed off" } else { "Not signed off" }
+    (took, end) = (@times[place] else never, @end_of(step.id, 0))
+    times = "{took},{end - took},{end},{@slack(place)}"
+    cost = cell(step.standard.map(_ => @cost(place)))
+    lines.push(
+      (end - took, place, "{status},{who},{times},{standard},{cost},{deadline},{total},90")
+    )
+  }
+
+  lines.sorted().map(line => copy line.2)
 }
 
 const positions: [Str] = ["Watch", "Rescuer", "Driver"]
@@ -194,6 +226,20 @@ fn compare(station: Station, runs: [Run], discarded: [Run]) {
   }
 }
 
+fn compare_file(station: Station, runs: [Run], discarded: [Run]) {
+  var expected = List<Text>()
+  for run in (runs + discarded).sorted_by(it => (it.day, it.number)) {
+    is_discarded = discarded.any(it => it.id == run.id)
+    lines: List<Text> = if is_discarded { ["Discarded,,,,,,,,,,,"] } else { run.lines() }
+    for line in lines {
+      expected.push("Crash,{run.number},2027-02-0{run.day},{line}")
+    }
+  }
+
+  file = station.olga.send(Server.drill_file.of_plan(station.plan))
+  expect csv.rows(file, ',')[1..].map(row => row.join(",")) == expected
+}
+
 test "a season of drills is accepted, and is shown as a plain model has it" {
   set_time_limit(2m)
   play(() => {
@@ -217,6 +263,7 @@ test "a season of drills is accepted, and is shown as a plain model has it" {
       }
 
       compare(station, runs, discarded)
+      compare_file(station, runs, discarded)
     }
 
     expect runs.count(run => run.is_finished()) > 10

@@ -2,9 +2,12 @@
 """Runs the largest plan through the built server: 60 steps of an hour, each waiting for all
 before it, in as many drills as the trends can show. It then restarts the server and reads them.
 Every step of the last is handed over from a different person, and as many drills are discarded.
-Every step is as far over its standard as it can be, and misses its deadline."""
+Every step is as far over its standard as it can be, and misses its deadline. The downloaded
+file has them all."""
 import contextlib
+import csv
 import http.client
+import io
 import json
 import os
 import subprocess
@@ -116,6 +119,24 @@ def run_drills(admin):
     return plan, drill
 
 
+def check_file(text):
+    assert text.startswith("\ufeffPlan,")
+    rows = list(csv.reader(io.StringIO(text, newline=""), strict=True))[1:]
+    expected = []
+    for number in range(1, 2 * DRILLS + 1):
+        is_last = number == 2 * DRILLS
+        drill = ["Largest", number, "2020-01-02" if is_last else "2020-01-01"]
+        if DRILLS <= number and not is_last:
+            expected.append(drill + ["Discarded"] + [""] * 11)
+            continue
+        status, person = ("Signed off", "Admin") if is_last else ("Not signed off", "é" * 100)
+        for place in range(STEPS):
+            times = [SECONDS, place * SECONDS, (place + 1) * SECONDS, 0]
+            judged = [1, SECONDS - 1, 1, STEPS * SECONDS, 180]
+            expected.append(drill + [status, f"Step {place + 1}", person] + times + judged)
+    assert rows == [[str(cell) for cell in row] for row in expected]
+
+
 with tempfile.TemporaryDirectory() as scratch:
     with serving(f"{scratch}/data") as admin:
         plan, drill = run_drills(admin)
@@ -139,3 +160,4 @@ with tempfile.TemporaryDirectory() as scratch:
         assert sum(row["missed_deadlines"] for row in log) == DRILLS * STEPS
         totals = [row.get("total") for row in log]
         assert totals == [STEPS * SECONDS] + [None] * DRILLS + [STEPS * SECONDS] * (DRILLS - 1)
+        check_file(admin.timed("drill_file/of_plan", plan_id=plan))
