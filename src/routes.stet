@@ -1,4 +1,5 @@
 // The server's routes.
+import system
 import server/backend
 import server/http
 import ./account
@@ -26,7 +27,9 @@ pub fn config() -> http.Config {
 pub fn add(edit router: backend.Router) {
   account.add_routes(edit router)
   debrief.add_routes(edit router)
-  drill_file.add_routes(edit router)
+
+  // A plan's file has all of its drills, so it's only limited by the server's memory.
+  router.with(http.Options { memory: system.no_limit }, group => drill_file.add_routes(edit group))
   drills.add_routes(edit router)
   overview.add_routes(edit router)
   people.add_routes(edit router)

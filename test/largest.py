@@ -3,7 +3,7 @@
 before it, in as many drills as the trends can show. It then restarts the server and reads them.
 Every step of the last is handed over from a different person, and as many drills are discarded.
 Every step is as far over its standard as it can be, and misses its deadline. The downloaded
-file has them all."""
+file has them all, and so does one of over 100 MB, for a plan with the longest names."""
 import contextlib
 import csv
 import http.client
@@ -137,6 +137,21 @@ def check_file(text):
     assert rows == [[str(cell) for cell in row] for row in expected]
 
 
+def check_huge_file(admin):
+    """This needs more memory than a request is given by default."""
+    drills, letter = 2000, "\U00010437"
+    admin.call("account/rename", change={"was": "é" * 100, "now": letter * 100})
+    admin_id = next(it["id"] for it in admin.call("drills/roster") if it["name"] == letter * 100)
+    plan = admin.call("plans/add", details={"name": letter * 80})
+    for number in range(1, STEPS + 1):
+        step = {"name": f"{number}".rjust(60, letter), "position": f"{number}"}
+        admin.call("plan_steps/add", plan_id=plan, details=step)
+    for _ in range(drills):
+        start(admin, plan, [admin_id] * STEPS)
+    text = admin.timed("drill_file/of_plan", plan_id=plan)
+    assert text.count("\r\n") == 1 + drills * STEPS and len(text.encode()) > 100_000_000
+
+
 with tempfile.TemporaryDirectory() as scratch:
     with serving(f"{scratch}/data") as admin:
         plan, drill = run_drills(admin)
@@ -161,3 +176,4 @@ with tempfile.TemporaryDirectory() as scratch:
         totals = [row.get("total") for row in log]
         assert totals == [STEPS * SECONDS] + [None] * DRILLS + [STEPS * SECONDS] * (DRILLS - 1)
         check_file(admin.timed("drill_file/of_plan", plan_id=plan))
+        check_huge_file(admin)
