@@ -6,7 +6,7 @@ import ../share/steps { in_order_of_start }
 import ./debrief { name_in }
 import ./overview { status_of }
 import ./plans { saved_plan }
-import ./spreadsheet
+import ./spreadsheet { Sheet }
 import ./state { Drill, State }
 import ./trends { Finished, finished_drill }
 
@@ -50,15 +50,37 @@ fn Row.cells(self, plan_name: Str) -> List<Text> {
 fn figure(seconds: Int?) -> Text { "{seconds else return ""}" }
 
 export query of_plan(_: Staff, db: State, plan_id: Text) -> Text {
-  plan = saved_plan(db, plan_id)
-  var file = "{spreadsheet.byte_order_mark}{spreadsheet.line(headings, [])}"
-  for entry in entries_of(db, plan_id) {
-    for row in rows_of(db, entry) {
-      file.add(spreadsheet.line(row.cells(plan.name), name_columns))
+  claim succeeds == (db.plans.row(plan_id) is not none)
+  claim if succeeds and db.plans.row(plan_id) is some(saved) {
+    spreadsheet.reads_as(result, table_of(db, saved.name, entries_of(db, plan_id)))
+  }
+
+  name = saved_plan(db, plan_id).name
+  entries = entries_of(db, plan_id)
+  var sheet = Sheet()
+  sheet.add_row(headings, [])
+  for at, entry in entries {
+    invariant identical(sheet.rows, table_of(db, name, entries[..at]))
+
+    rows = cells_of(db, name, entry)
+    for done, cells in rows {
+      invariant identical(sheet.rows, table_of(db, name, entries[..at]) + rows[..done])
+
+      sheet.add_row(cells, name_columns)
     }
   }
 
-  file
+  sheet.finish()
+}
+
+spec fn table_of(db: State, plan_name: Str, entries: [Entry]) -> [List<Text>] {
+  [headings] + entries.flat_map(entry => cells_of(db, plan_name, entry))
+}
+
+fn cells_of(db: State, plan_name: Str, entry: Entry) -> List<List<Text>> {
+  claim every cells in result { cells.size == headings.size }
+
+  rows_of(db, entry).map(row => row.cells(plan_name))
 }
 
 // From the drill that was held first, or on one day the lower number.

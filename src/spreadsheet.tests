@@ -1,3 +1,9 @@
+fn line(cells: List<Text>, name_columns: [Int]) -> Text {
+  var sheet = Sheet()
+  sheet.add_row(cells, name_columns)
+  sheet.finish()
+}
+
 // What a spreadsheet finds in the cell of a name, which is written between two others.
 fn read_back(name: Str) -> Text {
   [row] = csv.rows(line(["1", name, "2"], [1]), ',') else panic("it's not one row")
@@ -6,7 +12,7 @@ fn read_back(name: Str) -> Text {
 }
 
 test "a row of plain names and figures has no quotes or apostrophes" {
-  expect line(["Crash", "1", "2027-01-04", "", "0"], [0]) == "Crash,1,2027-01-04,,0\r\n"
+  expect line(["Crash", "1", "2027-01-04", "", "0"], [0]) == "\u{feff}Crash,1,2027-01-04,,0\r\n"
 }
 
 test "a name that a spreadsheet would leave alone is as it was typed" {
