@@ -72,6 +72,9 @@ pub fn positions(steps: [Step]) -> List<Text> {
 
 // The places of a drill's steps, in the timeline's order. Those that started together keep theirs.
 pub fn in_order_of_start(starts: [Int]) -> List<Int> {
+  claim is_permutation(result, range_list(0, starts.size))
+  claim every i in 1..result.size { starts[result[i - 1]] <= starts[result[i]] }
+
   List.filled_by(starts.size, place => place).sorted_by(place => starts[place])
 }
 

@@ -3,7 +3,8 @@ import time
 import server/backend { Staff }
 import ../share/status { Status, status_label }
 import ../share/steps { in_order_of_start }
-import ./debrief { name_in }
+import ./access { saved_seconds }
+import ./debrief { is_total, name_in }
 import ./overview { status_of }
 import ./plans { saved_plan }
 import ./spreadsheet { Sheet }
@@ -52,52 +53,94 @@ fn figure(seconds: Int?) -> Text { "{seconds else return ""}" }
 export query of_plan(_: Staff, db: State, plan_id: Text) -> Text {
   claim succeeds == (db.plans.row(plan_id) is not none)
   claim if succeeds and db.plans.row(plan_id) is some(saved) {
-    spreadsheet.reads_as(result, table_of(db, saved.name, entries_of(db, plan_id)))
+    rows = entries_of(db, plan_id).flat_map(entry => rows_of(db, entry))
+    spreadsheet.reads_as(result, table_of(saved.name, rows))
   }
 
-  name = saved_plan(db, plan_id).name
-  entries = entries_of(db, plan_id)
+  plan = saved_plan(db, plan_id)
+  text_of(plan.name, entries_of(db, plan_id).flat_map(entry => rows_of(db, entry)))
+}
+
+fn text_of(plan_name: Str, rows: [Row]) -> Text {
+  claim spreadsheet.reads_as(result, table_of(plan_name, rows))
+
   var sheet = Sheet()
   sheet.add_row(headings, [])
-  for at, entry in entries {
-    invariant identical(sheet.rows, table_of(db, name, entries[..at]))
+  for at, row in rows {
+    invariant identical(sheet.rows, table_of(plan_name, rows[..at]))
 
-    rows = cells_of(db, name, entry)
-    for done, cells in rows {
-      invariant identical(sheet.rows, table_of(db, name, entries[..at]) + rows[..done])
-
-      sheet.add_row(cells, name_columns)
-    }
+    sheet.add_row(row.cells(plan_name), name_columns)
   }
 
   sheet.finish()
 }
 
-spec fn table_of(db: State, plan_name: Str, entries: [Entry]) -> [List<Text>] {
-  [headings] + entries.flat_map(entry => cells_of(db, plan_name, entry))
-}
+spec fn table_of(plan_name: Str, rows: [Row]) -> [List<Text>] {
+  claim every cells in result { cells.size == 15 }
 
-fn cells_of(db: State, plan_name: Str, entry: Entry) -> List<List<Text>> {
-  claim every cells in result { cells.size == headings.size }
-
-  rows_of(db, entry).map(row => row.cells(plan_name))
+  [headings] + rows.map(row => row.cells(plan_name))
 }
 
 // From the drill that was held first, or on one day the lower number.
-fn entries_of(db: State, plan_id: Str) -> List<Entry> {
-  kept = db.drills_of(plan_id).map(id => {
+pub fn entries_of(db: State, plan_id: Str) -> List<Entry> {
+  // No drill of the plan is missing or is there twice, and nothing else is there.
+  claim every id: Text {
+    if db.drills.row(id)?.plan_id == plan_id {
+      result.any(it => it.id == id and not it.is_discarded)
+    }
+  }
+
+  claim every id: Text {
+    if db.discards.row((plan_id, id)) is not none {
+      result.any(it => it.id == id and it.is_discarded)
+    }
+  }
+
+  claim has_no_repeat(result)
+  claim every entry in result { is_entry(db, plan_id, entry) }
+  claim every i in 1..result.size {
+    (result[i - 1].held_on, result[i - 1].number) <= (result[i].held_on, result[i].number)
+  }
+
+  entries = kept_entries(db, plan_id) + discarded_entries(db, plan_id)
+  prove has_no_repeat(entries)
+  entries.sorted_by(entry => (entry.held_on, entry.number))
+}
+
+fn kept_entries(db: State, plan_id: Str) -> List<Entry> {
+  claim has_no_repeat(result)
+  claim every entry in result { is_entry(db, plan_id, entry) and not entry.is_discarded }
+  claim every id: Text {
+    if db.drills.row(id)?.plan_id == plan_id { result.any(it => it.id == id) }
+  }
+
+  // This walks the table, since a proof doesn't know that an index gives no row twice.
+  ids = db.drills.all().keys().filter(id => db.drills.get(id)?.plan_id == plan_id)
+  ids.map(id => {
     drill = db.drills.get(id) else never
     Entry { id, number: drill.number, held_on: drill.held_on, is_discarded: false }
   })
+}
 
-  discarded = db.discards.all().under(plan_id).to_list().map(((key, line)) => {
+fn discarded_entries(db: State, plan_id: Str) -> List<Entry> {
+  claim has_no_repeat(result)
+  claim every entry in result { is_entry(db, plan_id, entry) and entry.is_discarded }
+  claim every id: Text {
+    if db.discards.row((plan_id, id)) is not none { result.any(it => it.id == id) }
+  }
+
+  db.discards.all().under(plan_id).to_list().map(((key, line)) => {
     Entry { id: key.1, number: line.number, held_on: line.held_on, is_discarded: true }
   })
-
-  (kept + discarded).sorted_by(entry => (entry.held_on, entry.number))
 }
 
 pub fn rows_of(db: State, entry: Entry) -> List<Row> {
+  claim if entry.is_discarded {
+    result == [Row { number: entry.number, held_on: entry.held_on, status: :discarded }]
+  } else {
+    db.drills.row(entry.id) is some(saved) and are_rows(db, entry.id, saved, result)
+  }
+
   Entry { id, number, held_on, is_discarded } = entry
   if is_discarded { return [Row { number, held_on, status: :discarded }] }
 
@@ -136,4 +179,59 @@ fn timed_row(db: State, drill: Drill, finished: Finished, place: Int) -> Row {
     cost: if losses is some(found) { found.overruns[place]?.cost } else { none },
     total: timeline.total,
   }
+}
+
+// ## What the file has to say
+
+spec fn has_no_repeat(entries: [Entry]) -> Bool {
+  every i in 0..entries.size {
+    every j in i + 1..entries.size {
+      entries[i].id != entries[j].id or entries[i].is_discarded != entries[j].is_discarded
+    }
+  }
+}
+
+// It's of this plan, and has the number and the day that were saved.
+spec fn is_entry(db: State, plan_id: Str, entry: Entry) -> Bool {
+  if entry.is_discarded {
+    line = db.discards.row((plan_id, entry.id)) else return false
+    return entry.number == line.number and entry.held_on == line.held_on
+  }
+
+  drill = db.drills.row(entry.id) else return false
+  drill.plan_id == plan_id and entry.number == drill.number and entry.held_on == drill.held_on
+}
+
+// There's one for each step. Until they're all reported, it has no figure that comes from a time.
+spec fn are_rows(db: State, id: Str, drill: Drill, rows: [Row]) -> Bool {
+  if rows.size != drill.steps.size { return false }
+  finished = finished_drill(db, id) else return every place, row in rows {
+    is_of_step(db, drill, place, row)
+      and [row.took, row.start, row.end, row.slack, row.cost, row.total].all(it => it is none)
+  }
+
+  Finished { timeline, losses, .. } = finished
+  every i, place in in_order_of_start(timeline.starts) {
+    row = rows[i]
+    is_of_step(db, drill, place, row)
+      and row.status == (if drill.sign_off is none { :complete } else { :signed_off })
+      and row.took == saved_seconds(db, id)[place]
+      and row.start == timeline.starts[place]
+      and row.end == timeline.ends[place]
+      and row.slack == timeline.slacks[place]
+      and row.cost == (if losses is some(found) { found.overruns[place]?.cost } else { none })
+      and (row.cost is none) == (row.standard is none)
+      and is_total(db, id, row.total)
+  }
+}
+
+spec fn is_of_step(db: State, drill: Drill, place: Int, row: Row) -> Bool {
+  step = drill.steps.get(place) else return false
+  row.number == drill.number
+    and row.held_on == drill.held_on
+    and row.target == drill.target
+    and row.step == step.name
+    and row.standard == step.standard
+    and row.deadline == step.deadline
+    and row.person == name_in(db, drill, drill.crew[place])
 }

@@ -1,10 +1,11 @@
 // Proves that a time in a drill that's still waiting makes no difference to what anyone else is
 // sent. Each function asks a query twice, the second time with that time swapped for any other.
 // Nothing calls them, so add one for each new query that reads times.
-import server/backend { User }
+import server/backend { Staff, User }
 import server/private_rows { Private }
 import ./access
 import ./debrief
+import ./drill_file
 import ./overview
 import ./state { Drill, Report, State }
 import ./trends { DrillCount }
@@ -138,6 +139,37 @@ pub fn is_hidden_in_trends(
     )
   }
 
+  proof_only(identical(before, after))
+}
+
+// `reader` is anyone else, so this also covers a time that the officer reported.
+pub fn is_hidden_in_file(
+  db: State,
+  staff: Staff,
+  reader: User,
+  secret: Secret,
+  plan_id: Text,
+) -> ProofOnly<Bool> fails nothing {
+  claim result
+
+  other = swapped(db, reader, secret)
+  before = answer(() => drill_file.of_plan(staff, db, plan_id))
+  after = answer(() => drill_file.of_plan(staff, other, plan_id))
+  prove every id: Text {
+    identical(trends.finished_drill(db, id), trends.finished_drill(other, id))
+  } by {
+    same_reports(db, other, reader, id)
+  }
+
+  entries = drill_file.entries_of(db, plan_id)
+  prove identical(entries, drill_file.entries_of(other, plan_id))
+  rows = entries.flat_map(entry => drill_file.rows_of(db, entry))
+  other_rows = entries.flat_map(entry => drill_file.rows_of(other, entry))
+  prove identical(
+    entries.map(it => drill_file.rows_of(db, it)),
+    entries.map(it => drill_file.rows_of(other, it)),
+  )
+  prove identical(rows, other_rows)
   proof_only(identical(before, after))
 }
 
