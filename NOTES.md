@@ -64,6 +64,6 @@ None.
 - The file's columns are Plan, Drill, Held on, Status, Step, Person, Took, Start, End, Slack, Standard, Cost, Deadline, Total and Target. It has a row for each step of each drill, from the drill that was held first, and in the timeline's order. Figures are whole seconds, and a cell with nothing to give is empty, as Cost is for a step with no standard.
 - In the file, each drill has the names, standards, deadlines and target that its own screen has. A discarded drill has one row, with just the first four cells filled in.
 - A drill that's waiting for reports is in the file too, with its steps in the order that it began with. By rules 5 and 6, its Took, Start, End, Slack, Cost and Total are empty, even for the officer's own steps.
-- A name is in the file as it was typed, but with an apostrophe before it if a spreadsheet would run it or change it, as it would =1+1, 007 or May 5. For rule 16, an apostrophe also goes before a formula that directly follows a comma, a semicolon, a tab or a line break inside a name, since some spreadsheets split cells there.
+- A name is in the file as it was typed, but with an apostrophe before it if a spreadsheet would run it or change it, as it would =1+1, 007 or May 5. For rule 16, an apostrophe also goes before a formula that directly follows a comma, a semicolon, a tab, a line break or an opening quote inside a name, since some spreadsheets would start a cell there. A name such as '007, which looks as if it had been given one, gets a second.
 - A stopwatch only fills in the field, to the nearest second. Nothing is reported until the person presses Report.
 - A running stopwatch, and a time that has been entered but not reported, stay on that device for that account, through a reload, another screen or a sign-out.

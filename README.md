@@ -4,6 +4,8 @@ A web app for an airport rescue station. A training officer lists a drill's step
 
 A step can have a standard, which is how long it should take, and a deadline, counted from the alarm. A plan then warns if its standards would miss the target or a deadline. A finished drill shows which steps were over, what each cost and which deadlines were missed, and the trends begin with what to train.
 
+Officers and admins can download all of a plan's drills from its screen, as a CSV file for a spreadsheet.
+
     ADMIN_EMAIL=you@example.com ADMIN_PASSWORD=a-long-password stet run --watch
 
 Open http://127.0.0.1:8081 and sign in. Invite the crew under People, add a plan or take the example under Plans, and start a drill. `stet run` prints each invitation in place of mailing it. Admins give out roles, and can demote or disable each other. NOTES.md has the rules.
@@ -53,7 +55,9 @@ Of the server's replies:
 - A drill's screen is sent its day and each step's mark, with today's names until sign-off. Once a sign-off has saved its names, no later name makes any difference to what that screen is sent (src/debrief.stet).
 - The log lists every drill, and every discarded drill's line as it was saved, with no total (src/overview.stet).
 - The trends count a plan's latest finished drills, each with its own target, and only leave one out once they have as many as were asked for. Every step of those drills is listed. Its count of hold-ups, its average time, and its average and least slack come from its own times and slack in them. How often it was over, the sum of its costs and how often it met its deadline come from each drill's own standards and deadlines, and count the drills that gave it one. Averages are rounded to the nearest second (src/trends.stet, src/tally.stet).
-- While a drill is waiting, changing one of its times makes no difference to what those four queries send anyone but its owner, whether that's a reply or a refusal (src/privacy.stet). The compiler checks that only src/access.stet can read a saved time.
+- A plan's file is refused to an officer exactly when the plan is gone. It has each of the plan's drills once, and each discarded drill's line once, by day and then number, and nothing of another plan. A finished drill has a row for each step, in order of start, with the figures of its own timeline, standards, deadlines and target, and the names that its screen has. A waiting drill has a row for each step, with no figure that comes from a time (src/drill_file.stet).
+- A CSV reader finds just those rows in the file, after the first, each with 15 cells that are as they were given apart from added apostrophes. No cell begins with a formula, as Stet's CSV library defines one, even if cells are split at a semicolon or a tab (src/spreadsheet.stet).
+- While a drill is waiting, changing one of its times makes no difference to its plan's file, or to what a drill's screen, the home screen, the log and the trends are sent for anyone but its owner, whether that's a reply or a refusal (src/privacy.stet). The compiler checks that only src/access.stet can read a saved time.
 
 The proofs take Stet's store, accounts and forms on trust, and are about calls that return, so they don't rule out a panic. Those about what's sent and replied cover today's exports, and a new one needs its own. They stop before the page, and say nothing of how long a reply takes.
 
@@ -70,6 +74,8 @@ These are only tested:
 - That the trends count no drill and list no step twice, which plan they open on, and their steps' names and order.
 - Which drills the home screen lists, the order of those and of the log, the status and target that they're listed with, the suggested crew, and the steps that are named in a circle.
 - That a discarded drill counts nowhere but in the log, and doesn't stop its plan from being deleted.
+- That crew and visitors are refused a plan's file, which column each figure goes in, how a status is worded, and the order of steps that started together.
+- Which names get an apostrophe so that they don't become a number, a date or a time. Only English months and weekdays are recognized. The tests read the file with CSV readers, and it hasn't been opened in a spreadsheet.
 - That no mutation's reply and no other query gives away a hidden time, whether it's a first report or a correction.
 - All of the page, including which steps it highlights, the fastest total, how many drills met their target, how many steps lack a standard, by how much a deadline was met or missed, and which steps it lists as over or to train, and in what order. Tests read back its figures and drawings, for several people at once, on stale screens and bad networks, and measure that no text is cut off, apart from names in a diagram's boxes, and that no control is covered. Others crash the server, and test/largest.py runs the largest plan through the built one.
 
@@ -84,4 +90,5 @@ For a hosting service, run `stet release --verify --target x86_64-linux-gnu` and
 - STET_BEHIND_PROXY=https says that a proxy in front of it handles TLS. With no proxy, as on a local network, set it to `none`. Passwords and cookies then travel unencrypted.
 - DATA is the folder that it saves in, which has to be on a disk that lasts. After the first start, set DATA_THERE=1, so that it won't start empty if that disk is missing. Back it up with `out/backup --from FOLDER --to NEW_FOLDER`, and never with cp.
 - ADMIN_EMAIL and ADMIN_PASSWORD add an admin. Use an address that's yours, since its mail can reset the password. If no admin can sign in, a new address adds another.
+- A download is put together in memory, and takes several times its size. If the server hasn't that much to spare, it refuses the download and goes on running.
 - SMTP is the mail relay's HOST:PORT, and SMTP_LOGIN is user:password@HOST if it needs a login. MAIL_FROM is the sender's address, and SITE_URL is where a mail's links lead.
