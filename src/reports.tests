@@ -5,7 +5,7 @@ import server/scenarios { becomes_true, wait, TestClient, anonymous, kill, start
 import ./account { sign_in_by_form }
 import ./debrief { Outcome }
 import ./main { play }
-import ./station { Station }
+import ./station { Station, boarding_station }
 import ./drills
 
 with scenarios
@@ -205,6 +205,54 @@ test "a stopwatch's reading is still there after a reload" with test_tabs {
     tab.click("Stop timing Dress")
     tab.reload()
     expect tab.value("Seconds for Dress") == "12"
+  })
+}
+
+const stop_first = "Stop the stopwatch first."
+
+test "a step isn't reported while its stopwatch is running" with test_tabs {
+  set_time_limit(2m)
+  play(() => {
+    station = boarding_station()
+    tab = station.cy.open_tab("/drills/{station.start()}")
+    false_start = each("1", "")
+    if false_start == "1" {
+      tab.click("Time Drive")
+      wait(1s)
+      tab.click("Stop timing Drive")
+    }
+
+    tab.click("Time Drive")
+    wait(46s)
+    if each(false, true) { tab.reload() }
+    if each(false, true) {
+      tab.press_in("Seconds for Drive", "enter")
+    } else {
+      tab.click("Report Drive")
+    }
+
+    expect tab.has_text(css("main"), "0 of 5 reported") and tab.is_visible(stop_first)
+    expect tab.value("Seconds for Drive") == false_start
+
+    wait(2s)
+    tab.click("Stop timing Drive")
+    tab.click("Report Drive")
+    expect tab.texts(css(".reported")) == ["48 s"] and not tab.is_visible(stop_first)
+  })
+}
+
+test "another step's stopwatch doesn't stop a report, and goes on" with test_tabs {
+  play(() => {
+    station = boarding_station()
+    tab = station.ann.open_tab("/drills/{station.start()}")
+    tab.click("Time Doors")
+    tab.type("Seconds for Alarm", "5")
+    tab.click("Report Alarm")
+    expect tab.texts(css(".reported")) == ["5 s"]
+
+    wait(22s)
+    tab.click("Stop timing Doors")
+    expect tab.value("Seconds for Doors") == "22"
   })
 }
 

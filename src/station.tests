@@ -72,7 +72,8 @@ pub fn signing_off(officer: TestClient, drill_id: Str, lessons: Str = "") -> Exp
   Server.drills.sign_off(drill_id, Seen.of(findings), lessons)
 }
 
-// Olga is an officer. Ann has the watch, Bo is the rescuer and Cy drives.
+// Olga is an officer. Ann has the watch, Bo is the rescuer and Cy drives. `seats` says which of
+// those three has each step.
 pub data Station {
   olga: TestClient,
   ann: TestClient,
@@ -80,13 +81,36 @@ pub data Station {
   cy: TestClient,
   crew_ids: List<Text>,
   plan: Text,
+  seats: List<Int> = [0, 1, 0, 2, 2, 2],
 }
 
 pub fn Station.new(has_standards: Bool = false) -> Station {
+  staffed(olga => if has_standards { add_plan_with_standards(olga) } else { add_crash_plan(olga) })
+}
+
+// A station whose plan has a target of 90 seconds, and lists Board before Doors.
+//
+//     Alarm ─┬─ Dress ── Board ─┬─ Drive
+//            └─ Doors ──────────┘
+pub fn boarding_station() -> Station {
+  station = staffed(olga => olga.send(Server.plans.add(PlanDetails { name: "Crash", target: 90 })))
+  for details in [
+    StepDetails { name: "Alarm", position: "Watch" },
+    StepDetails { name: "Dress", position: "Rescuer", after: [1] },
+    StepDetails { name: "Board", position: "Rescuer", after: [2] },
+    StepDetails { name: "Doors", position: "Watch", after: [1] },
+    StepDetails { name: "Drive", position: "Driver", after: [3, 4] },
+  ] {
+    _ = station.olga.send(Server.plan_steps.add(station.plan, details))
+  }
+
+  Station { ..station, seats: [0, 1, 1, 0, 2] }
+}
+
+fn staffed(add_plan: fn(TestClient) -> Text) -> Station {
   (olga, _) = invited("olga", :officer)
   ((ann, ann_id), (bo, bo_id), (cy, cy_id)) = (invited("ann"), invited("bo"), invited("cy"))
-  plan = if has_standards { add_plan_with_standards(olga) } else { add_crash_plan(olga) }
-  Station { plan, olga, ann, bo, cy, crew_ids: [ann_id, bo_id, cy_id] }
+  Station { plan: add_plan(olga), olga, ann, bo, cy, crew_ids: [ann_id, bo_id, cy_id] }
 }
 
 pub fn Station.step(self, name: Str) -> Step {
@@ -110,8 +134,8 @@ pub fn Station.report(self, drill_id: Str, times: [Seconds]) {
 }
 
 pub fn Station.owner_of(self, place: Int) -> TestClient {
-  match place {
-    0 | 2 => @ann
+  match @seats[place] {
+    0 => @ann
     1 => @bo
     else => @cy
   }
