@@ -1,4 +1,5 @@
 import calls { Seen }
+import random
 import tasks
 import test_tabs { BrowserTab, css }
 import server/scenarios { becomes_true, wait, TestClient, anonymous, kill, start }
@@ -297,6 +298,53 @@ test "a step that was timed can be reported, whatever comes between" with test_t
     tab.click("Report Dress")
     expect tab.texts(css(".reported")) == ["{reading} s"]
     expect tab.stored(:unsent, "unreported") == `{"seconds":{}}`
+  })
+}
+
+type Move = press_stopwatch | type_time | press_report | press_enter | reload | change_tab
+
+// What Ann has done about one of her steps. `started` is in seconds from the scene's start.
+data Timing { step: Text, started: Int? = none, is_sent: Bool = false }
+
+test "a stopwatch runs until it's stopped, whatever else is pressed, in any tab" with test_tabs {
+  set_time_limit(2m)
+  play(() => {
+    station = boarding_station()
+    drill = station.start()
+    tabs = [station.ann.open_tab("/"), station.ann.open_tab("/drills/{drill}")]
+    var timings = [Timing { step: "Alarm" }, Timing { step: "Doors" }]
+    var rng = random.new(each(0..12)), at = 0
+    for second in 0..24 {
+      edit timing = timings[rng.below(2)]
+      (tab, step, move) = (tabs[at], copy timing.step, Move.all[rng.below(Move.all.size)])
+      match move {
+        :reload => tab.reload()
+        :change_tab => at = 1 - at
+        _ if timing.is_sent => {}
+        :press_stopwatch => if timing.started.take() is some(since) {
+          tab.click("Stop timing {step}")
+          expect tab.value("Seconds for {step}") == "{second - since}"
+        } else {
+          tab.click("Time {step}")
+          timing.started = second
+        }
+        :type_time => tab.type("Seconds for {step}", "99")
+        :press_report | :press_enter => {
+          if move is :press_enter {
+            tab.press_in("Seconds for {step}", "enter")
+          } else {
+            tab.click("Report {step}")
+          }
+
+          timing.is_sent = tab.is_visible("Correct {step}")
+        }
+      }
+
+      wait(1s)
+      for other in timings {
+        expect tabs[at].is_visible("Stop timing {other.step}") == (other.started is not none)
+      }
+    }
   })
 }
 
