@@ -20,6 +20,7 @@ None.
 14. A drill that lost seconds always has a step with a cost, and no step costs more than it was over, or than the drill lost.
 15. No drill of a plan is missing from its file, or is in it twice.
 16. No name can add a row or a column to that file, or run as a formula.
+17. Report never throws away a time that I'm still taking.
 
 | Who | Sees | Does |
 |-|-|-|
@@ -66,4 +67,5 @@ None.
 - A drill that's waiting for reports is in the file too, with its steps in the order that it began with. By rules 5 and 6, its Took, Start, End, Slack, Cost and Total are empty, even for the officer's own steps.
 - A name is in the file as it was typed, but with an apostrophe before it if a spreadsheet would run it or change it, as it would =1+1, 007 or May 5. For rule 16, an apostrophe also goes before a formula that directly follows a comma, a semicolon, a tab, a line break or an opening quote inside a name, since some spreadsheets would start a cell there. A name such as '007, which looks as if it had been given one, gets a second.
 - A stopwatch only fills in the field, to the nearest second. Nothing is reported until the person presses Report.
+- While a step's stopwatch is running on that device, its report is refused, with a message to stop the stopwatch first. The stopwatch goes on, and the field keeps what it had. Another step's stopwatch stops nothing.
 - A running stopwatch, and a time that has been entered but not reported, stay on that device for that account, through a reload, another screen or a sign-out.

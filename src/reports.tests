@@ -242,6 +242,17 @@ test "a step isn't reported while its stopwatch is running" with test_tabs {
   })
 }
 
+test "a running stopwatch is mentioned before anything that's wrong with the field" with test_tabs {
+  play(() => {
+    station = boarding_station()
+    tab = station.cy.open_tab("/drills/{station.start()}")
+    tab.click("Time Drive")
+    tab.type("Seconds for Drive", each("3601", "x"))
+    tab.click("Report Drive")
+    expect tab.is_visible(stop_first)
+  })
+}
+
 test "another step's stopwatch doesn't stop a report, and goes on" with test_tabs {
   play(() => {
     station = boarding_station()

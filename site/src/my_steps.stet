@@ -1,4 +1,5 @@
 // The steps of one drill that are the signed-in person's to report.
+import calls
 import editing { Draft }
 import icons { Icon }
 import json { Json }
@@ -61,6 +62,7 @@ fn keep(id: Text, seconds: Seconds?) {
 
 view ReportForm(drill_id: Str, part: Part) {
   live id = "{drill_id}/{part.place}"
+  live is_timing = stopwatch.is_running(@id)
   var draft = Draft<Seconds>.blank().preset((edit field) => {
     if @unreported.value.seconds.get(@id) is some(kept) { field.set(kept) }
   })
@@ -71,6 +73,8 @@ view ReportForm(drill_id: Str, part: Part) {
     edits={edit @draft}
     key={@id}
     on.submit={
+      // The stopwatch goes with this form, and its reading would be lost.
+      if @is_timing { fail calls.invalid("Stop the stopwatch first.") }
       await Server.reports.report(drill_id, part.place, form)
       keep(@id, none)
     }
@@ -83,7 +87,13 @@ view ReportForm(drill_id: Str, part: Part) {
         keep(@id, value)
       }
     />
-    <SecondsField step={part.step} draft={edit @draft} on.input={keep(@id, @draft.value())}/>
+    // The browser would complain of an empty field before the stopwatch was mentioned.
+    <SecondsField
+      step={part.step}
+      draft={edit @draft}
+      required={not @is_timing}
+      on.input={keep(@id, @draft.value())}
+    />
     <button class="primary" aria-label="Report {part.step}">"Report"</button>
   </form>
 }
@@ -100,7 +110,7 @@ view CorrectionForm(drill_id: Str, part: Part, seconds: Seconds, on.close) {
       on.close()
     }
   >
-    <SecondsField step={part.step} draft={edit @draft} autofocus/>
+    <SecondsField step={part.step} draft={edit @draft} required autofocus/>
     <button class="primary">"Save"</button>
     <button type="button" on.click={on.close()}>"Cancel"</button>
   </form>
@@ -108,7 +118,7 @@ view CorrectionForm(drill_id: Str, part: Part, seconds: Seconds, on.close) {
 
 view SecondsField(step: Str, edit draft: Draft<Seconds>, ...input) {
   <div class="input">
-    <input aria-label="Seconds for {step}" inputmode="numeric" value={edit @draft} required .../>
+    <input aria-label="Seconds for {step}" inputmode="numeric" value={edit @draft} .../>
     <span>"s"</span>
   </div>
 }

@@ -12,6 +12,8 @@ Watches is Json
 
 live watches = storage.slot("stopwatches", Watches {}, area: :unsent)
 
+pub fn is_running(id: Str) -> Bool { @watches.value.started.has(id) }
+
 pub view Stopwatch(id: Str, step: Str, on.stop: Seconds) {
   live started = @watches.value.started.get(id)
   var now = Clock.now()
