@@ -1,10 +1,12 @@
 // Wherever a person picks something by its name, two names that read the same count as one.
 import calls { Edit }
+import test_tabs
 import server/scenarios
 import ./main { play }
 import ./people { id_of, invited }
 import ./plan_steps { StepDetails }
 import ./plans { PlanDetails }
+import ./station { boarding_station }
 import ./account
 import ./drills
 
@@ -75,6 +77,57 @@ test "a new name is refused just if it reads as another account's, whatever stat
       reply = olga.post_call(Server.account.rename(Edit.of(was, name)))
       expect reply.contains("already has") == is_taken
       expect olga.send(Server.account.me()).name == if is_taken { was } else { name }
+    }
+  })
+}
+
+const taken = "Someone else already has that name."
+const unseen = "A name needs something that can be seen."
+const directed = "A name can't have invisible characters that set the direction of text, since they can make it look like another. Type it afresh, without pasting."
+
+test "cy can't pass for a colleague or for nobody, and is told why" with test_tabs {
+  play(() => {
+    cy = boarding_station().cy
+    tab = cy.open_tab("/account")
+    for (name, refusal) in [
+      ("ann\u{2800}", taken),
+      ("ann\u{1}", taken),
+      ("\u{202e}nna", directed),
+      ("bob\u{202e}", directed),
+      ("\u{200f}n\u{200f}n\u{200f}a", directed),
+      ("\u{200e}", unseen),
+      ("\u{2800}", unseen),
+      ("\u{3164}", unseen),
+      ("\u{1}", unseen),
+    ] {
+      tab.type("Your name", name)
+      tab.click("Change name")
+      expect cy.send(Server.account.me()).name == "cy" and tab.is_visible(refusal)
+    }
+
+    for name in ["דוד כהן", "علی\u{200c}رضا"] {
+      tab.type("Your name", name)
+      tab.click("Change name")
+      expect cy.send(Server.account.me()).name == name
+    }
+  })
+}
+
+test "a blank isn't a name for a plan, a step, a position or an invitation" {
+  play(() => {
+    station = boarding_station()
+    (olga, plan, blank) = (station.olga, station.plan, "\u{2800}")
+    expect olga.send(Server.plans.add(PlanDetails { name: blank, target: none })) fails e
+      and e.message == unseen
+    expect olga.send(Server.people.invite(blank, "dee@example.com", :crew)) fails e
+      and e.message == unseen
+    for (name, position, refusal) in [
+      (blank, "Driver", unseen),
+      ("Foam", blank, unseen),
+      ("Dress\u{2800}", "Driver", "Another step already has that name."),
+    ] {
+      expect olga.send(Server.plan_steps.add(plan, StepDetails { name, position })) fails e
+        and e.message == refusal
     }
   })
 }
