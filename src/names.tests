@@ -6,7 +6,7 @@ import ./main { play }
 import ./people { id_of, invited }
 import ./plan_steps { StepDetails }
 import ./plans { PlanDetails }
-import ./station { boarding_station }
+import ./station { Station, boarding_station }
 import ./account
 import ./drills
 
@@ -24,7 +24,9 @@ const alike: [Str] = [
   "Équipe\tone",
   "Équipe\u{a0}one",
   "Équipe one\u{200b}",
-  "Équipe \u{200e} o\u{ad}ne",
+  "Équipe \u{200c} o\u{ad}ne",
+  "Équipe\u{2800}one",
+  "Équipe\u{3164}one\u{1}",
 ]
 
 const unlike: [Str] = ["Equipe one", "Équipeone", "Équipe one.", "one Équipe"]
@@ -95,7 +97,7 @@ test "cy can't pass for a colleague or for nobody, and is told why" with test_ta
       ("\u{202e}nna", directed),
       ("bob\u{202e}", directed),
       ("\u{200f}n\u{200f}n\u{200f}a", directed),
-      ("\u{200e}", unseen),
+      ("\u{200e}", directed),
       ("\u{2800}", unseen),
       ("\u{3164}", unseen),
       ("\u{1}", unseen),
@@ -129,5 +131,104 @@ test "a blank isn't a name for a plan, a step, a position or an invitation" {
       expect olga.send(Server.plan_steps.add(plan, StepDetails { name, position })) fails e
         and e.message == refusal
     }
+  })
+}
+
+// ## Every character that can't be seen
+
+// Unicode's own list of the characters that have a property.
+fn chars_with(property: Str) -> List<Char> {
+  ranges = unicode.property_ranges(property) else panic("there's no such property")
+  ranges.chunks(2).list().flat_map(range => {
+    List.filled_by(range[1] - range[0] + 1, i => Char.of(range[0] + i) else never)
+  })
+}
+
+// Unicode has no property for these. Some are letters or symbols, and U+FB37 isn't assigned.
+const blanks: [Char] = [
+  '\u{200a}', '\u{2800}', '\u{115f}', '\u{1160}', '\u{3164}', '\u{ffa0}', '\u{fb37}', '\u{fff9}',
+  '\u{fffc}', '\u{13430}', '\u{13441}', '\u{16fe4}', '\u{1d159}',
+]
+
+pub fn unseen_chars() -> List<Char> {
+  ["Cc", "White_Space", "Default_Ignorable_Code_Point"].flat_map(chars_with) + blanks
+}
+
+test "no character that can't be seen makes a name different, or is a name by itself" {
+  directing = chars_with("Bidi_Control")
+  for char in unseen_chars() {
+    expect is_same_name("ann", "ann{char}") and is_same_name("{char}Ann {char}Lee", "ann lee")
+    expect not is_same_name("ann", "an{char}") and not is_same_name("ann", "nan{char}")
+    expect not may_be_given("{char} {char}")
+    expect may_be_given("a{char}") == not directing.has(char)
+  }
+}
+
+test "a blank or a control character passes neither for a space nor for nothing" {
+  for char in chars_with("Cc") + blanks {
+    for name in [Text("Ann{char}Lee"), "A{char}nn Lee", "A{char}nn{char}Lee"] {
+      expect is_same_name(name, "Ann Lee") and is_same_name("Ann Lee", name)
+    }
+
+    // Most blanks count as written from left to right, and so would swap these words.
+    expect is_same_name("כהן{char}דוד", "דוד כהן")
+  }
+
+  expect not is_same_name("כהן דוד", "דוד כהן")
+}
+
+type Way =
+  | rename
+  | invite
+  | add_plan
+  | rename_plan
+  | add_step
+  | rename_step
+  | add_position
+  | move_step
+
+// Gives a name in one of the ways that there are.
+fn give(station: Station, way: Way, name: Str) {
+  Station { olga, cy, plan, .. } = station
+  shown = olga.send(Server.plans.one(plan))
+  drive = StepDetails {
+    name: shown.steps[4].name,
+    position: shown.steps[4].position,
+    after: [3, 4],
+  }
+
+  editing = if way is :move_step {
+    StepDetails { ..drive, position: name }
+  } else {
+    StepDetails { ..drive, name }
+  }
+
+  details = PlanDetails { name, target: 90 }
+  match way {
+    :rename => _ = cy.send(Server.account.rename(Edit.of(cy.send(Server.account.me()).name, name)))
+    :invite => olga.send(Server.people.invite(name, "dee@example.com", :crew))
+    :add_plan => _ = olga.send(Server.plans.add(details))
+    :rename_plan => _ = olga.send(Server.plans.update(plan, Edit.of(shown.details, details)))
+    :add_step =>
+      _ = olga.send(Server.plan_steps.add(plan, StepDetails { name, position: "Driver" }))
+    :add_position =>
+      _ = olga.send(Server.plan_steps.add(plan, StepDetails { name: "Foam", position: name }))
+    :rename_step | :move_step =>
+      _ = olga.send(Server.plan_steps.update(plan, 5, Edit.of(drive, editing)))
+  }
+}
+
+test "every way of giving a name refuses the same ones, and says why" {
+  play(() => {
+    (station, way) = (boarding_station(), each(Way.all))
+    for char in chars_with("Bidi_Control") {
+      expect give(station, way, "Driver{char}") fails e and e.message == directed
+    }
+
+    for char in blanks + ['\u{0}', '\u{ad}', '\u{fe0f}'] {
+      expect give(station, way, "{char}") fails e and e.message == unseen
+    }
+
+    give(station, way, "علی\u{200c}رضا")
   })
 }

@@ -25,6 +25,19 @@ pub State is saved_state.Stored {
 
     tx.guard_rule("nobody changes their name to another account's", takes_no_name)
 
+    // These only test a name as it's given, since an earlier release saved any that wasn't blank.
+    sound_names = names.all_new_values(before.names, name => name, name => may_be_given(name))
+      and plans.all_new_values(before.plans, plan => plan.name, name => may_be_given(name))
+      and plans.all_changes(before.plans, (_, old_plan, new_plan) => {
+        known = old_plan?.steps else []
+        (new_plan?.steps else []).all(step => {
+          (known.any(it => it.name == step.name) or may_be_given(step.name))
+            and (known.any(it => it.position == step.position) or may_be_given(step.position))
+        })
+      })
+
+    tx.guard_rule("a new name can be seen, and doesn't set the direction of text", sound_names)
+
     same_plans = plans.all_changes(before.plans, (_, _, _) => false)
     kept_plans = tx.keeps_rule("only an officer can change a plan", same_plans or is_officer)
     proved require kept_plans

@@ -88,8 +88,11 @@ fn report_by(owner: Str, seconds: Seconds = 10) -> Private<Report> {
 
 // Olga is an officer, and everyone else is crew.
 fn is_allowed(user_id: Str, make_edit: fn(edit State)) -> Bool {
+  is_allowed_from(sample_state(), user_id, make_edit)
+}
+
+fn is_allowed_from(before: State, user_id: Str, make_edit: fn(edit State)) -> Bool {
   role = if user_id == "olga" { Role.officer } else { Role.crew }
-  before = sample_state()
   var after = copy before, tx = saved_state.fake_tx(user_id, now(), role.rank())
   make_edit(edit after)
   saved_state.run_rules(before, after, edit tx)
@@ -106,6 +109,32 @@ test "nobody changes their name to another account's" {
   expect is_allowed(id, db => db.names.put(id, each(Text(id), "Dee")))
   expect not is_allowed(id, db => db.names.put(id, each("BO", " bo")))
   expect is_allowed("olga", db => db.names.put("invited", "BO"))
+}
+
+type Named = person | plan | step | position
+
+fn give_name(edit db: State, named: Named, name: Str) {
+  var plan = db.plans.get("crash") else never
+  [first, second] = copy plan.steps else never
+  match named {
+    :person => db.names.put("ann", name)
+    :plan => plan.name = name
+    :step => plan.steps = [Step { ..first, name }, second]
+    :position => plan.steps = [Step { ..first, position: name }, second]
+  }
+
+  db.plans.put("crash", plan)
+}
+
+test "a new name can be seen and doesn't set the direction of text, but a saved one may stay" {
+  (named, name) = (each(Named.all), each("\u{2800}", "bo\u{202e}"))
+  expect is_allowed("olga", db => give_name(edit db, named, "Dee"))
+  expect not is_allowed("olga", db => give_name(edit db, named, name))
+
+  var earlier = sample_state()
+  give_name(edit earlier, named, name)
+  other = each(Named.all)
+  expect is_allowed_from(earlier, "olga", db => give_name(edit db, other, "Dee"))
 }
 
 test "only an officer can change a plan" {
