@@ -21,6 +21,7 @@ None.
 15. No drill of a plan is missing from its file, or is in it twice.
 16. No name can add a row or a column to that file, or run as a formula.
 17. Report never throws away a time that I'm still taking.
+18. No invisible character lets a new name pass for someone else's.
 
 | Who | Sees | Does |
 |-|-|-|
@@ -41,6 +42,9 @@ None.
 - An officer can hand an unreported step to anyone, including themselves. While it isn't with its first person, everyone sees that person and the officer who last moved it, as in "Handed over from cy by olga". Handing a step to whoever already has it doesn't move it.
 - A drill shows today's names until it's signed off, and then everyone's as they stood at sign-off, the officer's included. Its title always follows its plan's name.
 - Nobody can change their name to one that another account has, even an invited or a disabled one. Keeping or respelling their own is accepted. An invitation may reuse a name, since namesakes exist.
+- A new name for a person, an invitation, a plan, a step or a position is refused if nothing in it can be seen, or if it has an invisible character that sets the direction of text, such as U+200E or U+202E. Other invisible characters are allowed, since Persian needs them.
+- A name that's already saved can be kept or changed, even if it would now be refused or is now the same as another. A new step can have any position that its plan already has.
+- Control characters and blanks such as U+2800 count as invisible. They may or may not look like a space, so a name that has one is the same as any name with its letters, wherever the spaces fall, and in a right-to-left script whatever their order. By rule 18, a change to or from such a name isn't a respelling, so `ann` followed by U+2800 can't become `ann` while that's taken.
 - Names are the same if they differ only in capitals, spacing or invisible characters. Two steps of a plan can't have the same name, and nor can two plans. A position keeps the spelling that the plan's other steps have for it. An officer who is choosing between people with the same name is shown their email addresses.
 - When a step is removed from a plan, those that waited for it wait for its prerequisites instead.
 - Discarding a drill deletes its times. Its line stays in its day's place in the log, with its plan, number and day, who discarded it (by their name then), on what day, and whether every step had been reported. The line opens no screen, and doesn't count on the home screen, in the trends or in the suggested crew.

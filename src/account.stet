@@ -3,7 +3,7 @@ import calls { Edit }
 import server/backend { Password, Session, User }
 import ../share/joining { anyone_may_join }
 import ./account_mail
-import ./names { is_same_name }
+import ./names { is_respelling, may_be_given }
 import ./roles { Role }
 import ./state { database, State }
 
@@ -29,7 +29,8 @@ export mutation rename(user: User, edit db: State, change: Edit<UserName>) -> Us
   spec had = name_of(old db, user.id)
   claim succeeds
     == (change.over(had) returns wanted
-      and (is_same_name(had, wanted) or not (old db).is_anothers_name(user.id, wanted)))
+      and (wanted == had or may_be_given(wanted))
+      and (is_respelling(had, wanted) or not (old db).is_anothers_name(user.id, wanted)))
 
   claim if succeeds {
     change.over(had) == result and db.names.row(user.id) == result
@@ -37,7 +38,8 @@ export mutation rename(user: User, edit db: State, change: Edit<UserName>) -> Us
 
   was = name_of(db, user.id)
   name = change.over(was)
-  if not is_same_name(was, name) and db.is_anothers_name(user.id, name) {
+  if name != was { names.check_new(name) }
+  if not is_respelling(was, name) and db.is_anothers_name(user.id, name) {
     fail calls.invalid("Someone else already has that name.")
   }
 
@@ -59,6 +61,7 @@ export mutation join(
   safe to repeat
 
   if not anyone_may_join { fail calls.forbidden("You need an invitation to join.") }
+  names.check_new(name, field: "name")
   account_mail.check_can_send()
   backend.sign_up_with_code(edit session, email, password, code, database, (draft, user) => {
     draft.state.names.insert(user.id, name)

@@ -17,10 +17,14 @@ pub data Seat { position: Text, person_id: Text }
 export query roster(_: Staff) -> List<Colleague> {
   active = database.members().list().items.filter(member => not member.disabled)
   given = active.map(member => account.name_of(database.state(), member.id))
-  keys = given.map(name => names.key(name))
+  letters = given.map(name => names.letters(name))
   var listed = List<Colleague>()
   for i, member in active {
-    is_shared = keys.count(key => key == keys[i]) > 1
+    // Comparing the letters first only saves time.
+    is_shared = any other in 0..given.size {
+      other != i and letters[other] == letters[i] and names.is_same_name(given[other], given[i])
+    }
+
     name = if is_shared { "{given[i]} ({member.name})" } else { copy given[i] }
     listed.push(Colleague { id: member.id, name })
   }

@@ -1,6 +1,8 @@
 // Which names may be given, and which count as the same, whether they're of people, plans, steps
 // or positions.
+import calls
 import unicode
+import ../share/direction { is_right_to_left }
 
 // Whether it's spacing, a control character or invisible.
 pub fn is_unseen(char: Char) -> Bool {
@@ -29,14 +31,54 @@ pub fn may_be_given(name: Str) -> Bool {
   not name.chars.any(sets_direction) and not name.chars.all(is_unseen)
 }
 
-// Names have the same key if they differ only in capitals, spacing or invisible characters.
-pub fn key(name: Str) -> Text {
-  var visible = ""
-  for char in name.chars {
-    if not unicode.is_default_ignorable(char) { visible.push_char(char) }
+// Refuses a new name that can't be given. `field` is where its form shows why.
+pub fn check_new(name: Str, field: Str? = none) {
+  claim succeeds == may_be_given(name)
+
+  if may_be_given(name) { return }
+  why = if name.chars.any(sets_direction) {
+    "A name can't have invisible characters that set the direction of text, since they can make it look like another. Type it afresh, without pasting."
+  } else {
+    "A name needs something that can be seen."
   }
 
+  fail calls.invalid(why, field: field)
+}
+
+// ## Which names are the same
+
+// Whether they differ only in capitals, spacing or invisible characters. A blank may or may not
+// look like a space, so if either has one, it makes no difference where the spaces fall.
+pub fn is_same_name(a: Str, b: Str) -> Bool {
+  if has_blank(a) or has_blank(b) { letters(a) == letters(b) } else { key(a) == key(b) }
+}
+
+// Whether `name` is the same as no more names than `was` is, so that its owner may have it even if
+// it's shared. Adding or dropping a blank isn't, since that could be a step to someone else's name.
+pub fn is_respelling(was: Str, name: Str) -> Bool {
+  was == name or (not has_blank(was) and not has_blank(name) and key(was) == key(name))
+}
+
+fn has_blank(name: Str) -> Bool { name.chars.any(is_blank) }
+
+// What a name is sorted by. It has no capitals or invisible characters, and single spaces.
+pub fn key(name: Str) -> Text {
+  visible = without(name, unicode.is_default_ignorable)
   unicode.name_key(unicode.words(visible).join(" "))
 }
 
-pub fn is_same_name(a: Str, b: Str) -> Bool { key(a) == key(b) }
+// Names that are the same have the same letters. Those of a name that runs from right to left are
+// sorted, since a blank can change the order in which they're drawn.
+pub fn letters(name: Str) -> List<Char> {
+  found = unicode.name_key(without(name, is_unseen)).chars.list()
+  if found.any(is_right_to_left) { found.sorted() } else { found }
+}
+
+fn without(name: Str, is_dropped: fn(Char) -> Bool) -> Text {
+  var kept = ""
+  for char in name.chars {
+    if not is_dropped(char) { kept.push_char(char) }
+  }
+
+  kept
+}

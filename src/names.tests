@@ -1,11 +1,13 @@
 // Wherever a person picks something by its name, two names that read the same count as one.
 import calls { Edit }
 import test_tabs
+import server/backend { fake_user }
 import server/scenarios
 import ./main { play }
 import ./people { id_of, invited }
 import ./plan_steps { StepDetails }
 import ./plans { PlanDetails }
+import ./state { State }
 import ./station { Station, boarding_station }
 import ./account
 import ./drills
@@ -225,10 +227,45 @@ test "every way of giving a name refuses the same ones, and says why" {
       expect give(station, way, "Driver{char}") fails e and e.message == directed
     }
 
-    for char in blanks + ['\u{0}', '\u{ad}', '\u{fe0f}'] {
+    // A name of just spaces doesn't get this far, since it doesn't fit its type.
+    for char in blanks.filter(it => not it.is_space()) + ['\u{0}', '\u{ad}', '\u{fe0f}'] {
       expect give(station, way, "{char}") fails e and e.message == unseen
     }
 
     give(station, way, "علی\u{200c}رضا")
   })
+}
+
+test "respelling a name isn't a way to someone else's" {
+  play(() => {
+    station = boarding_station()
+    _ = station.ann.send(Server.account.rename(Edit.of("ann", "Ann Lee")))
+    give(station, :rename, "AnnLee")
+    expect give(station, :rename, "Ann{each(blanks)}Lee") fails e and e.message == taken
+  })
+}
+
+// ## Names that an earlier release saved
+
+test "a person can keep or change a saved name, but not to the one that it passes for" {
+  var db = State {}
+  for (id, name) in [
+    ("ann", "ann"),
+    ("bo", "bo\u{202e}"),
+    ("cy", "ann\u{2800}"),
+    ("dee", "\u{200e}"),
+  ] {
+    db.names.put(id, name)
+  }
+
+  expect account.rename(
+    fake_user("cy"),
+    edit db,
+    Edit.of("ann\u{2800}", "ann"),
+  ) fails calls.CallError(e) and e.message == taken
+  for (id, name) in [("ann", "Ann"), ("bo", "bo"), ("cy", "cy"), ("dee", "dee")] {
+    was = account.name_of(db, id)
+    expect account.rename(fake_user(id), edit db, Edit.of(was, was)) == was
+    expect account.rename(fake_user(id), edit db, Edit.of(was, name)) == name
+  }
 }

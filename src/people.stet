@@ -10,6 +10,7 @@ import server/password_reset
 import ./account
 import ./account { UserName }
 import ./account_mail
+import ./names
 import ./roles
 import ./roles { Role }
 import ./state { database, State }
@@ -64,6 +65,7 @@ Invitation is backend.Change {
     if @role is not :crew { roles.check_at_least(staff.role, :admin) }
     member = password_reset.invite(edit tx, @email, members.as_staff(staff), database)
     members.set_role(edit tx, member.id, @role.rank(), members.as_staff(staff), database)
+    if db.names.get(member.id) != @name { names.check_new(@name, field: "name") }
     db.names.put(member.id, @name)
   }
 }

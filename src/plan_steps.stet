@@ -2,7 +2,7 @@
 import calls { Edit, Seen }
 import server/backend { Staff }
 import ../share/steps { Deadline, Position, Standard, Step, StepName, is_in_order, max_steps }
-import ./names { is_same_name }
+import ./names { is_respelling, is_same_name, may_be_given }
 import ./ordering { Circle, can_be_ordered, is_without }
 import ./plans { saved_plan }
 import ./state { Plan, State }
@@ -30,7 +30,7 @@ export mutation add(_: Staff, edit db: State, plan_id: Text, details: StepDetail
     succeeds
       == ((old db).plans.row(plan_id) is not none
         and before.size < max_steps
-        and fits_in(before, before, details))
+        and fits_in(before, none, details))
   }
 
   claim if succeeds {
@@ -118,13 +118,21 @@ export mutation remove(_: Staff, edit db: State, plan_id: Text, seen: Seen<Step>
 
 // Makes the step that `details` describes, if it fits in with the plan's others.
 fn checked_step(plan: Plan, id: Int, details: StepDetails) -> Step {
-  claim succeeds == fits_in(plan.steps, plan.steps.filter(step => step.id != id), details)
+  claim succeeds == fits_in(plan.steps, id, details)
   claim if succeeds { result.id == id and is_as_chosen(result, details) }
 
   others = plan.steps.filter(step => step.id != id)
-  if others.any(other => is_same_name(other.name, details.name)) {
+
+  // An earlier release saved names that would now be refused, and those can stay.
+  is_new_name = not plan.steps.any(step => step.name == details.name)
+  is_new_position = not plan.steps.any(step => step.position == details.position)
+  is_own_name = plan.steps.any(step => step.id == id and is_respelling(step.name, details.name))
+  if is_new_name { names.check_new(details.name, field: "name") }
+  if not is_own_name and others.any(other => is_same_name(other.name, details.name)) {
     fail calls.invalid("Another step already has that name.", field: "name")
   }
+
+  if is_new_position { names.check_new(details.position, field: "position") }
 
   var after = List<Int>()
   for needed in details.after {
@@ -136,7 +144,9 @@ fn checked_step(plan: Plan, id: Int, details: StepDetails) -> Step {
   }
 
   // "driver" is the same seat as "Driver", so it gets the spelling that's already in use.
-  position = others.first_where(other => is_same_name(other.position, details.position))?.position
+  position = others.first_where(
+    other => is_new_position and is_same_name(other.position, details.position)
+  )?.position
   Step {
     id,
     name: details.name,
@@ -166,20 +176,26 @@ fn arranged(steps: [Step]) -> List<Step> {
 }
 
 fn describe(circle: Circle) -> Text {
-  names = circle.names.map(name => "“{name}”")
-  if names.size == 1 { return "A step can't wait for itself." }
+  quoted = circle.names.map(name => "“{name}”")
+  if quoted.size == 1 { return "A step can't wait for itself." }
 
-  rest = (names[1..] + names[..1]).join(", which waits for ")
-  "That would go in a circle: {names[0]} waits for {rest}."
+  rest = (quoted[1..] + quoted[..1]).join(", which waits for ")
+  "That would go in a circle: {quoted[0]} waits for {rest}."
 }
 
 // ## For claims
 
 spec fn steps_in(db: State, plan_id: Str) -> [Step] { db.plans.row(plan_id)?.steps else [] }
 
-// None of `others` has its name, and all that it waits for are among `steps`.
-spec fn fits_in(steps: [Step], others: [Step], details: StepDetails) -> Bool {
-  (every other in others { not is_same_name(other.name, details.name) })
+// Its name and position may be given or are already there, its name is its own or no other step's,
+// and all that it waits for are among `steps`. A new step has no `own_id`.
+spec fn fits_in(steps: [Step], own_id: Int?, details: StepDetails) -> Bool {
+  (may_be_given(details.name) or steps.any(step => step.name == details.name))
+    and (may_be_given(details.position) or steps.any(step => step.position == details.position))
+    and (steps.any(step => step.id == own_id and is_respelling(step.name, details.name))
+      or every step in steps {
+        step.id == own_id or not is_same_name(step.name, details.name)
+      })
     and every id in details.after { steps.any(step => step.id == id) }
 }
 

@@ -47,6 +47,26 @@ test "a step that waits for a later one is moved after it" {
   })
 }
 
+test "a step keeps a name and a position that an earlier release saved, until they're changed" {
+  saved: List<Step> = [
+    Step { id: 1, name: "Dress", position: "Driver", after: [] },
+    Step { id: 2, name: "Dress\u{2800}", position: "Driver\u{2800}", after: [] },
+    Step { id: 3, name: "\u{200e}", position: "Watch\u{202e}", after: [] },
+  ]
+
+  plan = Plan { name: "Crash", target: none, steps: saved, last_step_id: 3 }
+  step = each(saved)
+  details = StepDetails(step)
+  expect checked_step(plan, step.id, StepDetails { ..details, standard: 5 })
+    == Step { ..step, standard: 5 }
+  expect checked_step(plan, step.id, StepDetails { ..details, position: "Chief" }).position
+    == "Chief"
+  expect checked_step(plan, 4, StepDetails { ..details, name: "Foam" }).position == step.position
+  expect checked_step(plan, 4, details) fails e and e.message.contains("already has")
+  expect checked_step(plan, 1, StepDetails { ..details, name: "DRESS" }).name == "DRESS"
+  expect checked_step(plan, 2, StepDetails { ..details, name: "Dress" }) fails _
+}
+
 test "a circle is refused, with the steps that would make it" {
   play(() => {
     (olga, _) = invited("olga", :officer)

@@ -4,7 +4,7 @@ import server/backend { Staff, Tx, User }
 import ../share/steps { Step }
 import ./example_plan
 import ./forecast { Forecast, is_forecast }
-import ./names { is_same_name }
+import ./names { is_respelling, is_same_name }
 import ./state { Plan, PlanName, State, Target }
 
 pub data PlanDetails { name: PlanName, target: Target? }
@@ -52,14 +52,14 @@ export query one(_: User, db: State, id: Text) -> PlanView {
 
 export mutation add(_: Staff, edit db: State, edit tx: Tx, details: PlanDetails) -> Text {
   id = tx.new_id()
-  check_name_is_free(db, id, details.name)
+  check_name(db, id, details.name)
   db.plans.insert(id, Plan { name: details.name, target: details.target })
   id
 }
 
 export mutation add_example(_: Staff, edit db: State, edit tx: Tx) -> Text {
   (id, plan) = (tx.new_id(), example_plan.plan())
-  check_name_is_free(db, id, plan.name) catch _ {
+  check_name(db, id, plan.name) catch _ {
     fail calls.invalid("The example has already been added.")
   }
 
@@ -77,7 +77,7 @@ export mutation update(
 
   plan = saved_plan(db, id)
   details = change.over(PlanDetails(plan))
-  check_name_is_free(db, id, details.name)
+  check_name(db, id, details.name)
   db.plans.put(id, Plan { ..plan, name: details.name, target: details.target })
   details
 }
@@ -94,7 +94,12 @@ export mutation delete(_: Staff, edit db: State, seen: Seen<PlanView>) {
   db.plans.remove(id)
 }
 
-fn check_name_is_free(db: State, id: Str, name: Str) {
+// A plan can keep or respell its name, even one that an earlier release let another plan share.
+fn check_name(db: State, id: Str, name: Str) {
+  was = db.plans.get(id)?.name
+  if was != name { names.check_new(name, field: "name") }
+  if was is some(own) and is_respelling(own, name) { return }
+
   for row in db.plans.all() {
     if row.key() != id and is_same_name(row.value().name, name) {
       fail calls.invalid("Another plan already has that name.", field: "name")

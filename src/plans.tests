@@ -21,6 +21,21 @@ test "an officer adds a plan, and the crew see it" with test_tabs {
   })
 }
 
+test "a plan can keep a name that an earlier release saved, and no other can take it" {
+  saved: [Str] = ["Crash", "Crash\u{2800}", "Spill\u{202e}", "\u{200e}"]
+  var db = State {}
+  for i, name in saved { db.plans.put("{i}", Plan { name, target: none }) }
+  for i, name in saved {
+    check_name(db, "{i}", name)
+    check_name(db, "{i}", "Fire")
+    expect check_name(db, "new", name) fails _
+  }
+
+  check_name(db, "0", "CRASH")
+  check_name(db, "2", "Spill")
+  expect check_name(db, "1", "Crash") fails e and e.message.contains("already has")
+}
+
 test "crew can't add a plan, and a visitor can't list them" {
   play(() => {
     adding = Server.plans.add(PlanDetails { name: "Mine", target: none })

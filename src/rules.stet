@@ -19,7 +19,7 @@ pub State is saved_state.Stored {
     takes_no_name = names.all_changes(before.names, (member_id, old_name, new_name) => {
       (some(was), some(name)) = (old_name, new_name) else return true
       member_id != tx.user_id
-        or is_same_name(was, name)
+        or is_respelling(was, name)
         or not after.is_anothers_name(member_id, name)
     })
 

@@ -8,7 +8,7 @@ import server/saved_state
 import server/store
 import ../share/steps { Seconds, Steps }
 import ./account
-import ./names { is_same_name, may_be_given }
+import ./names { is_respelling, is_same_name, may_be_given }
 import ./roles { Role }
 
 // A form shows the message that follows each `where`.
