@@ -4,73 +4,14 @@ before it, in as many drills as the trends can show. It then restarts the server
 Every step of the last is handed over from a different person, and as many drills are discarded.
 Every step is as far over its standard as it can be, and misses its deadline. The downloaded
 file has them all, and so does one of over 100 MB, for a plan with the longest names."""
-import contextlib
 import csv
-import http.client
 import io
-import json
-import os
-import subprocess
 import tempfile
-import time
-import uuid
+
+from built_server import serving
 
 STEPS, SECONDS, DRILLS = 60, 3600, 100
 NAMES = [f"{number}".rjust(100, "é") for number in range(STEPS)]
-PORT = int(os.environ["PORT"])
-ADMIN = {"email": "admin@example.com", "password": "a-long-password"}
-# Inviting someone needs these. Nothing listens there, so no mail goes out.
-MAIL = {"SMTP": "127.0.0.1:1", "MAIL_FROM": "app@example.com", "SITE_URL": "https://app.example"}
-
-
-class Client:
-    def __init__(self):
-        self.connection = http.client.HTTPConnection("127.0.0.1", PORT, timeout=60)
-        self.cookie = ""
-
-    def call(self, export, **arguments):
-        headers = {
-            "Content-Type": "application/json",
-            "Origin": f"http://127.0.0.1:{PORT}",
-            "Idempotency-Key": str(uuid.uuid4()),
-            "Cookie": self.cookie,
-        }
-        self.connection.request("POST", f"/_calls/{export}", json.dumps(arguments), headers)
-        reply = self.connection.getresponse()
-        body = reply.read()
-        assert reply.status == 200, (export, reply.status, body)
-        self.cookie = reply.getheader("Set-Cookie", self.cookie).split(";")[0]
-        return json.loads(body or "null")
-
-    def timed(self, export, **arguments):
-        began = time.monotonic()
-        result = self.call(export, **arguments)
-        print(f"{export}: {(time.monotonic() - began) * 1000:.0f} ms")
-        return result
-
-
-def sign_in():
-    for _ in range(300):
-        with contextlib.suppress(ConnectionError):
-            client = Client()
-            client.call("account/sign_in", **ADMIN)
-            return client
-        time.sleep(0.1)
-    raise TimeoutError("the server didn't start")
-
-
-@contextlib.contextmanager
-def serving(folder):
-    settings = {"DATA": folder, "ADMIN_EMAIL": ADMIN["email"], "ADMIN_PASSWORD": ADMIN["password"]}
-    settings |= MAIL
-    server = subprocess.Popen(
-        [os.environ["PROGRAM"]], env=os.environ | settings, stderr=subprocess.DEVNULL
-    )
-    try:
-        yield sign_in()
-    finally:
-        server.terminate()
-        server.wait()
 
 
 def add_plan(admin):
