@@ -14,7 +14,7 @@ from built_server import PORT
 Glyph = collections.namedtuple("Glyph", "char x top bottom")
 
 # Gives the glyphs of each block within a selector, in the text's order. The title and a select's
-# options can't be measured, so each is copied to a block first.
+# options can't be measured, so each is copied to a block first. An avatar only has initials.
 MEASURE = r"""selector => {
   const texts = [document.title, ...[...document.querySelectorAll("option")].map(it => it.text)];
   const copies = texts.map(text => document.body.appendChild(
@@ -24,7 +24,7 @@ MEASURE = r"""selector => {
   while (walker.nextNode()) {
     const node = walker.currentNode;
     let block = node.parentElement;
-    if (!block.closest(selector) || block.closest(".sr-only")) continue;
+    if (!block.closest(selector) || block.closest(".sr-only, .avatar")) continue;
     while (/^inline|^contents/.test(getComputedStyle(block).display)) block = block.parentElement;
     if (!blocks.has(block)) blocks.set(block, []);
     for (const match of node.data.matchAll(/[^\s\p{C}\u2800]/gu)) {
@@ -67,8 +67,11 @@ class Tab:
         return reply["result"].get("value")
 
     def wait_for(self, selector):
+        # The server draws a screen first, and it's busy until the page's script has taken over.
+        is_ready = """selector => document.readyState == "complete"
+          && !!document.querySelector(`body:not([aria-busy]) ${selector}`)"""
         for _ in range(1200):
-            if self.run("selector => !!document.querySelector(selector)", selector):
+            if self.run(is_ready, selector):
                 return
             time.sleep(0.05)
         raise TimeoutError(f"nothing matches {selector}")
@@ -77,6 +80,20 @@ class Tab:
         self.run("() => document.body?.replaceChildren()")
         self.send("Page.navigate", url=f"http://127.0.0.1:{PORT}{address}")
         self.wait_for(ready)
+
+    def click(self, selector, ready, text=""):
+        """Clicks the first match that has the text, and waits for what that brings."""
+        self.run(
+            """(selector, text) => [...document.querySelectorAll(selector)]
+              .find(it => it.textContent.includes(text)).click()""",
+            selector,
+            text,
+        )
+        self.wait_for(ready)
+
+    def type(self, selector, text):
+        self.run("selector => document.querySelector(selector).focus()", selector)
+        self.send("Input.insertText", text=text)
 
     def blocks(self, selector):
         return [[Glyph(*glyph) for glyph in block] for block in self.run(MEASURE, selector)]
