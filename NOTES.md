@@ -22,6 +22,7 @@ None.
 16. No name can add a row or a column to that file, or run as a formula.
 17. Report never throws away a time that I'm still taking.
 18. No invisible character lets a new name pass for someone else's.
+19. A figure is drawn the right way round, whatever anyone or anything is called. So are the words and the other names beside a name.
 
 | Who | Sees | Does |
 |-|-|-|

@@ -3,6 +3,7 @@ import calls { Edit, Seen }
 import time
 import server/backend { Staff, Tx }
 import ../share/days
+import ../share/direction { isolated }
 import ./account
 import ./debrief { Outcome, has_kept_names, is_outcome, outcome_of, saved_drill, unsigned_drill }
 import ./names
@@ -25,7 +26,7 @@ export query roster(_: Staff) -> List<Colleague> {
       other != i and letters[other] == letters[i] and names.is_same_name(given[other], given[i])
     }
 
-    name = if is_shared { "{given[i]} ({member.name})" } else { copy given[i] }
+    name = if is_shared { "{isolated(given[i])} ({member.name})" } else { copy given[i] }
     listed.push(Colleague { id: member.id, name })
   }
 
@@ -252,7 +253,7 @@ fn check_day(day: time.Date, now: Moment) {
 
 fn seated_at(tx: Tx, seats: [Seat], position: Str) -> Text {
   seat = seats.first_where(it => it.position == position)
-    else fail calls.invalid("Choose someone for {position}.")
+    else fail calls.invalid("Choose someone for {isolated(position)}.")
   check_can_report(tx, seat.person_id)
   copy seat.person_id
 }

@@ -2,7 +2,7 @@
 // or positions.
 import calls
 import unicode
-import ../share/direction { is_right_to_left }
+import ../share/direction { is_right_to_left, sets_direction }
 
 // Whether it's spacing, a control character or invisible.
 pub fn is_unseen(char: Char) -> Bool {
@@ -19,11 +19,6 @@ table is_blank(char: Char) -> Bool {
   '\u{13430}'..='\u{13442}'  => true  // the layout of hieroglyphs, and their blanks
   '\u{16fe4}' or '\u{1d159}' => true  // Khitan's filler, and music's null notehead
   else                       => unicode.category(char) is :control | :unassigned
-}
-
-// These are Unicode's Bidi_Control characters.
-fn sets_direction(char: Char) -> Bool {
-  char is '\u{61c}' | '\u{200e}' | '\u{200f}' | '\u{202a}'..='\u{202e}' | '\u{2066}'..='\u{2069}'
 }
 
 // Whether it can be given as a new name. This isn't a `where`, since a saved name may not pass.

@@ -1,6 +1,7 @@
 // Adding, editing and removing a plan's steps. None of this touches a drill that has begun.
 import calls { Edit, Seen }
 import server/backend { Staff }
+import ../share/direction { quoted }
 import ../share/steps { Deadline, Position, Standard, Step, StepName, is_in_order, max_steps }
 import ./names { is_respelling, is_same_name, may_be_given }
 import ./ordering { Circle, can_be_ordered, is_without }
@@ -176,11 +177,11 @@ fn arranged(steps: [Step]) -> List<Step> {
 }
 
 fn describe(circle: Circle) -> Text {
-  quoted = circle.names.map(name => "“{name}”")
-  if quoted.size == 1 { return "A step can't wait for itself." }
+  listed = circle.names.map(name => quoted(name))
+  if listed.size == 1 { return "A step can't wait for itself." }
 
-  rest = (quoted[1..] + quoted[..1]).join(", which waits for ")
-  "That would go in a circle: {quoted[0]} waits for {rest}."
+  rest = (listed[1..] + listed[..1]).join(", which waits for ")
+  "That would go in a circle: {listed[0]} waits for {rest}."
 }
 
 // ## For claims

@@ -1,5 +1,6 @@
 // How a finished drill did against each of its deadlines.
 import locale
+import ../../share/direction { quoted }
 import ../../src/debrief { DrillView, Outcome }
 import ./timeline_chart { timeline_order }
 import ./words
@@ -14,7 +15,7 @@ pub view DeadlineList(drill: DrillView, outcome: Outcome) {
         bar = outcome.bars[place]
         verdict = bar.verdict else continue
         deciders =
-          @order.filter(it => verdict.decided_by.has(it)).map(it => "“{drill.parts[it].step}”")
+          @order.filter(it => verdict.decided_by.has(it)).map(it => quoted(drill.parts[it].step))
         <li>
           <div>
             <strong>{drill.parts[place].step}</strong>

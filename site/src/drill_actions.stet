@@ -5,6 +5,7 @@ import icons { Icon }
 import router
 import widgets/dialog
 import widgets/toasts
+import ../../share/direction { isolated }
 import ../../src/debrief { DrillView, Heading }
 import ../../src/drills { Findings }
 import ./day_field { DayField }
@@ -91,7 +92,8 @@ view HandOverDialog(drill: DrillView, on.close) {
         <legend>"Steps that are still unreported"</legend>
         for part in drill.parts if not part.is_reported {
           <label>
-            <input type="checkbox" name="places" value={part.place}/>"{part.step} ({part.person})"
+            <input type="checkbox" name="places" value={part.place}/>
+            "{isolated(part.step)} ({isolated(part.person)})"
           </label>
         }
       </fieldset>

@@ -1,5 +1,6 @@
 // One drill, from its first report to its debrief.
 import locale
+import ../../share/direction { isolated }
 import ../../src/account
 import ../../src/debrief { DrillView, Signature }
 import ./drill_actions { ChangeDayButton, DiscardButton, HandOverButton, SignOffForm }
@@ -56,7 +57,7 @@ view SignedOff(signature: Signature) {
     <h2>"Debrief"</h2>
     if not signature.lessons.is_blank() { <p class="lessons">{signature.lessons}</p> }
     <p class="status success">
-      "Signed off by {signature.officer} on {locale.moment_date(signature.at)}"
+      "Signed off by {isolated(signature.officer)} on {locale.moment_date(signature.at)}"
     </p>
   </section>
 }

@@ -1,6 +1,7 @@
 // The first screen: a person's own steps to report, and then how the latest drills went.
 import icons { Icon }
 import locale
+import ../../share/direction { isolated }
 import ../../share/status { status_label }
 import ../../src/account
 import ../../src/overview { ListedDrill, WaitingDrill }
@@ -29,7 +30,7 @@ view HomeScreen() at "/" in Shell {
         }
       </h1>
       <p>
-        "Hello, {@me.name}. "
+        "Hello, {isolated(@me.name)}. "
         if @to_report == 0 {
           "When a drill starts, your steps appear here."
         } else {

@@ -3,6 +3,7 @@ import calls
 import editing { Draft }
 import router
 import widgets/dialog
+import ../../share/direction { quoted }
 import ../../src/plans { PlanDetails, PlanView }
 import ./layout { Field }
 
@@ -61,7 +62,7 @@ view DeleteButton(plan: PlanView) {
       detail =
         "Its steps and discarded drills go with it. A plan that has other drills can't be deleted."
       if await dialog.confirm(
-        "Delete “{plan.details.name}”?",
+        "Delete {quoted(plan.details.name)}?",
         detail: detail,
         accept: "Delete",
         is_destructive: true,

@@ -5,6 +5,7 @@ import fields
 import icons { Icon }
 import extra/data_table
 import widgets/dialog
+import ../../share/direction { quoted }
 import ../../share/steps { Step }
 import ../../src/account
 import ../../src/drill_file
@@ -94,7 +95,7 @@ view PlanForecast(plan: PlanView) {
       for place, step in plan.steps key step.id {
         if step.deadline is some(deadline) and expected.past_deadlines[place] > 0 {
           <Warning
-            subject="The {words.seconds(deadline)} deadline for “{step.name}”"
+            subject="The {words.seconds(deadline)} deadline for {quoted(step.name)}"
             missed_by={expected.past_deadlines[place]}
           />
         }
@@ -173,7 +174,7 @@ view StepButtons(plan_id: Str, step: Step, on.change) {
       aria-label="Remove {step.name}"
       on.click={
         is_sure = await dialog.confirm(
-          "Remove “{step.name}”?",
+          "Remove {quoted(step.name)}?",
           detail: "Any steps that wait for it will wait for its prerequisites instead.",
           accept: "Remove",
           is_destructive: true,

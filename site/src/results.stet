@@ -1,6 +1,7 @@
 // A drill whose steps are all reported: its total, the chain that decided that, how its steps are
 // judged, and its timeline.
 import locale
+import ../../share/direction { quoted }
 import ../../src/debrief { DrillView, Outcome }
 import ./deadline_list { DeadlineList }
 import ./lost_seconds { LostSeconds }
@@ -10,7 +11,7 @@ import ./words
 pub view Results(drill: DrillView, outcome: Outcome) {
   live tied = drill.parts
     .filter(part => outcome.bars[part.place].slack == 0 and not outcome.chain.has(part.place))
-    .map(part => "“{part.step}”")
+    .map(part => quoted(part.step))
 
   <div class="verdict">
     <div class="total">

@@ -2,6 +2,7 @@
 import calls
 import locale
 import router
+import ../../share/direction { isolated }
 import ../../share/steps
 import ../../src/drills
 import ../../src/plans
@@ -26,7 +27,7 @@ view StartScreen(id: Text) at "/plans/{id}/start" in Shell {
   <header>
     <hgroup>
       <h1>"Start drill {@plan.drills_started + 1}"</h1>
-      <p>"{@plan.details.name}. Each person will report the steps of their position."</p>
+      <p>"{isolated(@plan.details.name)}. Each person will report the steps of their position."</p>
     </hgroup>
   </header>
   <form

@@ -4,6 +4,7 @@ import editing { Draft }
 import text_search
 import widgets/combobox
 import widgets/dialog
+import ../../share/direction { quoted }
 import ../../share/steps { Step }
 import ../../src/plan_steps { StepDetails }
 import ../../src/plans { PlanView }
@@ -71,7 +72,7 @@ pub view EditStepDialog(plan: PlanView, step: Step, on.close) {
 // A name that's only typed under "Waits for" looks as if it's been chosen, but wouldn't be saved.
 fn check_picked(search: Str) {
   if not search.is_blank() {
-    fail calls.invalid("Pick “{search}” from the list under Waits for, or clear it.")
+    fail calls.invalid("Pick {quoted(search)} from the list under Waits for, or clear it.")
   }
 }
 

@@ -1,6 +1,7 @@
 // A table of how often each step held everyone up, and how much slack it had when it didn't.
 import fields
 import extra/data_table
+import ../../share/direction { isolated }
 import ../../src/tally { Sample }
 import ../../src/trends { StepTrend, Trends }
 import ./words
@@ -69,7 +70,7 @@ pub view StepTrends(shown: Trends) {
 
 pub view StepName(step: StepTrend) {
   <span>
-    {step.name} if not step.is_in_plan { " " <span class="badge">"Removed"</span> }
+    {isolated(step.name)} if not step.is_in_plan { " " <span class="badge">"Removed"</span> }
   </span>
 }
 

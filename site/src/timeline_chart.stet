@@ -1,4 +1,5 @@
 // A finished drill's timeline, with a row for each step in the order that they started.
+import ../../share/direction { isolated }
 import ../../share/steps { in_order_of_start }
 import ../../src/debrief { Bar, DrillView, Outcome, Part }
 import ./scale { Scale }
@@ -55,7 +56,7 @@ view Lane(part: Part, bar: Bar, over: Int, scale: Scale) {
     <div class="label">
       <strong>{part.step}</strong>
       <small>
-        "{part.person} · " <span>"{bar.start}–{words.seconds(bar.end)}"</span>
+        "{isolated(part.person)} · " <span>"{bar.start}–{words.seconds(bar.end)}"</span>
         if bar.first_shown is some(was) { " · " <em>"was {words.seconds(was)}"</em> }
       </small>
       if over > 0 {

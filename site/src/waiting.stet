@@ -1,6 +1,7 @@
 // A drill that still has unreported steps. It shows who has reported, but no times.
 import icons { Icon }
 import locale
+import ../../share/direction { isolated }
 import ../../src/debrief { DrillView, Part }
 import ./flow_diagram { FlowDiagram }
 import ./words
@@ -49,7 +50,10 @@ pub view Handovers(parts: [Part]) {
       for part in parts {
         names = part.handed_over else continue
         <li>
-          <div>"{part.step} is with {part.person}"<small>{words.handover(names)}</small></div>
+          <div>
+            "{isolated(part.step)} is with {isolated(part.person)}"
+            <small>{words.handover(names)}</small>
+          </div>
         </li>
       }
     </ul>
@@ -58,5 +62,5 @@ pub view Handovers(parts: [Part]) {
 
 fn awaited_people(parts: [Part]) -> List<Text> {
   awaited = parts.filter(part => not part.is_reported)
-  Map.of(awaited, part => (copy part.person_id, copy part.person)).values()
+  Map.of(awaited, part => (copy part.person_id, isolated(part.person))).values()
 }

@@ -1,5 +1,6 @@
 // Phrases that several screens use.
 import locale
+import ../../share/direction { isolated }
 import ../../share/steps { Step }
 import ../../src/deadlines { Verdict }
 import ../../src/debrief { HandedOver, Heading }
@@ -26,13 +27,17 @@ pub fn against_deadline(end: Int, verdict: Verdict) -> Text {
   "{side} by {seconds((end - verdict.deadline).abs())}"
 }
 
-pub fn drill_title(heading: Heading) -> Text { "{heading.plan_name}, drill {heading.number}" }
+pub fn drill_title(heading: Heading) -> Text {
+  "{isolated(heading.plan_name)}, drill {heading.number}"
+}
 
-pub fn handover(names: HandedOver) -> Text { "Handed over from {names.from} by {names.by}" }
+pub fn handover(names: HandedOver) -> Text {
+  "Handed over from {isolated(names.from)} by {isolated(names.by)}"
+}
 
 pub fn discard(line: Discarded) -> Text {
   steps = if line.was_complete { "Every step" } else { "Not every step" }
-  "By {line.by} on {locale.moment_date(line.at)}. {steps} had been reported."
+  "By {isolated(line.by)} on {locale.moment_date(line.at)}. {steps} had been reported."
 }
 
 pub fn plan_summary(plan: PlanView) -> Text {
@@ -42,6 +47,6 @@ pub fn plan_summary(plan: PlanView) -> Text {
 }
 
 pub fn prerequisites(steps: [Step], step: Step) -> Text {
-  names = steps.filter(other => step.waits_for(other)).map(other => Text(other.name))
+  names = steps.filter(other => step.waits_for(other)).map(other => isolated(other.name))
   if names.is_empty() { "The alarm" } else { names.join(", ") }
 }
