@@ -8,7 +8,7 @@ import ./main { play }
 import ./people { invited }
 import ./plan_steps { StepDetails }
 import ./plans { PlanDetails }
-import ./station { Station, add_crash_plan, signing_off, starting }
+import ./station { Station, add_crash_plan, boarding_station, signing_off, starting }
 import ./drills
 import ./reports
 
@@ -141,6 +141,32 @@ test "names keep their accents, commas and quotes, and none is a formula" {
     expect csv.rows(file_of(station), ',').map(row => row.size) == List.filled(6, 15)
     expect columns_of(station, [4, 5])
       == ["Alarm|Zoë", "Dress|bo", "Doors, \"east\"|Zoë", "'=1+1|bo", "Drive|bo"]
+  })
+}
+
+test "a formula in a name gets an apostrophe, even after spacing or an invisible character" {
+  play(() => {
+    station = boarding_station()
+    _ = station.run(usual_times)
+    var cases: List<(Text, Text)> = [
+      ("a; =1+1", "a;' =1+1"),
+      ("Foam, -10 C", "Foam,' -10 C"),
+      ("Truck 1", "Truck 1"),
+      ("Doors - east", "Doors - east"),
+      (" cy", " cy"),
+    ]
+
+    for before in [" ", "\u{a0}", "\u{200b}", "\u{feff}", "\u{0}"] {
+      for formula in ["=1+1", "@SUM(A1)"] {
+        cases.push(("{before}{formula}", "'{before}{formula}"))
+      }
+    }
+
+    for (name, cell) in cases {
+      was = station.cy.send(Server.account.me()).name
+      _ = station.cy.send(Server.account.rename(Edit.of(was, name)))
+      expect columns_of(station, [4, 5])[4] == "Drive|{cell}"
+    }
   })
 }
 
