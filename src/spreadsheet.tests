@@ -1,3 +1,5 @@
+import ./names { unseen_chars }
+
 fn line(cells: List<Text>, name_columns: [Int]) -> Text {
   var sheet = Sheet()
   sheet.add_row(cells, name_columns)
@@ -48,4 +50,40 @@ test "no name adds a row or a cell, begins with a formula, or loses anything" (p
   found = read_back(name)
   expect not found.starts_with("=") and not found.starts_with("@")
   expect csv.unescape_formula(found) == name
+}
+
+// ## Formulas behind characters that a spreadsheet may drop
+
+test "whatever unseen character is before a formula, an apostrophe goes before that" {
+  for char in unseen_chars().filter(it => it is not '\t' | '\r' | '\n') {
+    for formula in ["=A", "@SUM(A1)", "-A", "＋A"] {
+      expect read_back("{char}{formula}") == "'{char}{formula}"
+      expect read_back("a;\"{char} {formula}") == "a;\"'{char} {formula}"
+    }
+  }
+}
+
+const droppable: [Str] = [" ", "\u{a0}", "\u{200b}", "\u{0}", "\u{2800}", "\t", "\r", "\n"]
+const others: [Str] = [",", ";", "\"", "'", "=", "@", "-a", "+a", "＝", "a", "1"]
+
+// Whether a spreadsheet would run part of the cell, if it split it at any separator, and dropped
+// quotes and whatever can't be seen from the start of each part.
+fn would_run(cell: Str) -> Bool {
+  unicode.split_where(cell, char => char is ',' | ';' | '\t' | '\r' | '\n').any(part => {
+    first = part.chars.list().first_where(char => char != '"' and not droppable.has("{char}"))
+    first is some('=' | '@' | '-' | '+' | '＝')
+  })
+}
+
+test "no name runs in a spreadsheet that drops characters, and no other changes" (picks: List<u8>) {
+  pieces = droppable + others
+  name = "{picks.map(pick => pieces[Int(pick) % pieces.size]).join("")}z"
+  found = read_back(name)
+  expect not would_run(found) and found.replace("'", "") == name.replace("'", "")
+
+  if not would_run(name) {
+    var writer = csv.Writer.for_people(',', [:words])
+    writer.write_row([name])
+    expect csv.rows(writer.take_text(), ',') == [[found]]
+  }
 }
