@@ -19,7 +19,7 @@ None.
 13. A discarded drill always leaves its line in the log while its plan exists, and that line never gives away a time or a total.
 14. A drill that lost seconds always has a step with a cost, and no step costs more than it was over, or than the drill lost.
 15. No drill of a plan is missing from its file, or is in it twice.
-16. No name can add a row or a column to that file, or run as a formula.
+16. No name can add a row or a column to that file, or run as a formula, whatever invisible characters it has.
 17. Report never throws away a time that I'm still taking.
 18. No invisible character lets a new name pass for someone else's.
 19. A figure is drawn the right way round, whatever anyone or anything is called. So are the words and the other names beside a name.
@@ -70,7 +70,7 @@ None.
 - The file's columns are Plan, Drill, Held on, Status, Step, Person, Took, Start, End, Slack, Standard, Cost, Deadline, Total and Target. It has a row for each step of each drill, from the drill that was held first, and in the timeline's order. Figures are whole seconds, and a cell with nothing to give is empty, as Cost is for a step with no standard.
 - In the file, each drill has the names, standards, deadlines and target that its own screen has. A discarded drill has one row, with just the first four cells filled in.
 - A drill that's waiting for reports is in the file too, with its steps in the order that it began with. By rules 5 and 6, its Took, Start, End, Slack, Cost and Total are empty, even for the officer's own steps.
-- A name is in the file as it was typed, but with an apostrophe before it if a spreadsheet would run it or change it, as it would =1+1, 007 or May 5. For rule 16, an apostrophe also goes before a formula that directly follows a comma, a semicolon, a tab, a line break or an opening quote inside a name, since some spreadsheets would start a cell there. A name such as '007, which looks as if it had been given one, gets a second.
+- A name is in the file as it was typed, but with an apostrophe before it if a spreadsheet would run it or change it, as it would =1+1, 007 or May 5. For rule 16, an apostrophe also goes before a formula that directly follows a comma, a semicolon, a tab, a line break or an opening quote inside a name, since some spreadsheets would start a cell there. At any of those places, it also goes before spacing, control or invisible characters that are followed by a formula, or by quotes and a formula, since a spreadsheet may drop them. A plain number such as -5 isn't a formula. A name such as '007, which looks as if it had been given one, gets a second.
 - A stopwatch only fills in the field, to the nearest second. Nothing is reported until the person presses Report.
 - While a step's stopwatch is running on that device, its report is refused, with a message to stop the stopwatch first. The stopwatch goes on, and the field keeps what it had. Another step's stopwatch stops nothing.
 - A running stopwatch, and a time that has been entered but not reported, stay on that device for that account, through a reload, another screen or a sign-out.

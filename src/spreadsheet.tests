@@ -49,7 +49,7 @@ test "no name adds a row or a cell, begins with a formula, or loses anything" (p
   name = picks.map(pick => awkward[Int(pick) % awkward.size]).join("")
   found = read_back(name)
   expect not found.starts_with("=") and not found.starts_with("@")
-  expect csv.unescape_formula(found) == name
+  expect csv.unescape_formula(found) == if would_run(name) { guarded(name) } else { name }
 }
 
 // ## Formulas behind characters that a spreadsheet may drop
@@ -60,6 +60,24 @@ test "whatever unseen character is before a formula, an apostrophe goes before t
       expect read_back("{char}{formula}") == "'{char}{formula}"
       expect read_back("a;\"{char} {formula}") == "a;\"'{char} {formula}"
     }
+  }
+}
+
+test "each place where a cell may start gets one apostrophe, and a number gets none" {
+  for (name, cell) in [
+    (" =May 5", "' =May 5"),
+    ("\t=1", "'\t'=1"),
+    ("\t =A", "'\t' =A"),
+    (" \t=A", "' \t'=A"),
+    ("a\r\n=A", "a\r\n'=A"),
+    ("a\r\n =A", "a\r\n' =A"),
+    ("\"=1", "\"'=1"),
+    (" =A, @B; -C", "' =A,' @B;' -C"),
+    ("\u{200b}\"=A", "'\u{200b}\"=A"),
+    ("Foam, -10", "Foam, -10"),
+    ("a, '=1", "a, '=1"),
+  ] {
+    expect read_back(name) == cell
   }
 }
 
