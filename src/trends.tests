@@ -5,7 +5,7 @@ import ./deadlines { deadlines_on }
 import ./losses { rows_in, totals_on }
 import ./main { play }
 import ./plan_steps { StepDetails }
-import ./station { Station, add_crash_plan, signing_off, starting }
+import ./station { Station, add_crash_plan, boarding_station, signing_off, starting }
 import ./plans { PlanDetails }
 import ./state { Target }
 import ./reports
@@ -170,14 +170,20 @@ test "each drill's square can be seen, up to the latest" with test_tabs {
   })
 }
 
+fn set_target(station: Station, target: Target?) {
+  was = station.olga.send(Server.plans.one(station.plan)).details
+  _ = station.olga.send(Server.plans.update(station.plan, Edit.of(was, PlanDetails {
+    ..was,
+    target,
+  })))
+}
+
 test "each drill is judged against the target that it began with, if it had one" with test_tabs {
   play(() => {
     station = Station()
     targets: List<Target?> = [90, 80, none, 85]
     for target in targets {
-      was = station.olga.send(Server.plans.one(station.plan)).details
-      change = Edit.of(was, PlanDetails { ..was, target })
-      _ = station.olga.send(Server.plans.update(station.plan, change))
+      set_target(station, target)
       _ = station.run([5, 30, 12, 20, 50])
     }
 
@@ -185,6 +191,35 @@ test "each drill is judged against the target that it began with, if it had one"
     expect tab.texts(css(".stats dd")) == ["4", "85 s", "85 s", "2 of 3"]
     expect tab.count(css(".totals .target")) == 3
     expect [1, 2, 3, 4].map(n => tab.count(css(".totals .is-over:nth-child({n})"))) == [0, 1, 0, 0]
+  })
+}
+
+// The seconds at which each column has its line, measured against the column of the longest total.
+fn target_lines(tab: BrowserTab, longest: Int) -> List<Int?> {
+  tallest = tab.bounding_boxes(css(".totals i")).max_by(box => box.height) else never
+  List.filled_by(tab.count(css(".totals li")), i => {
+    line = css(".totals li:nth-child({i + 1}) .target")
+    if tab.count(line) == 0 { return none }
+    box = tab.bounding_box(line)
+    height = tallest.y + tallest.height - (box.y + box.height)
+    (height / tallest.height * F64(longest)).round().to_int()
+  })
+}
+
+test "a distant target leaves the other drills their lines, and is said to be too high"
+    with test_tabs {
+  play(() => {
+    station = boarding_station()
+    for drive in [32, 37] { _ = station.run([5, 37, 6, 22, drive]) }
+    target = each(180, 170)
+    set_target(station, target)
+    _ = station.run([5, 37, 6, 22, 34])
+
+    tab = station.bo.open_tab("/trends")
+    expect tab.texts(css(".totals b")) == ["80", "85", "82"] and tab.is_visible("3 of 3")
+    expect target_lines(tab, 85)
+      == [some(90), some(90), if target == 170 { some(170) } else { none }]
+    expect tab.has_text(css("main"), "too high to be drawn") == (target == 180)
   })
 }
 
