@@ -1,4 +1,5 @@
 import calls { Edit, Seen }
+import random
 import test_tabs { BrowserTab, css }
 import server/scenarios { kill, start }
 import ./deadlines { deadlines_on }
@@ -220,6 +221,34 @@ test "a distant target leaves the other drills their lines, and is said to be to
     expect target_lines(tab, 85)
       == [some(90), some(90), if target == 170 { some(170) } else { none }]
     expect tab.has_text(css("main"), "too high to be drawn") == (target == 180)
+  })
+}
+
+test "each target of up to twice the longest total has its line, and the words match"
+    with test_tabs {
+  set_time_limit(2m)
+  play(() => {
+    station = Station()
+    tab = station.bo.open_tab("/trends")
+    targets: List<Target?> = [none, 1, 40, 80, 81, 170, 171, 7_200]
+    var rng = random.new(each(1, 2, 3)), held = List<(Int, Int?)>()
+    for total in [0, 40, 30, 85, 20, 40, 0, 40, 30, 40, 30, 40, 30, 40] {
+      target = targets[rng.below(targets.size)]
+      set_target(station, target)
+      _ = station.run([0, 0, 0, 0, total])
+      held.push((total, target.map(it => Int(it))))
+      tab.reload()
+
+      shown = held[max(0, held.size - 10)..]
+      longest = shown.map(it => it.0).max() else never
+      lines =
+        shown.map(it => if it.1 is some(goal) and goal <= 2 * longest { some(goal) } else { none })
+      drawn = lines.count(line => line is not none)
+      expect tab.count(css(".totals .target")) == drawn
+      if drawn > 0 { expect target_lines(tab, longest) == lines }
+      expect tab.has_text(css("main"), "dashed line") == (drawn > 0)
+      expect tab.has_text(css("main"), "too high") == (drawn < shown.count(it => it.1 is not none))
+    }
   })
 }
 
