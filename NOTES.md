@@ -61,6 +61,7 @@ None.
 - The timeline marks each deadline, and the part of a bar that's over. Its axis stretches to a deadline of up to twice the total, and one beyond the axis is an arrow at the end of its row.
 - The log and the latest results say how many deadlines a drill missed, if any, even when it met its target.
 - Trends cover the last 10, 30 or 100 finished drills of one plan, by the day that they were held, whether or not they are signed off. Each is judged against the target, the standards and the deadlines that it began with.
+- The trends' chart of totals has a dashed line at each drill's target, if that's no more than twice the longest total shown. A higher one has none, and the words under the chart say that a target is too high to be drawn.
 - A total that equals the target meets it, and so does a step that ends exactly on its deadline.
 - What to train comes first in the trends, if any of their drills had a standard. It lists each step that was over, with how often, out of the drills that gave it a standard, and the sum of its costs. The highest sum leads, then the most times over, then the order of the table of steps.
 - The trends show how often each step met its deadline, out of the drills that gave it one.

@@ -3,10 +3,12 @@
 // The axis runs from 0 to `span`.
 pub data Scale { span: Int } where span >= 1
 
-// Leaves room for the target and each deadline, unless that would squeeze the data into under half
-// of the chart.
-pub fn Scale.fitting(longest: Int, target: Int?, deadlines: List<Int> = []) -> Scale {
-  goal = (deadlines + [target else 0]).filter(it => it <= 2 * longest).max() else 0
+// A target or a deadline is left off a chart if it would squeeze the data into under half of it.
+pub fn is_in_reach(goal: Int, longest: Int) -> Bool { goal <= 2 * longest }
+
+// Leaves room for each target or deadline that's in reach.
+pub fn Scale.fitting(longest: Int, goals: [Int]) -> Scale {
+  goal = goals.filter(it => is_in_reach(it, longest)).max() else 0
   Scale { span: max(1, max(longest, goal)) }
 }
 
@@ -21,8 +23,8 @@ pub fn Scale.ticks(self) -> List<Int> {
   List.filled_by(@span / every_nth + 1, i => i * every_nth)
 }
 
-expect Scale.fitting(85, 90).ticks() == [0, 15, 30, 45, 60, 75, 90]
-expect Scale.fitting(40, 90).span == 40
-expect Scale.fitting(40, 50, [81, 80, 10]).span == 80
-expect Scale.fitting(0, none).ticks() == [0, 1]
-expect Scale.fitting(216_000, 180).ticks().size <= 7
+expect Scale.fitting(85, [90]).ticks() == [0, 15, 30, 45, 60, 75, 90]
+expect Scale.fitting(40, [90]).span == 40
+expect Scale.fitting(40, [50, 81, 80, 10]).span == 80
+expect Scale.fitting(0, []).ticks() == [0, 1]
+expect Scale.fitting(216_000, [180]).ticks().size <= 7

@@ -14,7 +14,7 @@ pub view TimelineChart(drill: DrillView, outcome: Outcome) {
   live bars = outcome.bars
   live overs = outcome.losses?.overruns.map(it => it?.over else 0) else @bars.map(_ => 0)
   live deadlines = @bars.filter_map(bar => bar.verdict?.deadline)
-  live scale = Scale.fitting(outcome.total, drill.heading.target, @deadlines)
+  live scale = Scale.fitting(outcome.total, @deadlines + [drill.heading.target else 0])
   live places = timeline_order(outcome)
 
   <div class="timeline">
