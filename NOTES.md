@@ -45,7 +45,8 @@ None.
 - Nobody can change their name to one that another account has, even an invited or a disabled one. Keeping or respelling their own is accepted. An invitation may reuse a name, since namesakes exist.
 - A new name for a person, an invitation, a plan, a step or a position is refused if nothing in it can be seen, or if it has an invisible character that sets the direction of text, such as U+200E or U+202E. Other invisible characters are allowed, since Persian needs them.
 - A name that's already saved can be kept or changed, even if it would now be refused or is now the same as another. A new step can have any position that its plan already has.
-- Control characters and blanks such as U+2800 count as invisible. They may or may not look like a space, so a name that has one is the same as any name with its letters, wherever the spaces fall, and in a right-to-left script whatever their order. By rule 18, a change to or from such a name isn't a respelling, so `ann` followed by U+2800 can't become `ann` while that's taken.
+- Control characters and blanks such as U+2800 count as invisible. They may or may not look like a space, so a name that has one is the same as any name with its letters, wherever the spaces fall. By rule 18, a change to or from such a name isn't a respelling, so `ann` followed by U+2800 can't become `ann` while that's taken.
+- If an invisible character may reorder a name's letters, as U+202E does or a blank among right-to-left letters, it's the same as any name with those letters in any order.
 - Names are the same if they differ only in capitals, spacing or invisible characters. Two steps of a plan can't have the same name, and nor can two plans. A position keeps the spelling that the plan's other steps have for it. An officer who is choosing between people with the same name is shown their email addresses.
 - When a step is removed from a plan, those that waited for it wait for its prerequisites instead.
 - Discarding a drill deletes its times. Its line stays in its day's place in the log, with its plan, number and day, who discarded it (by their name then), on what day, and whether every step had been reported. The line opens no screen, and doesn't count on the home screen, in the trends or in the suggested crew.

@@ -18,7 +18,7 @@ pub data Seat { position: Text, person_id: Text }
 export query roster(_: Staff) -> List<Colleague> {
   active = database.members().list().items.filter(member => not member.disabled)
   given = active.map(member => account.name_of(database.state(), member.id))
-  letters = given.map(name => names.letters(name))
+  letters = given.map(name => names.sorted_letters(name))
   var listed = List<Colleague>()
   for i, member in active {
     // Comparing the letters first only saves time.

@@ -45,6 +45,7 @@ pub fn check_new(name: Str, field: Str? = none) {
 // Whether they differ only in capitals, spacing or invisible characters. A blank may or may not
 // look like a space, so if either has one, it makes no difference where the spaces fall.
 pub fn is_same_name(a: Str, b: Str) -> Bool {
+  if may_be_reordered(a) or may_be_reordered(b) { return sorted_letters(a) == sorted_letters(b) }
   if has_blank(a) or has_blank(b) { letters(a) == letters(b) } else { key(a) == key(b) }
 }
 
@@ -56,18 +57,26 @@ pub fn is_respelling(was: Str, name: Str) -> Bool {
 
 fn has_blank(name: Str) -> Bool { name.chars.any(is_blank) }
 
+// Whether something unseen may change the order in which its letters are drawn. A blank can among
+// right-to-left letters, and a saved name may have a character that sets that direction.
+fn may_be_reordered(name: Str) -> Bool {
+  (shown, _) = unicode.split_suffix_where(name, is_unseen)
+  (has_blank(shown) and shown.chars.any(is_right_to_left))
+    or shown.chars.any(
+      char => char is '\u{61c}' | '\u{200f}' | '\u{202b}' | '\u{202e}' | '\u{2067}'
+    )
+}
+
 // What a name is sorted by. It has no capitals or invisible characters, and single spaces.
 pub fn key(name: Str) -> Text {
   visible = without(name, unicode.is_default_ignorable)
   unicode.name_key(unicode.words(visible).join(" "))
 }
 
-// Names that are the same have the same letters. Those of a name that runs from right to left are
-// sorted, since a blank can change the order in which they're drawn.
-pub fn letters(name: Str) -> List<Char> {
-  found = unicode.name_key(without(name, is_unseen)).chars.list()
-  if found.any(is_right_to_left) { found.sorted() } else { found }
-}
+// Names that are the same have the same letters, so this is a quick way to rule most out.
+pub fn sorted_letters(name: Str) -> List<Char> { letters(name).chars.list().sorted() }
+
+fn letters(name: Str) -> Text { unicode.name_key(without(name, is_unseen)) }
 
 fn without(name: Str, is_dropped: fn(Char) -> Bool) -> Text {
   var kept = ""

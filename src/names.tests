@@ -247,6 +247,15 @@ test "respelling a name isn't a way to someone else's" {
 
 // ## Names that an earlier release saved
 
+test "a saved name is the same as the one that it's drawn as" {
+  for saved in ["\u{202e}eed", "\u{202e}ed\u{202c}e", "\u{200f}e\u{200f}e\u{200f}d"] {
+    expect is_same_name(saved, "Dee") and not is_same_name(saved, "Deb")
+  }
+
+  expect not is_same_name("Truck 12\u{202e}", "Truck 21")
+  expect not is_same_name("\u{200e}Truck 12", "Truck 21")
+}
+
 test "a person can keep or change a saved name, but not to the one that it passes for" {
   var db = State {}
   for (id, name) in [
