@@ -16,6 +16,9 @@ Open http://127.0.0.1:8081 and sign in. Invite the crew under People, add a plan
 
 Start reading at src/state.stet for the data, src/rules.stet for how it may change, src/timeline.stet for the longest chain, and src/losses.stet and src/deadlines.stet for how a drill is judged. The screens are in site/src/.
 
+## Names
+Capitals, spacing and invisible characters don't make a name different. But look-alike letters from another alphabet do, so `аnn` with a Cyrillic а can be taken beside `ann`. So do the Turkish capitals of i and ı, so `Yılmaz` and `YILMAZ` count as two names.
+
 ## Records from earlier releases
 Data that was saved before drills kept their names and traces still opens, even with a day before 2000 or a shared name. It has these limits:
 - A drill that was already signed off goes on showing today's names.
@@ -23,6 +26,8 @@ Data that was saved before drills kept their names and traces still opens, even 
 - An early day stays until an officer changes it, which they can't once the drill is signed off.
 
 Plans and drills from before standards and deadlines open with none, and such a drill never gets any.
+
+A name that was saved with nothing visible in it, or with a character that sets the direction of text, stays until someone changes it. It may still look like another name, but doesn't disturb the text around it.
 
 Back up before upgrading, since an earlier release may not start once this one has saved a plan or a drill.
 
@@ -40,10 +45,10 @@ Of every change to the saved data, even by code that's added later (src/rules.st
 
 Of what the crew and officers send:
 - A report from whoever has the step is accepted, unless the drill is signed off or the step already has a different time. Their correction is accepted until sign-off, unless its form showed an older time. Each saves the seconds that were sent and changes no other time, and a correction to a complete drill keeps the time that was first shown (src/reports.stet).
-- A step is saved with the standard and deadline that were given and just the prerequisites that were chosen, and the plan's other steps stay as they were. It's refused exactly when it would make a circle, its name is taken, the plan is full, the form is out of date, or the step, its plan or a prerequisite is gone. When a step is removed, those that waited for it wait for its prerequisites (src/plan_steps.stet).
+- A step is saved with the standard and deadline that were given and just the prerequisites that were chosen, and the plan's other steps stay as they were. It's refused exactly when it would make a circle, its name is taken, a new name or position isn't allowed, the plan is full, the form is out of date, or the step, its plan or a prerequisite is gone. When a step is removed, those that waited for it wait for its prerequisites (src/plan_steps.stet).
 - A drill that's started gives each step to the person who was put in its position, a handover moves just the steps that were chosen, and an officer only signs off the day and the timeline as they stand. A handover, a sign-off or a discard changes no other drill (src/drills.stet).
 - An officer's change of a drill's day is accepted unless the drill is gone or signed off, the form is out of date or the day is outside those limits. It changes nothing but that day.
-- A change of one's own name is refused exactly when the form is out of date, or the name is another account's and isn't a respelling of one's own (src/account.stet).
+- A change of one's own name is refused exactly when the form is out of date, a new name isn't allowed, or the name is another account's and isn't a respelling of one's own (src/account.stet).
 
 Of the server's replies:
 - A drill's screen, the log, the latest results and the trends have no total for a drill while any of its steps is unreported. Once they're all in, its screen and the log always have one. Any total is the length of the longest chain of that drill's steps, with the times that were saved for them.
@@ -58,7 +63,7 @@ Of the server's replies:
 - The trends list every step of those drills. Its count of hold-ups, its average time, and its average and least slack come from its own times and slack in them. How often it was over, the sum of its costs and how often it met its deadline come from each drill's own standards and deadlines, and count the drills that gave it one. Averages are rounded to the nearest second (src/trends.stet, src/tally.stet).
 - A plan's CSV file has each of its drills once, including the discarded ones, by day and then number, and nothing of another plan. An officer is refused it exactly when the plan is gone (src/drill_file.stet).
 - That file has a row for each step of a drill, or one row for a discarded drill. A finished drill's rows are in order of start. They're made from its own timeline, standards, deadlines and target, and its screen's names for steps and people. A waiting drill's rows have no figure that comes from a time. Writing those values into the cells is only tested.
-- No name can add a row or a column to that file. No cell begins with a formula, even in a spreadsheet that splits cells at a semicolon or a tab (src/spreadsheet.stet). Stet's CSV library decides what a formula is, and doesn't count one that follows a space or an invisible character.
+- No name can add a row or a column to that file, and a cell differs from its value only in apostrophes. No cell begins with a formula, even in a spreadsheet that splits cells at a semicolon or a tab (src/spreadsheet.stet). Stet's CSV library decides what a formula is. Guarding one that follows spacing or an invisible character is only tested.
 - While a drill is waiting, changing one of its times makes no difference to its plan's file, or to what a drill's screen, the home screen, the log and the trends are sent for anyone but its owner, whether that's a reply or a refusal (src/privacy.stet). The compiler checks that only src/access.stet can read a saved time.
 
 The proofs have these limits:
@@ -70,12 +75,13 @@ The proofs have these limits:
 
 ## What's only checked or tested
 These are checked as it runs:
-- On every save, that steps have no circle, no repeated id and no missing prerequisite, that no step's id is ahead of its plan's count, that only an officer sets someone else's name, that nobody changes theirs to another account's, and that a discarded drill's line has its plan.
+- On every save, that steps have no circle, no repeated id and no missing prerequisite, that no step's id is ahead of its plan's count, that only an officer sets someone else's name, that nobody changes theirs to another account's, that a new name has something visible and doesn't set the direction of text, and that a discarded drill's line has its plan.
 - When a release starts on another's rows, that each drill and each line has its plan, each time belongs to whoever has its step, and no step's id is ahead of its plan's count. The proofs that a report, a correction or a new step is accepted rest on the last two.
 
 These are only tested:
 - That a valid start, handover, sign-off, discard, removal of a step or change to a plan's details is accepted. src/season.tests plays long runs of most of those against a model.
-- Which names count as the same, and so whether a name is taken. The proofs rely on the code's own answer (src/names.stet), and REVIEWS.md has two cases that it gets wrong.
+- Which names are allowed and which count as the same, and so whether a name is taken. The proofs rely on the code's own answer (src/names.stet). The tests try every character that Unicode lists as a control, a space or ignorable. Unicode has no list of the other blanks, so that one is kept by hand.
+- That names from an earlier release can be kept or changed, and stop nothing from being saved. test/earlier_names.py starts the built server on that release's data.
 - That only an admin gives out roles.
 - That a standard or a deadline outside its limits is refused, and that the example plan has no warning.
 - That slack is exactly how late a step could have run, which is compared with a model that lists every chain.
@@ -86,7 +92,8 @@ These are only tested:
 - That file's headings, and that each name, number, day, status and figure is written correctly in its own column. Also a waiting drill's status, and the order of steps that started together.
 - Which names get an apostrophe so that they don't become a number, a date or a time. Only English months and weekdays are recognized. The tests read the file with CSV readers, and it hasn't been opened in a spreadsheet.
 - That no mutation's reply and no other query gives away a hidden time, whether it's a first report or a correction.
-- All of the page, including which steps it highlights, the fastest total, how many drills met their target, how many steps lack a standard, by how much a deadline was met or missed, and which steps it lists as over or to train, and in what order. Tests read back its figures and drawings, for several people at once, on stale screens and bad networks, and measure that no text is cut off, apart from names in a diagram's boxes, and that no control is covered. Others crash the server, and test/largest.py runs the largest plan through the built one.
+- That a name doesn't reorder the text around it. test/drawn_order.py measures where Chromium draws each character, and no other browser has been tried.
+- All of the page, including that Report is refused while its stopwatch runs, which targets have a line, which steps it highlights, the fastest total, how many drills met their target, how many steps lack a standard, by how much a deadline was met or missed, and which steps it lists as over or to train, and in what order. Tests read back its figures and drawings, for several people at once, on stale screens and bad networks, and measure that no text is cut off, apart from names in a diagram's boxes, and that no control is covered. Others crash the server, and test/largest.py runs the largest plan through the built one.
 
 ## Parts
 The page uses Stet's look, data_table, dialog, toasts, menus, MultiSelect, avatar and icons. It leaves out sortable, since prerequisites decide the order and not dragging, and tabs, since each screen has its own address. The timeline is a list and not a data_table, because lines are drawn across its rows. Deadlines are plain lists too, since each is a name and a phrase, with no columns to sort. Stet has no part for charts or diagrams, so those are drawn here.
