@@ -11,7 +11,9 @@ pub view TotalsChart(shown: Trends) {
 
   <div class="scroller">
     <ol class="totals">
-      for drill in shown.drills key drill.heading.id { <Column drill={drill} longest={@longest} scale={@scale}/> }
+      for drill in shown.drills key drill.heading.id {
+        <Column drill={drill} longest={@longest} scale={@scale}/>
+      }
     </ol>
   </div>
   if not @targets.is_empty() {
