@@ -8,7 +8,7 @@ import ./account { joined, signed_in }
 import ./main { play }
 import ./people { id_of, invited }
 import ./plan_steps { set_after }
-import ./station { Station, add_crash_plan, signing_off, starting }
+import ./station { Station, add_crash_plan, signing_off, starting, with_standards }
 import ./reports
 import ./plans
 import ./drills { handing_over }
@@ -69,7 +69,7 @@ test "while a step is unreported, nobody can tell what anyone else's time is" wi
 test "while a step is unreported, nobody can tell how the others would be judged" with scenarios {
   set_time_limit(5m)
   two_worlds.run(play, worlds => {
-    station = Station(has_standards: true)
+    station = Station(with_standards)
     station.set("Drive", none, 85)
     finished = station.run([5, 33, 15, 33, 50, 10])
     drill = station.run([5, 20, 22, 20, 60])

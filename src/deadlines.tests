@@ -4,7 +4,7 @@ import server/scenarios { becomes_true }
 import ./losses { rows_in, totals_on }
 import ./main { play }
 import ./ordering { steps_from }
-import ./station { Station }
+import ./station { Station, with_standards }
 import ./timeline { Drawn, all_chains, drill_from }
 import ./reports
 
@@ -49,7 +49,7 @@ pub fn deadlines_on(tab: BrowserTab) -> List<Text> {
 
 test "a miss names the steps that decided it, and a correction can mend it" with test_tabs {
   play(() => {
-    station = Station(has_standards: true)
+    station = Station(with_standards)
     drill = station.run([5, 37, 22, 20, 48, 10])
     tab = station.olga.open_tab("/drills/{drill}")
     doors = "Doors: Due by 25 s, and ended at 27 s. Decided by “Alarm” and “Doors”. Missed by 2 s"
@@ -68,7 +68,7 @@ test "a miss names the steps that decided it, and a correction can mend it" with
 
 test "chains that tie both decide a miss" with test_tabs {
   play(() => {
-    station = Station(has_standards: true)
+    station = Station(with_standards)
     tab = station.ann.open_tab("/drills/{station.run([5, 33, 15, 33, 50, 10])}")
     expect deadlines_on(tab) == [
       "Doors: Due by 25 s, and ended at 20 s. Met by 5 s",
@@ -89,7 +89,7 @@ test "a deadline needs no standard, and is met by ending exactly on it" with tes
 
 test "the log and the latest results count missed deadlines, even under the target" with test_tabs {
   play(() => {
-    station = Station(has_standards: true)
+    station = Station(with_standards)
     _ = station.run([5, 25, 20, 20, 55, 10])
     drill = station.run([5, 37, 22, 20, 48, 10])
     tab = station.ann.open_tab(each("/drills", "/"))
@@ -106,7 +106,7 @@ test "the log and the latest results count missed deadlines, even under the targ
 test "nothing is judged while a drill waits, even a deadline whose steps are all in"
     with test_tabs {
   play(() => {
-    station = Station(has_standards: true)
+    station = Station(with_standards)
     station.set("Drive", none, 85)
     drill = station.run([5, 37, 22, 20, 60])
     tab = each(station.olga, station.ann).open_tab("/")

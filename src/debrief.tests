@@ -6,7 +6,7 @@ import ./main { play }
 import ./ordering { steps_from }
 import ./state { SignOff }
 import ./plan_steps { set_after }
-import ./station { Station }
+import ./station { Station, with_standards }
 import ./account
 import ./reports
 
@@ -59,7 +59,7 @@ test "bars, slack and the target are drawn to scale" with test_tabs {
 test "each deadline and the part of a bar that's over are drawn to scale, on a phone too"
     with test_tabs {
   play(() => {
-    station = Station(has_standards: true)
+    station = Station(with_standards)
     tab = station.olga.open_tab("/drills/{station.run([5, 37, 22, 20, 48, 10])}")
     tab.resize(each(360, 1_280), 740)
     expect drawn(tab, "li .over", 100) == [(30, 42), (20, 27)]

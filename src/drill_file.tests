@@ -5,46 +5,16 @@ import server/scenarios { TestClient, anonymous, wait }
 import ../share/steps { Seconds, Step }
 import ./account { signed_in }
 import ./main { play }
-import ./people { invited }
 import ./plan_steps { StepDetails }
 import ./plans { PlanDetails }
-import ./station { Station, add_crash_plan, boarding_station, signing_off, starting }
+import ./station { Station, boarding, boarding_with_standards, signing_off }
 import ./drills
 import ./reports
 
 with scenarios
 
-// Ann has Alarm and Doors, and Bo has the rest. Doors starts before Board, though it's listed
-// after.
-fn inspected_station() -> Station {
-  ((olga, _), (ann, ann_id), (bo, bo_id)) =
-    (invited("olga", :officer), invited("ann"), invited("bo"))
-  plan = olga.send(Server.plans.add(PlanDetails { name: "Crash", target: 95 }))
-  for details in [
-    StepDetails { name: "Alarm", position: "Watch", standard: 5 },
-    StepDetails { name: "Dress", position: "Rescuer", after: [1], standard: 25 },
-    StepDetails { name: "Board", position: "Rescuer", after: [2] },
-    StepDetails { name: "Doors", position: "Watch", after: [1], standard: 15, deadline: 25 },
-    StepDetails { name: "Drive", position: "Driver", after: [3, 4], standard: 50, deadline: 85 },
-  ] {
-    _ = olga.send(Server.plan_steps.add(plan, details))
-  }
-
-  Station { olga, ann, bo, cy: bo, crew_ids: [ann_id, bo_id, bo_id], plan }
-}
-
 const usual_times: [Seconds] = [5, 37, 6, 22, 48]
-
-// Starts a drill, has as many steps reported as there are times, and returns its id.
-fn hold(station: Station, times: [Seconds] = usual_times, day: Str = "2027-01-04") -> Text {
-  drill = station.start(day)
-  for place, seconds in times {
-    owner = if place is 0 | 3 { station.ann } else { station.bo }
-    owner.send(Server.reports.report(drill, place, seconds))
-  }
-
-  drill
-}
+const usual_day = "2027-01-04"
 
 fn rename_step(station: Station, was: Str, name: Str) {
   Step { id, position, after, standard, deadline, .. } = station.step(was)
@@ -83,13 +53,13 @@ const usual_lines: List<Text> = [
   "Crash,1,2027-01-04,Not signed off,Dress,bo,37,5,42,0,25,12,,96,95",
   "Crash,1,2027-01-04,Not signed off,Doors,ann,22,5,27,21,15,0,25,96,95",
   "Crash,1,2027-01-04,Not signed off,Board,bo,6,42,48,0,,,,96,95",
-  "Crash,1,2027-01-04,Not signed off,Drive,bo,48,48,96,0,50,0,85,96,95",
+  "Crash,1,2027-01-04,Not signed off,Drive,cy,48,48,96,0,50,0,85,96,95",
 ]
 
 test "a drill has a row for each step, which follows a correction and a sign-off" {
   play(() => {
-    station = inspected_station()
-    drill = hold(station)
+    station = Station(boarding_with_standards)
+    drill = station.run(usual_times, usual_day)
     expect lines_of(file_of(station)) == usual_lines
 
     _ = station.bo.send(Server.reports.correct(drill, 1, Edit.of(37, 27)))
@@ -99,16 +69,16 @@ test "a drill has a row for each step, which follows a correction and a sign-off
       "Crash,1,2027-01-04,Signed off,Dress,bo,27,5,32,0,25,2,,86,95",
       "Crash,1,2027-01-04,Signed off,Doors,ann,22,5,27,11,15,0,25,86,95",
       "Crash,1,2027-01-04,Signed off,Board,bo,6,32,38,0,,,,86,95",
-      "Crash,1,2027-01-04,Signed off,Drive,bo,48,38,86,0,50,0,85,86,95",
+      "Crash,1,2027-01-04,Signed off,Drive,cy,48,38,86,0,50,0,85,86,95",
     ]
   })
 }
 
 test "drills go by day and number, a discarded one has one row, and no other plan's is there" {
   play(() => {
-    station = inspected_station()
-    drills = ["06", "04", "06"].map(day => hold(station, day: "2027-01-{day}"))
-    other = Station { ..station, plan: add_crash_plan(station.olga, "Fuel fire") }
+    station = Station(boarding_with_standards)
+    drills = ["06", "04", "06"].map(day => station.run(usual_times, "2027-01-{day}"))
+    other = station.with_plan("Fuel fire")
     _ = other.run([1, 2, 3, 4, 5], "2027-01-05")
     station.olga.send(Server.drills.discard(other.start("2027-01-05"), Seen.of(0)))
     station.olga.send(Server.drills.discard(drills[2], Seen.of(5)))
@@ -133,20 +103,20 @@ test "a step that took no time has 0, and a plan with no limits has empty cells"
 
 test "names keep their accents, commas and quotes, and none is a formula" {
   play(() => {
-    station = inspected_station()
+    station = Station(boarding_with_standards)
     rename_step(station, "Doors", "Doors, \"east\"")
     rename_step(station, "Board", "=1+1")
     _ = station.ann.send(Server.account.rename(Edit.of("ann", "Zoë")))
-    _ = hold(station)
+    _ = station.run(usual_times, usual_day)
     expect csv.rows(file_of(station), ',').map(row => row.size) == List.filled(6, 15)
     expect columns_of(station, [4, 5])
-      == ["Alarm|Zoë", "Dress|bo", "Doors, \"east\"|Zoë", "'=1+1|bo", "Drive|bo"]
+      == ["Alarm|Zoë", "Dress|bo", "Doors, \"east\"|Zoë", "'=1+1|bo", "Drive|cy"]
   })
 }
 
 test "a formula in a name gets an apostrophe, even after spacing or an invisible character" {
   play(() => {
-    station = boarding_station()
+    station = Station(boarding)
     _ = station.run(usual_times)
     var cases: List<(Text, Text)> = [
       ("a; =1+1", "a;' =1+1"),
@@ -172,18 +142,18 @@ test "a formula in a name gets an apostrophe, even after spacing or an invisible
 
 test "the name of a plan, a step or a person is kept from becoming a date" {
   play(() => {
-    station = inspected_station()
+    station = Station(boarding_with_standards)
     change_plan(station, PlanDetails { name: "March 2027", target: 95 })
     rename_step(station, "Alarm", "1-2")
     _ = station.ann.send(Server.account.rename(Edit.of("ann", "May 2")))
-    _ = hold(station)
+    _ = station.run(usual_times, usual_day)
     expect columns_of(station, [0, 1, 2, 4, 5, 6])[0] == "'March 2027|1|2027-01-04|'1-2|'May 2|5"
   })
 }
 
 test "a plan with no drills has just the first row, for officers, until it's gone" {
   play(() => {
-    station = inspected_station()
+    station = Station(boarding_with_standards)
     asking = Server.drill_file.of_plan(station.plan)
     expect file_of(station) == first_row and signed_in("admin").send(asking) == first_row
     expect station.bo.post_call(asking).status() == 403
@@ -197,21 +167,19 @@ test "a plan with no drills has just the first row, for officers, until it's gon
 test "the file goes back further than the trends" {
   set_time_limit(2m)
   play(() => {
-    station = inspected_station()
-    for _ in 0..101 { _ = hold(station) }
+    station = Station(boarding_with_standards)
+    for _ in 0..101 { _ = station.run(usual_times, usual_day) }
     expect columns_of(station, [1]) == List.filled_by(505, row => "{1 + row / 5}")
   })
 }
 
 test "a waiting drill has its steps in their own order, and no time, not even the officer's" {
   play(() => {
-    station = inspected_station()
-    station.olga.send(Server.drills.discard(station.start("2027-01-04"), Seen.of(0)))
-    drill = hold(station, [5, 37, 6])
-    crew = [0, 1, 1, 0, 1].map(i => copy station.crew_ids[i])
-    station.olga.send(
-      Server.drills.hand_over(drill, Seen.of(crew), [3], people.id_of(station.olga, "olga"))
-    )
+    station = Station(boarding_with_standards)
+    station.olga.send(Server.drills.discard(station.start(usual_day), Seen.of(0)))
+    drill = station.run([5, 37, 6], usual_day)
+    crew = station.seats.map(i => copy station.crew_ids[i])
+    station.olga.send(Server.drills.hand_over(drill, Seen.of(crew), [3], station.id_of("olga")))
     station.olga.send(Server.reports.report(drill, 3, 22))
     expect lines_of(file_of(station)) == [
       "Crash,1,2027-01-04,Discarded,,,,,,,,,,,",
@@ -219,21 +187,21 @@ test "a waiting drill has its steps in their own order, and no time, not even th
       "Crash,2,2027-01-04,Waiting for reports,Dress,bo,,,,,25,,,,95",
       "Crash,2,2027-01-04,Waiting for reports,Board,bo,,,,,,,,,95",
       "Crash,2,2027-01-04,Waiting for reports,Doors,olga,,,,,15,,25,,95",
-      "Crash,2,2027-01-04,Waiting for reports,Drive,bo,,,,,50,,85,,95",
+      "Crash,2,2027-01-04,Waiting for reports,Drive,cy,,,,,50,,85,,95",
     ]
   })
 }
 
 test "a drill keeps its own steps and limits, and once it's signed off, its names" {
   play(() => {
-    station = inspected_station()
-    station.olga.send(signing_off(station.olga, hold(station)))
-    _ = hold(station)
+    station = Station(boarding_with_standards)
+    station.olga.send(signing_off(station.olga, station.run(usual_times, usual_day)))
+    _ = station.run(usual_times, usual_day)
     change_plan(station, PlanDetails { name: "Fire", target: 60 })
     station.set("Alarm", 2, 3)
     rename_step(station, "Alarm", "Bell")
     _ = station.ann.send(Server.account.rename(Edit.of("ann", "Anna")))
-    _ = hold(station)
+    _ = station.run(usual_times, usual_day)
 
     lines = lines_of(file_of(station))
     expect lines[0] == "Fire,1,2027-01-04,Signed off,Alarm,ann,5,0,5,0,5,0,,96,95"
@@ -246,10 +214,10 @@ test "a drill keeps its own steps and limits, and once it's signed off, its name
 
 test "the button saves the file as it stands at each press, and changes nothing" with test_tabs {
   play(() => {
-    station = inspected_station()
+    station = Station(boarding_with_standards)
     tab = each(station.olga, signed_in("admin")).open_tab("/plans/{station.plan}")
     tab.click("Download drills")
-    _ = hold(station)
+    _ = station.run(usual_times, usual_day)
     wait(2s)
 
     (screen, log) = (tab.screen(), station.olga.send(Server.overview.log()))
@@ -263,7 +231,7 @@ test "the button saves the file as it stands at each press, and changes nothing"
 
 test "crew aren't shown the button" with test_tabs {
   play(() => {
-    station = inspected_station()
+    station = Station(boarding_with_standards)
     tab = station.bo.open_tab("/plans/{station.plan}")
     expect tab.texts(css("h1")) == ["Crash"] and not tab.is_visible("Download drills")
   })
@@ -272,7 +240,7 @@ test "crew aren't shown the button" with test_tabs {
 test "if the plan goes while the request is on its way, there's a refusal and no file"
     with test_tabs {
   play(() => {
-    station = inspected_station()
+    station = Station(boarding_with_standards)
     tab = station.olga.open_tab("/plans/{station.plan}")
     tab.set_network(:late_request(1s), only: "/_calls/drill_file/")
     tab.click("Download drills")

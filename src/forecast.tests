@@ -4,7 +4,7 @@ import server/scenarios
 import ./main { play }
 import ./people { invited }
 import ./plans { PlanDetails }
-import ./station { Station }
+import ./station { Station, with_standards }
 
 with scenarios
 
@@ -15,7 +15,7 @@ fn forecast_on(tab: BrowserTab) -> List<Text> {
 
 test "a plan gives its total at standard, and warns of what that would miss" with test_tabs {
   play(() => {
-    station = Station(has_standards: true)
+    station = Station(with_standards)
     tab = station.ann.open_tab("/plans/{station.plan}")
     expect forecast_on(tab) == ["If every step takes its standard, the total is 90 s."]
 
@@ -41,7 +41,7 @@ test "a plan gives its total at standard, and warns of what that would miss" wit
 
 test "a plan with no target still warns of each deadline" with test_tabs {
   play(() => {
-    station = Station(has_standards: true)
+    station = Station(with_standards)
     was = PlanDetails { name: "Crash", target: 95 }
     change = Edit.of(was, PlanDetails { ..was, target: none })
     _ = station.olga.send(Server.plans.update(station.plan, change))

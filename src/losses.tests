@@ -3,7 +3,7 @@ import test_tabs { BrowserTab, css }
 import server/scenarios { becomes_true }
 import ./main { play }
 import ./plan_steps { set_after }
-import ./station { Station }
+import ./station { Station, with_standards }
 import ./timeline { Drawn, all_chains, drill_from }
 import ./reports
 
@@ -59,7 +59,7 @@ fn opened(station: Station, times: [Seconds]) -> BrowserTab {
 test "a step that had slack to cover it costs nothing, and a correction changes the costs"
     with test_tabs {
   play(() => {
-    station = Station(has_standards: true)
+    station = Station(with_standards)
     drill = station.run([5, 37, 22, 20, 48, 10])
     tab = station.olga.open_tab("/drills/{drill}")
     expect totals_on(tab) == ["100 s", "88 s", "12 s"]
@@ -74,7 +74,7 @@ test "a step that had slack to cover it costs nothing, and a correction changes 
 
 test "two steps that were late side by side both count, the furthest over first" with test_tabs {
   play(() => {
-    tab = opened(Station(has_standards: true), [5, 33, 15, 33, 50, 10])
+    tab = opened(Station(with_standards), [5, 33, 15, 33, 50, 10])
     expect totals_on(tab) == ["98 s", "90 s", "8 s"]
     expect rows_in(tab, ".losses")
       == ["Truck, 33 s, 20 s, 13 s, 8 s", "Dress, 33 s, 25 s, 8 s, 8 s"]
@@ -84,7 +84,7 @@ test "two steps that were late side by side both count, the furthest over first"
 
 test "a step with slack has a cost if the drill lost more than that" with test_tabs {
   play(() => {
-    tab = opened(Station(has_standards: true), [4, 30, 15, 40, 50, 13])
+    tab = opened(Station(with_standards), [4, 30, 15, 40, 50, 13])
     expect totals_on(tab) == ["107 s", "89 s", "18 s"]
     expect rows_in(tab, ".losses") == [
       "Truck, 40 s, 20 s, 20 s, 18 s",
@@ -97,7 +97,7 @@ test "a step with slack has a cost if the drill lost more than that" with test_t
 
 test "steps that tie are in the timeline's order, and not the plan's" with test_tabs {
   play(() => {
-    station = Station(has_standards: true)
+    station = Station(with_standards)
     _ = station.olga.send(set_after(station.olga, station.plan, 4, []))
     tab = opened(station, [5, 25, 17, 22, 51, 10])
     expect tab.texts(css(".losses td.wrap")) == ["Drive", "Truck", "Doors"]
@@ -106,7 +106,7 @@ test "steps that tie are in the timeline's order, and not the plan's" with test_
 
 test "a drill says so if no step was over" with test_tabs {
   play(() => {
-    tab = opened(Station(has_standards: true), [5, 25, 15, 20, 50, 9])
+    tab = opened(Station(with_standards), [5, 25, 15, 20, 50, 9])
     expect tab.is_visible("No step was over its standard.") and tab.count(css("table")) == 0
     expect totals_on(tab) == ["89 s", "89 s", "0 s"]
   })
@@ -114,7 +114,7 @@ test "a drill says so if no step was over" with test_tabs {
 
 test "an officer starts a drill despite a warning, and signs off what it lost" with test_tabs {
   play(() => {
-    station = Station(has_standards: true)
+    station = Station(with_standards)
     _ = station.start()
     station.set("Dress", 31)
     if each(false, true) { station.set("Alarm", none) }

@@ -8,7 +8,7 @@ import ./people { id_of, invited }
 import ./plan_steps { StepDetails }
 import ./plans { PlanDetails }
 import ./state { State }
-import ./station { Station, boarding_station }
+import ./station { Station, boarding }
 import ./account
 import ./drills
 
@@ -91,7 +91,7 @@ const directed = "A name can't have invisible characters that set the direction 
 
 test "cy can't pass for a colleague or for nobody, and is told why" with test_tabs {
   play(() => {
-    cy = boarding_station().cy
+    cy = Station(boarding).cy
     tab = cy.open_tab("/account")
     for (name, refusal) in [
       ("ann\u{2800}", taken),
@@ -119,7 +119,7 @@ test "cy can't pass for a colleague or for nobody, and is told why" with test_ta
 
 test "a blank isn't a name for a plan, a step, a position or an invitation" {
   play(() => {
-    station = boarding_station()
+    station = Station(boarding)
     (olga, plan, blank) = (station.olga, station.plan, "\u{2800}")
     expect olga.send(Server.plans.add(PlanDetails { name: blank, target: none })) fails e
       and e.message == unseen
@@ -222,7 +222,7 @@ fn give(station: Station, way: Way, name: Str) {
 
 test "every way of giving a name refuses the same ones, and says why" {
   play(() => {
-    (station, way) = (boarding_station(), each(Way.all))
+    (station, way) = (Station(boarding), each(Way.all))
     for char in chars_with("Bidi_Control") {
       expect give(station, way, "Driver{char}") fails e and e.message == directed
     }
@@ -238,7 +238,7 @@ test "every way of giving a name refuses the same ones, and says why" {
 
 test "respelling a name isn't a way to someone else's" {
   play(() => {
-    station = boarding_station()
+    station = Station(boarding)
     _ = station.ann.send(Server.account.rename(Edit.of("ann", "Ann Lee")))
     give(station, :rename, "AnnLee")
     expect give(station, :rename, "Ann{each(blanks)}Lee") fails e and e.message == taken

@@ -3,7 +3,7 @@ import test_tabs { BoundingBox, BrowserTab, css, role }
 import server/scenarios { TestClient }
 import ./main { play }
 import ./people { invited }
-import ./station { Station, add_crash_plan }
+import ./station { Station, add_crash_plan, with_standards }
 
 with scenarios
 
@@ -137,7 +137,7 @@ test "a plan takes 60 steps, and no more" {
 
 test "only an officer changes a standard or a deadline, and not over a change that wasn't seen" {
   play(() => {
-    station = Station(has_standards: true)
+    station = Station(with_standards)
     change = set_figures(station.plan, station.step("Doors"), each(15, 16), 26)
     expect station.ann.send(change) fails e and e.kind is :forbidden
 
@@ -168,7 +168,7 @@ test "the server refuses a standard or a deadline that no form would send" {
 
 test "a step keeps its figures when it's moved, or when a prerequisite is removed" {
   play(() => {
-    station = Station(has_standards: true)
+    station = Station(with_standards)
     Station { olga, plan, .. } = station
     _ = olga.send(set_after(olga, plan, 3, [4]))
     olga.send(Server.plan_steps.remove(plan, Seen.of(station.step("Dress"))))
@@ -221,7 +221,7 @@ test "an edited step is saved with what it waited for, and what was added" with 
 
 test "an officer sets, changes and clears a step's figures, and the crew see them" with test_tabs {
   play(() => {
-    station = Station(has_standards: true)
+    station = Station(with_standards)
     tab = station.olga.open_tab("/plans/{station.plan}")
     tab.click("New step")
     tab.type("Step", "Rescue")
@@ -246,7 +246,7 @@ test "an officer sets, changes and clears a step's figures, and the crew see the
 
 test "a figure that's out of range or isn't whole is explained, and isn't saved" with test_tabs {
   play(() => {
-    station = Station(has_standards: true)
+    station = Station(with_standards)
     (before, tab) = (station.step("Doors"), station.olga.open_tab("/plans/{station.plan}"))
     tab.click("Edit Doors")
     for typed in ["0", "3601"] {

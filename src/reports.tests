@@ -6,7 +6,7 @@ import server/scenarios { becomes_true, wait, TestClient, anonymous, kill, start
 import ./account { sign_in_by_form }
 import ./debrief { Outcome }
 import ./main { play }
-import ./station { Station, boarding_station }
+import ./station { Station, boarding }
 import ./drills
 
 with scenarios
@@ -214,7 +214,7 @@ const stop_first = "Stop the stopwatch first."
 test "a step isn't reported while its stopwatch is running" with test_tabs {
   set_time_limit(2m)
   play(() => {
-    station = boarding_station()
+    station = Station(boarding)
     tab = station.cy.open_tab("/drills/{station.start()}")
     false_start = each("1", "")
     if false_start == "1" {
@@ -244,7 +244,7 @@ test "a step isn't reported while its stopwatch is running" with test_tabs {
 
 test "a running stopwatch is mentioned before anything that's wrong with the field" with test_tabs {
   play(() => {
-    station = boarding_station()
+    station = Station(boarding)
     tab = station.cy.open_tab("/drills/{station.start()}")
     tab.click("Time Drive")
     tab.type("Seconds for Drive", each("3601", "x"))
@@ -255,7 +255,7 @@ test "a running stopwatch is mentioned before anything that's wrong with the fie
 
 test "another step's stopwatch doesn't stop a report, and goes on" with test_tabs {
   play(() => {
-    station = boarding_station()
+    station = Station(boarding)
     tab = station.ann.open_tab("/drills/{station.start()}")
     tab.click("Time Doors")
     tab.type("Seconds for Alarm", "5")
@@ -320,7 +320,7 @@ data Timing { step: Text, started: Int? = none, is_sent: Bool = false }
 test "a stopwatch runs until it's stopped, whatever else is pressed, in any tab" with test_tabs {
   set_time_limit(2m)
   play(() => {
-    station = boarding_station()
+    station = Station(boarding)
     drill = station.start()
     tabs = [station.ann.open_tab("/"), station.ann.open_tab("/drills/{drill}")]
     var timings = [Timing { step: "Alarm" }, Timing { step: "Doors" }]

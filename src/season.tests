@@ -8,7 +8,7 @@ import server/scenarios
 import ../share/steps { Deadline, Standard, Step }
 import ./main { play }
 import ./plan_steps { StepDetails }
-import ./station { Station, signing_off, starting }
+import ./station { Station, positions, signing_off }
 import ./tally { Tally }
 import ./debrief
 import ./drill_file
@@ -94,8 +94,6 @@ fn Run.lines(self) -> List<Text> {
 
   lines.sorted().map(line => copy line.2)
 }
-
-const positions: [Str] = ["Watch", "Rescuer", "Driver"]
 
 fn february(day: Int) -> time.Date { time.Date.of(2027, 2, day) else never }
 

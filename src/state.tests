@@ -3,8 +3,8 @@
 
 import ../share/steps { Step }
 import ./ordering { steps_from }
+import ./station { date }
 
-fn date(day: Str) -> time.Date { time.Date.parse(day) else never }
 fn now() -> Moment { date("2027-03-01").start_of_day() }
 
 // Ann has the first of a drill's two steps, and Bo has the second.

@@ -1,4 +1,4 @@
-// The plan and the people that most scenes use.
+// The plans and the people that scenes use.
 import calls { ExportCall, Seen }
 import time
 import server/scenarios { TestClient }
@@ -9,46 +9,94 @@ import ./people { invited }
 import ./plan_steps { StepDetails, set_figures }
 import ./plans { PlanDetails }
 import ./reports
+import ./state { Target }
 
-// Adds this plan, with a target of 90 seconds, and returns its id. The steps' ids are 1 to 5.
-//
+// ## Plans
+
+// Its steps get ids from 1, and each belongs to one of `positions`.
+pub data SamplePlan { target: Target, steps: List<StepDetails> }
+
+pub const positions: [Str] = ["Watch", "Rescuer", "Driver"]
+
 //     Alarm ─┬─ Dress ────────────┬─ Drive
 //            ├─ Doors ────────────┤
 //            └─ Start the truck ──┘
-pub fn add_crash_plan(officer: TestClient, name: Str = "Crash") -> Text {
-  id = officer.send(Server.plans.add(PlanDetails { name, target: 90 }))
-  for details in [
+const crash = SamplePlan {
+  target: 90,
+  steps: [
     StepDetails { name: "Alarm", position: "Watch" },
     StepDetails { name: "Dress", position: "Rescuer", after: [1] },
     StepDetails { name: "Doors", position: "Watch", after: [1] },
     StepDetails { name: "Start the truck", position: "Driver", after: [1] },
     StepDetails { name: "Drive", position: "Driver", after: [2, 3, 4] },
-  ] {
-    _ = officer.send(Server.plan_steps.add(id, details))
-  }
-
-  id
+  ],
 }
 
-// Adds a plan like that one, with a target of 95 seconds, and with Foam after Drive. Every step has
-// a standard, and two have deadlines.
-pub fn add_plan_with_standards(officer: TestClient) -> Text {
-  id = officer.send(Server.plans.add(PlanDetails { name: "Crash", target: 95 }))
-  for details in [
+// This is like `crash`, with Foam after Drive. Every step has a standard, and two have deadlines.
+pub const with_standards = SamplePlan {
+  target: 95,
+  steps: [
     StepDetails { name: "Alarm", position: "Watch", standard: 5 },
     StepDetails { name: "Dress", position: "Rescuer", after: [1], standard: 25 },
     StepDetails { name: "Doors", position: "Watch", after: [1], standard: 15, deadline: 25 },
     StepDetails { name: "Truck", position: "Driver", after: [1], standard: 20 },
     StepDetails { name: "Drive", position: "Driver", after: [2, 3, 4], standard: 50, deadline: 85 },
     StepDetails { name: "Foam", position: "Driver", after: [5], standard: 10 },
-  ] {
-    _ = officer.send(Server.plan_steps.add(id, details))
-  }
+  ],
+}
 
+// Doors starts before Board, though it's listed after.
+//
+//     Alarm ─┬─ Dress ── Board ─┬─ Drive
+//            └─ Doors ──────────┘
+pub const boarding = SamplePlan {
+  target: 90,
+  steps: [
+    StepDetails { name: "Alarm", position: "Watch" },
+    StepDetails { name: "Dress", position: "Rescuer", after: [1] },
+    StepDetails { name: "Board", position: "Rescuer", after: [2] },
+    StepDetails { name: "Doors", position: "Watch", after: [1] },
+    StepDetails { name: "Drive", position: "Driver", after: [3, 4] },
+  ],
+}
+
+// Every step but Board has a standard, and two have deadlines.
+pub const boarding_with_standards = SamplePlan {
+  target: 95,
+  steps: [
+    StepDetails { name: "Alarm", position: "Watch", standard: 5 },
+    StepDetails { name: "Dress", position: "Rescuer", after: [1], standard: 25 },
+    StepDetails { name: "Board", position: "Rescuer", after: [2] },
+    StepDetails { name: "Doors", position: "Watch", after: [1], standard: 15, deadline: 25 },
+    StepDetails { name: "Drive", position: "Driver", after: [3, 4], standard: 50, deadline: 85 },
+  ],
+}
+
+//     Doors ── Drive
+pub const two_steps = SamplePlan {
+  target: 90,
+  steps: [
+    StepDetails { name: "Doors", position: "Watch" },
+    StepDetails { name: "Drive", position: "Driver", after: [1] },
+  ],
+}
+
+// Returns the plan's id.
+pub fn add_crash_plan(
+  officer: TestClient,
+  name: Str = "Crash",
+  sample: SamplePlan = crash,
+) -> Text {
+  id = officer.send(Server.plans.add(PlanDetails { name, target: sample.target }))
+  for details in sample.steps { _ = officer.send(Server.plan_steps.add(id, details)) }
   id
 }
 
-// The call that starts a drill of either plan, with these people as Watch, Rescuer and Driver. A
+// ## Calls
+
+pub fn date(day: Str) -> time.Date { time.Date.parse(day) else panic("not a date") }
+
+// The call that starts a drill, with these people as Watch, Rescuer and Driver. A
 // scene begins on the first of March.
 pub fn starting(
   officer: TestClient,
@@ -57,12 +105,10 @@ pub fn starting(
   day: Str = "2027-03-01",
 ) -> ExportCall<Text> {
   var seats = List<Seat>()
-  for i, person_id in ids {
-    seats.push(Seat { position: ["Watch", "Rescuer", "Driver"][i], person_id })
-  }
+  for i, person_id in ids { seats.push(Seat { position: positions[i], person_id }) }
 
   seen = Seen.of(officer.send(Server.plans.one(plan_id)))
-  Server.drills.start(seen, time.Date.parse(day) else never, seats)
+  Server.drills.start(seen, date(day), seats)
 }
 
 // The call that signs a drill off as that officer is shown it now.
@@ -71,6 +117,8 @@ pub fn signing_off(officer: TestClient, drill_id: Str, lessons: Str = "") -> Exp
   findings = Findings { held_on: shown.heading.held_on, outcome: shown.outcome }
   Server.drills.sign_off(drill_id, Seen.of(findings), lessons)
 }
+
+// ## The station
 
 // Olga is an officer. Ann has the watch, Bo is the rescuer and Cy drives. `seats` says which of
 // those three has each step.
@@ -81,37 +129,27 @@ pub data Station {
   cy: TestClient,
   crew_ids: List<Text>,
   plan: Text,
-  seats: List<Int> = [0, 1, 0, 2, 2, 2],
+  seats: List<Int>,
 }
 
-pub fn Station.new(has_standards: Bool = false) -> Station {
-  staffed(olga => if has_standards { add_plan_with_standards(olga) } else { add_crash_plan(olga) })
-}
-
-// A station whose plan has a target of 90 seconds, and lists Board before Doors.
-//
-//     Alarm ─┬─ Dress ── Board ─┬─ Drive
-//            └─ Doors ──────────┘
-pub fn boarding_station() -> Station {
-  station = staffed(olga => olga.send(Server.plans.add(PlanDetails { name: "Crash", target: 90 })))
-  for details in [
-    StepDetails { name: "Alarm", position: "Watch" },
-    StepDetails { name: "Dress", position: "Rescuer", after: [1] },
-    StepDetails { name: "Board", position: "Rescuer", after: [2] },
-    StepDetails { name: "Doors", position: "Watch", after: [1] },
-    StepDetails { name: "Drive", position: "Driver", after: [3, 4] },
-  ] {
-    _ = station.olga.send(Server.plan_steps.add(station.plan, details))
-  }
-
-  Station { ..station, seats: [0, 1, 1, 0, 2] }
-}
-
-fn staffed(add_plan: fn(TestClient) -> Text) -> Station {
+pub fn Station.new(sample: SamplePlan = crash) -> Station {
   (olga, _) = invited("olga", :officer)
   ((ann, ann_id), (bo, bo_id), (cy, cy_id)) = (invited("ann"), invited("bo"), invited("cy"))
-  Station { plan: add_plan(olga), olga, ann, bo, cy, crew_ids: [ann_id, bo_id, cy_id] }
+  plan = add_crash_plan(olga, sample: sample)
+  Station { olga, ann, bo, cy, crew_ids: [ann_id, bo_id, cy_id], plan, seats: sample.seats() }
 }
+
+// Adds a second plan, and returns the same people with that one.
+pub fn Station.with_plan(self, name: Str) -> Station {
+  Station { ..self, plan: add_crash_plan(@olga, name), seats: crash.seats() }
+}
+
+fn SamplePlan.seats(self) -> List<Int> {
+  @steps.map(step => positions.find(step.position) else never)
+}
+
+// The id of whoever was invited by that name.
+pub fn Station.id_of(self, name: Str) -> Text { people.id_of(@olga, name) }
 
 pub fn Station.step(self, name: Str) -> Step {
   @olga.send(Server.plans.one(@plan)).steps.first_where(step => step.name == name) else never

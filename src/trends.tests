@@ -6,7 +6,7 @@ import ./deadlines { deadlines_on }
 import ./losses { rows_in, totals_on }
 import ./main { play }
 import ./plan_steps { StepDetails }
-import ./station { Station, add_crash_plan, boarding_station, signing_off, starting }
+import ./station { Station, add_crash_plan, boarding, signing_off, starting, with_standards }
 import ./plans { PlanDetails }
 import ./state { Target }
 import ./reports
@@ -210,7 +210,7 @@ fn target_lines(tab: BrowserTab, longest: Int) -> List<Int?> {
 test "a distant target leaves the other drills their lines, and is said to be too high"
     with test_tabs {
   play(() => {
-    station = boarding_station()
+    station = Station(boarding)
     for drive in [32, 37] { _ = station.run([5, 37, 6, 22, drive]) }
     target = each(180, 170)
     set_target(station, target)
@@ -261,7 +261,7 @@ fn deadline_trends(tab: BrowserTab) -> List<Text> {
 test "each drill is judged by its own figures, whatever happens to the plan" with test_tabs {
   set_time_limit(2m)
   play(() => {
-    station = Station(has_standards: true)
+    station = Station(with_standards)
     (olga, first) = (station.olga, station.start())
     station.set("Dress", 40)
     station.set("Drive", 50, 90)
@@ -306,7 +306,7 @@ test "each drill is judged by its own figures, whatever happens to the plan" wit
 
 test "what to train comes first, and counts just the drills that gave a standard" with test_tabs {
   play(() => {
-    station = Station(has_standards: true)
+    station = Station(with_standards)
     planned = station.olga.send(Server.plans.one(station.plan)).steps
     for step in planned { station.set(step.name, none) }
     first = station.run([5, 60, 15, 20, 50, 10])
@@ -331,7 +331,7 @@ test "what to train comes first, and counts just the drills that gave a standard
 test "steps of equal cost go by times over, and then as the table of steps has them"
     with test_tabs {
   play(() => {
-    station = Station(has_standards: true)
+    station = Station(with_standards)
     _ = station.run([5, 25, 15, 20, 50, 10])
     tab = station.ann.open_tab("/trends")
     expect tab.is_visible("No step was over its standard in these drills.")
