@@ -8,11 +8,12 @@ import ./account { joined, signed_in }
 import ./main { play }
 import ./people { id_of, invited }
 import ./plan_steps { set_after }
-import ./station { Station, add_crash_plan, signing_off, starting, with_standards }
+import ./station {
+  Station, add_crash_plan, changing_day, handing_over, rename, signing_off, starting,
+  with_standards,
+}
 import ./reports
 import ./plans
-import ./drills { handing_over }
-import ./debrief
 
 // This fails if a user can see or change what's another's, or use what's only for staff. It finds
 // each export by itself. What the whole station is meant to see is listed as shared.
@@ -82,16 +83,14 @@ test "while a step is unreported, nobody can tell how the others would be judged
 
     station.olga.send(Server.people.withdraw(invitee(station.olga, "dee")))
     put_a_day_earlier(station.olga, drill)
-    crew = [0, 1, 0, 2, 2, 2].map(i => copy station.crew_ids[i])
-    station.olga.send(Server.drills.hand_over(drill, Seen.of(crew), [5], station.crew_ids[1]))
+    station.hand_over(drill, [5], "bo")
     station.olga.send(signing_off(station.olga, finished))
-    _ = station.ann.send(Server.account.rename(Edit.of("ann", "Ann")))
+    rename(station.ann, "Ann")
   })
 }
 
 fn put_a_day_earlier(officer: TestClient, drill: Str) {
-  day = officer.send(Server.debrief.one(drill)).heading.held_on
-  _ = officer.send(Server.drills.change_day(drill, Edit.of(day, day.plus_days(-1) else never)))
+  _ = officer.send(changing_day(officer, drill, "2027-02-28"))
 }
 
 fn correcting(station: Station, drill: Str, was: Seconds, now: Seconds) -> Reply {
@@ -127,10 +126,10 @@ test "while a step is unreported, nobody can tell that a time was corrected, or 
 
     // The last step goes to Bo, since an outsider who reported it would rightly be shown every
     // time.
-    station.olga.send(handing_over(station, drill, [4], 1))
+    station.hand_over(drill, [4], "bo")
     _ = station.olga.post_call(signing_off(station.olga, drill))
     station.olga.send(signing_off(station.olga, finished))
-    _ = station.ann.send(Server.account.rename(Edit.of("ann", "Ann")))
+    rename(station.ann, "Ann")
   })
 }
 
@@ -183,9 +182,8 @@ fn set_up_users(name: Str) -> Customer {
 
 // Takes a drill through every stage, which generated requests would seldom do by chance.
 fn finish_a_drill(officer: TestClient, plan: Str, user: TestClient, user_id: Text) {
-  crew = List.filled(4, user_id)
-  drill = officer.send(starting(officer, plan, crew[..3]))
-  officer.send(Server.drills.hand_over(drill, Seen.of(crew), [1], user_id))
+  drill = officer.send(starting(officer, plan, List.filled(3, user_id)))
+  officer.send(handing_over(officer, drill, [1], user_id))
   for place in 0..4 { user.send(Server.reports.report(drill, place, 10)) }
   put_a_day_earlier(officer, drill)
   officer.send(signing_off(officer, drill, "Well done."))

@@ -6,8 +6,7 @@ import ./main { play }
 import ./ordering { steps_from }
 import ./state { SignOff }
 import ./plan_steps { set_after }
-import ./station { Station, with_standards }
-import ./account
+import ./station { Station, rename, with_standards }
 import ./reports
 
 with scenarios
@@ -120,7 +119,7 @@ test "a long name doesn't hide that a time was corrected" with test_tabs {
   play(() => {
     station = Station()
     drill = station.run([5, 130, 12, 20, 50])
-    _ = station.bo.send(Server.account.rename(Edit.of("bo", "Christopher Montgomery-Smith")))
+    rename(station.bo, "Christopher Montgomery-Smith")
     _ = station.bo.send(Server.reports.correct(drill, 1, Edit.of(130, 30)))
     tab = station.olga.open_tab("/drills/{drill}")
     expect tab.texts(css(".lane small"))[1] == "Christopher Montgomery-Smith · 5–35 s · was 130 s"

@@ -1,13 +1,11 @@
 import calls { Edit, Seen }
 import csv
 import test_tabs { css }
-import server/scenarios { TestClient, anonymous, wait }
-import ../share/steps { Seconds, Step }
+import server/scenarios { anonymous, wait }
+import ../share/steps { Seconds }
 import ./account { signed_in }
 import ./main { play }
-import ./plan_steps { StepDetails }
-import ./plans { PlanDetails }
-import ./station { Station, boarding, boarding_with_standards, signing_off }
+import ./station { Station, boarding, boarding_with_standards, rename, signing_off }
 import ./drills
 import ./reports
 
@@ -15,23 +13,6 @@ with scenarios
 
 const usual_times: [Seconds] = [5, 37, 6, 22, 48]
 const usual_day = "2027-01-04"
-
-fn rename_step(station: Station, was: Str, name: Str) {
-  Step { id, position, after, standard, deadline, .. } = station.step(was)
-  details = StepDetails { name: was, position, after, standard, deadline }
-  change = Edit.of(details, StepDetails { ..details, name })
-  _ = station.olga.send(Server.plan_steps.update(station.plan, id, change))
-}
-
-fn change_plan(station: Station, details: PlanDetails) {
-  was = station.olga.send(Server.plans.one(station.plan)).details
-  _ = station.olga.send(Server.plans.update(station.plan, Edit.of(was, details)))
-}
-
-fn delete_plan(station: Station) {
-  shown = station.olga.send(Server.plans.one(station.plan))
-  station.olga.send(Server.plans.delete(Seen.of(shown)))
-}
 
 fn file_of(station: Station) -> Text { station.olga.send(Server.drill_file.of_plan(station.plan)) }
 
@@ -94,7 +75,7 @@ test "drills go by day and number, a discarded one has one row, and no other pla
 test "a step that took no time has 0, and a plan with no limits has empty cells" {
   play(() => {
     station = Station()
-    change_plan(station, PlanDetails { name: "Crash", target: none })
+    station.set_target(none)
     _ = station.run([5, 30, 0, 20, 50])
     expect columns_of(station, [6]) == ["5", "30", "0", "20", "50"]
     expect columns_of(station, [10, 11, 12, 14]) == List<Text>.filled(5, "|||")
@@ -104,9 +85,9 @@ test "a step that took no time has 0, and a plan with no limits has empty cells"
 test "names keep their accents, commas and quotes, and none is a formula" {
   play(() => {
     station = Station(boarding_with_standards)
-    rename_step(station, "Doors", "Doors, \"east\"")
-    rename_step(station, "Board", "=1+1")
-    _ = station.ann.send(Server.account.rename(Edit.of("ann", "Zoë")))
+    station.rename_step("Doors", "Doors, \"east\"")
+    station.rename_step("Board", "=1+1")
+    rename(station.ann, "Zoë")
     _ = station.run(usual_times, usual_day)
     expect csv.rows(file_of(station), ',').map(row => row.size) == List.filled(6, 15)
     expect columns_of(station, [4, 5])
@@ -133,8 +114,7 @@ test "a formula in a name gets an apostrophe, even after spacing or an invisible
     }
 
     for (name, cell) in cases {
-      was = station.cy.send(Server.account.me()).name
-      _ = station.cy.send(Server.account.rename(Edit.of(was, name)))
+      rename(station.cy, name)
       expect columns_of(station, [4, 5])[4] == "Drive|{cell}"
     }
   })
@@ -143,9 +123,9 @@ test "a formula in a name gets an apostrophe, even after spacing or an invisible
 test "the name of a plan, a step or a person is kept from becoming a date" {
   play(() => {
     station = Station(boarding_with_standards)
-    change_plan(station, PlanDetails { name: "March 2027", target: 95 })
-    rename_step(station, "Alarm", "1-2")
-    _ = station.ann.send(Server.account.rename(Edit.of("ann", "May 2")))
+    station.rename_plan("March 2027")
+    station.rename_step("Alarm", "1-2")
+    rename(station.ann, "May 2")
     _ = station.run(usual_times, usual_day)
     expect columns_of(station, [0, 1, 2, 4, 5, 6])[0] == "'March 2027|1|2027-01-04|'1-2|'May 2|5"
   })
@@ -159,7 +139,7 @@ test "a plan with no drills has just the first row, for officers, until it's gon
     expect station.bo.post_call(asking).status() == 403
     expect anonymous().post_call(asking).status() == 401
 
-    delete_plan(station)
+    station.delete_plan()
     expect station.olga.post_call(asking).status() == 404
   })
 }
@@ -178,8 +158,7 @@ test "a waiting drill has its steps in their own order, and no time, not even th
     station = Station(boarding_with_standards)
     station.olga.send(Server.drills.discard(station.start(usual_day), Seen.of(0)))
     drill = station.run([5, 37, 6], usual_day)
-    crew = station.seats.map(i => copy station.crew_ids[i])
-    station.olga.send(Server.drills.hand_over(drill, Seen.of(crew), [3], station.id_of("olga")))
+    station.hand_over(drill, [3], "olga")
     station.olga.send(Server.reports.report(drill, 3, 22))
     expect lines_of(file_of(station)) == [
       "Crash,1,2027-01-04,Discarded,,,,,,,,,,,",
@@ -197,10 +176,11 @@ test "a drill keeps its own steps and limits, and once it's signed off, its name
     station = Station(boarding_with_standards)
     station.olga.send(signing_off(station.olga, station.run(usual_times, usual_day)))
     _ = station.run(usual_times, usual_day)
-    change_plan(station, PlanDetails { name: "Fire", target: 60 })
+    station.rename_plan("Fire")
+    station.set_target(60)
     station.set("Alarm", 2, 3)
-    rename_step(station, "Alarm", "Bell")
-    _ = station.ann.send(Server.account.rename(Edit.of("ann", "Anna")))
+    station.rename_step("Alarm", "Bell")
+    rename(station.ann, "Anna")
     _ = station.run(usual_times, usual_day)
 
     lines = lines_of(file_of(station))
@@ -244,7 +224,7 @@ test "if the plan goes while the request is on its way, there's a refusal and no
     tab = station.olga.open_tab("/plans/{station.plan}")
     tab.set_network(:late_request(1s), only: "/_calls/drill_file/")
     tab.click("Download drills")
-    delete_plan(station)
+    station.delete_plan()
     wait(5s)
     expect tab.screen().contains("There's no such plan.") and tab.downloads().is_empty()
   })

@@ -1,13 +1,13 @@
-import calls { Edit, ExportCall }
+import calls { Edit }
 import tasks
 import test_tabs { css }
 import server/scenarios
 import ./account { signed_in }
 import ./main { play }
 import ./people { invited }
-import ./plan_steps { StepDetails, set_after }
+import ./plan_steps { set_after }
 import ./plans { PlanDetails }
-import ./station { Station, signing_off, starting }
+import ./station { Station, handing_over, signing_off, starting }
 import ./debrief
 import ./reports
 
@@ -28,7 +28,7 @@ test "a drill keeps the order it began with, and the next one gets the new order
     (olga, plan, first) = (station.olga, station.plan, station.start())
     began_with = olga.send(Server.debrief.one(first)).steps
     _ = olga.send(set_after(olga, plan, 2, [4]))
-    olga.send(Server.plan_steps.remove(plan, Seen.of(began_with[2])))
+    station.remove_step("Doors")
     expect olga.send(Server.debrief.one(first)).steps == began_with
     expect olga.send(Server.debrief.one(station.start())).steps.map(it => it.id) == [1, 4, 2, 5]
   })
@@ -37,14 +37,9 @@ test "a drill keeps the order it began with, and the next one gets the new order
 test "a drill keeps the target it began with" {
   play(() => {
     station = Station()
-    (olga, drill) = (station.olga, station.start())
-    was = olga.send(Server.plans.one(station.plan)).details
-    _ = olga.send(Server.plans.update(station.plan, Edit.of(was, PlanDetails {
-      ..was,
-      target: 60,
-    })))
-
-    expect olga.send(Server.debrief.one(drill)).heading.target == 90
+    drill = station.start()
+    station.set_target(60)
+    expect station.olga.send(Server.debrief.one(drill)).heading.target == 90
   })
 }
 
@@ -116,21 +111,16 @@ test "two people with one name are told apart, though a space follows one" with 
   })
 }
 
-// The call that gives steps to the crew member at `to`, if the drill's crew are as they began.
-pub fn handing_over(station: Station, drill: Str, places: List<Int>, to: Int) -> ExportCall<()> {
-  crew = [0, 1, 0, 2, 2].map(i => copy station.crew_ids[i])
-  Server.drills.hand_over(drill, Seen.of(crew), places, station.crew_ids[to])
-}
-
 test "a step that's handed over can only be reported by its new owner" {
   play(() => {
     station = Station()
     (drill, olga) = (station.run([5]), station.olga)
-    expect olga.send(handing_over(station, drill, [0, 2], 1)) fails e
+    expect station.hand_over(drill, [0, 2], "bo") fails e
       and e.message.contains("has been reported")
-    expect olga.send(handing_over(station, drill, [5], 1)) fails e and e.kind is :not_found
-    olga.send(handing_over(station, drill, [2], 1))
-    expect olga.send(handing_over(station, drill, [2], 2)) fails e and e.code == "changed_elsewhere"
+    expect station.hand_over(drill, [5], "bo") fails e and e.kind is :not_found
+    stale = handing_over(olga, drill, [2], station.id_of("cy"))
+    station.hand_over(drill, [2], "bo")
+    expect olga.send(stale) fails e and e.code == "changed_elsewhere"
     expect station.ann.send(Server.reports.report(drill, 2, 9)) fails e and e.kind is :forbidden
     station.bo.send(Server.reports.report(drill, 2, 9))
   })
@@ -141,9 +131,10 @@ test "when a report races a handover, just one of them happens" {
     simulate(only: [], () => {
       station = Station()
       drill = station.start()
+      handing = handing_over(station.olga, drill, [0], station.id_of("bo"))
       replies = tasks.map_index(2, i => match i {
         0 => station.ann.post_call(Server.reports.report(drill, 0, 5))
-        else => station.olga.post_call(handing_over(station, drill, [0], 1))
+        else => station.olga.post_call(handing)
       })
 
       expect replies.count(reply => reply.status() == 200) == 1
@@ -177,7 +168,7 @@ test "crew can't hand over, sign off or discard a drill, and nor can an officer 
     station = Station()
     (open, done) = (station.start(), station.run([1, 2, 3, 4, 5]))
     call = each(
-      handing_over(station, open, [1], 0),
+      handing_over(station.olga, open, [1], station.id_of("ann")),
       signing_off(station.olga, done),
       Server.drills.discard(open, Seen.of(0)),
     )
@@ -286,9 +277,7 @@ test "a drill starts with the crew that were chosen, whatever happens meanwhile"
       }
       :other_drill => _ = olga.send(starting(olga, plan, List.filled(3, crew_ids[0]), "2027-02-02"))
       :new_position => {
-        alarm = StepDetails { name: "Alarm", position: "Watch" }
-        change = Edit.of(alarm, StepDetails { ..alarm, position: "Tower" })
-        _ = olga.send(Server.plan_steps.update(plan, 1, change))
+        station.set_position("Alarm", "Tower")
         scenarios.wait(5s)
         tab.type("Tower", "cy")
       }
@@ -314,7 +303,7 @@ test "nobody is put in the place of someone who has left" with test_tabs {
     scenarios.wait(5s)
     tab.click("Start drill")
     expect tab.value("Watch") == "" and tab.value("Rescuer") == ""
-    expect station.olga.send(Server.plans.one(station.plan)).drills_started == 1
+    expect station.shown_plan().drills_started == 1
   })
 }
 
@@ -387,7 +376,7 @@ test "someone whose report is overtaken by a handover is told why" with test_tab
     tab.type("Seconds for Dress", "30")
     tab.set_network(:late_request(2s))
     tab.click("Report Dress")
-    station.olga.send(handing_over(station, drill, [1], 0))
+    station.hand_over(drill, [1], "ann")
     expect scenarios.becomes_true(10s, () => tab.has_text(css("body"), "assigned to someone else"))
   })
 }

@@ -1,4 +1,3 @@
-import calls { Edit }
 import test_tabs { BrowserTab, css }
 import server/scenarios
 import ./main { play }
@@ -42,9 +41,7 @@ test "a plan gives its total at standard, and warns of what that would miss" wit
 test "a plan with no target still warns of each deadline" with test_tabs {
   play(() => {
     station = Station(with_standards)
-    was = PlanDetails { name: "Crash", target: 95 }
-    change = Edit.of(was, PlanDetails { ..was, target: none })
-    _ = station.olga.send(Server.plans.update(station.plan, change))
+    station.set_target(none)
     station.set("Doors", 40, 25)
     expect forecast_on(station.ann.open_tab("/plans/{station.plan}")) == [
       "If every step takes its standard, the total is 105 s.",

@@ -1,5 +1,6 @@
 // Wherever a person picks something by its name, two names that read the same count as one.
 import calls { Edit }
+import tasks
 import test_tabs
 import server/backend { fake_user }
 import server/scenarios
@@ -8,11 +9,15 @@ import ./people { id_of, invited }
 import ./plan_steps { StepDetails }
 import ./plans { PlanDetails }
 import ./state { State }
-import ./station { Station, boarding }
+import ./station { Station, boarding, name_of, rename, renaming }
 import ./account
 import ./drills
 
 with scenarios
+
+const taken = "Someone else already has that name."
+const unseen = "A name needs something that can be seen."
+const directed = "A name can't have invisible characters that set the direction of text, since they can make it look like another. Type it afresh, without pasting."
 
 const first = "Équipe one"
 
@@ -68,7 +73,7 @@ test "a new name is refused just if it reads as another account's, whatever stat
     ((olga, _), (ann, ann_id)) = (invited("olga", :officer), invited("ann"))
     holder = each(Holder.all)
     if holder is :active | :disabled {
-      _ = ann.send(Server.account.rename(Edit.of("ann", first)))
+      rename(ann, first)
       olga.send(Server.people.set_disabled(ann_id, holder is :disabled))
     } else {
       olga.send(Server.people.invite(first, "dee@example.com", :crew))
@@ -76,18 +81,60 @@ test "a new name is refused just if it reads as another account's, whatever stat
     }
 
     for name in alike + unlike {
-      was = olga.send(Server.account.me()).name
+      was = name_of(olga)
       is_taken = alike.has(name) and holder is not :withdrawn
-      reply = olga.post_call(Server.account.rename(Edit.of(was, name)))
+      reply = olga.post_call(renaming(olga, name))
       expect reply.contains("already has") == is_taken
-      expect olga.send(Server.account.me()).name == if is_taken { was } else { name }
+      expect name_of(olga) == if is_taken { was } else { name }
     }
   })
 }
 
-const taken = "Someone else already has that name."
-const unseen = "A name needs something that can be seen."
-const directed = "A name can't have invisible characters that set the direction of text, since they can make it look like another. Type it afresh, without pasting."
+test "nobody takes another account's name, but anyone may respell their own" {
+  play(() => {
+    station = Station()
+    Station { olga, bo, cy, .. } = station
+    for is_disabled in [false, true] {
+      olga.send(Server.people.set_disabled(station.id_of("ann"), is_disabled))
+      for name in ["ann", " ANN "] { expect rename(cy, name) fails e and e.message == taken }
+    }
+
+    expect name_of(cy) == "cy"
+    rename(cy, "CY")
+    olga.send(Server.people.invite("bo", "second@example.com", :crew))
+    rename(bo, "Bo")
+    expect [cy, bo].map(name_of) == ["CY", "Bo"]
+  })
+}
+
+test "the account screen says that a name is taken" with test_tabs {
+  play(() => {
+    tab = Station().cy.open_tab("/account")
+    tab.type("Your name", "ann")
+    tab.click("Change name")
+    expect tab.is_visible(taken) and not tab.is_visible("Your name has been changed.")
+  })
+}
+
+test "of two people who take one name at once, just one gets it" {
+  play(() => {
+    simulate(only: [], () => {
+      both = ["ann", "cy"].map(name => invited(name).0)
+      asking = both.map(person => renaming(person, "Dee"))
+      replies = tasks.map_index(2, i => both[i].post_call(asking[i]))
+      expect replies.count(reply => reply.status() == 200) == 1
+      expect replies.count(reply => reply.contains(taken)) == 1
+    })
+  })
+}
+
+test "inviting someone who has an account doesn't rename them" {
+  play(() => {
+    Station { olga, cy, .. } = Station()
+    expect olga.send(Server.people.invite("ann", "{each("olga", "cy")}@example.com", :crew)) fails _
+    expect [olga, cy].map(name_of) == ["olga", "cy"]
+  })
+}
 
 test "cy can't pass for a colleague or for nobody, and is told why" with test_tabs {
   play(() => {
@@ -106,13 +153,13 @@ test "cy can't pass for a colleague or for nobody, and is told why" with test_ta
     ] {
       tab.type("Your name", name)
       tab.click("Change name")
-      expect cy.send(Server.account.me()).name == "cy" and tab.is_visible(refusal)
+      expect name_of(cy) == "cy" and tab.is_visible(refusal)
     }
 
     for name in ["דוד כהן", "علی\u{200c}رضا"] {
       tab.type("Your name", name)
       tab.click("Change name")
-      expect cy.send(Server.account.me()).name == name
+      expect name_of(cy) == name
     }
   })
 }
@@ -120,7 +167,7 @@ test "cy can't pass for a colleague or for nobody, and is told why" with test_ta
 test "a blank isn't a name for a plan, a step, a position or an invitation" {
   play(() => {
     station = Station(boarding)
-    (olga, plan, blank) = (station.olga, station.plan, "\u{2800}")
+    (olga, blank) = (station.olga, "\u{2800}")
     expect olga.send(Server.plans.add(PlanDetails { name: blank, target: none })) fails e
       and e.message == unseen
     expect olga.send(Server.people.invite(blank, "dee@example.com", :crew)) fails e
@@ -130,8 +177,7 @@ test "a blank isn't a name for a plan, a step, a position or an invitation" {
       ("Foam", blank, unseen),
       ("Dress\u{2800}", "Driver", "Another step already has that name."),
     ] {
-      expect olga.send(Server.plan_steps.add(plan, StepDetails { name, position })) fails e
-        and e.message == refusal
+      expect station.add_step(StepDetails { name, position }) fails e and e.message == refusal
     }
   })
 }
@@ -191,32 +237,16 @@ type Way =
 
 // Gives a name in one of the ways that there are.
 fn give(station: Station, way: Way, name: Str) {
-  Station { olga, cy, plan, .. } = station
-  shown = olga.send(Server.plans.one(plan))
-  drive = StepDetails {
-    name: shown.steps[4].name,
-    position: shown.steps[4].position,
-    after: [3, 4],
-  }
-
-  editing = if way is :move_step {
-    StepDetails { ..drive, position: name }
-  } else {
-    StepDetails { ..drive, name }
-  }
-
-  details = PlanDetails { name, target: 90 }
+  Station { olga, cy, .. } = station
   match way {
-    :rename => _ = cy.send(Server.account.rename(Edit.of(cy.send(Server.account.me()).name, name)))
+    :rename => rename(cy, name)
     :invite => olga.send(Server.people.invite(name, "dee@example.com", :crew))
-    :add_plan => _ = olga.send(Server.plans.add(details))
-    :rename_plan => _ = olga.send(Server.plans.update(plan, Edit.of(shown.details, details)))
-    :add_step =>
-      _ = olga.send(Server.plan_steps.add(plan, StepDetails { name, position: "Driver" }))
-    :add_position =>
-      _ = olga.send(Server.plan_steps.add(plan, StepDetails { name: "Foam", position: name }))
-    :rename_step | :move_step =>
-      _ = olga.send(Server.plan_steps.update(plan, 5, Edit.of(drive, editing)))
+    :add_plan => _ = olga.send(Server.plans.add(PlanDetails { name, target: 90 }))
+    :rename_plan => station.rename_plan(name)
+    :add_step => station.add_step(StepDetails { name, position: "Driver" })
+    :rename_step => station.rename_step("Drive", name)
+    :add_position => station.add_step(StepDetails { name: "Foam", position: name })
+    :move_step => station.set_position("Drive", name)
   }
 }
 
@@ -239,9 +269,9 @@ test "every way of giving a name refuses the same ones, and says why" {
 test "respelling a name isn't a way to someone else's" {
   play(() => {
     station = Station(boarding)
-    _ = station.ann.send(Server.account.rename(Edit.of("ann", "Ann Lee")))
-    give(station, :rename, "AnnLee")
-    expect give(station, :rename, "Ann{each(blanks)}Lee") fails e and e.message == taken
+    rename(station.ann, "Ann Lee")
+    rename(station.cy, "AnnLee")
+    expect rename(station.cy, "Ann{each(blanks)}Lee") fails e and e.message == taken
   })
 }
 

@@ -11,6 +11,17 @@ fn steps_of(client: TestClient, plan_id: Str) -> List<Step> {
   client.send(Server.plans.one(plan_id)).steps
 }
 
+// The call that makes a change to a step, from a form that showed it as it's given here.
+pub fn editing_step(
+  plan_id: Str,
+  step: Step,
+  change: fn(edit StepDetails),
+) -> calls.ExportCall<StepDetails> {
+  var details = StepDetails(step)
+  change(edit details)
+  Server.plan_steps.update(plan_id, step.id, Edit.of(StepDetails(step), details))
+}
+
 // The call that makes a step wait for `after`, and nothing else.
 pub fn set_after(
   client: TestClient,
@@ -18,8 +29,8 @@ pub fn set_after(
   step_id: Int,
   after: List<Int>,
 ) -> calls.ExportCall<StepDetails> {
-  was = StepDetails(steps_of(client, plan_id).first_where(step => step.id == step_id) else never)
-  Server.plan_steps.update(plan_id, step_id, Edit.of(was, StepDetails { ..was, after }))
+  step = steps_of(client, plan_id).first_where(it => it.id == step_id) else never
+  editing_step(plan_id, step, details => { details.after = after })
 }
 
 // The call that gives a step this standard and this deadline.
@@ -29,12 +40,10 @@ pub fn set_figures(
   standard: Standard?,
   deadline: Deadline?,
 ) -> calls.ExportCall<StepDetails> {
-  was = StepDetails(step)
-  Server.plan_steps.update(plan_id, step.id, Edit.of(was, StepDetails {
-    ..was,
-    standard,
-    deadline,
-  }))
+  editing_step(plan_id, step, details => {
+    details.standard = standard
+    details.deadline = deadline
+  })
 }
 
 test "a step that waits for a later one is moved after it" {
@@ -171,7 +180,7 @@ test "a step keeps its figures when it's moved, or when a prerequisite is remove
     station = Station(with_standards)
     Station { olga, plan, .. } = station
     _ = olga.send(set_after(olga, plan, 3, [4]))
-    olga.send(Server.plan_steps.remove(plan, Seen.of(station.step("Dress"))))
+    station.remove_step("Dress")
     expect steps_of(olga, plan).map(step => step.standard else 0) == [5, 20, 15, 50, 10]
     expect steps_of(olga, plan).map(step => step.deadline else 0) == [0, 0, 25, 85, 0]
   })

@@ -1,37 +1,19 @@
 // What a drill's record says, and goes on saying, about who did what and when.
-import calls { Edit, ExportCall, Seen }
+import calls { Seen }
 import tasks
 import test_tabs { css }
-import time
 import server/scenarios { TestClient, kill, start }
 import ./drills
 import ./main { play }
 import ./people { invited }
-import ./plan_steps
-import ./plans { PlanDetails }
 import ./account { signed_in }
 import ./debrief { HandedOver }
 import ./overview { Home }
 import ./reports
-import ./station { Station, add_crash_plan, date, signing_off, starting, two_steps }
+import ./station { Station, changing_day, date, handing_over, rename, signing_off, two_steps }
 import ./trends { Trends }
 
 with scenarios
-
-// The call that changes a drill's day from what's shown now.
-fn changing_day(station: Station, drill: Str, day: Str) -> ExportCall<time.Date> {
-  was = station.olga.send(Server.debrief.one(drill)).heading.held_on
-  Server.drills.change_day(drill, Edit.of(was, date(day)))
-}
-
-fn hand_over(station: Station, officer: TestClient, drill: Str, places: List<Int>, to: Str) {
-  crew = officer.send(Server.debrief.one(drill)).parts.map(part => copy part.person_id)
-  officer.send(Server.drills.hand_over(drill, Seen.of(crew), places, station.id_of(to)))
-}
-
-fn rename(person: TestClient, name: Str) {
-  _ = person.send(Server.account.rename(Edit.of(person.send(Server.account.me()).name, name)))
-}
 
 // ## Names
 
@@ -63,10 +45,10 @@ type Later = renames | swaps_names | leaves | namesake | plan_edit | restart
 test "whatever happens later, a signed-off drill reads the same but for its plan's name" {
   play(() => {
     station = Station(two_steps)
-    Station { olga, ann, bo, cy, plan, .. } = station
+    Station { olga, ann, bo, cy, .. } = station
     (oscar, _) = invited("oscar", :officer)
     drill = station.run([30])
-    hand_over(station, oscar, drill, [1], "bo")
+    oscar.send(handing_over(oscar, drill, [1], station.id_of("bo")))
     bo.send(Server.reports.report(drill, 1, 70))
     rename(ann, "Ann at sign-off")
     olga.send(signing_off(olga, drill))
@@ -85,10 +67,9 @@ test "whatever happens later, a signed-off drill reads the same but for its plan
       }
       :namesake => olga.send(Server.people.invite("cy", "second@example.com", :crew))
       :plan_edit => {
-        was = olga.send(Server.plans.one(plan))
-        renamed = PlanDetails { name: "Spill", target: 60 }
-        _ = olga.send(Server.plans.update(plan, Edit.of(was.details, renamed)))
-        olga.send(Server.plan_steps.remove(plan, Seen.of(was.steps[0])))
+        station.rename_plan("Spill")
+        station.set_target(60)
+        station.remove_step("Doors")
         signed.heading.plan_name = "Spill"
       }
       :restart => {
@@ -98,57 +79,6 @@ test "whatever happens later, a signed-off drill reads the same but for its plan
     }
 
     expect bo.send(Server.debrief.one(drill)) == signed
-  })
-}
-
-const name_is_taken = "Someone else already has that name."
-
-test "nobody takes another account's name, but anyone may respell their own" {
-  play(() => {
-    station = Station(two_steps)
-    Station { olga, bo, cy, .. } = station
-    for is_disabled in [false, true] {
-      olga.send(Server.people.set_disabled(station.id_of("ann"), is_disabled))
-      for name in ["ann", " ANN "] {
-        expect rename(cy, name) fails e and e.message == name_is_taken
-      }
-    }
-
-    expect cy.send(Server.account.me()).name == "cy"
-    rename(cy, "CY")
-    olga.send(Server.people.invite("bo", "second@example.com", :crew))
-    rename(bo, "Bo")
-    expect [cy, bo].map(it => it.send(Server.account.me()).name) == ["CY", "Bo"]
-  })
-}
-
-test "the account screen says that a name is taken" with test_tabs {
-  play(() => {
-    tab = Station(two_steps).cy.open_tab("/account")
-    tab.type("Your name", "ann")
-    tab.click("Change name")
-    expect tab.is_visible(name_is_taken) and not tab.is_visible("Your name has been changed.")
-  })
-}
-
-test "of two people who take one name at once, just one gets it" {
-  play(() => {
-    simulate(only: [], () => {
-      given = ["ann", "cy"]
-      both = given.map(name => invited(name).0)
-      replies =
-        tasks.map_index(2, i => both[i].post_call(Server.account.rename(Edit.of(given[i], "Dee"))))
-      expect replies.count(reply => reply.status() == 200) == 1
-      expect replies.count(reply => reply.contains(name_is_taken)) == 1
-    })
-  })
-}
-
-test "inviting someone who has an account doesn't rename them" {
-  play(() => {
-    Station { olga, cy, .. } = Station(two_steps)
-    expect olga.send(Server.people.invite("ann", "{each("olga", "cy")}@example.com", :crew)) fails _
-    expect [olga, cy].map(it => it.send(Server.account.me()).name) == ["olga", "cy"]
   })
 }
 
@@ -189,14 +119,14 @@ test "only an officer changes a day, within the limits of a start, and not from 
     station = Station(two_steps)
     (oscar, _) = invited("oscar", :officer)
     (olga, drill) = (station.olga, station.start("2000-01-01"))
-    expect olga.send(changing_day(station, drill, "1999-12-31")) fails e and e.message == too_early
-    expect olga.send(changing_day(station, drill, "2099-01-01")) fails e
+    expect olga.send(changing_day(olga, drill, "1999-12-31")) fails e and e.message == too_early
+    expect olga.send(changing_day(olga, drill, "2099-01-01")) fails e
       and e.message == "That day hasn't come yet."
-    stale = changing_day(station, drill, "2027-01-05")
+    stale = changing_day(olga, drill, "2027-01-05")
     expect station.ann.send(stale) fails e and e.kind is :forbidden
     expect olga.send(Server.debrief.one(drill)).heading.held_on == date("2000-01-01")
 
-    _ = oscar.send(changing_day(station, drill, "2027-01-06"))
+    _ = oscar.send(changing_day(olga, drill, "2027-01-06"))
     expect olga.send(stale) fails e and e.code == "changed_elsewhere"
   })
 }
@@ -211,7 +141,7 @@ test "the lists follow a changed day, and a sign-off that showed the old one is 
 
     stale = signing_off(oscar, drill)
     var shown = bo.send(Server.debrief.one(drill))
-    shown.heading.held_on = olga.send(changing_day(station, drill, "2027-01-07"))
+    shown.heading.held_on = olga.send(changing_day(olga, drill, "2027-01-07"))
     expect bo.send(Server.debrief.one(drill)) == shown
     expect bo.send(Server.trends.of_plan(plan, 10))?.drills.map(it => it.total) == [80, 100]
     expect bo.send(Server.overview.log()).map(it => it.heading.number) == [1, 2]
@@ -219,7 +149,7 @@ test "the lists follow a changed day, and a sign-off that showed the old one is 
 
     expect oscar.send(stale) fails e and e.message.contains("day has just been changed")
     oscar.send(signing_off(oscar, drill))
-    expect olga.send(changing_day(station, drill, "2027-01-06")) fails e
+    expect olga.send(changing_day(olga, drill, "2027-01-06")) fails e
       and e.message.contains("signed off")
   })
 }
@@ -230,7 +160,8 @@ test "when a sign-off races a change of day, just one of them happens" {
       station = Station(two_steps)
       (oscar, _) = invited("oscar", :officer)
       drill = station.run([30, 70])
-      (signing, changing) = (signing_off(oscar, drill), changing_day(station, drill, "2027-01-07"))
+      (signing, changing) =
+        (signing_off(oscar, drill), changing_day(station.olga, drill, "2027-01-07"))
       replies = tasks.map_index(2, i => match i {
         0 => oscar.post_call(signing)
         else => station.olga.post_call(changing)
@@ -283,12 +214,12 @@ test "a step shows its first person and who last moved it, until it's back" with
     drill = station.start()
     tab = station.ann.open_tab(each("/drills/{drill}", Text("/")))
     for (officer, to, by) in [(station.olga, "bo", "olga"), (oscar, "ann", "oscar")] {
-      hand_over(station, officer, drill, [1], to)
+      officer.send(handing_over(officer, drill, [1], station.id_of(to)))
       scenarios.wait(5s)
       expect tab.texts(css(".handovers li")) == ["Drive is with {to} Handed over from cy by {by}"]
     }
 
-    hand_over(station, station.olga, drill, [1], "cy")
+    station.hand_over(drill, [1], "cy")
     scenarios.wait(5s)
     expect not tab.has_text(css("main"), "Handed over")
   })
@@ -299,8 +230,8 @@ test "a step that stays where it is keeps its mark, which has today's names" {
     station = Station(two_steps)
     (oscar, _) = invited("oscar", :officer)
     drill = station.start()
-    hand_over(station, station.olga, drill, [1], "bo")
-    hand_over(station, oscar, drill, [0, 1], "bo")
+    station.hand_over(drill, [1], "bo")
+    oscar.send(handing_over(oscar, drill, [0, 1], station.id_of("bo")))
     rename(station.cy, "Cyrus")
     expect station.ann.send(Server.debrief.one(drill)).parts.map(it => copy it.handed_over)
       == [HandedOver { from: "ann", by: "oscar" }, HandedOver { from: "Cyrus", by: "olga" }]
@@ -311,7 +242,7 @@ test "an officer who takes a step is shown in the timeline, and after sign-off" 
   play(() => {
     station = Station(two_steps)
     (olga, drill) = (station.olga, station.run([30]))
-    hand_over(station, olga, drill, [1], "olga")
+    station.hand_over(drill, [1], "olga")
     olga.send(Server.reports.report(drill, 1, 0))
     if each(false, true) {
       olga.send(signing_off(olga, drill))
@@ -361,7 +292,7 @@ test "a discarded drill leaves a line with no times, which counts nowhere else" 
     expect reader.send(Server.trends.of_plan("", 10)) is none
     expect olga.send(Server.drills.last_seats(plan)).is_empty()
 
-    olga.send(Server.plans.delete(Seen.of(olga.send(Server.plans.one(plan)))))
+    station.delete_plan()
     tab.reload()
     expect tab.is_visible("No drills have been held yet.")
   })
@@ -371,21 +302,16 @@ test "a line has its day's place among every plan's drills, and only goes with i
   play(() => {
     station = Station(two_steps)
     Station { olga, bo, .. } = station
-    (spill, crew) = (add_crash_plan(olga, "Spill"), List.filled(3, station.id_of("bo")))
+    spill = station.with_plan("Spill")
     for day in ["2027-02-02", "2027-02-01"] {
       _ = station.start(day)
-      olga.send(Server.drills.discard(olga.send(starting(olga, spill, crew, day)), Seen.of(0)))
+      olga.send(Server.drills.discard(spill.start(day), Seen.of(0)))
       olga.send(Server.drills.discard(station.start(day), Seen.of(0)))
     }
 
     expect log_of(bo) == ["Crash 2", "Spill 1", "Crash 1", "Crash 4", "Spill 2", "Crash 3"]
-    olga.send(Server.plans.delete(Seen.of(olga.send(Server.plans.one(spill)))))
-    was = olga.send(Server.plans.one(station.plan)).details
-    _ = olga.send(Server.plans.update(station.plan, Edit.of(was, PlanDetails {
-      ..was,
-      name: "Fire",
-    })))
-
+    spill.delete_plan()
+    station.rename_plan("Fire")
     expect log_of(bo) == ["Fire 2", "Fire 1", "Fire 4", "Fire 3"]
   })
 }

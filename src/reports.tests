@@ -1,4 +1,3 @@
-import calls { Seen }
 import random
 import tasks
 import test_tabs { BrowserTab, css }
@@ -7,7 +6,6 @@ import ./account { sign_in_by_form }
 import ./debrief { Outcome }
 import ./main { play }
 import ./station { Station, boarding }
-import ./drills
 
 with scenarios
 
@@ -388,8 +386,7 @@ test "a time that's kept on a shared device is only offered to its owner, for it
     expect tab.value("Seconds for Doors") == "12" and tab.value("Seconds for Alarm") == ""
     expect not tab.is_visible("Dismiss")
 
-    crew = station.olga.send(Server.debrief.one(drill)).parts.map(part => copy part.person_id)
-    station.olga.send(Server.drills.hand_over(drill, Seen.of(crew), [2], station.crew_ids[1]))
+    station.hand_over(drill, [2], "bo")
     tab.click("Sign out")
     sign_in_by_form(tab, "bo", "a-password")
     expect tab.value("Seconds for Doors") == ""

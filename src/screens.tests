@@ -2,13 +2,10 @@
 import calls { Edit, Seen }
 import test_tabs { css }
 import server/scenarios
-import ./drills { handing_over }
+import ./drills
 import ./main { play }
 import ./people { invited }
-import ./plan_steps { StepDetails }
-import ./plans { PlanDetails }
-import ./station { Station, starting }
-import ./account
+import ./station { Station, rename, starting }
 import ./reports
 
 with scenarios
@@ -20,26 +17,19 @@ fn long_name(word: Str, size: Int, mark: Int) -> Text {
 
 // Makes the names of the plan, its steps and the crew as long as they may be.
 fn lengthen_names(station: Station, word: Str) {
-  Station { olga, plan, .. } = station
-  was = olga.send(Server.plans.one(plan))
-  renamed = PlanDetails { ..was.details, name: long_name(word, 80, 0) }
-  _ = olga.send(Server.plans.update(plan, Edit.of(was.details, renamed)))
-
-  for step in was.steps {
-    details = StepDetails { name: step.name, position: step.position, after: step.after }
-    change = Edit.of(details, StepDetails { ..details, name: long_name(word, 60, step.id) })
-    _ = olga.send(Server.plan_steps.update(plan, step.id, change))
+  station.rename_plan(long_name(word, 80, 0))
+  for step in station.shown_plan().steps {
+    station.rename_step(step.name, long_name(word, 60, step.id))
   }
 
   for i, person in [station.olga, station.ann, station.bo, station.cy] {
-    name = person.send(Server.account.me()).name
-    _ = person.send(Server.account.rename(Edit.of(name, long_name(word, 100, i))))
+    rename(person, long_name(word, 100, i))
   }
 }
 
 // Gives every step a standard that's far too short or too long, and a deadline likewise.
 fn give_extreme_figures(station: Station) {
-  for step in station.olga.send(Server.plans.one(station.plan)).steps {
+  for step in station.shown_plan().steps {
     if step.id % 2 == 0 {
       station.set(step.name, 3_600, 7_200)
     } else {
@@ -72,7 +62,7 @@ test "the longest names and times are never cut off, and widen no screen" with t
     lengthen_names(station, each("Montgomery ", "W"))
     if each(false, true) { give_extreme_figures(station) }
     (done, open) = (station.run([3_600, 3_600, 0, 3_600]), station.run([5]))
-    for drill in [done, open] { station.olga.send(handing_over(station, drill, [4], 1)) }
+    for drill in [done, open] { station.hand_over(drill, [4], "bo") }
     station.bo.send(Server.reports.report(done, 4, 3_600))
     station.olga.send(Server.drills.discard(station.start(), Seen.of(0)))
     _ = station.bo.send(Server.reports.correct(done, 1, Edit.of(3_600, 3_599)))

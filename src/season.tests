@@ -16,7 +16,6 @@ import ./drills
 import ./overview
 import ./reports
 import ./trends
-import ./plans
 
 with scenarios
 
@@ -98,7 +97,7 @@ fn Run.lines(self) -> List<Text> {
 fn february(day: Int) -> time.Date { time.Date.of(2027, 2, day) else never }
 
 fn begin(station: Station, edit rng: Rng, number: Int) -> Run {
-  (day, steps) = (1 + rng.below(4), station.olga.send(Server.plans.one(station.plan)).steps)
+  (day, steps) = (1 + rng.below(4), station.shown_plan().steps)
   crew = steps.map(step => positions.find(step.position) else never)
   Run {
     id: station.start("2027-02-0{day}"),
@@ -113,17 +112,16 @@ fn begin(station: Station, edit rng: Rng, number: Int) -> Run {
 
 // Replaces one of the plan's steps with a new one.
 fn change_plan(station: Station, edit rng: Rng, name: Text) {
-  Station { olga, plan, .. } = station
-  steps = olga.send(Server.plans.one(plan)).steps
+  steps = station.shown_plan().steps
   after = steps.map(step => step.id).filter(_ => rng.below(3) == 0)
   position = positions[rng.below(3)]
-  _ = olga.send(Server.plan_steps.add(plan, StepDetails { name, position, after }))
-  olga.send(Server.plan_steps.remove(plan, Seen.of(steps[rng.below(steps.size)])))
+  station.add_step(StepDetails { name, position, after })
+  station.remove_step(steps[rng.below(steps.size)].name)
 }
 
 // Sets, changes or clears the standard and the deadline of one of the plan's steps.
 fn change_figures(station: Station, edit rng: Rng) {
-  steps = station.olga.send(Server.plans.one(station.plan)).steps
+  steps = station.shown_plan().steps
   station.set(
     steps[rng.below(steps.size)].name,
     Standard.of(rng.below(4)),

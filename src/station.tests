@@ -1,13 +1,14 @@
 // The plans and the people that scenes use.
-import calls { ExportCall, Seen }
+import calls { Edit, ExportCall, Seen }
 import time
 import server/scenarios { TestClient }
 import ../share/steps { Deadline, Seconds, Standard, Step }
+import ./account { UserName }
 import ./debrief
 import ./drills { Findings, Seat }
 import ./people { invited }
-import ./plan_steps { StepDetails, set_figures }
-import ./plans { PlanDetails }
+import ./plan_steps { StepDetails, editing_step, set_figures }
+import ./plans { PlanDetails, PlanView }
 import ./reports
 import ./state { Target }
 
@@ -93,10 +94,20 @@ pub fn add_crash_plan(
 }
 
 // ## Calls
+// Each is made from what its sender is shown now, so a test can keep it and send it once it's
+// stale.
 
 pub fn date(day: Str) -> time.Date { time.Date.parse(day) else panic("not a date") }
 
-// The call that starts a drill, with these people as Watch, Rescuer and Driver. A
+pub fn renaming(person: TestClient, name: Str) -> ExportCall<UserName> {
+  Server.account.rename(Edit.of(name_of(person), name))
+}
+
+pub fn rename(person: TestClient, name: Str) { _ = person.send(renaming(person, name)) }
+
+pub fn name_of(person: TestClient) -> Text { person.send(Server.account.me()).name }
+
+// Starts a drill, with these people as Watch, Rescuer and Driver. A
 // scene begins on the first of March.
 pub fn starting(
   officer: TestClient,
@@ -111,7 +122,21 @@ pub fn starting(
   Server.drills.start(seen, date(day), seats)
 }
 
-// The call that signs a drill off as that officer is shown it now.
+pub fn handing_over(
+  officer: TestClient,
+  drill_id: Str,
+  places: List<Int>,
+  person_id: Str,
+) -> ExportCall<()> {
+  crew = officer.send(Server.debrief.one(drill_id)).parts.map(part => copy part.person_id)
+  Server.drills.hand_over(drill_id, Seen.of(crew), places, person_id)
+}
+
+pub fn changing_day(officer: TestClient, drill_id: Str, day: Str) -> ExportCall<time.Date> {
+  was = officer.send(Server.debrief.one(drill_id)).heading.held_on
+  Server.drills.change_day(drill_id, Edit.of(was, date(day)))
+}
+
 pub fn signing_off(officer: TestClient, drill_id: Str, lessons: Str = "") -> ExportCall<()> {
   shown = officer.send(Server.debrief.one(drill_id))
   findings = Findings { held_on: shown.heading.held_on, outcome: shown.outcome }
@@ -151,14 +176,53 @@ fn SamplePlan.seats(self) -> List<Int> {
 // The id of whoever was invited by that name.
 pub fn Station.id_of(self, name: Str) -> Text { people.id_of(@olga, name) }
 
+// ## What Olga does to the plan
+
+pub fn Station.shown_plan(self) -> PlanView { @olga.send(Server.plans.one(@plan)) }
+
+pub fn Station.rename_plan(self, name: Str) {
+  @edit_plan(details => { details.name = name })
+}
+
+pub fn Station.set_target(self, target: Target?) {
+  @edit_plan(details => { details.target = target })
+}
+
+fn Station.edit_plan(self, change: fn(edit PlanDetails)) {
+  was = @shown_plan().details
+  var details = copy was
+  change(edit details)
+  _ = @olga.send(Server.plans.update(@plan, Edit.of(was, details)))
+}
+
+pub fn Station.delete_plan(self) { @olga.send(Server.plans.delete(Seen.of(@shown_plan()))) }
+
 pub fn Station.step(self, name: Str) -> Step {
-  @olga.send(Server.plans.one(@plan)).steps.first_where(step => step.name == name) else never
+  @shown_plan().steps.first_where(step => step.name == name) else panic("there's no such step")
+}
+
+pub fn Station.add_step(self, details: StepDetails) {
+  _ = @olga.send(Server.plan_steps.add(@plan, details))
+}
+
+pub fn Station.rename_step(self, was: Str, name: Str) {
+  _ = @olga.send(editing_step(@plan, @step(was), details => { details.name = name }))
+}
+
+pub fn Station.set_position(self, name: Str, position: Str) {
+  _ = @olga.send(editing_step(@plan, @step(name), details => { details.position = position }))
 }
 
 // Gives one of the plan's steps this standard and this deadline.
 pub fn Station.set(self, name: Str, standard: Standard?, deadline: Deadline? = none) {
   _ = @olga.send(set_figures(@plan, @step(name), standard, deadline))
 }
+
+pub fn Station.remove_step(self, name: Str) {
+  @olga.send(Server.plan_steps.remove(@plan, Seen.of(@step(name))))
+}
+
+// ## Drills
 
 pub fn Station.start(self, day: Str = "2027-03-01") -> Text {
   @olga.send(starting(@olga, @plan, @crew_ids, day))
@@ -184,4 +248,9 @@ pub fn Station.run(self, times: [Seconds], day: Str = "2027-03-01") -> Text {
   drill_id = @start(day)
   @report(drill_id, times)
   drill_id
+}
+
+// Has Olga give some steps to whoever was invited by that name.
+pub fn Station.hand_over(self, drill_id: Str, places: List<Int>, to: Str) {
+  @olga.send(handing_over(@olga, drill_id, places, @id_of(to)))
 }

@@ -1,4 +1,3 @@
-import calls { Edit, Seen }
 import random
 import test_tabs { BrowserTab, css }
 import server/scenarios { kill, start }
@@ -6,8 +5,7 @@ import ./deadlines { deadlines_on }
 import ./losses { rows_in, totals_on }
 import ./main { play }
 import ./plan_steps { StepDetails }
-import ./station { Station, add_crash_plan, boarding, signing_off, starting, with_standards }
-import ./plans { PlanDetails }
+import ./station { Station, add_crash_plan, boarding, signing_off, with_standards }
 import ./state { Target }
 import ./reports
 
@@ -37,14 +35,12 @@ test "trends cover a plan's latest finished drills, by the day that they were he
     expect trends(station).drills.is_empty()
 
     run_drills(station)
-    other_plan = add_crash_plan(station.olga, "Other")
-    station.report(station.olga.send(starting(station.olga, other_plan, station.crew_ids)), [
-      1, 1, 9, 1, 1,
-    ])
+    other = station.with_plan("Other")
+    _ = other.run([1, 1, 9, 1, 1])
     expect trends(station).drills.map(drill => drill.total) == [85, 95, 91]
     expect held_up(trends(station, 2))
       == ["Alarm 2/2", "Start the truck 2/2", "Drive 2/2", "Dress 1/2", "Doors 0/2"]
-    expect station.ann.send(Server.trends.of_plan("", 10))?.plan_id == other_plan
+    expect station.ann.send(Server.trends.of_plan("", 10))?.plan_id == other.plan
   })
 }
 
@@ -63,22 +59,10 @@ test "of drills that were held on one day, the first to be started is the first 
 test "a step is followed through a renaming, and only counted in the drills that had it" {
   play(() => {
     station = Station()
-    (olga, plan) = (station.olga, station.plan)
     _ = station.run([5, 30, 12, 20, 50])
-
-    dress = StepDetails { name: "Dress", position: "Rescuer", after: [1] }
-    _ = olga.send(Server.plan_steps.update(plan, 2, Edit.of(dress, StepDetails {
-      ..dress,
-      name: "Suit up",
-    })))
-
-    olga.send(Server.plan_steps.remove(plan, Seen.of(olga.send(Server.plans.one(plan)).steps[0])))
-    _ = olga.send(Server.plan_steps.add(plan, StepDetails {
-      name: "Foam",
-      position: "Driver",
-      after: [5],
-    }))
-
+    station.rename_step("Dress", "Suit up")
+    station.remove_step("Alarm")
+    station.add_step(StepDetails { name: "Foam", position: "Driver", after: [5] })
     expect held_up(trends(station)).size == 5
 
     drill = station.start()
@@ -95,13 +79,10 @@ test "a step is followed through a renaming, and only counted in the drills that
 test "a step that has been removed goes by the last name that a drill had for it" {
   play(() => {
     station = Station()
-    (olga, plan) = (station.olga, station.plan)
     _ = station.run([5, 30, 12, 20, 50])
-    doors = StepDetails { name: "Doors", position: "Watch", after: [1] }
-    renaming = Edit.of(doors, StepDetails { ..doors, name: "Bay doors" })
-    _ = olga.send(Server.plan_steps.update(plan, 3, renaming))
+    station.rename_step("Doors", "Bay doors")
     _ = station.run([5, 30, 40, 20, 50])
-    olga.send(Server.plan_steps.remove(plan, Seen.of(olga.send(Server.plans.one(plan)).steps[2])))
+    station.remove_step("Bay doors")
     expect held_up(trends(station))
       == ["Alarm 2/2", "Drive 2/2", "Dress 1/2", "Bay doors 1/2", "Start the truck 0/2"]
   })
@@ -171,20 +152,12 @@ test "each drill's square can be seen, up to the latest" with test_tabs {
   })
 }
 
-fn set_target(station: Station, target: Target?) {
-  was = station.olga.send(Server.plans.one(station.plan)).details
-  _ = station.olga.send(Server.plans.update(station.plan, Edit.of(was, PlanDetails {
-    ..was,
-    target,
-  })))
-}
-
 test "each drill is judged against the target that it began with, if it had one" with test_tabs {
   play(() => {
     station = Station()
     targets: List<Target?> = [90, 80, none, 85]
     for target in targets {
-      set_target(station, target)
+      station.set_target(target)
       _ = station.run([5, 30, 12, 20, 50])
     }
 
@@ -213,7 +186,7 @@ test "a distant target leaves the other drills their lines, and is said to be to
     station = Station(boarding)
     for drive in [32, 37] { _ = station.run([5, 37, 6, 22, drive]) }
     target = each(180, 170)
-    set_target(station, target)
+    station.set_target(target)
     _ = station.run([5, 37, 6, 22, 34])
 
     tab = station.bo.open_tab("/trends")
@@ -234,7 +207,7 @@ test "each target of up to twice the longest total has its line, and the words m
     var rng = random.new(each(1, 2, 3)), held = List<(Int, Int?)>()
     for total in [0, 40, 30, 85, 20, 40, 0, 40, 30, 40, 30, 40, 30, 40] {
       target = targets[rng.below(targets.size)]
-      set_target(station, target)
+      station.set_target(target)
       _ = station.run([0, 0, 0, 0, total])
       held.push((total, target.map(it => Int(it))))
       tab.reload()
@@ -276,7 +249,7 @@ test "each drill is judged by its own figures, whatever happens to the plan" wit
         kill()
         start([])
       } else if stage == "removed" {
-        olga.send(Server.plan_steps.remove(station.plan, Seen.of(station.step("Doors"))))
+        station.remove_step("Doors")
       }
 
       tab.visit("/drills/{first}")
@@ -307,7 +280,7 @@ test "each drill is judged by its own figures, whatever happens to the plan" wit
 test "what to train comes first, and counts just the drills that gave a standard" with test_tabs {
   play(() => {
     station = Station(with_standards)
-    planned = station.olga.send(Server.plans.one(station.plan)).steps
+    planned = station.shown_plan().steps
     for step in planned { station.set(step.name, none) }
     first = station.run([5, 60, 15, 20, 50, 10])
     for step in planned { station.set(step.name, step.standard, step.deadline) }
