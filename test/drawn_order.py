@@ -9,7 +9,8 @@ import unicodedata
 import earlier_data
 from built_server import serving
 from chromium import open_tab
-from earlier_data import PEOPLE, PLAN, POSITIONS, STEPS, Station, rename
+from earlier_data import PEOPLE, PLAN, POSITIONS, STEPS
+from station import Station, add_plan, rename, set_figures
 
 
 def drawn(tab, selector):
@@ -32,8 +33,7 @@ def check_new_drill(tab, station):
     bo, cy, title = "محمد علي", "דוד כהן", "תרגיל"
     rename(station.bo, bo)
     rename(station.cy, cy)
-    steps = ["Alarm", "Dress", "Board", "Doors", "Drive"]
-    plan = earlier_data.add_plan(station.olga, title, steps, ["A", "B", "B", "A", "C"])
+    plan = add_plan(station.olga, title)
     tab.visit(f"/drills/{station.run_corrected(plan)}", "li.lane")
     assert drawn(tab, ".lane small") == [
         "ann·0–5s",
@@ -62,10 +62,7 @@ def misplaced(tab, names):
 def fill_screens(station, plan):
     """Has the screens say all that they can of a plan, and returns a finished and an open drill."""
     olga = station.olga
-    for step in olga.call("plans/one", id=plan)["steps"]:
-        was = {key: step[key] for key in ["name", "position", "after"]}
-        change = {"was": was, "now": was | {"standard": 30, "deadline": 1}}
-        olga.call("plan_steps/update", plan_id=plan, step_id=step["id"], change=change)
+    set_figures(olga, plan, standard=30, deadline=1)
 
     # The two chains tie, and olga takes over the last step.
     done, waiting = station.run(plan, [5, 37, 6, 43]), station.run(plan, [5])
@@ -149,7 +146,7 @@ def check_new_names(tab, station):
         rename(person, name)
     title, steps = "דליפה 2", ["אזעקה", "ציוד 1", "صعود", "Doors דלת", "٣ قيادة"]
     positions = ["צופה", "منقذ", "منقذ", "צופה", "נהג"]
-    plan = earlier_data.add_plan(station.olga, title, steps, positions)
+    plan = add_plan(station.olga, title, steps, positions)
     # The other plans are on some of these screens too.
     earlier = [*PEOPLE.values(), PLAN, *STEPS, *POSITIONS, "תרגיל", "דוד כהן"]
     check_screens(tab, station, plan, [*people, title, *steps, *positions, *earlier])

@@ -4,7 +4,8 @@ import pathlib
 import tarfile
 import tempfile
 
-from built_server import serving, sign_in
+from built_server import serving
+from station import Station, add_plan, rename
 
 ARCHIVE = pathlib.Path(__file__).with_suffix(".tar.xz")
 
@@ -21,44 +22,6 @@ def unpack(folder):
         archive.extractall(folder)
 
 
-def rename(person, name):
-    person.call("account/rename", change={"was": person.call("account/me")["name"], "now": name})
-
-
-def add_plan(officer, name, steps, positions):
-    plan = officer.call("plans/add", details={"name": name, "target": 90})
-    for step, position, after in zip(steps, positions, [[], [1], [2], [1], [3, 4]]):
-        details = {"name": step, "position": position, "after": after}
-        officer.call("plan_steps/add", plan_id=plan, details=details)
-    return plan
-
-
-class Station:
-    def __init__(self):
-        self.olga, self.ann, self.bo, self.cy = map(sign_in, ["olga", "ann", "bo", "cy"])
-        self.ids = {it["email"].split("@")[0]: it["id"] for it in self.olga.call("people/list")}
-
-    def run(self, plan, times):
-        """Starts a drill, has as many steps reported as there are times, and returns its id."""
-        crew, seen = ["ann", "bo", "bo", "ann", "cy"], self.olga.call("plans/one", id=plan)
-        seated = {step["position"]: self.ids[who] for step, who in zip(seen["steps"], crew)}
-        seats = [{"position": position, "person_id": id} for position, id in seated.items()]
-        drill = self.olga.call("drills/start", seen=seen, held_on="2020-01-01", seats=seats)
-        for place, (who, seconds) in enumerate(zip(crew, times)):
-            getattr(self, who).call("reports/report", drill_id=drill, place=place, seconds=seconds)
-        return drill
-
-    def run_corrected(self, plan):
-        drill = self.run(plan, [5, 37, 6, 22, 48])
-        self.bo.call("reports/correct", drill_id=drill, place=1, change={"was": 37, "now": 27})
-        return drill
-
-    def sign_off(self, drill):
-        outcome = self.olga.call("debrief/one", id=drill)["outcome"]
-        seen = {"held_on": "2020-01-01", "outcome": outcome}
-        self.olga.call("drills/sign_off", id=drill, seen=seen, lessons="")
-
-
 def write(folder):
     # Each start adds an admin, which saves mailing an invitation.
     for who in ["ann", "bo", "cy"]:
@@ -70,8 +33,7 @@ def write(folder):
         for who in ["ann", "bo", "cy"]:
             olga.call("people/set_role", id=station.ids[who], role="crew")
         rename(olga, PEOPLE["olga"])
-        steps = ["Alarm", "Dress", "Board", "Doors", "Drive"]
-        crash = add_plan(olga, "Crash", steps, ["Watch", "Rescuer", "Rescuer", "Watch", "Driver"])
+        crash = add_plan(olga, "Crash")
         station = Station()
         station.sign_off(station.run_corrected(crash))
         add_plan(olga, PLAN, STEPS, POSITIONS)

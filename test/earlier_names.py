@@ -4,7 +4,8 @@ import tempfile
 
 import earlier_data
 from built_server import serving
-from earlier_data import PEOPLE, PLAN, STEPS, Station, rename
+from earlier_data import PEOPLE, PLAN, STEPS
+from station import Station, rename, set_figures
 
 with tempfile.TemporaryDirectory() as scratch:
     earlier_data.unpack(scratch)
@@ -17,10 +18,7 @@ with tempfile.TemporaryDirectory() as scratch:
         rename(station.cy, PEOPLE["cy"])
         change = {"was": spill["details"], "now": {"name": PLAN, "target": 60}}
         olga.call("plans/update", id=spill["id"], change=change)
-        for step in spill["steps"]:
-            was = {key: step[key] for key in ["name", "position", "after"]}
-            change = {"was": was, "now": was | {"standard": 9}}
-            olga.call("plan_steps/update", plan_id=spill["id"], step_id=step["id"], change=change)
+        set_figures(olga, spill["id"], standard=9)
         steps = olga.call("plans/one", id=spill["id"])["steps"]
         assert [(step["name"], step["standard"]) for step in steps] == [(it, 9) for it in STEPS]
         for plan in [crash, spill]:
