@@ -5,7 +5,7 @@ import server/scenarios { anonymous, wait }
 import ../share/steps { Seconds }
 import ./account { signed_in }
 import ./main { play }
-import ./station { Station, boarding, boarding_with_standards, rename, signing_off }
+import ./station { Station, boarding, boarding_with_standards, rename, signing_off, three_steps }
 import ./drills
 import ./reports
 
@@ -25,7 +25,7 @@ fn lines_of(file: Str) -> List<Text> {
 }
 
 // The cells of some columns in each row after the first, with a | between them.
-fn columns_of(station: Station, columns: [Int]) -> List<Text> {
+pub fn columns_of(station: Station, columns: [Int]) -> List<Text> {
   csv.rows(file_of(station), ',')[1..].map(row => columns.map(column => copy row[column]).join("|"))
 }
 
@@ -116,6 +116,21 @@ test "a formula in a name gets an apostrophe, even after spacing or an invisible
     for (name, cell) in cases {
       rename(station.cy, name)
       expect columns_of(station, [4, 5])[4] == "Drive|{cell}"
+    }
+  })
+}
+
+test "a name keeps its own apostrophes, and gets another if one looks like a guard" {
+  play(() => {
+    station = Station(three_steps)
+    _ = station.start()
+    for (name, cell) in [
+      ("d'Arc, Jeanne", "d'Arc, Jeanne"),
+      ("'007", "''007"),
+      ("O'Neil; =1+1", "O'Neil;' =1+1"),
+    ] {
+      rename(station.cy, name)
+      expect columns_of(station, [4, 5])[2] == "Drive|{cell}"
     }
   })
 }

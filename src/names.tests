@@ -9,7 +9,7 @@ import ./people { id_of, invited }
 import ./plan_steps { StepDetails }
 import ./plans { PlanDetails }
 import ./state { State }
-import ./station { Station, boarding, name_of, rename, renaming }
+import ./station { Station, boarding, name_of, rename, renaming, three_steps }
 import ./account
 import ./drills
 
@@ -104,6 +104,30 @@ test "nobody takes another account's name, but anyone may respell their own" {
     olga.send(Server.people.invite("bo", "second@example.com", :crew))
     rename(bo, "Bo")
     expect [cy, bo].map(name_of) == ["CY", "Bo"]
+  })
+}
+
+test "look-alike letters and Turkish capitals make a name different, but SS for ß doesn't" {
+  play(() => {
+    Station { ann, cy, .. } = Station(three_steps)
+    rename(cy, "\u{430}nn")
+    rename(ann, "Yılmaz")
+    rename(cy, "YILMAZ")
+    rename(ann, "Strauß")
+    expect rename(cy, "STRAUSS") fails e and e.message == taken
+  })
+}
+
+test "a step can respell its own name, and a position that no other step shares" {
+  play(() => {
+    station = Station(three_steps)
+    station.set_position("Board", "RESCUER")
+    station.set_position("Drive", "DRIVER")
+    station.rename_step("Drive", "DRIVE")
+    expect station.rename_step("Board", "drive") fails e
+      and e.message == "Another step already has that name."
+    expect station.shown_plan().steps.map(step => "{step.name}: {step.position}")
+      == ["Dress: Rescuer", "Board: Rescuer", "DRIVE: DRIVER"]
   })
 }
 

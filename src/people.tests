@@ -61,3 +61,28 @@ test "an admin can disable another, even the first, but not themselves" with sce
     expect ann.send(Server.people.set_disabled(ann_id, true)) fails e and e.kind is :forbidden
   })
 }
+
+test "an invitation outlasts its sender's account, until it's withdrawn" with scenarios {
+  play(() => {
+    ((sender, sender_id), first) = (invited("max", :admin), signed_in("admin"))
+    since = checkpoint()
+    sender.send(Server.people.invite("eve", "eve@example.com", :admin))
+    accepting = Server.reset.set_password(mailed_code("eve", since), "a-password")
+    if each(false, true) {
+      first.send(Server.people.set_disabled(sender_id, true))
+    } else {
+      first.send(Server.people.set_role(sender_id, :crew))
+    }
+
+    eve = first.send(Server.people.list()).first_where(it => it.name == "eve") else never
+    expect eve.is_invited and eve.role is :admin
+    if each(false, true) {
+      first.send(Server.people.withdraw(eve.id))
+      expect anonymous().send(accepting) fails e
+        and e.message == "This link has been used or has expired."
+    } else {
+      anonymous().send(accepting)
+      expect signed_in("eve").send(Server.account.me()).is_admin
+    }
+  })
+}

@@ -3,6 +3,7 @@ import calls { Seen }
 import tasks
 import test_tabs { css }
 import server/scenarios { TestClient, kill, start }
+import ./drill_file { columns_of }
 import ./drills
 import ./main { play }
 import ./people { invited }
@@ -10,7 +11,9 @@ import ./account { signed_in }
 import ./debrief { HandedOver }
 import ./overview { Home }
 import ./reports
-import ./station { Station, changing_day, date, handing_over, rename, signing_off, two_steps }
+import ./station {
+  Station, changing_day, date, handing_over, rename, signing_off, starting, three_steps, two_steps,
+}
 import ./trends { Trends }
 
 with scenarios
@@ -253,6 +256,23 @@ test "an officer who takes a step is shown in the timeline, and after sign-off" 
     expect tab.texts(css(".figure")) == ["30 s"]
     expect tab.texts(css(".lane small"))
       == ["ann · 0–30 s", "olga · 30–30 s", "Handed over from cy by olga"]
+  })
+}
+
+test "someone whose invitation is withdrawn is called Someone who left" with test_tabs {
+  play(() => {
+    station = Station(three_steps)
+    olga = station.olga
+    olga.send(Server.people.invite("dee", "dee@example.com", :crew))
+    dee_id = station.id_of("dee")
+    drill = olga.send(starting(olga, station.plan, station.crew_ids[..2] + [dee_id]))
+    olga.send(Server.people.withdraw(dee_id))
+    expect olga.send(Server.debrief.one(drill)).parts[2].person == "Someone who left"
+    expect columns_of(station, [4, 5])[2] == "Drive|Someone who left"
+
+    station.hand_over(drill, [2], "cy")
+    expect olga.open_tab("/drills/{drill}").texts(css(".handovers li"))
+      == ["Drive is with cy Handed over from Someone who left by olga"]
   })
 }
 

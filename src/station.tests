@@ -73,6 +73,16 @@ pub const boarding_with_standards = SamplePlan {
   ],
 }
 
+//     Dress ── Board ── Drive
+pub const three_steps = SamplePlan {
+  target: 90,
+  steps: [
+    StepDetails { name: "Dress", position: "Rescuer" },
+    StepDetails { name: "Board", position: "Rescuer", after: [1] },
+    StepDetails { name: "Drive", position: "Driver", after: [2] },
+  ],
+}
+
 //     Doors ── Drive
 pub const two_steps = SamplePlan {
   target: 90,
