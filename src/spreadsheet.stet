@@ -17,7 +17,7 @@ pub type Sheet {
   claim @writer.is_for_spreadsheet() and @writer.separator_byte() == ','
   claim csv.has_valid_row_sizes(@written)
   claim csv.is_written_table(@writer.pending_text(), @written, ',', true)
-  claim are_same_rows(@written, @rows)
+  claim are_guarded_rows(@written, @rows)
 
 pub fn Sheet.new() -> Sheet {
   claim result.rows.is_empty()
@@ -30,13 +30,12 @@ pub fn Sheet.add_row(edit self, cells: List<Text>, name_columns: [Int]) {
   proved require not cells.is_empty()
   claim identical(@rows, old @rows + [cells])
 
-  formats: List<ColumnFormat> = List.filled_by(cells.size, column => {
-    if name_columns.has(column) { format_of(cells[column]) } else { :general }
-  })
-
-  row: List<Text> = List.filled_by(cells.size, column => {
-    if name_columns.has(column) { guarded(cells[column]) } else { copy cells[column] }
-  })
+  var row = List<Text>(), formats = List<ColumnFormat>()
+  for column, value in cells {
+    Cell { text, format } = take cell_for(value, is_name: name_columns.has(column))
+    row.push(text)
+    formats.push(format)
+  }
 
   spec (before, earlier) = (@writer.pending_text(), @written)
   write(edit @writer, row, formats)
@@ -65,88 +64,114 @@ pub fn Sheet.finish(take self) -> Text {
   "{byte_order_mark}{text}"
 }
 
-spec data Table { rows: [List<Text>] }
+// ## Who adds which apostrophe
+// `cell_for` decides this, and the CSV library's writer does most of the adding.
+// - The writer always puts one before a formula that's in plain sight, wherever a spreadsheet may
+//   start a cell. It also adds a second to one that was typed and looks like its own, as in '007.
+// - As `:words`, it puts one before a name that would become a number, such as 007 or 3-4.
+// - As `:codes`, it puts one before a name with any digit. That's right for May 5, but would spoil
+//   Truck 1, so only some names ask for it.
+// - It can't see a formula behind spacing or invisible characters, which a spreadsheet may drop. So
+//   we add those apostrophes first, and call them guards.
 
-// It has these rows, apart from apostrophes.
-pub spec fn reads_as(file: [u8], rows: [List<Text>]) -> Bool {
-  opaque
+// What the writer is given for a value.
+data Cell { text: Text, format: ColumnFormat }
 
-  any written: Table {
-    has_rows(file, written.rows) and are_same_rows(written.rows, rows)
+fn cell_for(value: Str, is_name: Bool) -> Cell {
+  claim is_guarded(result.text, value)
+
+  if not is_name { return Cell { text: value, format: :general } }
+  guards = hidden_formulas(value)
+
+  // The writer would double a guard at the start of a name that it can mark, so that's left to it.
+  if guards.first() == 0 and is_marked(value, :codes) {
+    return Cell { text: guarded(value, guards[1..]), format: :codes }
+  }
+
+  Cell {
+    text: guarded(value, guards),
+    format: if is_worded_figure(value) { :codes } else { :words },
   }
 }
 
-// A CSV reader finds just these rows in it, each with just these cells, apart from the apostrophes
-// that were added. No cell begins with a formula, even if they're split at a semicolon or a tab.
-spec fn has_rows(file: [u8], rows: [List<Text>]) -> Bool {
-  if not file.starts_with(byte_order_mark) { return false }
-  text = file[byte_order_mark.size..]
-  found = csv.table_of(text, ',')
-  csv.is_table(text, ',', system.no_limit)
-    and csv.is_formula_free(text)
-    and found.size == rows.size
-    and every i, row in rows {
-      found[i].size == row.size
-        and every j, cell in row { csv.reads_back_as(found[i][j], cell, true) }
+// Whether the writer puts an apostrophe before this text.
+fn is_marked(text: Str, format: ColumnFormat) -> Bool {
+  // A column that isn't listed is :general, which saves making a list.
+  var writer = csv.Writer.for_people(',', if format is :general { [] } else { [format] })
+  writer.write_cell(text)
+  line = writer.take_text()
+  line.starts_with("'") or line.starts_with("\"'")
+}
+
+// The name with an apostrophe before each of those bytes.
+fn guarded(name: Str, places: [Int]) -> Text {
+  proved require every at in places { is_guard_place(name, at) }
+  claim is_guarded(result, name)
+
+  if places.is_empty() { return name }
+
+  var bytes = List<u8>()
+  for at, byte in name.bytes {
+    if places.has(at) { bytes.push('\'') }
+    bytes.push(byte)
+  }
+
+  prove bytes == with_apostrophes(name, places)
+  bytes.utf8() else panic("a guard goes between characters")
+}
+
+// ## Hidden formulas
+
+// The bytes at which a spreadsheet may start a cell, and find a formula once it has dropped what
+// can't be seen. It may start one after any separator, and after any quotes that follow that.
+fn hidden_formulas(name: Str) -> List<Int> {
+  claim every at in result { is_guard_place(name, at) }
+
+  var places = List<Int>(), may_start = true
+  for at, byte in name.bytes {
+    invariant if may_start and at > 0 { name[at - 1] is ',' | ';' | '\t' | '\r' | '\n' | '"' }
+
+    is_inside_line_break = byte == '\n' and at > 0 and name[at - 1] == '\r'
+    if may_start
+        and not is_inside_line_break
+        and hides_formula(name.slice(at, name.size) else never) {
+      places.push(at)
     }
-}
 
-spec fn are_same_rows(a: [List<Text>], b: [List<Text>]) -> Bool {
-  a.size == b.size and every i, row in b {
-    a[i].size == row.size and every j, cell in row { has_same_text(a[i][j], cell) }
-  }
-}
-
-// They differ only in apostrophes.
-spec fn has_same_text(a: [u8], b: [u8]) -> Bool {
-  a.filter(byte => byte != '\'') == b.filter(byte => byte != '\'')
-}
-
-// ## Which names get an apostrophe
-
-// The writer puts an apostrophe before a formula. As `:words` it does so before 007 too, but not
-// before May 5, and as `:codes` before anything with a digit, which would spoil Truck 1.
-fn format_of(name: Str) -> ColumnFormat {
-  if is_worded_figure(name) or hides_formula(name) { :codes } else { :words }
-}
-
-// The writer only sees a formula at the very start of a cell, but a spreadsheet may drop whatever
-// can't be seen from there. This adds the apostrophes that the writer wouldn't.
-fn guarded(name: Str) -> Text {
-  claim has_same_text(result, name)
-
-  // A spreadsheet may start a cell after any separator, and after any quotes that follow it.
-  var cell = "", may_start = true
-  for (at, char) in unicode.char_indices(name) {
-    if may_start and name.slice(at, name.size) is some(rest) and needs_mark(cell, rest) {
-      cell.push('\'')
-    }
-
-    cell.push_char(char)
-    may_start = char is ',' | ';' | '\t' | '\r' | '\n' or (may_start and char == '"')
+    may_start = byte is ',' | ';' | '\t' | '\r' | '\n' or (may_start and byte == '"')
   }
 
-  cell
-}
-
-// Whether to put an apostrophe between two parts of a name, where a cell may start.
-fn needs_mark(before: Str, rest: Str) -> Bool {
-  if not hides_formula(rest) or (before.ends_with("\r") and rest.starts_with("\n")) { return false }
-
-  // As `:codes`, the writer puts one before these itself, and would double ours.
-  is_marked =
-    rest.bytes.first() is some('\t' | '\r' | '\n') or rest.bytes.any(byte => byte.is_digit())
-  not (before.is_empty() and is_marked)
+  places
 }
 
 // Whether it begins with something unseen, and is a formula without that and any quotes.
 fn hides_formula(text: Str) -> Bool {
-  (hidden, rest) = unicode.split_prefix_where(text, char => is_unseen(char) or char == '"')
-  if hidden.is_empty() or hidden.starts_with("\"") { return false }
+  claim if result { is_hidden_formula(text) }
 
-  // The library takes the apostrophe off just what it counts as a formula, which -5 isn't.
-  not csv.unescape_formula(",'{rest}").starts_with(",'")
+  if text.starts_with("\"") { return false }
+
+  var size = 0
+  for char in text.chars {
+    invariant size + _rest.size == text.size and _rest == text[size..]
+    invariant is_droppable(text[..size])
+
+    if not is_unseen(char) and char != '"' { break }
+    proof utf8_chars_join(text[..size], text[size..size + char.utf8_size()])
+    size += char.utf8_size()
+  }
+
+  size > 0 and is_formula(text.slice(size, text.size) else never)
 }
+
+// A + or a - may also begin a plain number or a phone number, which the writer leaves alone.
+fn is_formula(text: Str) -> Bool {
+  claim if result { begins_with_sign(text) }
+
+  if text.starts_with("+") or text.starts_with("-") { return is_marked(text, :general) }
+  ["=", "@", "＝", "＠", "＋", "－"].any(sign => text.starts_with(sign))
+}
+
+// ## Dates, times and amounts
 
 const months: [Str] = [
   "january", "february", "march", "april", "may", "june", "july", "august", "september", "october",
@@ -182,4 +207,76 @@ fn is_worded_figure(name: Str) -> Bool {
 // A month or a weekday may be cut to as few as three letters.
 fn is_one_of(listed: [Str], word: Str) -> Bool {
   word.size >= 3 and listed.any(name => name.starts_with(word))
+}
+
+// ## What the file has to say
+
+spec data Table { rows: [List<Text>] }
+
+// It has these rows, and each cell reads back as its value, apart from guards.
+pub spec fn reads_as(file: [u8], rows: [List<Text>]) -> Bool {
+  opaque
+
+  any written: Table {
+    has_rows(file, written.rows) and are_guarded_rows(written.rows, rows)
+  }
+}
+
+// A CSV reader finds just these rows in it, each with just these cells, once the library has taken
+// the writer's apostrophes off. No cell begins with a formula, even if they're split at a semicolon
+// or a tab.
+spec fn has_rows(file: [u8], rows: [List<Text>]) -> Bool {
+  if not file.starts_with(byte_order_mark) { return false }
+  text = file[byte_order_mark.size..]
+  found = csv.table_of(text, ',')
+  csv.is_table(text, ',', system.no_limit)
+    and csv.is_formula_free(text)
+    and found.size == rows.size
+    and every i, row in rows {
+      found[i].size == row.size
+        and every j, cell in row { csv.reads_back_as(found[i][j], cell, true) }
+    }
+}
+
+spec fn are_guarded_rows(written: [List<Text>], rows: [List<Text>]) -> Bool {
+  written.size == rows.size and every i, row in rows {
+    written[i].size == row.size and every j, value in row { is_guarded(written[i][j], value) }
+  }
+}
+
+// It's the value, with nothing added but apostrophes before hidden formulas.
+spec fn is_guarded(text: [u8], value: [u8]) -> Bool {
+  text == value or any places: List<Int> {
+    text == with_apostrophes(value, places) and every at in places { is_guard_place(value, at) }
+  }
+}
+
+// The value with an apostrophe before each of those bytes.
+spec fn with_apostrophes(value: [u8], places: [Int]) -> [u8] {
+  range_list(0, value.size)
+    .flat_map(at => if places.has(at) { ['\'', value[at]] } else { [value[at]] })
+}
+
+// A cell may start at that byte, and what follows is a hidden formula.
+spec fn is_guard_place(value: [u8], at: Int) -> Bool {
+  0 <= at < value.size
+    and (at == 0 or value[at - 1] is ',' | ';' | '\t' | '\r' | '\n' | '"')
+    and is_hidden_formula(value[at..])
+}
+
+// It's one or more unseen characters or quotes, and then a sign that may begin a formula.
+spec fn is_hidden_formula(text: [u8]) -> Bool {
+  any size in 1..text.size {
+    is_droppable(text[..size]) and begins_with_sign(text[size..])
+  }
+}
+
+spec fn is_droppable(text: [u8]) -> Bool {
+  is_utf8(text) and every code in utf8_chars(text) {
+    Char.of(code) is some(char) and (is_unseen(char) or char == '"')
+  }
+}
+
+spec fn begins_with_sign(text: [u8]) -> Bool {
+  ["=", "@", "+", "-", "＝", "＠", "＋", "－"].any(sign => text.starts_with(sign))
 }

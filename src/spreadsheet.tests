@@ -49,7 +49,8 @@ test "no name adds a row or a cell, begins with a formula, or loses anything" (p
   name = picks.map(pick => awkward[Int(pick) % awkward.size]).join("")
   found = read_back(name)
   expect not found.starts_with("=") and not found.starts_with("@")
-  expect csv.unescape_formula(found) == if would_run(name) { guarded(name) } else { name }
+  expect csv.unescape_formula(found)
+    == if would_run(name) { cell_for(name, is_name: true).text } else { name }
 }
 
 // ## Formulas behind characters that a spreadsheet may drop
@@ -78,6 +79,27 @@ test "each place where a cell may start gets one apostrophe, and a number gets n
     ("a, '=1", "a, '=1"),
   ] {
     expect read_back(name) == cell
+  }
+}
+
+// Whether the writer puts an apostrophe before this text, when it directly follows a separator.
+fn is_marked_after_separator(text: Str) -> Bool {
+  var writer = csv.Writer.for_people(',')
+  writer.write_row(["a;{text}"])
+  cell = copy csv.rows(writer.take_text(), ',')[0][0]
+  cell.starts_with("a;'") and cell != "a;{text}"
+}
+
+test "a hidden formula is just what the writer would count as a formula in plain sight" {
+  for code in 0..0x10000 {
+    text = "{Char.of(code) else continue}a"
+    expect is_formula(text) == is_marked_after_separator(text)
+  }
+
+  var signed: List<Text> = ["+", "-"]
+  for _ in 0..5 {
+    for text in signed { expect is_formula(text) == is_marked_after_separator(text) }
+    signed = signed.flat_map(text => ["1", "e", "-", ",", " ", "(", "$"].map(it => "{text}{it}"))
   }
 }
 
