@@ -12,6 +12,11 @@ pub fn sets_direction(char: Char) -> Bool {
   char is '\u{61c}' | '\u{200e}' | '\u{200f}' | '\u{202a}'..='\u{202e}' | '\u{2066}'..='\u{2069}'
 }
 
+// Of those, these set it from right to left.
+pub fn sets_right_to_left(char: Char) -> Bool {
+  char is '\u{61c}' | '\u{200f}' | '\u{202b}' | '\u{202e}' | '\u{2067}'
+}
+
 // A name as it's drawn beside other text. Unlike a <bdi>, this also works in a title, an option or
 // a message, and what's in the name can't end it early.
 pub fn isolated(name: Str) -> Text {

@@ -38,11 +38,7 @@ export mutation rename(user: User, edit db: State, change: Edit<UserName>) -> Us
 
   was = name_of(db, user.id)
   name = change.over(was)
-  if name != was { names.check_new(name) }
-  if not is_respelling(was, name) and db.is_anothers_name(user.id, name) {
-    fail calls.invalid("Someone else already has that name.")
-  }
-
+  names.check(:person, name, own: was, others: db.others_names(user.id))
   db.names.put(user.id, name)
   name
 }
@@ -61,7 +57,7 @@ export mutation join(
   safe to repeat
 
   if not anyone_may_join { fail calls.forbidden("You need an invitation to join.") }
-  names.check_new(name, field: "name")
+  names.check(:invitee, name, own: none)
   account_mail.check_can_send()
   backend.sign_up_with_code(edit session, email, password, code, database, (draft, user) => {
     draft.state.names.insert(user.id, name)

@@ -18,15 +18,10 @@ pub data Seat { position: Text, person_id: Text }
 export query roster(_: Staff) -> List<Colleague> {
   active = database.members().list().items.filter(member => not member.disabled)
   given = active.map(member => account.name_of(database.state(), member.id))
-  letters = given.map(name => names.sorted_letters(name))
+  is_shared = names.are_shared(given)
   var listed = List<Colleague>()
   for i, member in active {
-    // Comparing the letters first only saves time.
-    is_shared = any other in 0..given.size {
-      other != i and letters[other] == letters[i] and names.is_same_name(given[other], given[i])
-    }
-
-    name = if is_shared { "{isolated(given[i])} ({member.name})" } else { copy given[i] }
+    name = if is_shared[i] { "{isolated(given[i])} ({member.name})" } else { copy given[i] }
     listed.push(Colleague { id: member.id, name })
   }
 

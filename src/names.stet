@@ -2,15 +2,43 @@
 // or positions.
 import calls
 import unicode
-import ../share/direction { is_right_to_left, sets_direction }
+import ../share/direction { is_right_to_left, sets_direction, sets_right_to_left }
+
+// What a name is given to. `field` is where its form shows a refusal, and `if_taken` is none if
+// several may share a name. With `is_pooled`, a name counts as saved if any of the others has it.
+pub table Named | field: Str? | if_taken: Str?                        | is_pooled: Bool {
+  person        | none        | "Someone else already has that name." | false
+  invitee       | "name"      | none                                  | false
+  plan          | "name"      | "Another plan already has that name." | false
+  step          | "name"      | "Another step already has that name." | true
+  position      | "position"  | none                                  | true
+}
+
+// Refuses a name that can't be given, or that's taken. `own` is the name that it would replace, and
+// `others` are the names of the rest of its kind.
+pub fn check(named: Named, name: Str, own: Str?, others: [Text] = []) {
+  // An earlier release saved names that would now be refused, and those can stay.
+  is_saved = own == name or (named.is_pooled and others.has(name))
+  if not is_saved and not may_be_given(name) {
+    fail calls.invalid(why_refused(name), field: named.field)
+  }
+
+  // A name may have been saved twice, so each of its owners can keep or respell it.
+  if own is some(was) and is_respelling(was, name) { return }
+  if named.if_taken is some(refusal) and others.any(other => is_same_name(other, name)) {
+    fail calls.invalid(refusal, field: named.field)
+  }
+}
+
+// ## Which names may be given
 
 // Whether it's spacing, a control character or invisible.
 pub fn is_unseen(char: Char) -> Bool {
-  char.is_space() or unicode.is_default_ignorable(char) or is_blank(char)
+  char.is_space() or unicode.is_default_ignorable(char) or is_filler(char)
 }
 
-// Whether it may be drawn as a gap in one font, and as nothing in another.
-table is_blank(char: Char) -> Bool {
+// A filler may be drawn as a gap in one font, and as nothing in another.
+table is_filler(char: Char) -> Bool {
   '\u{200a}'                 => true  // the hair space
   '\u{2028}' or '\u{2029}'   => true  // the separators of lines and paragraphs
   '\u{2800}'                 => true  // the Braille blank
@@ -26,45 +54,46 @@ pub fn may_be_given(name: Str) -> Bool {
   not name.chars.any(sets_direction) and not name.chars.all(is_unseen)
 }
 
-// Refuses a new name that can't be given. `field` is where its form shows why.
-pub fn check_new(name: Str, field: Str? = none) {
-  claim succeeds == may_be_given(name)
-
-  if may_be_given(name) { return }
-  why = if name.chars.any(sets_direction) {
+fn why_refused(name: Str) -> Str {
+  if name.chars.any(sets_direction) {
     "A name can't have invisible characters that set the direction of text, since they can make it look like another. Type it afresh, without pasting."
   } else {
     "A name needs something that can be seen."
   }
-
-  fail calls.invalid(why, field: field)
 }
 
 // ## Which names are the same
 
-// Whether they differ only in capitals, spacing or invisible characters. A blank may or may not
+// Whether they differ only in capitals, spacing or invisible characters. A filler may or may not
 // look like a space, so if either has one, it makes no difference where the spaces fall.
 pub fn is_same_name(a: Str, b: Str) -> Bool {
   if may_be_reordered(a) or may_be_reordered(b) { return sorted_letters(a) == sorted_letters(b) }
-  if has_blank(a) or has_blank(b) { letters(a) == letters(b) } else { key(a) == key(b) }
+  if has_filler(a) or has_filler(b) { letters(a) == letters(b) } else { key(a) == key(b) }
 }
 
 // Whether `name` is the same as no more names than `was` is, so that its owner may have it even if
-// it's shared. Adding or dropping a blank isn't, since that could be a step to someone else's name.
+// it's shared. Adding or dropping a filler isn't, since that could be a step to someone else's
+// name.
 pub fn is_respelling(was: Str, name: Str) -> Bool {
-  was == name or (not has_blank(was) and not has_blank(name) and key(was) == key(name))
+  was == name or (not has_filler(was) and not has_filler(name) and key(was) == key(name))
 }
 
-fn has_blank(name: Str) -> Bool { name.chars.any(is_blank) }
+// For each name, whether another in the list is the same.
+pub fn are_shared(listed: [Text]) -> List<Bool> {
+  // Names that are the same have the same letters, so comparing those first only saves time.
+  sorted = listed.map(name => sorted_letters(name))
+  List.filled_by(listed.size, i => any other in 0..listed.size {
+    other != i and sorted[other] == sorted[i] and is_same_name(listed[other], listed[i])
+  })
+}
 
-// Whether something unseen may change the order in which its letters are drawn. A blank can among
+fn has_filler(name: Str) -> Bool { name.chars.any(is_filler) }
+
+// Whether something unseen may change the order in which its letters are drawn. A filler can among
 // right-to-left letters, and a saved name may have a character that sets that direction.
 fn may_be_reordered(name: Str) -> Bool {
   (shown, _) = unicode.split_suffix_where(name, is_unseen)
-  (has_blank(shown) and shown.chars.any(is_right_to_left))
-    or shown.chars.any(
-      char => char is '\u{61c}' | '\u{200f}' | '\u{202b}' | '\u{202e}' | '\u{2067}'
-    )
+  (has_filler(shown) and shown.chars.any(is_right_to_left)) or shown.chars.any(sets_right_to_left)
 }
 
 // What a name is sorted by. It has no capitals or invisible characters, and single spaces.
@@ -73,8 +102,7 @@ pub fn key(name: Str) -> Text {
   unicode.name_key(unicode.words(visible).join(" "))
 }
 
-// Names that are the same have the same letters, so this is a quick way to rule most out.
-pub fn sorted_letters(name: Str) -> List<Char> { letters(name).chars.list().sorted() }
+fn sorted_letters(name: Str) -> List<Char> { letters(name).chars.list().sorted() }
 
 fn letters(name: Str) -> Text { unicode.name_key(without(name, is_unseen)) }
 

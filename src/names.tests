@@ -188,17 +188,17 @@ test "cy can't pass for a colleague or for nobody, and is told why" with test_ta
   })
 }
 
-test "a blank isn't a name for a plan, a step, a position or an invitation" {
+test "a filler isn't a name for a plan, a step, a position or an invitation" {
   play(() => {
     station = Station(boarding)
-    (olga, blank) = (station.olga, "\u{2800}")
-    expect olga.send(Server.plans.add(PlanDetails { name: blank, target: none })) fails e
+    (olga, filler) = (station.olga, "\u{2800}")
+    expect olga.send(Server.plans.add(PlanDetails { name: filler, target: none })) fails e
       and e.message == unseen
-    expect olga.send(Server.people.invite(blank, "dee@example.com", :crew)) fails e
+    expect olga.send(Server.people.invite(filler, "dee@example.com", :crew)) fails e
       and e.message == unseen
     for (name, position, refusal) in [
-      (blank, "Driver", unseen),
-      ("Foam", blank, unseen),
+      (filler, "Driver", unseen),
+      ("Foam", filler, unseen),
       ("Dress\u{2800}", "Driver", "Another step already has that name."),
     ] {
       expect station.add_step(StepDetails { name, position }) fails e and e.message == refusal
@@ -217,13 +217,13 @@ fn chars_with(property: Str) -> List<Char> {
 }
 
 // Unicode has no property for these. Some are letters or symbols, and U+FB37 isn't assigned.
-const blanks: [Char] = [
+const fillers: [Char] = [
   '\u{200a}', '\u{2800}', '\u{115f}', '\u{1160}', '\u{3164}', '\u{ffa0}', '\u{fb37}', '\u{fff9}',
   '\u{fffc}', '\u{13430}', '\u{13441}', '\u{16fe4}', '\u{1d159}',
 ]
 
 pub fn unseen_chars() -> List<Char> {
-  ["Cc", "White_Space", "Default_Ignorable_Code_Point"].flat_map(chars_with) + blanks
+  ["Cc", "White_Space", "Default_Ignorable_Code_Point"].flat_map(chars_with) + fillers
 }
 
 test "no character that can't be seen makes a name different, or is a name by itself" {
@@ -236,13 +236,13 @@ test "no character that can't be seen makes a name different, or is a name by it
   }
 }
 
-test "a blank or a control character passes neither for a space nor for nothing" {
-  for char in chars_with("Cc") + blanks {
+test "a filler, such as a control character, passes neither for a space nor for nothing" {
+  for char in chars_with("Cc") + fillers {
     for name in [Text("Ann{char}Lee"), "A{char}nn Lee", "A{char}nn{char}Lee"] {
       expect is_same_name(name, "Ann Lee") and is_same_name("Ann Lee", name)
     }
 
-    // Most blanks count as written from left to right, and so would swap these words.
+    // Most fillers count as written from left to right, and so would swap these words.
     expect is_same_name("כהן{char}דוד", "דוד כהן")
   }
 
@@ -282,7 +282,7 @@ test "every way of giving a name refuses the same ones, and says why" {
     }
 
     // A name of just spaces doesn't get this far, since it doesn't fit its type.
-    for char in blanks.filter(it => not it.is_space()) + ['\u{0}', '\u{ad}', '\u{fe0f}'] {
+    for char in fillers.filter(it => not it.is_space()) + ['\u{0}', '\u{ad}', '\u{fe0f}'] {
       expect give(station, way, "{char}") fails e and e.message == unseen
     }
 
@@ -295,7 +295,7 @@ test "respelling a name isn't a way to someone else's" {
     station = Station(boarding)
     rename(station.ann, "Ann Lee")
     rename(station.cy, "AnnLee")
-    expect rename(station.cy, "Ann{each(blanks)}Lee") fails e and e.message == taken
+    expect rename(station.cy, "Ann{each(fillers)}Lee") fails e and e.message == taken
   })
 }
 

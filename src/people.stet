@@ -65,7 +65,7 @@ Invitation is backend.Change {
     if @role is not :crew { roles.check_at_least(staff.role, :admin) }
     member = password_reset.invite(edit tx, @email, members.as_staff(staff), database)
     members.set_role(edit tx, member.id, @role.rank(), members.as_staff(staff), database)
-    if db.names.get(member.id) != @name { names.check_new(@name, field: "name") }
+    names.check(:invitee, @name, own: db.names.get(member.id))
     db.names.put(member.id, @name)
   }
 }

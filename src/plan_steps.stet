@@ -122,40 +122,43 @@ fn checked_step(plan: Plan, id: Int, details: StepDetails) -> Step {
   claim succeeds == fits_in(plan.steps, id, details)
   claim if succeeds { result.id == id and is_as_chosen(result, details) }
 
-  others = plan.steps.filter(step => step.id != id)
-
-  // An earlier release saved names that would now be refused, and those can stay.
-  is_new_name = not plan.steps.any(step => step.name == details.name)
-  is_new_position = not plan.steps.any(step => step.position == details.position)
-  is_own_name = plan.steps.any(step => step.id == id and is_respelling(step.name, details.name))
-  if is_new_name { names.check_new(details.name, field: "name") }
-  if not is_own_name and others.any(other => is_same_name(other.name, details.name)) {
-    fail calls.invalid("Another step already has that name.", field: "name")
+  check_names(plan.steps, id, details)
+  Step {
+    id,
+    name: details.name,
+    position: spelling_of(plan.steps, id, details.position),
+    after: prerequisites(plan.steps, details.after),
+    standard: details.standard,
+    deadline: details.deadline,
   }
+}
 
-  if is_new_position { names.check_new(details.position, field: "position") }
+fn check_names(steps: [Step], id: Int, details: StepDetails) {
+  own: read Step? = steps.first_where(step => step.id == id)
+  others = steps.filter(step => step.id != id)
+  names.check(:step, details.name, own?.name, others.map(step => Text(step.name)))
+  names.check(:position, details.position, own?.position, others.map(step => Text(step.position)))
+}
 
+// "driver" is the same seat as "Driver", so it gets the spelling that another step already has.
+fn spelling_of(steps: [Step], id: Int, position: Position) -> Position {
+  if steps.any(step => step.position == position) { return position }
+  steps.first_where(step => step.id != id and is_same_name(step.position, position))?.position
+    else position
+}
+
+// Gives each of the chosen ids once, if they're all still among the steps.
+fn prerequisites(steps: [Step], chosen: [Int]) -> List<Int> {
   var after = List<Int>()
-  for needed in details.after {
-    if not plan.steps.any(step => step.id == needed) {
+  for needed in chosen {
+    if not steps.any(step => step.id == needed) {
       fail calls.invalid("A step that this one waits for has been removed. Take it off the list.")
     }
 
     if not after.has(needed) { after.push(needed) }
   }
 
-  // "driver" is the same seat as "Driver", so it gets the spelling that's already in use.
-  position = others.first_where(
-    other => is_new_position and is_same_name(other.position, details.position)
-  )?.position
-  Step {
-    id,
-    name: details.name,
-    position: position else details.position,
-    after,
-    standard: details.standard,
-    deadline: details.deadline,
-  }
+  after
 }
 
 fn replacing(steps: [Step], edited: Step) -> List<Step> {

@@ -4,7 +4,7 @@ import server/backend { Staff, Tx, User }
 import ../share/steps { Step }
 import ./example_plan
 import ./forecast { Forecast, is_forecast }
-import ./names { is_respelling, is_same_name }
+import ./names
 import ./state { Plan, PlanName, State, Target }
 
 pub data PlanDetails { name: PlanName, target: Target? }
@@ -94,15 +94,8 @@ export mutation delete(_: Staff, edit db: State, seen: Seen<PlanView>) {
   db.plans.remove(id)
 }
 
-// A plan can keep or respell its name, even one that an earlier release let another plan share.
 fn check_name(db: State, id: Str, name: Str) {
-  was = db.plans.get(id)?.name
-  if was != name { names.check_new(name, field: "name") }
-  if was is some(own) and is_respelling(own, name) { return }
-
-  for row in db.plans.all() {
-    if row.key() != id and is_same_name(row.value().name, name) {
-      fail calls.invalid("Another plan already has that name.", field: "name")
-    }
-  }
+  other_ids = db.plans.all().keys().filter(it => it != id)
+  others: List<Text> = other_ids.filter_map(it => db.plans.read(it, plan => Text(plan.name)))
+  names.check(:plan, name, own: db.plans.get(id)?.name, others: others)
 }

@@ -124,7 +124,19 @@ pub fn State.is_anothers_name(self, user_id: Str, name: Str) -> Bool {
     id != user_id and @names.row(id) is some(other) and is_same_name(other, name)
   }
 
-  @names.all().to_list().any(((id, other)) => id != user_id and is_same_name(other, name))
+  @others_names(user_id).any(other => is_same_name(other, name))
+}
+
+pub fn State.others_names(self, user_id: Str) -> List<Text> {
+  claim every name in result {
+    any id: Text { id != user_id and @names.row(id) == name }
+  }
+
+  claim every id: Text {
+    if id != user_id and @names.row(id) is some(name) { result.has(name) }
+  }
+
+  @names.all().keys().filter(id => id != user_id).map(id => @names.get(id) else never)
 }
 
 // The ids of a plan's drills, from the one that was held last.
