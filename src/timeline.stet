@@ -72,24 +72,24 @@ pub spec fn are_slacks(
   slacks: [Int],
 ) -> Bool {
   slacks.size == steps.size and every i in 0..steps.size {
-    slacks[i] >= 0 and is_deadline(steps, starts, slacks, total, i, ends[i] + slacks[i])
+    slacks[i] >= 0 and is_latest_end(steps, starts, slacks, total, i, ends[i] + slacks[i])
   }
 }
 
-spec fn is_deadline(
+spec fn is_latest_end(
   steps: [Step],
   starts: [Int],
   slacks: [Int],
   total: Int,
   i: Int,
-  deadline: Int,
+  latest: Int,
 ) -> Bool {
-  deadline <= total
+  latest <= total
     and (every k in i + 1..steps.size {
-      if steps[k].waits_for(steps[i]) { deadline <= starts[k] + slacks[k] }
+      if steps[k].waits_for(steps[i]) { latest <= starts[k] + slacks[k] }
     })
-    and (deadline == total or any k in i + 1..steps.size {
-      steps[k].waits_for(steps[i]) and deadline == starts[k] + slacks[k]
+    and (latest == total or any k in i + 1..steps.size {
+      steps[k].waits_for(steps[i]) and latest == starts[k] + slacks[k]
     })
 }
 
@@ -215,26 +215,26 @@ fn slacks_of(steps: [Step], starts: [Int], ends: [Int], total: Int) -> List<Int>
   for i in reverse 0..steps.size {
     // Only later steps wait for this one, and their slacks are already right.
     invariant every k in i + 1..steps.size {
-      slacks[k] >= 0 and is_deadline(steps, starts, slacks, total, k, ends[k] + slacks[k])
+      slacks[k] >= 0 and is_latest_end(steps, starts, slacks, total, k, ends[k] + slacks[k])
     }
 
-    slacks[i] = deadline_of(steps, starts, slacks, total, i) - ends[i]
+    slacks[i] = latest_end_of(steps, starts, slacks, total, i) - ends[i]
   }
 
   slacks
 }
 
 // The latest that a step could have ended. `slacks` only has to be right for the steps after it.
-fn deadline_of(steps: [Step], starts: [Int], slacks: [Int], total: Int, i: Int) -> Int {
+fn latest_end_of(steps: [Step], starts: [Int], slacks: [Int], total: Int, i: Int) -> Int {
   proved require 0 <= i < steps.size and starts.size == steps.size and slacks.size == steps.size
-  claim is_deadline(steps, starts, slacks, total, i, result)
+  claim is_latest_end(steps, starts, slacks, total, i, result)
 
-  var deadline = total
+  var latest = total
   for k in i + 1..steps.size {
-    if steps[k].waits_for(steps[i]) { deadline = min(deadline, starts[k] + slacks[k]) }
+    if steps[k].waits_for(steps[i]) { latest = min(latest, starts[k] + slacks[k]) }
   }
 
-  deadline
+  latest
 }
 
 // Goes back from `last` to the alarm, each time by a prerequisite that ended last.
