@@ -1,23 +1,12 @@
 // One drill, as a person sees it.
-import calls
-import time
 import server/backend { User }
 import ../share/steps { Seconds, Step }
-import ./access { is_complete, saved_report, saved_seconds }
-import ./account
+import ./access { saved_report, saved_seconds }
 import ./deadlines { Verdict, is_verdict, verdict_on }
+import ./drill_record { Heading, is_total, name_in, saved_drill }
 import ./losses { Losses, are_losses, is_fair, losses_of }
 import ./state { Drill, State }
-import ./timeline { Timeline, are_slacks, is_chain, is_gain, is_longest, is_schedule, length }
-
-pub data Heading {
-  key id: Text,
-  plan_id: Text,
-  plan_name: Text,
-  number: Int,
-  held_on: time.Date,
-  target: Int?,
-}
+import ./timeline { Timeline, are_slacks, is_chain, is_gain, is_schedule, length }
 
 // The names of a step's first person, and of the officer who last moved it.
 pub data HandedOver { from: Text, by: Text }
@@ -56,43 +45,6 @@ pub data DrillView {
   parts: List<Part>,
   outcome: Outcome?,
   signature: Signature?,
-}
-
-pub fn Heading.new(db: State, id: Str, drill: Drill) -> Heading {
-  Heading {
-    id,
-    plan_id: drill.plan_id,
-    plan_name: plan_name(db, drill.plan_id),
-    number: drill.number,
-    held_on: drill.held_on,
-    target: drill.target,
-  }
-}
-
-pub fn plan_name(db: State, plan_id: Str) -> Text {
-  db.plans.get(plan_id)?.name else panic("a plan outlasts its drills")
-}
-
-pub fn saved_drill(db: State, id: Str) -> Drill {
-  db.drills.get(id) else fail calls.not_found("There's no such drill. It may have been discarded.")
-}
-
-// The drill, if it may still be changed.
-pub fn unsigned_drill(db: State, id: Str) -> Drill {
-  drill = saved_drill(db, id)
-  if drill.sign_off is not none {
-    fail calls.invalid("This drill has been signed off, so it can't be changed.")
-  }
-
-  drill
-}
-
-// What a drill calls someone: their name at its sign-off, and until then today's.
-pub fn name_in(db: State, drill: Drill, person_id: Str) -> Text {
-  claim if drill.sign_off?.names.get(person_id) is some(kept) { result == kept }
-  claim if drill.sign_off is none and db.names.row(person_id) is some(today) { result == today }
-
-  drill.sign_off?.names.get(person_id) else account.name_of(db, person_id)
 }
 
 export query one(user: User, db: State, id: Text) -> DrillView {
@@ -186,43 +138,10 @@ pub fn outcome_of(db: State, id: Str, steps: [Step]) -> Outcome? {
   Outcome { total, chain, bars, losses: losses_of(steps, seconds, actual) }
 }
 
-// Nothing calls this. It proves that once a sign-off has kept its people's names, the drill's
-// screen is sent the same whatever anyone is called later.
-pub fn ignores_later_names(db: State, later: State, user: User, id: Text) -> ProofOnly<Bool> {
-  proved require identical(later, State { ..db, names: later.names })
-  proved require db.drills.row(id) is some(drill) and has_kept_names(drill)
-  claim if succeeds { result }
-
-  (before, after) = (one(user, db, id), one(user, later, id))
-  prove identical(access.all_reports(db, id), access.all_reports(later, id))
-  prove identical(before.outcome, after.outcome)
-  prove identical(before.parts, after.parts)
-  proof_only(identical(before, after))
-}
-
-// Whether it's signed off, with a name for the officer and for everyone at a step or in a mark.
-pub spec fn has_kept_names(drill: Drill) -> Bool {
-  kept = drill.sign_off else return false
-  kept.names.has(kept.officer_id) and every place, person_id in drill.crew {
-    kept.names.has(person_id)
-      and if drill.handover_at(place) is some(mark) {
-        kept.names.has(mark.first_person_id) and kept.names.has(mark.officer_id)
-      }
-  }
-}
-
 // ## What a reply may say of a drill
 
-// There's no total while any step is unreported. After that, it's the length of the longest chain
-// of the drill's own steps, with the times that were saved for them.
-pub spec fn is_total(db: State, id: Str, total: Int?) -> Bool {
-  shown = total else return not is_complete(db, id)
-  is_complete(db, id)
-    and db.drills.row(id) is some(drill)
-    and is_longest(drill.steps, saved_seconds(db, id), shown)
-}
-
-// The same goes for the bars, for the chain that's highlighted, and for how the steps are judged.
+// There's none while any step is unreported. After that, the total, the bars, the highlighted chain
+// and how the steps are judged all come from the drill's own steps and the times that were saved.
 pub spec fn is_outcome(db: State, id: Str, outcome: Outcome?) -> Bool {
   Outcome { total, chain, bars, losses } = outcome else return is_total(db, id, none)
   steps = db.drills.row(id)?.steps else return false

@@ -3,8 +3,6 @@ import calls { Edit }
 import test_tabs { BrowserTab, css }
 import server/scenarios { becomes_true }
 import ./main { play }
-import ./ordering { steps_from }
-import ./state { SignOff }
 import ./plan_steps { set_after }
 import ./station { Station, rename, with_standards }
 import ./reports
@@ -163,20 +161,4 @@ test "no screen is too wide for a phone" with test_tabs {
       expect not tab.overflows_horizontally(css("html"))
     }
   })
-}
-
-test "a drill that was signed off before names were kept shows today's" {
-  var db = State {}
-  db.names.put("cy", "Cyrus")
-  drill = Drill {
-    plan_id: "crash",
-    number: 1,
-    held_on: time.date(Moment.epoch()),
-    target: none,
-    steps: steps_from(["a"]),
-    crew: ["cy"],
-    sign_off: SignOff { officer_id: "olga", at: Moment.epoch(), lessons: "" },
-  }
-
-  expect name_in(db, drill, "cy") == "Cyrus" and drill.handover_at(0) is none
 }

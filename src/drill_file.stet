@@ -4,8 +4,7 @@ import server/backend { Staff }
 import ../share/status { Status, status_label }
 import ../share/steps { in_order_of_start }
 import ./access { saved_seconds }
-import ./debrief { is_total, name_in }
-import ./overview { status_of }
+import ./drill_record { is_total, name_in, status_of }
 import ./plans { saved_plan }
 import ./spreadsheet { Sheet }
 import ./state { Drill, State }

@@ -8,6 +8,7 @@ import ./main { play }
 import ./station { Station, boarding, boarding_with_standards, rename, signing_off, three_steps }
 import ./drills
 import ./reports
+import ./overview
 
 with scenarios
 

@@ -5,7 +5,8 @@ import server/backend { Staff, Tx }
 import ../share/days
 import ../share/direction { isolated }
 import ./account
-import ./debrief { Outcome, has_kept_names, is_outcome, outcome_of, saved_drill, unsigned_drill }
+import ./debrief { Outcome, is_outcome, outcome_of }
+import ./drill_record { has_kept_names, saved_drill, unsigned_drill }
 import ./names
 import ./plans { PlanView, saved_plan }
 import ./state { database, Discard, Drill, Handover, Lessons, SignOff, State }
@@ -196,6 +197,7 @@ export mutation sign_off(
 
   claim if succeeds { db.drills.row(id)?.sign_off?.lessons == lessons }
   claim if succeeds { db.drills.row(id) is some(signed) and has_kept_names(signed) }
+
   claim db.drills.differs_only_at((old db).drills, id)
 
   var drill = unsigned_drill(db, id)

@@ -3,7 +3,8 @@ import server/backend { User }
 import ../share/status { Status }
 import ./access
 import ./deadlines { count_missed, misses }
-import ./debrief { Heading, Part, is_total, parts_of, plan_name }
+import ./debrief { Part, parts_of }
+import ./drill_record { Heading, is_total, plan_name, status_of }
 import ./state { Discard, Drill, State }
 import ./timeline { Timeline, is_timeline }
 
@@ -34,11 +35,6 @@ pub fn timeline_of(db: State, id: Str, drill: Drill) -> Timeline? {
 
   reports = try access.all_reports(db, id)
   timeline.assemble(drill.steps, reports.map(report => report.seconds))
-}
-
-pub fn status_of(drill: Drill, total: Int?) -> Status {
-  if drill.sign_off is not none { return :signed_off }
-  if total is none { :waiting } else { :complete }
 }
 
 fn ListedDrill.new(db: State, id: Str, drill: Drill) -> ListedDrill {

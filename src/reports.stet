@@ -5,7 +5,7 @@ import server/backend { Tx, User }
 import server/private_rows { Private }
 import ../share/steps { Seconds }
 import ./access { saved_report }
-import ./debrief { unsigned_drill }
+import ./drill_record { unsigned_drill }
 import ./state { Report, State }
 
 export mutation report(

@@ -3,7 +3,7 @@ import server/backend { User }
 import ../share/steps { Step }
 import ./access { is_complete, saved_seconds }
 import ./deadlines
-import ./debrief { Heading, is_total }
+import ./drill_record { Heading, is_total }
 import ./losses { Losses, are_losses, losses_of }
 import ./state { State }
 import ./tally { Sample, Tally, is_mean, is_tally }

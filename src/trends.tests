@@ -8,6 +8,7 @@ import ./plan_steps { StepDetails }
 import ./station { Station, add_crash_plan, boarding, signing_off, with_standards }
 import ./state { Target }
 import ./reports
+import ./debrief
 
 with scenarios
 

@@ -6,7 +6,8 @@ import router
 import widgets/dialog
 import widgets/toasts
 import ../../share/direction { isolated }
-import ../../src/debrief { DrillView, Heading }
+import ../../src/debrief { DrillView }
+import ../../src/drill_record { Heading }
 import ../../src/drills { Findings }
 import ./day_field { DayField }
 import ./words

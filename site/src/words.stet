@@ -3,7 +3,8 @@ import locale
 import ../../share/direction { isolated }
 import ../../share/steps { Step }
 import ../../src/deadlines { Verdict }
-import ../../src/debrief { HandedOver, Heading }
+import ../../src/debrief { HandedOver }
+import ../../src/drill_record { Heading }
 import ../../src/overview { Discarded }
 import ../../src/plans { PlanView }
 
