@@ -4,7 +4,8 @@ import ../share/steps { Seconds, Step }
 import ./access { saved_report, saved_seconds }
 import ./deadlines { Verdict, is_verdict, verdict_on }
 import ./drill_record { Heading, is_total, name_in, saved_drill }
-import ./losses { Losses, are_losses, is_fair, losses_of }
+import ./finished { Finished, finished_drill }
+import ./losses { Losses, are_losses, is_fair }
 import ./state { Drill, State }
 import ./timeline { Timeline, are_slacks, is_chain, is_gain, is_schedule, length }
 
@@ -67,7 +68,7 @@ export query one(user: User, db: State, id: Text) -> DrillView {
     heading: Heading(db, id, drill),
     steps: drill.steps,
     parts: parts_of(db, user, id, drill),
-    outcome: outcome_of(db, id, drill.steps),
+    outcome: outcome_of(db, id, drill),
     signature: drill.sign_off.map(it => Signature {
       officer: name_in(db, drill, it.officer_id),
       at: it.at,
@@ -118,13 +119,12 @@ pub fn parts_of(db: State, user: User, id: Str, drill: Drill) -> List<Part> {
 }
 
 // This is none while any step is unreported.
-pub fn outcome_of(db: State, id: Str, steps: [Step]) -> Outcome? {
-  proved require db.drills.row(id)?.steps == steps
+pub fn outcome_of(db: State, id: Str, drill: Drill) -> Outcome? {
+  proved require db.drills.row(id) == drill
   claim is_outcome(db, id, result)
 
-  reports = try access.all_reports(db, id)
-  seconds = reports.map(report => report.seconds)
-  actual = timeline.assemble(steps, seconds)
+  finished = try finished_drill(db, id, drill)
+  Finished { steps, reports, seconds, timeline: actual } = finished
   Timeline { starts, ends, slacks, total, chain } = actual
   bars = List.filled_by(steps.size, place => Bar {
     start: starts[place],
@@ -135,7 +135,7 @@ pub fn outcome_of(db: State, id: Str, steps: [Step]) -> Outcome? {
     verdict: verdict_on(steps, seconds, actual, place),
   })
 
-  Outcome { total, chain, bars, losses: losses_of(steps, seconds, actual) }
+  Outcome { total, chain, bars, losses: finished.losses() }
 }
 
 // ## What a reply may say of a drill

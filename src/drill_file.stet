@@ -5,10 +5,12 @@ import ../share/status { Status, status_label }
 import ../share/steps { in_order_of_start }
 import ./access { saved_seconds }
 import ./drill_record { is_total, name_in, status_of }
+import ./finished { finished_drill }
+import ./losses { Losses }
 import ./plans { saved_plan }
 import ./spreadsheet { Sheet }
 import ./state { Drill, State }
-import ./trends { Finished, finished_drill }
+import ./timeline { Timeline }
 
 // A drill, or the line that a discarded one left.
 pub data Entry { id: Text, number: Int, held_on: time.Date, is_discarded: Bool }
@@ -144,12 +146,13 @@ pub fn rows_of(db: State, entry: Entry) -> List<Row> {
   if is_discarded { return [Row { number, held_on, status: :discarded }] }
 
   drill = db.drills.get(id) else panic("an entry is discarded or has its drill")
-  finished = finished_drill(db, id) else {
+  finished = finished_drill(db, id, drill) else {
     // There's no timeline yet, and its order would give away something of the times.
     return List.filled_by(drill.steps.size, place => untimed_row(db, drill, place))
   }
 
-  in_order_of_start(finished.timeline.starts).map(place => timed_row(db, drill, finished, place))
+  (timeline, losses) = (finished.timeline, finished.losses())
+  in_order_of_start(timeline.starts).map(place => timed_row(db, drill, timeline, losses, place))
 }
 
 fn untimed_row(db: State, drill: Drill, place: Int) -> Row {
@@ -166,8 +169,7 @@ fn untimed_row(db: State, drill: Drill, place: Int) -> Row {
   }
 }
 
-fn timed_row(db: State, drill: Drill, finished: Finished, place: Int) -> Row {
-  Finished { timeline, losses, .. } = finished
+fn timed_row(db: State, drill: Drill, timeline: Timeline, losses: Losses?, place: Int) -> Row {
   Row {
     ..untimed_row(db, drill, place),
     status: status_of(drill, timeline.total),
@@ -203,13 +205,13 @@ spec fn is_entry(db: State, plan_id: Str, entry: Entry) -> Bool {
 
 // There's one for each step. Until they're all reported, it has no figure that comes from a time.
 spec fn are_rows(db: State, id: Str, drill: Drill, rows: [Row]) -> Bool {
-  if rows.size != drill.steps.size { return false }
-  finished = finished_drill(db, id) else return every place, row in rows {
+  if db.drills.row(id) != drill or rows.size != drill.steps.size { return false }
+  finished = finished_drill(db, id, drill) else return every place, row in rows {
     is_of_step(db, drill, place, row)
       and [row.took, row.start, row.end, row.slack, row.cost, row.total].all(it => it is none)
   }
 
-  Finished { timeline, losses, .. } = finished
+  (timeline, losses) = (finished.timeline, finished.losses())
   every i, place in in_order_of_start(timeline.starts) {
     row = rows[i]
     is_of_step(db, drill, place, row)

@@ -206,7 +206,7 @@ export mutation sign_off(
   }
 
   seen.check_unchanged(
-    Findings { held_on: drill.held_on, outcome: outcome_of(db, id, drill.steps) },
+    Findings { held_on: drill.held_on, outcome: outcome_of(db, id, drill) },
     message: if seen.value.held_on != drill.held_on {
       "The drill's day has just been changed. Check it, and then sign off again."
     } else {

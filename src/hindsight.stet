@@ -18,7 +18,7 @@ pub fn ignores_later_plans(db: State, later: State, user: User, id: Text) -> Pro
 
   (shown, shown_later) = (debrief.one(user, db, id), debrief.one(user, later, id))
   (listed, listed_later) = (overview.result_of(db, id), overview.result_of(later, id))
-  (counted, counted_later) = (trends.finished_drill(db, id), trends.finished_drill(later, id))
+  (counted, counted_later) = (trends.counted_drill(db, id), trends.counted_drill(later, id))
   proof_only(
     identical(shown.steps, shown_later.steps)
       and identical(shown.outcome, shown_later.outcome)

@@ -5,6 +5,7 @@ import ./access
 import ./deadlines { count_missed, misses }
 import ./debrief { Part, parts_of }
 import ./drill_record { Heading, is_total, plan_name, status_of }
+import ./finished { finished_drill }
 import ./state { Discard, Drill, State }
 import ./timeline { Timeline, is_timeline }
 
@@ -25,26 +26,14 @@ pub data Home { waiting: List<WaitingDrill> = [], latest: List<ListedDrill> = []
 
 const latest_shown = 5
 
-// This is none while any step is unreported.
-pub fn timeline_of(db: State, id: Str, drill: Drill) -> Timeline? {
-  proved require db.drills.row(id) == drill
-  claim is_total(db, id, result?.total)
-  claim if result is some(found) {
-    is_timeline(drill.steps, access.saved_seconds(db, id), found)
-  }
-
-  reports = try access.all_reports(db, id)
-  timeline.assemble(drill.steps, reports.map(report => report.seconds))
-}
-
 fn ListedDrill.new(db: State, id: Str, drill: Drill) -> ListedDrill {
   proved require db.drills.row(id) == drill
   claim result.heading.id == id and is_result(db, result) and result.discarded is none
 
-  actual = timeline_of(db, id, drill)
-  total = actual?.total
+  finished = finished_drill(db, id, drill)
+  total = finished?.timeline.total
   status = status_of(drill, total)
-  missed_deadlines = actual.map(it => count_missed(drill.steps, it.ends)) else 0
+  missed_deadlines = finished.map(it => count_missed(drill.steps, it.timeline.ends)) else 0
   ListedDrill { heading: Heading(db, id, drill), status, total, missed_deadlines }
 }
 

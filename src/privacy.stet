@@ -6,6 +6,7 @@ import server/private_rows { Private }
 import ./access
 import ./debrief
 import ./drill_file
+import ./finished { finished_drill }
 import ./overview
 import ./state { Drill, Report, State }
 import ./trends { DrillCount }
@@ -16,6 +17,13 @@ pub data Secret { drill_id: Text, place: Int, other: Report }
 // Nothing is swapped if the time is the user's own, or if its drill is complete.
 fn swapped(db: State, user: User, secret: Secret) -> State {
   claim looks_the_same(db, result, user)
+
+  // Every total, timeline and cost comes from `finished_drill`, so each proof below rests on this.
+  claim every id: Text {
+    if db.drills.row(id) is some(drill) {
+      identical(finished_drill(db, id, drill), finished_drill(result, id, drill))
+    }
+  }
 
   // The proofs below would say nothing if this never swapped a time.
   claim if db.reports.row((secret.drill_id, secret.place)) is some(hidden)
@@ -32,6 +40,10 @@ fn swapped(db: State, user: User, secret: Secret) -> State {
       and db.drills.get(drill_id) is some(drill)
       and not db.is_fully_reported(drill_id, drill.steps.size) {
     changed.reports.put((drill_id, place), Private(saved.owner, other))
+  }
+
+  prove every id: Text {
+    identical(access.all_reports(db, id), access.all_reports(changed, id))
   }
 
   changed
@@ -53,7 +65,6 @@ pub fn is_hidden_in_debrief(db: State, user: User, secret: Secret, id: Text) -> 
   after = answer(() => debrief.one(user, other, id))
   if db.drills.get(id) is some(drill) {
     proof same_parts(db, other, user, id, drill)
-    proof same_outcome(db, other, user, id, drill)
   }
 
   proof_only(identical(before, after))
@@ -65,14 +76,6 @@ pub fn is_hidden_in_log(db: State, user: User, secret: Secret) -> ProofOnly<Bool
   other = swapped(db, user, secret)
   before = answer(() => overview.log(user, db))
   after = answer(() => overview.log(user, other))
-  prove every id: Text {
-    if db.drills.row(id) is some(drill) {
-      identical(overview.timeline_of(db, id, drill), overview.timeline_of(other, id, drill))
-    }
-  } by {
-    if db.drills.row(id) is some(drill) { same_timeline(db, other, user, id, drill) }
-  }
-
   (kept, other_kept) = (overview.kept_drills(db), overview.kept_drills(other))
   (lines, other_lines) = (overview.discarded_drills(db), overview.discarded_drills(other))
   prove identical(kept, other_kept)
@@ -89,8 +92,6 @@ pub fn is_hidden_at_home(db: State, user: User, secret: Secret) -> ProofOnly<Boo
   after = answer(() => overview.home(user, other))
   prove every id: Text {
     identical(overview.result_of(db, id), overview.result_of(other, id))
-  } by {
-    if db.drills.row(id) is some(drill) { same_timeline(db, other, user, id, drill) }
   }
 
   prove every id: Text {
@@ -127,15 +128,13 @@ pub fn is_hidden_in_trends(
   before = answer(() => trends.of_plan(user, db, plan_id, count))
   after = answer(() => trends.of_plan(user, other, plan_id, count))
   prove every id: Text {
-    identical(trends.finished_drill(db, id), trends.finished_drill(other, id))
-  } by {
-    same_reports(db, other, user, id)
+    identical(trends.counted_drill(db, id), trends.counted_drill(other, id))
   }
 
   prove every plan: Text {
     identical(
-      db.drills_of(plan).map(id => trends.finished_drill(db, id)),
-      other.drills_of(plan).map(id => trends.finished_drill(other, id)),
+      db.drills_of(plan).map(id => trends.counted_drill(db, id)),
+      other.drills_of(plan).map(id => trends.counted_drill(other, id)),
     )
   }
 
@@ -155,16 +154,14 @@ pub fn is_hidden_in_file(
   other = swapped(db, reader, secret)
   before = answer(() => drill_file.of_plan(staff, db, plan_id))
   after = answer(() => drill_file.of_plan(staff, other, plan_id))
-  prove every id: Text {
-    identical(trends.finished_drill(db, id), trends.finished_drill(other, id))
-  } by {
-    same_reports(db, other, reader, id)
-  }
-
   entries = drill_file.entries_of(db, plan_id)
   prove identical(entries, drill_file.entries_of(other, plan_id))
   rows = entries.flat_map(entry => drill_file.rows_of(db, entry))
   other_rows = entries.flat_map(entry => drill_file.rows_of(other, entry))
+  prove every entry in entries {
+    identical(drill_file.rows_of(db, entry), drill_file.rows_of(other, entry))
+  }
+
   prove identical(
     entries.map(it => drill_file.rows_of(db, it)),
     entries.map(it => drill_file.rows_of(other, it)),
@@ -185,26 +182,7 @@ spec fn looks_the_same(a: State, b: State, user: User) -> Bool {
   }
 }
 
-proof fn same_reports(a: State, b: State, user: User, id: Str) {
-  require looks_the_same(a, b, user)
-  claim identical(access.all_reports(a, id), access.all_reports(b, id))
-}
-
 proof fn same_parts(a: State, b: State, user: User, id: Str, drill: Drill) {
   require looks_the_same(a, b, user) and a.drills.row(id) == drill
   claim identical(debrief.parts_of(a, user, id, drill), debrief.parts_of(b, user, id, drill))
-}
-
-proof fn same_outcome(a: State, b: State, user: User, id: Str, drill: Drill) {
-  require looks_the_same(a, b, user) and a.drills.row(id) == drill
-  claim identical(debrief.outcome_of(a, id, drill.steps), debrief.outcome_of(b, id, drill.steps))
-
-  same_reports(a, b, user, id)
-}
-
-proof fn same_timeline(a: State, b: State, user: User, id: Str, drill: Drill) {
-  require looks_the_same(a, b, user) and a.drills.row(id) == drill
-  claim identical(overview.timeline_of(a, id, drill), overview.timeline_of(b, id, drill))
-
-  same_reports(a, b, user, id)
 }

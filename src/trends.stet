@@ -4,7 +4,8 @@ import ../share/steps { Step }
 import ./access { is_complete, saved_seconds }
 import ./deadlines
 import ./drill_record { Heading, is_total }
-import ./losses { Losses, are_losses, losses_of }
+import ./finished { finished_drill }
+import ./losses { Losses, are_losses }
 import ./state { State }
 import ./tally { Sample, Tally, is_mean, is_tally }
 import ./timeline { Timeline, is_timeline }
@@ -32,7 +33,8 @@ pub data Trends {
   steps: List<StepTrend>,
 }
 
-pub data Finished { heading: Heading, steps: List<Step>, timeline: Timeline, losses: Losses? }
+// What the trends keep of a finished drill.
+pub data Counted { heading: Heading, steps: List<Step>, timeline: Timeline, losses: Losses? }
 
 // With no `plan_id`, or one that's gone, this takes the plan of the drill that was held last. It's
 // none if there are no drills either.
@@ -91,16 +93,16 @@ fn latest_plan_id(db: State) -> Text? {
   db.drills.all_by(it => it.day).reversed().limit(1).values().first()?.plan_id
 }
 
-fn latest_finished(db: State, plan_id: Str, count: DrillCount) -> List<Finished> {
+fn latest_finished(db: State, plan_id: Str, count: DrillCount) -> List<Counted> {
   claim are_latest(db, plan_id, count, result.map(drill => drill.heading.id))
   claim every drill in result { is_as_saved(db, drill) }
 
   // privacy.stet needs to know that it depends on nothing else.
-  spec all = db.drills_of(plan_id).map(id => finished_drill(db, id)).filter_map(it => it)
+  spec all = db.drills_of(plan_id).map(id => counted_drill(db, id)).filter_map(it => it)
   claim identical(result, all[..min(all.size, count)].reversed())
 
   ids = db.drills_of(plan_id)
-  var finished = List<Finished>()
+  var finished = List<Counted>()
   for at, id in ids {
     invariant finished.size < count
     invariant every found in finished {
@@ -121,17 +123,14 @@ fn latest_finished(db: State, plan_id: Str, count: DrillCount) -> List<Finished>
       if is_complete(db, ids[k]) { finished.any(found => found.heading.id == ids[k]) }
     }
 
-    invariant identical(finished, ids[..at].map(it => finished_drill(db, it)).filter_map(it => it))
+    invariant identical(finished, ids[..at].map(it => counted_drill(db, it)).filter_map(it => it))
 
-    finished.push(finished_drill(db, id) else continue)
+    finished.push(counted_drill(db, id) else continue)
     if finished.size == count {
-      prove identical(
-        finished,
-        ids[..at + 1].map(it => finished_drill(db, it)).filter_map(it => it),
-      )
+      prove identical(finished, ids[..at + 1].map(it => counted_drill(db, it)).filter_map(it => it))
       prove identical(
         all,
-        finished + ids[at + 1..].map(it => finished_drill(db, it)).filter_map(it => it),
+        finished + ids[at + 1..].map(it => counted_drill(db, it)).filter_map(it => it),
       )
       break
     }
@@ -143,22 +142,21 @@ fn latest_finished(db: State, plan_id: Str, count: DrillCount) -> List<Finished>
 }
 
 // This is none while any step is unreported.
-pub fn finished_drill(db: State, id: Str) -> Finished? {
+pub fn counted_drill(db: State, id: Str) -> Counted? {
   claim (result is not none) == is_complete(db, id)
   claim if result is some(found) { found.heading.id == id and is_as_saved(db, found) }
 
   drill = try db.drills.get(id)
-  seconds = (try access.all_reports(db, id)).map(report => report.seconds)
-  actual = timeline.assemble(drill.steps, seconds)
-  Finished {
+  finished = try finished_drill(db, id, drill)
+  Counted {
     heading: Heading(db, id, drill),
-    steps: drill.steps,
-    timeline: actual,
-    losses: losses_of(drill.steps, seconds, actual),
+    steps: finished.steps,
+    timeline: finished.timeline,
+    losses: finished.losses(),
   }
 }
 
-fn step_trends(planned: [Step], finished: [Finished]) -> List<StepTrend> {
+fn step_trends(planned: [Step], finished: [Counted]) -> List<StepTrend> {
   claim every trend in result { is_drawn_from(finished, trend) }
   claim every drill in finished {
     every step in drill.steps { result.any(it => it.id == step.id) }
@@ -170,7 +168,7 @@ fn step_trends(planned: [Step], finished: [Finished]) -> List<StepTrend> {
 }
 
 // A step goes by its latest name, so the plan is asked before the drills.
-fn known_steps(planned: [Step], finished: [Finished]) -> List<Step> {
+fn known_steps(planned: [Step], finished: [Counted]) -> List<Step> {
   claim every drill in finished {
     every step in drill.steps { result.any(it => it.id == step.id) }
   }
@@ -186,7 +184,7 @@ fn known_steps(planned: [Step], finished: [Finished]) -> List<Step> {
 }
 
 // This is none if none of the drills had the step.
-fn trend_of(step: Step, finished: [Finished], planned: [Step]) -> StepTrend? {
+fn trend_of(step: Step, finished: [Counted], planned: [Step]) -> StepTrend? {
   claim (result is not none) == finished.any(drill => drill.steps.any(it => it.id == step.id))
   claim if result is some(trend) { trend.id == step.id and is_drawn_from(finished, trend) }
 
@@ -198,7 +196,7 @@ fn trend_of(step: Step, finished: [Finished], planned: [Step]) -> StepTrend? {
   StepTrend { id: step.id, name: step.name, is_in_plan, samples, tally: tally.tally(taken) }
 }
 
-fn sample_of(drill: Finished, step_id: Int) -> Sample? {
+fn sample_of(drill: Counted, step_id: Int) -> Sample? {
   place = try drill.steps.find_where(step => step.id == step_id)
   Timeline { starts, ends, slacks, .. } = drill.timeline
   Sample {
@@ -230,7 +228,7 @@ spec fn is_finished(db: State, plan_id: Str, id: Str) -> Bool {
   db.drills.row(id)?.plan_id == plan_id and is_complete(db, id)
 }
 
-spec fn is_as_saved(db: State, drill: Finished) -> Bool {
+spec fn is_as_saved(db: State, drill: Counted) -> Bool {
   id = drill.heading.id
   db.drills.row(id)?.steps == drill.steps
     and db.drills.row(id)?.target == drill.heading.target
@@ -271,12 +269,12 @@ spec fn is_sample(db: State, id: Str, step_id: Int, sample: Sample?) -> Bool {
   }
 }
 
-spec fn is_drawn_from(finished: [Finished], trend: StepTrend) -> Bool {
+spec fn is_drawn_from(finished: [Counted], trend: StepTrend) -> Bool {
   trend.samples == finished.map(drill => sample_of(drill, trend.id))
     and is_tally(trend.samples.filter_map(sample => sample), trend.tally)
 }
 
-proof fn sample_is_as_saved(db: State, drill: Finished, step_id: Int) {
+proof fn sample_is_as_saved(db: State, drill: Counted, step_id: Int) {
   require is_as_saved(db, drill)
   claim is_sample(db, drill.heading.id, step_id, sample_of(drill, step_id))
 }
