@@ -53,5 +53,4 @@ a.card:hover { border-color: var(--ring) }
 .sign-in-again[open] { display: grid; gap: 1rem }
 .sign-in-again > .row { order: -1 }
 .sign-in-again::backdrop { background: var(--background) }
-fieldset[name=code] { display: contents }
 .account { align-items: start }

@@ -4,7 +4,7 @@ import server/request_search
 import server/scenarios { Reply, TestClient, anonymous }
 import server/two_worlds
 import ../share/steps { Seconds }
-import ./account { joined, signed_in }
+import ./account { signed_in }
 import ./main { play }
 import ./people { id_of, invited }
 import ./plan_steps { set_after }
@@ -160,7 +160,8 @@ const only_for_admins = """
 // This is called for each of two users, on one server. If the test can't make an export work, it
 // prints a line to add here, and a release waits for that.
 fn set_up_users(name: Str) -> Customer {
-  ((user, user_id), signed_out, admin) = (invited(name), joined("old-{name}"), signed_in("admin"))
+  ((user, user_id), (signed_out, _)) = (invited(name), invited("old-{name}"))
+  admin = signed_in("admin")
   expect signed_out.post("/_calls/sign_out", "").status() == 204
   ((clerk, _), (leaver, leaver_id)) =
     (invited("clerk-{name}", :officer), invited("left-{name}", :officer))
