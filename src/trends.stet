@@ -148,12 +148,8 @@ pub fn counted_drill(db: State, id: Str) -> Counted? {
 
   drill = try db.drills.get(id)
   finished = try finished_drill(db, id, drill)
-  Counted {
-    heading: Heading(db, id, drill),
-    steps: finished.steps,
-    timeline: finished.timeline,
-    losses: finished.losses(),
-  }
+  (timeline, losses) = (copy finished.timeline, finished.losses())
+  Counted { heading: Heading(db, id, drill), steps: take drill.steps, timeline, losses }
 }
 
 fn step_trends(planned: [Step], finished: [Counted]) -> List<StepTrend> {
