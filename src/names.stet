@@ -17,6 +17,11 @@ pub table Named | field: Str? | if_taken: Str?                        | is_poole
 // Refuses a name that can't be given, or that's taken. `own` is the name that it would replace, and
 // `others` are the names of the rest of its kind.
 pub fn check(named: Named, name: Str, own: Str?, others: [Text] = []) {
+  spec is_allowed = may_be_given(name) or own == name or (named.is_pooled and others.has(name))
+  spec is_own = own is some(had) and is_respelling(had, name)
+  spec is_taken = named.if_taken is not none and any other in others { is_same_name(other, name) }
+  claim succeeds == (is_allowed and (is_own or not is_taken))
+
   // An earlier release saved names that would now be refused, and those can stay.
   is_saved = own == name or (named.is_pooled and others.has(name))
   if not is_saved and not may_be_given(name) {
