@@ -13,7 +13,8 @@ import ./station {
   with_standards,
 }
 import ./reports
-import ./plans
+import ./plans { PlanDetails }
+import ./drills
 
 // This fails if a user can see or change what's another's, or use what's only for staff. It finds
 // each export by itself. What the whole station is meant to see is listed as shared.
@@ -137,7 +138,7 @@ test "while a step is unreported, nobody can tell that a time was corrected, or 
 // seed takes half a minute, so it tries four and not all that a thorough run would draw.
 test "no request breaks a rule" with scenarios {
   set_time_limit(10m)
-  request_search.run(play, each(1, 2, 3, 4), set_up_users)
+  request_search.run(play, each(1, 2, 3, 4), set_up_search)
 }
 
 const only_for_officers: List<Text> = [
@@ -179,6 +180,23 @@ fn set_up_users(name: Str) -> Customer {
     refused: [(signed_out, "/_calls/account/me"), (clerk, only_for_admins)],
     leavers: [(leaver, admin.new_call(Server.people.set_disabled(leaver_id, true)))],
   }
+}
+
+// The search only varies requests that it has seen succeed, or has hit on by chance.
+fn set_up_search(name: Str) -> Customer {
+  customer = set_up_users(name)
+  (admin, details) = (signed_in("admin"), PlanDetails { name: "Spare of {name}", target: 90 })
+  plan = add_crash_plan(admin, details.name)
+  _ = admin.send(Server.plans.update(plan, Edit.of(details, PlanDetails { ..details, target: 60 })))
+
+  guest_id = invitee(admin, "guest-{name}")
+  drill = admin.send(starting(admin, plan, List.filled(3, guest_id)))
+  admin.send(Server.drills.discard(drill, Seen.of(0)))
+  admin.send(Server.plans.delete(Seen.of(admin.send(Server.plans.one(plan)))))
+  admin.send(Server.people.set_role(guest_id, :officer))
+  admin.send(Server.people.set_disabled(guest_id, true))
+  admin.send(Server.people.withdraw(guest_id))
+  customer
 }
 
 // Takes a drill through every stage, which generated requests would seldom do by chance.
